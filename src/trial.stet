@@ -1,0 +1,16 @@
+// What was recorded in a trial that can be used. Times are in milliseconds since the snacks
+// appeared.
+import ./simulator { Side }
+
+pub type Rating = F64 where -1e9 <= it <= 1e9  // Keeps sums of squares finite.
+
+pub data Ratings { left: Rating, right: Rating }
+
+pub data Glance { side: Side, start: Int, end: Int } where 0 <= start < end
+
+pub data Trial {
+  ratings: Ratings,
+  glances: List<Glance>,  // in order, and not overlapping. Between them, neither is looked at
+  choice: Side?,          // none if the person was still undecided at `time`
+  time: Int,
+} where time > 0
