@@ -1,6 +1,6 @@
 import ./simulator { Side, lanes }
 
-fn share(tally: Tally, side: Side) -> F64 { F64(tally.chose(side)) / F64(tally.total()) }
+fn share(tally: Tally, side: Side) -> F64 { F64(tally.chose(side)) / F64(tally.total) }
 
 fn mean_seconds(tally: Tally) -> F64 {
   var total = 0
@@ -8,7 +8,7 @@ fn mean_seconds(tally: Tally) -> F64 {
     total += steps * (tally.chose_after(:left, steps) + tally.chose_after(:right, steps))
   }
 
-  F64(total) * 0.01 / F64(tally.total())
+  F64(total) * 0.01 / F64(tally.total)
 }
 
 // With a steady drift, the chance of each choice and the mean time are known exactly.

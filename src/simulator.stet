@@ -23,7 +23,8 @@ pub type Side = left | right
 // How a number of simulated decisions ended.
 pub type Tally {
   pub readonly limit: Steps,  // the time limit
-  counts: List<Int>,          // indexed by `slot`
+  pub readonly total: Int,
+  counts: List<Int>,  // indexed by `slot`
 } where counts.size == 2 * limit + 1
 
 // Returns the place in a Tally for a decision that ran for `steps` and ended with `evidence`. There
@@ -54,8 +55,6 @@ pub fn Tally.chose(self, side: Side) -> Int {
 
 pub fn Tally.undecided(self) -> Int { @counts[2 * @limit] }
 
-pub fn Tally.total(self) -> Int { @counts.sum() }
-
 // Simulates `blocks * lanes` decisions. There's a drift for each step, up to the time limit.
 pub fn simulate(drifts: [Drift], threshold: Threshold, blocks: Size, seed: u64) -> Tally {
   require drifts.size <= max_steps
@@ -65,7 +64,7 @@ pub fn simulate(drifts: [Drift], threshold: Threshold, blocks: Size, seed: u64) 
     for place in run_block(drifts, threshold, rng.next()) { counts[Int(place)] += 1 }
   }
 
-  Tally { limit: drifts.size, counts }
+  Tally { limit: drifts.size, total: blocks * lanes, counts }
 }
 
 // Asking whether any lane is still running costs about as much as two steps.

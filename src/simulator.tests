@@ -71,5 +71,5 @@ test "the longest time limit is counted in full" {
   // Noise alone leaves about 3 lanes in 1,000 running for this long.
   tally = simulate(drifts, max_threshold, 8, 3)
   expect tally.chose_after(:right, max_steps - 1) > 0
-  expect (tally.undecided(), tally.total()) == (0, 8 * lanes)
+  expect tally.chose(:left) + tally.chose(:right) == 8 * lanes
 }
