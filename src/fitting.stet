@@ -1,0 +1,135 @@
+// Fits one participant's settings by maximum likelihood, with and without an effect of gaze.
+import parallel
+import random
+import ./likelihood { Delay, Replay, Simulation, longest_delay, shortest_delay }
+import ./model { Settings, step_ms }
+import ./search { Axis, Point }
+import ./trial { Ratings, Trial }
+
+pub table Warning   | message: Str {
+  unsettled         | "the search didn't settle"
+  noise_at_limit    | "the noise is at the end of its range"
+  delay_at_limit    | "the delay is at the end of its range"
+  ratings_too_alike | "the ratings can't tell the drift from the discount"
+}
+
+pub data Fit { settings: Settings, delay: Delay, warnings: List<Warning> }
+
+pub data Fits { gaze: Fit, no_gaze: Fit }
+
+// With the search's widest grid around them, these stay within a `model.Noise`.
+const least_noise = 0.2
+const most_noise = 4.0
+
+// About two standard errors of each coordinate in a study of usual size.
+const rating_pull_unit = 0.125
+const gaze_pull_unit = 0.2
+const log_noise_unit = 0.08
+
+pub fn fit(trials: [Trial], simulation: Simulation) -> Fits {
+  require trials.size > 0
+
+  space = Space.of(trials, simulation.time_limit)
+  pull = Axis { start: 0.0, unit: if space.difference > 0.0 { rating_pull_unit } else { 0.0 } }
+  log_noise = Axis {
+    // With no drift, the mean decision takes 1 / noise² seconds.
+    start: (1.0 / space.seconds.sqrt()).clamp(least_noise, most_noise).ln(),
+    unit: log_noise_unit,
+    low: least_noise.ln(),
+    high: most_noise.ln(),
+  }
+
+  (no_gaze, found) =
+    space.fit([pull, Axis { start: 0.0, unit: 0.0 }, log_noise], trials, simulation)
+
+  // The gaze model includes the other, so it starts from that one's best.
+  axes = [
+    Axis { ..pull, start: found[0] },
+    Axis { start: 0.0, unit: if space.sum > 0.0 { gaze_pull_unit } else { 0.0 } },
+    Axis { ..log_noise, start: found[2] },
+  ]
+  Fits { gaze: space.fit(axes, trials, simulation).0, no_gaze }
+}
+
+// Returns each trial's log likelihood under a fit.
+pub fn Fit.score(self, trials: [Trial], simulation: Simulation) -> List<F64> {
+  parallel.filled_by(trials.size, index => {
+    replay(trials, index, @settings, simulation).log_likelihood(@delay)
+  })
+}
+
+// Returns what share of its weight a snack keeps while it isn't looked at. That has no meaning if a
+// rating didn't draw the choice to begin with.
+pub fn Fit.discount(self) -> F64? {
+  if @settings.drift <= 0.0 or @warnings.has(:ratings_too_alike) { return none }
+  @settings.unlooked_drift / @settings.drift
+}
+
+// The search doesn't move the settings themselves, which trade off against each other and depend on
+// the ratings' scale. Its coordinates are nearly independent, and of much the same size in any
+// study:
+// - the pull of a typical difference between the two ratings,
+// - the pull of gaze, which grows with their sum, and
+// - the log of the noise.
+// A pull is the evidence that a drift adds in a trial of typical length.
+type Space { difference: F64, sum: F64, seconds: F64 }
+
+fn Space.of(trials: [Trial], time_limit: Int) -> Space {
+  median_ms = trials.map(trial => trial.time).sorted()[trials.size / 2]
+  Space {
+    difference: root_mean_square(trials, ratings => ratings.left - ratings.right),
+    sum: root_mean_square(trials, ratings => ratings.left + ratings.right),
+    seconds: F64(min(median_ms, time_limit)) / 1000.0,
+  }
+}
+
+fn root_mean_square(trials: [Trial], of: fn(Ratings) -> F64) -> F64 {
+  (trials.sum(trial => of(trial.ratings).powi(2)) / F64(trials.size)).sqrt()
+}
+
+fn Space.settings(self, point: Point) -> Settings {
+  [rating_pull, gaze_pull, log_noise] = point
+  middle = if @difference > 0.0 { rating_pull / @seconds / @difference } else { 0.0 }
+  half_gap = if @sum > 0.0 { gaze_pull / @seconds / @sum } else { 0.0 }
+  Settings { drift: middle + half_gap, unlooked_drift: middle - half_gap, noise: log_noise.exp() }
+}
+
+fn Space.fit(self, axes: [Axis; 3], trials: [Trial], simulation: Simulation) -> (Fit, Point) {
+  top = search.climb(axes, point => best_delay(@settings(point), trials, simulation).1)
+  settings = @settings(top.point)
+  (delay, _) = best_delay(settings, trials, simulation)
+
+  var warnings = List<Warning>()
+  if not top.is_settled { warnings.push(:unsettled) }
+  if not (1.02 * least_noise < settings.noise < 0.98 * most_noise) {
+    warnings.push(:noise_at_limit)
+  }
+
+  if delay == shortest_delay or delay == longest_delay { warnings.push(:delay_at_limit) }
+  if @difference == 0.0 or @sum == 0.0 { warnings.push(:ratings_too_alike) }
+  (Fit { settings, delay, warnings }, top.point)
+}
+
+const delay_count = (longest_delay - shortest_delay) / step_ms + 1
+
+fn delay_at(index: Int) -> Delay { shortest_delay + index * step_ms }
+
+// Returns the delay that suits these settings best, and the trials' log likelihood with it. A delay
+// only shifts the simulated responses, so trying them all takes no more simulation.
+fn best_delay(settings: Settings, trials: [Trial], simulation: Simulation) -> (Delay, F64) {
+  scores = parallel.filled_by(trials.size, index => {
+    replayed = replay(trials, index, settings, simulation)
+    List.filled_by(delay_count, at => replayed.log_likelihood(delay_at(at)))
+  })
+
+  totals = List.filled_by(delay_count, at => scores.sum(row => row[at]))
+  best = totals.find_max_by(total => total) else panic("there's always a delay to try")
+  (delay_at(best), totals[best])
+}
+
+// Each trial has noise of its own, and gets the same noise under all settings. So a difference
+// between two scores is mostly due to the settings.
+fn replay(trials: [Trial], index: Int, settings: Settings, simulation: Simulation) -> Replay {
+  var rng = random.stream(simulation.seed, index)
+  Replay(trials[index], settings, Simulation { ..simulation, seed: rng.next() })
+}

@@ -1,0 +1,56 @@
+import ./people { Person }
+
+const quick = Simulation { blocks: 1, time_limit: 5000, seed: 1 }
+
+test "recovers the settings that made the trials" {
+  set_time_limit(120s)
+  person = each(
+    Person { discount: 0.3 },
+    Person { discount: 1.0 },
+    Person { discount: 0.1, noise: 0.6 },  // The drift outweighs the noise.
+  )
+
+  // With fewer simulations, too many likely trials are missed, and the drift and noise come out
+  // low.
+  fits = fit(person.trials(300, 1), Simulation { ..quick, blocks: 4 })
+  expect fits.gaze.warnings.is_empty()
+  expect fits.gaze.discount() is some(discount) and discount.is_near(person.discount, 0.12)
+  expect fits.gaze.settings.drift.is_near(person.drift, 0.2)
+  expect fits.gaze.settings.noise.is_near(person.noise, 0.15)
+  expect (fits.gaze.delay - person.delay).abs() <= 30
+  expect fits.no_gaze.settings.drift == fits.no_gaze.settings.unlooked_drift
+}
+
+test "the ratings' scale changes only the drift's" {
+  trials = Person { discount: 0.3 }.trials(20, 2)
+  scaled = trials.map(trial => {
+    Trial {
+      ..trial,
+      ratings: Ratings { left: 64.0 * trial.ratings.left, right: 64.0 * trial.ratings.right },
+    }
+  })
+
+  (usual, large) = (fit(trials, quick).gaze, fit(scaled, quick).gaze)
+  expect usual.settings.drift == 64.0 * large.settings.drift
+  expect (usual.discount(), usual.settings.noise) == (large.discount(), large.settings.noise)
+}
+
+test "ratings that never differ give a warning, and no discount" {
+  rating = each(0.0, 3.0)
+  trials = Person { discount: 0.3 }.trials(10, 3)
+    .map(trial => Trial { ..trial, ratings: Ratings { left: rating, right: rating } })
+  fitted = fit(trials, quick).gaze
+  expect fitted.warnings.has(:ratings_too_alike) and fitted.discount() is none
+}
+
+test "settings at the end of their range give a warning" {
+  trial = Trial {
+    ratings: Ratings { left: 1.0, right: 2.0 },
+    glances: [],
+    choice: :left,
+    time: 110,
+  }
+
+  fitted = fit([trial, Trial { ..trial, choice: :right }], quick).gaze
+  expect fitted.warnings.has(:noise_at_limit) and fitted.warnings.has(:delay_at_limit)
+}

@@ -1,0 +1,51 @@
+// Made-up participants, whose decisions follow the spec's words in plain floats. This shares no
+// code with the simulator.
+import random
+import ./simulator { Side }
+import ./trial { Glance, Ratings, Trial }
+
+// The defaults decide quickly, which keeps the tests quick.
+pub data Person { drift: F64 = 1.0, discount: F64, noise: F64 = 1.6, delay: Int = 250 }
+
+pub fn Person.trials(self, count: Size, seed: Int) -> List<Trial> {
+  var rng = random.new(seed)
+  List.filled_by(count, _ => {
+    ratings = Ratings { left: F64(rng.between(1, 7)), right: F64(rng.between(1, 7)) }
+    @decide(ratings, edit rng)
+  })
+}
+
+pub fn Person.decide(self, ratings: Ratings, edit rng: random.Rng) -> Trial {
+  var glances = List<Glance>()
+  var evidence = 0.0
+  var now = 0
+  var choice: Side? = none
+  var time = Int.max_value()
+  var side = Side.all[rng.below(2)]
+  while now < time {
+    glance = Glance { side, start: now, end: now + rng.between(100, 400) }
+    glances.push(glance)
+    pull = match side {
+      :left => ratings.left - @discount * ratings.right
+      :right => @discount * ratings.left - ratings.right
+    }
+
+    for ms in glance.start..glance.end {
+      if choice is not none { break }
+      gap_before = 1.0 - evidence.abs()
+      evidence += @drift * pull / 1000.0 + @noise * rng.normal() / F64(1000).sqrt()
+
+      // The evidence may have touched the threshold in the middle of a millisecond.
+      gap = 1.0 - evidence.abs()
+      if gap <= 0.0 or rng.chance((-2000.0 * gap_before * gap / (@noise * @noise)).exp()) {
+        choice = if evidence > 0.0 { :left } else { :right }
+        time = ms + @delay + rng.between(-50, 50) + rng.between(-50, 50)
+      }
+    }
+
+    now = glance.end
+    side = if side is :left { :right } else { :left }
+  }
+
+  Trial { ratings, glances, choice, time }
+}
