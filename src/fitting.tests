@@ -1,4 +1,5 @@
 import ./people { Person }
+import ./trial { Glance }
 
 const quick = Simulation { blocks: 1, time_limit: 5000, seed: 1 }
 
@@ -46,7 +47,7 @@ test "ratings that never differ give a warning, and no discount" {
 test "settings at the end of their range give a warning" {
   trial = Trial {
     ratings: Ratings { left: 1.0, right: 2.0 },
-    glances: [],
+    glances: [Glance { side: :left, start: 0, end: 110 }],
     choice: :left,
     time: 110,
   }

@@ -20,6 +20,10 @@ pub type Steps = Int where 0 <= it <= max_steps
 
 pub type Side = left | right
 
+pub fn Side.other(self) -> Side {
+  if self is :left { :right } else { :left }
+}
+
 // How a number of simulated decisions ended.
 pub type Tally {
   pub readonly limit: Steps,  // the time limit

@@ -13,4 +13,4 @@ pub data Trial {
   glances: List<Glance>,  // in order, and not overlapping. Between them, neither is looked at
   choice: Side?,          // none if the person was still undecided at `time`
   time: Int,
-} where time > 0
+} where time > 0, glances.size > 0

@@ -1,0 +1,61 @@
+import ./model { Settings }
+import ./people { Person }
+import ./simulator { lanes }
+import ./trial { Ratings }
+
+const simulation = Simulation { blocks: 4, time_limit: 4000, seed: 1 }
+const trials = Person { discount: 0.3 }.trials(20, 1)
+
+fn with_discount(discount: F64) -> Fit {
+  Fit {
+    settings: Settings { drift: 0.5, unlooked_drift: 0.5 * discount, noise: 1.0 },
+    delay: 300,
+    warnings: [],
+  }
+}
+
+test "without a discount there is no sway at all" (seed: u64) {
+  sway = estimate(with_discount(1.0), trials[..3], Simulation { ..simulation, seed })
+  expect sway.favored == sway.even and sway.points() == 0.0
+}
+
+test "the sway grows with the discount, and turns around with it" {
+  points =
+    [0.0, 0.5, 1.5].map(discount => estimate(with_discount(discount), trials, simulation).points())
+  expect points[0] > points[1] > 3.0 and points[2] < -3.0
+}
+
+// Glances this brief blend into a steady drift, whose chance of each choice is known exactly.
+test "matches the exact chances for rapid glances" {
+  glances = [Glance { side: :left, start: 0, end: 2 }, Glance { side: :right, start: 2, end: 500 }]
+  trial = Trial { ratings: Ratings { left: 2.0, right: 2.0 }, glances, choice: :left, time: 500 }
+  sway =
+    estimate(with_discount(0.2), [trial], Simulation { blocks: 100, time_limit: 9000, seed: 1 })
+
+  drift = 0.75 * 0.5 * (2.0 - 0.2 * 2.0) + 0.25 * 0.5 * (0.2 * 2.0 - 2.0)
+  expect sway.even.chance().is_near(0.5, 0.012)
+  expect sway.favored.chance().is_near(1.0 / (1.0 + (-2.0 * drift).exp()), 0.012)
+}
+
+test "decisions that run out of time are undecided, and don't add to the chance" {
+  sway = estimate(with_discount(0.3), trials, Simulation { ..simulation, time_limit: 500 })
+  for outcomes in [sway.even, sway.favored] {
+    expect outcomes.total() == 20 * 4 * lanes
+    expect outcomes.undecided > outcomes.total() / 2 and outcomes.chance() < 0.25
+  }
+}
+
+test "a time limit that's no longer than the delay leaves every decision undecided" {
+  sway = estimate(with_discount(0.3), trials, Simulation { ..simulation, time_limit: each(1, 300) })
+  expect sway.favored == Outcomes { undecided: 20 * 4 * lanes } and sway.points() == 0.0
+}
+
+test "fixations on one snack make one glance, and the last glance is a last resort" {
+  glances = [
+    Glance { side: :left, start: 0, end: 100 },
+    Glance { side: :left, start: 130, end: 300 },
+    Glance { side: :right, start: 300, end: 350 },
+  ]
+  expect glance_lengths([Trial { ..trials[0], glances }]) == [270]
+  expect glance_lengths([Trial { ..trials[0], glances: glances[2..] }]) == [50]
+}
