@@ -1,0 +1,41 @@
+const trial_header = "participant,trial,left_rating,right_rating,choice,rt_ms\n"
+const id = TrialId { participant: "ann", trial: "1" }
+
+test "reads trials, whatever the columns' order, case and separator" {
+  text = "\u{feff}RT_ms,note,choice, Trial,participant,left_rating,right_rating\r\n"
+    + "812.6,\"x\",Left, 1 ,ann,-2.5,7\r\n\r\n,,,,,,\r\n900,,none,2,ann,1,1\r\n"
+  rows = read_trials(text.replace(",", each(",", ";", "\t")))
+  expect rows.size == 2
+  expect rows[0] == TrialRow {
+    id,
+    line: 2,
+    left_rating: -2.5,
+    right_rating: 7.0,
+    response: :chose(:left),
+    time: 813,
+  }
+
+  expect (rows[1].line, rows[1].response) == (5, :undecided)
+}
+
+test "a cell that makes no sense keeps its row" {
+  cell = each("", "NA", "nan", "inf", "1e300", "3 4")
+  expect read_trials("{trial_header}ann,1,{cell},{cell},{cell},{cell}\n")
+    == [TrialRow { id, line: 2, left_rating: none, right_rating: none, response: none, time: none }]
+}
+
+test "reads glances" {
+  rows = read_glances(
+    "participant,trial,side,start_ms,end_ms\nann,1,right,-20,300\nann,1,,1,2\nann,1,neither,1,2\nann,1,up,1,2"
+  )
+  expect rows[0] == GlanceRow { id, line: 2, place: :snack(:right), start: -20, end: 300 }
+  expect rows[1..].map(row => row.place) == [:neither, :neither, none]
+}
+
+test "refuses a file whose rows can't all be told apart" {
+  expect read_trials("") fails Damage.missing_column("participant")
+  expect read_glances(trial_header) fails Damage.missing_column("side")
+  expect read_trials("{trial_header}ann,,1,2,left,500\n") fails Damage.unnamed_row(2)
+  expect read_trials("{trial_header}ann,1,2,left,500\n") fails csv.ParseError { line: 2, .. }
+  expect read_trials("Trial,{trial_header}") fails csv.ParseError { kind: :duplicate_column, .. }
+}
