@@ -1,5 +1,5 @@
 import ./people { Person }
-import ./trial { Glance }
+import ./trial { Glance, TrialId }
 
 const quick = Simulation { blocks: 1, time_limit: 5000, seed: 1 }
 
@@ -46,6 +46,7 @@ test "ratings that never differ give a warning, and no discount" {
 
 test "settings at the end of their range give a warning" {
   trial = Trial {
+    id: TrialId { participant: "ann", trial: "1" },
     ratings: Ratings { left: 1.0, right: 2.0 },
     glances: [Glance { side: :left, start: 0, end: 110 }],
     choice: :left,

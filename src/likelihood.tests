@@ -1,12 +1,13 @@
 import math { pi }
-import ./trial { Glance, Ratings }
+import ./trial { Glance, Ratings, TrialId }
 
 const settings = Settings { drift: 0.3, unlooked_drift: 0.1, noise: 1.0 }
 const simulation = Simulation { blocks: 4, time_limit: 1500, seed: 1 }
 
 fn staring_left(choice: Side?, time: Int) -> Trial {
   glances = [Glance { side: :left, start: 0, end: 100_000 }]
-  Trial { ratings: Ratings { left: 3.0, right: 4.0 }, glances, choice, time }
+  id = TrialId { participant: "ann", trial: "1" }
+  Trial { id, ratings: Ratings { left: 3.0, right: 4.0 }, glances, choice, time }
 }
 
 fn likelihood_of(trial: Trial, delay: Delay) -> F64 {

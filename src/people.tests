@@ -2,20 +2,26 @@
 // code with the simulator.
 import random
 import ./simulator { Side }
-import ./trial { Glance, Ratings, Trial }
+import ./trial { Glance, Ratings, Trial, TrialId }
 
 // The defaults decide quickly, which keeps the tests quick.
-pub data Person { drift: F64 = 1.0, discount: F64, noise: F64 = 1.6, delay: Int = 250 }
+pub data Person {
+  name: Text = "ann",
+  drift: F64 = 1.0,
+  discount: F64,
+  noise: F64 = 1.6,
+  delay: Int = 250,
+}
 
 pub fn Person.trials(self, count: Size, seed: Int) -> List<Trial> {
   var rng = random.new(seed)
-  List.filled_by(count, _ => {
+  List.filled_by(count, index => {
     ratings = Ratings { left: F64(rng.between(1, 7)), right: F64(rng.between(1, 7)) }
-    @decide(ratings, edit rng)
+    @decide(TrialId { participant: @name, trial: "{index + 1}" }, ratings, edit rng)
   })
 }
 
-pub fn Person.decide(self, ratings: Ratings, edit rng: random.Rng) -> Trial {
+fn Person.decide(self, id: TrialId, ratings: Ratings, edit rng: random.Rng) -> Trial {
   var glances = List<Glance>()
   var evidence = 0.0
   var now = 0
@@ -47,5 +53,5 @@ pub fn Person.decide(self, ratings: Ratings, edit rng: random.Rng) -> Trial {
     side = if side is :left { :right } else { :left }
   }
 
-  Trial { ratings, glances, choice, time }
+  Trial { id, ratings, glances, choice, time }
 }

@@ -28,7 +28,7 @@ test "the sway grows with the discount, and turns around with it" {
 // Glances this brief blend into a steady drift, whose chance of each choice is known exactly.
 test "matches the exact chances for rapid glances" {
   glances = [Glance { side: :left, start: 0, end: 2 }, Glance { side: :right, start: 2, end: 500 }]
-  trial = Trial { ratings: Ratings { left: 2.0, right: 2.0 }, glances, choice: :left, time: 500 }
+  trial = Trial { ..trials[0], ratings: Ratings { left: 2.0, right: 2.0 }, glances }
   sway =
     estimate(with_discount(0.2), [trial], Simulation { blocks: 100, time_limit: 9000, seed: 1 })
 

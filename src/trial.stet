@@ -11,6 +11,7 @@ pub data Ratings { left: Rating, right: Rating }
 pub data Glance { side: Side, start: Int, end: Int } where 0 <= start < end
 
 pub data Trial {
+  id: TrialId,
   ratings: Ratings,
   glances: List<Glance>,  // in order, and not overlapping. Between them, neither is looked at
   choice: Side?,          // none if the person was still undecided at `time`

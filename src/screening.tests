@@ -1,0 +1,58 @@
+import ./sheets
+
+const id = TrialId { participant: "ann", trial: "1" }
+
+// Screens one trial, given what follows the participant and the trial in each of its rows.
+fn verdict(trial_rows: [Str], glance_rows: [Str]) -> Screened {
+  trials = "participant,trial,left_rating,right_rating,choice,rt_ms\n"
+    + trial_rows.map(row => "ann,1,{row}\n").join("")
+  glances =
+    "participant,trial,side,start_ms,end_ms\n" + glance_rows.map(row => "ann,1,{row}\n").join("")
+  verdicts = screen(sheets.read_trials(trials), sheets.read_glances(glances))
+  expect verdicts.keys() == [id]
+  verdicts.values()[0]
+}
+
+fn exclusion(trial_rows: [Str], glance_rows: [Str]) -> (Reason, Int)? {
+  :excluded(found) = verdict(trial_rows, glance_rows) else return none
+  (found.reason, found.line)
+}
+
+test exclusion {
+  ["1,2,left,900"], ["left,0,300"]                        => none
+  ["1,2,none,900"], ["left,0,300"]                        => none
+  ["1,2,left,100"], ["left,0,300", "neither,x,"]          => none
+  [], ["left,0,300", "right,300,400"]                     => (:no_trial_row, 2)
+  ["1,2,left,900", "1,2,left,900"], ["left,0,300"]        => (:repeated, 3)
+  ["1,2,left,900", ",,,", "1,2,left,900"], ["left,0,300"] => (:repeated, 4)
+  ["NA,2,left,900"], ["left,0,300"]                       => (:bad_rating, 2)
+  ["1,,left,900"], ["left,0,300"]                         => (:bad_rating, 2)
+  ["1,2,,900"], ["left,0,300"]                            => (:bad_choice, 2)
+  ["1,2,none,"], ["left,0,300"]                           => (:bad_response_time, 2)
+  ["1,2,left,99"], ["left,0,300"]                         => (:too_fast, 2)
+  ["1,2,left,1.35"], ["left,0,0.9"]                       => (:too_fast, 2)
+  ["1,2,left,900"], ["left,0,300", "up,300,400"]          => (:bad_glance, 3)
+  ["1,2,left,900"], ["left,300,299"]                      => (:bad_glance, 2)
+  ["1,2,left,900"], ["left,0,"]                           => (:bad_glance, 2)
+  ["1,2,left,900"], ["right,299,400", "left,0,300"]       => (:overlapping_glances, 2)
+  ["1,2,left,900"], ["left,0,300", "left,0,300"]          => (:overlapping_glances, 3)
+  ["1,2,left,900"], []                                    => (:no_glances, 2)
+  ["1,2,left,900"], ["neither,0,900", "left,900,950", "left,5,5", "right,-9,0"] => (:no_glances, 2)
+}
+
+test "glances are put in order, and cut to the trial" {
+  glances = [
+    Glance { side: :left, start: 0, end: 300 },
+    Glance { side: :right, start: 300, end: 900 },
+  ]
+  trial = Trial {
+    id,
+    ratings: Ratings { left: 1.0, right: 2.0 },
+    glances,
+    choice: :right,
+    time: 900,
+  }
+
+  expect verdict(["1,2,right,900"], ["right,300,1200", "left,1100,1300", "left,-50,300"])
+    == :usable(trial, 2)
+}
