@@ -55,3 +55,19 @@ fn Person.decide(self, id: TrialId, ratings: Ratings, edit rng: random.Rng) -> T
 
   Trial { id, ratings, glances, choice, time }
 }
+
+// Returns the trials file and the glances file for these trials.
+pub fn files(trials: [Trial]) -> (Text, Text) {
+  var trial_file = "participant,trial,left_rating,right_rating,choice,rt_ms\n"
+  var glance_file = "participant,trial,side,start_ms,end_ms\n"
+  for trial in trials {
+    id = "{trial.id.participant},{trial.id.trial}"
+    choice = if trial.choice is some(side) { side.name } else { "none" }
+    trial_file.add("{id},{trial.ratings.left},{trial.ratings.right},{choice},{trial.time}\n")
+    for glance in trial.glances {
+      glance_file.add("{id},{glance.side.name},{glance.start},{glance.end}\n")
+    }
+  }
+
+  (trial_file, glance_file)
+}

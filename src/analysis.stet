@@ -1,0 +1,78 @@
+// Fits both models to each participant's fitted trials, and compares them on the held-out ones.
+import parallel
+import ./fitting { Fits }
+import ./likelihood { Simulation }
+import ./statistics { Estimate }
+import ./study { Study }
+import ./sway { Sway }
+import ./trial { Trial, TrialId }
+
+// A held-out trial's log likelihood under each model.
+pub data Score { id: TrialId, gaze: F64, no_gaze: F64 }
+
+pub data Finding { participant: Text, fitted: Size, fits: Fits, scores: List<Score>, sway: Sway }
+
+// A held-out trial is scored once where a fitted one is scored hundreds of times, so it can have
+// many more simulations.
+const scoring_effort = 16
+
+pub fn analyze(recorded: Study, simulation: Simulation) -> List<Finding> {
+  parallel.map(recorded.participants, participant => {
+    seed = study.participant_seed(participant, simulation.seed)
+    analyze_participant(recorded, participant, Simulation { ..simulation, seed })
+  })
+}
+
+fn analyze_participant(recorded: Study, participant: Str, simulation: Simulation) -> Finding {
+  fitted = recorded.trials(participant, :fitted)
+  fits = fitting.fit(fitted, simulation)
+  scores = compare(fits, recorded.trials(participant, :held_out), simulation)
+  Finding {
+    participant,
+    fitted: fitted.size,
+    fits,
+    scores,
+    sway: sway.estimate(fits.gaze, fitted, simulation),
+  }
+}
+
+fn compare(fits: Fits, held_out: [Trial], simulation: Simulation) -> List<Score> {
+  thorough = Simulation { ..simulation, blocks: simulation.blocks * scoring_effort }
+  gaze = fits.gaze.score(held_out, thorough)
+  no_gaze = fits.no_gaze.score(held_out, thorough)
+  List.filled_by(held_out.size, at => Score {
+    id: held_out[at].id,
+    gaze: gaze[at],
+    no_gaze: no_gaze[at],
+  })
+}
+
+// Returns how much log likelihood the gaze model gains over the other, for each held-out trial.
+pub fn Finding.gain(self) -> Estimate {
+  statistics.estimate_mean(@scores.map(score => score.gaze - score.no_gaze))
+}
+
+// The group's means. Each participant counts once, however many trials they have.
+pub data Summary { sway: Estimate, gain: Estimate }
+
+pub fn summarize(findings: [Finding]) -> Summary {
+  require findings.size > 0
+
+  Summary {
+    sway: statistics.estimate_mean(findings.map(finding => finding.sway.points())),
+    // Without a group to vary, the interval is over the one participant's trials.
+    gain: if findings is [only] {
+      only.gain()
+    } else {
+      statistics.estimate_mean(findings.map(finding => finding.gain().mean))
+    },
+  }
+}
+
+pub type Winner = gaze | no_gaze | unclear
+
+// A model wins only if the gain's whole interval is on its side.
+pub fn winner(gain: Estimate) -> Winner {
+  range = gain.interval else return :unclear
+  if range.low > 0.0 { :gaze } else if range.high < 0.0 { :no_gaze } else { :unclear }
+}

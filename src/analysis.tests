@@ -1,0 +1,58 @@
+import ./people { Person }
+import ./sheets
+import ./statistics { Interval }
+import ./study { Design }
+
+const quick = Simulation { blocks: 1, time_limit: 3000, seed: 1 }
+
+fn study_of(trials: [Trial]) -> Study {
+  (trial_file, glance_file) = people.files(trials)
+  design = Design { held_out_percent: 50, min_trials: 2, seed: 1 }
+  Study(sheets.read_trials(trial_file), sheets.read_glances(glance_file), design)
+}
+
+test "the gaze model wins only for someone whom gaze sways" {
+  trials = Person { name: "swayed", discount: 0.1 }.trials(160, 1)
+    + Person { name: "unmoved", discount: 1.0 }.trials(160, 2)
+  [swayed, unmoved] = analyze(study_of(trials), quick) else panic("there are two participants")
+  expect winner(swayed.gain()) == :gaze and swayed.sway.points() > 8.0
+  expect winner(unmoved.gain()) != :gaze and unmoved.sway.points().abs() < 4.0
+}
+
+test "held-out trials are the ones that are scored, and have no say in the fit or the sway" {
+  trials = Person { discount: 0.3 }.trials(16, 1)
+  recorded = study_of(trials)
+  held_out = recorded.trials("ann", :held_out).map(trial => trial.id)
+
+  others = Person { discount: 1.5, noise: 0.9 }.trials(16, 2)
+  swapped =
+    List.filled_by(16, at => if held_out.has(trials[at].id) { others[at] } else { trials[at] })
+  (before, after) = (analyze(recorded, quick)[0], analyze(study_of(swapped), quick)[0])
+  expect (before.fits, before.sway) == (after.fits, after.sway)
+  expect before.scores != after.scores
+  expect before.scores.map(score => score.id) == held_out and held_out.size == 8
+}
+
+test "a participant's results don't depend on the rows' order, or on other participants" {
+  ann = Person { discount: 0.3 }.trials(10, 1)
+  both = (ann + Person { name: "al", discount: 0.5 }.trials(6, 2)).reversed()
+  expect analyze(study_of(both), quick)[1] == analyze(study_of(ann), quick)[0]
+}
+
+test "in the group's means, each participant counts once" {
+  trials =
+    Person { discount: 0.3 }.trials(12, 1) + Person { name: "bo", discount: 0.5 }.trials(4, 2)
+  findings = analyze(study_of(trials), quick)
+  summary = summarize(findings)
+  expect summary.gain.mean == (findings[0].gain().mean + findings[1].gain().mean) / 2.0
+  expect summary.sway.mean == (findings[0].sway.points() + findings[1].sway.points()) / 2.0
+  expect summarize(findings[..1]).gain == findings[0].gain()
+}
+
+test winner {
+  Estimate { mean: 0.2, interval: Interval { low: 0.1, high: 0.3 } }    => :gaze
+  Estimate { mean: -0.2, interval: Interval { low: -0.3, high: -0.1 } } => :no_gaze
+  Estimate { mean: 0.2, interval: Interval { low: -0.1, high: 0.5 } }   => :unclear
+  Estimate { mean: 0.0, interval: Interval { low: 0.0, high: 0.0 } }    => :unclear
+  Estimate { mean: 9.0, interval: none }                                => :unclear
+}
