@@ -13,7 +13,7 @@ import ./tables
 data Options {
   trials: cli.File,  // CSV: participant, trial, left_rating, right_rating, choice, rt_ms
   glances: cli.File,  // CSV: participant, trial, side, start_ms, end_ms
-  out: cli.File,  // the folder for listing.csv
+  out: cli.File,  // the folder for listing.csv and fits.csv
   simulations: Simulations = 4096,  // decisions to simulate for each trial
   time_limit: Limit = 20s,  // when a decision counts as undecided
   hold_out: HeldOutPercent = 25,  // the share of each participant's trials to compare on
@@ -27,6 +27,9 @@ Options is cli.Cli {
 
 type Simulations = u32 where it > 0, "must be at least 1"
 type Limit = Duration where 1 <= it.ms() <= longest_time_limit, "must be from 1ms to 5m"
+
+const listing_name = "listing.csv"
+const fits_name = "fits.csv"
 
 // Each holds the message for the user.
 type Failure = nobody_fitted(Text) | refused(Text) | write_failed(Text)
@@ -54,10 +57,13 @@ fn run(options: Options) {
 
   recorded = Study(trial_rows, glance_rows, design)
   findings = analysis.analyze(recorded, simulation)
-  save(folder, tables.listing(recorded, findings)) catch e { fail Failure.write_failed("{e}") }
+  save(folder, tables.listing(recorded, findings), tables.fits(findings)) catch e {
+    fail Failure.write_failed("{e}")
+  }
+
   if findings.is_empty() {
     fail Failure.nobody_fitted(
-      "no participant has {options.min_trials} usable trials. See listing.csv"
+      "no participant has {options.min_trials} usable trials. See {listing_name}"
     )
   }
 }
@@ -71,13 +77,21 @@ fn read<Rows: Owned, E: Shown>(path: Path, name: Str, parse: fn(Str) -> Rows fai
 fn prepare(folder: Path, inputs: [Path]) {
   io.make_folders(folder)
   for input in inputs {
-    if io.is_same_file("{folder}/listing.csv", input) {
-      fail Failure.refused("listing.csv in the --out folder is an input, and would be overwritten")
+    for name in [listing_name, fits_name] {
+      if io.is_same_file("{folder}/{name}", input) {
+        fail Failure.refused("{name} in the --out folder is an input, and would be overwritten")
+      }
     }
   }
 }
 
-fn save(folder: Path, listing: Str) { io.save("{folder}/listing.csv", listing) }
+// The old fits go first, so that a run that's stopped can't leave them beside the new listing.
+fn save(folder: Path, listing: Str, fits: Str) {
+  _lock = io.lock("{folder}/")
+  io.remove("{folder}/{fits_name}")
+  io.save("{folder}/{listing_name}", listing)
+  io.save("{folder}/{fits_name}", fits)
+}
 
 fn main() -> u8 {
   options = cli.read<Options>("sway") catch e { return cli.report(e) }

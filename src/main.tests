@@ -1,6 +1,6 @@
 // These tests run the real main on a simulated machine.
 import csv
-import server/scenarios { CommandResult, read_file, run_command, write_file }
+import server/scenarios { CommandResult, check_concurrent, read_file, run_command, write_file }
 
 const trials = """
   participant,trial,left_rating,right_rating,choice,rt_ms
@@ -69,6 +69,7 @@ test "with nobody to fit, the trials are still listed" with scenarios {
     expect result.exit_code == 1
     expect result.stderr == "sway: no participant has 20 usable trials. See listing.csv\n"
     expect saved_rows("listing.csv")[1..].map(row => row[2]) == List.filled(7, "excluded")
+    expect saved_rows("fits.csv").size == 1
   })
 }
 
@@ -100,7 +101,7 @@ test "an option that's out of range is refused" with scenarios {
 }
 
 test "a recording is never overwritten" with scenarios {
-  name = "listing.csv"
+  name = each("listing.csv", "fits.csv")
   (arguments, contents) = each(("{name} g.csv", trials), ("t.csv {name}", glances))
   with_recordings(() => {
     write_file(name, contents)
@@ -113,5 +114,21 @@ test "a recording is never overwritten" with scenarios {
 test "a folder that can't be made is reported" with scenarios {
   with_recordings(() => {
     expect run_command("t.csv g.csv -o t.csv/out {quick}").exit_code == 3
+  })
+}
+
+test "two runs at once leave the files of one of them" with scenarios {
+  with_recordings(() => {
+    check_concurrent("t.csv g.csv -o out {quick}", "t.csv g.csv -o out --min-trials 20")
+  })
+}
+
+test "whatever fails, fits.csv is never beside another run's listing" with scenarios {
+  with_recordings(() => {
+    expect run_command("t.csv g.csv -o out {quick}").exit_code == 0
+    simulate(() => { _ = run_command("t.csv g.csv -o out --min-trials 20") })
+
+    is_old_listing = saved_rows("listing.csv")[1][2] == "fitted"
+    if read_file("out/fits.csv") is some(fits) { expect fits.contains("ann") == is_old_listing }
   })
 }

@@ -2,7 +2,9 @@
 import csv
 import printf
 import ./analysis { Finding, Score }
+import ./fitting { Fits }
 import ./study { Status, Study }
+import ./sway { Sway }
 import ./trial { TrialId }
 
 pub fn listing(recorded: Study, findings: [Finding]) -> Text {
@@ -25,6 +27,69 @@ fn listing_row(id: TrialId, status: Status, score: Score?) -> List<Text> {
   }
 
   [id.participant, id.trial, word, reason, file, line, number(score?.gaze), number(score?.no_gaze)]
+}
+
+type FitColumn =
+  | participant
+  | fitted
+  | held_out
+  | drift
+  | unlooked_drift
+  | discount
+  | noise
+  | delay_ms
+  | no_gaze_drift
+  | no_gaze_noise
+  | no_gaze_delay_ms
+  | gain
+  | gain_low
+  | gain_high
+  | better_model
+  | sway_points
+  | even_chosen
+  | even_passed_over
+  | even_undecided
+  | favored_chosen
+  | favored_passed_over
+  | favored_undecided
+  | warnings
+
+pub fn fits(findings: [Finding]) -> Text {
+  header = FitColumn.all.map(column => column.name).join(",")
+  to_csv(header, findings.map(finding => FitColumn.all.map(column => fit_cell(finding, column))))
+}
+
+fn fit_cell(finding: Finding, column: FitColumn) -> Text {
+  Fits { gaze, no_gaze } = finding.fits
+  Sway { even, favored } = finding.sway
+  match column {
+    :participant => finding.participant
+    :fitted => "{finding.fitted}"
+    :held_out => "{finding.scores.size}"
+    :drift => number(gaze.settings.drift)
+    :unlooked_drift => number(gaze.settings.unlooked_drift)
+    :discount => number(gaze.discount())
+    :noise => number(gaze.settings.noise)
+    :delay_ms => "{gaze.delay}"
+    :no_gaze_drift => number(no_gaze.settings.drift)
+    :no_gaze_noise => number(no_gaze.settings.noise)
+    :no_gaze_delay_ms => "{no_gaze.delay}"
+    :gain => number(finding.gain().mean)
+    :gain_low => number(finding.gain().interval?.low)
+    :gain_high => number(finding.gain().interval?.high)
+    :better_model => analysis.winner(finding.gain()).name
+    :sway_points => number(finding.sway.points())
+    :even_chosen => "{even.chosen}"
+    :even_passed_over => "{even.passed_over}"
+    :even_undecided => "{even.undecided}"
+    :favored_chosen => "{favored.chosen}"
+    :favored_passed_over => "{favored.passed_over}"
+    :favored_undecided => "{favored.undecided}"
+    :warnings => (
+      gaze.warnings.map(warning => "{warning.name}")
+        + no_gaze.warnings.map(warning => "no_gaze_{warning.name}")
+    ).join(" ")
+  }
 }
 
 // Six significant digits suit any scale of ratings, and are more than a simulation can vouch for.
