@@ -4,6 +4,7 @@ import io
 import system
 import ./analysis
 import ./likelihood { Simulation, longest_time_limit }
+import ./report
 import ./sheets
 import ./simulator { lanes }
 import ./study { Design, HeldOutPercent, MinTrials, Study }
@@ -59,6 +60,10 @@ fn run(options: Options) {
   findings = analysis.analyze(recorded, simulation)
   save(folder, tables.listing(recorded, findings), tables.fits(findings)) catch e {
     fail Failure.write_failed("{e}")
+  }
+
+  io.write_stdout(report.text(recorded, findings, options.time_limit)) catch e {
+    fail Failure.write_failed("the report is incomplete: {e}")
   }
 
   if findings.is_empty() {

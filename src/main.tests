@@ -132,3 +132,15 @@ test "whatever fails, fits.csv is never beside another run's listing" with scena
     if read_file("out/fits.csv") is some(fits) { expect fits.contains("ann") == is_old_listing }
   })
 }
+
+test "the report accounts for every trial" with scenarios {
+  with_recordings(() => {
+    expect run_command("t.csv g.csv -o out {quick}").stdout.lines()[..5] == [
+      "Trials: 7 recorded, 3 fitted, 1 held out, 3 excluded",
+      "  1 because it has glances, but no row in the trials file",
+      "  1 because it has more than one row in the trials file",
+      "  1 because the participant has too few usable trials",
+      "",
+    ]
+  })
+}

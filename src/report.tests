@@ -1,0 +1,59 @@
+import ./analysis { Score }
+import ./fitting { Fit, Fits }
+import ./model { Settings }
+import ./sway { Outcomes, Sway }
+import ./trial { TrialId }
+
+fn finding(participant: Str, drift: F64, chosen: Int, gain: F64) -> Finding {
+  fit = Fit {
+    settings: Settings { drift, unlooked_drift: 0.1, noise: 0.7 },
+    delay: 300,
+    warnings: [],
+  }
+
+  id = TrialId { participant, trial: "1" }
+  Finding {
+    participant,
+    fitted: 9,
+    fits: Fits { gaze: fit, no_gaze: Fit { ..fit, delay: 100, warnings: [:delay_at_limit] } },
+    scores: List.filled(2, Score { id, gaze: gain - 1.0, no_gaze: -1.0 }),
+    sway: Sway {
+      even: Outcomes { chosen: 450, passed_over: 450, undecided: 100 },
+      favored: Outcomes { chosen, passed_over: 950 - chosen, undecided: 50 },
+    },
+  }
+}
+
+const findings = [finding("ann", 0.4, 600, 0.25), finding("bo", -0.25, 580, -0.125)]
+
+test "the table has a row for each participant" {
+  expect participant_table(findings).lines() == [
+    "participant  drift  discount  noise  delay ms  sway    gain  better model",
+    "ann            0.4      0.25   0.70       300  15.0   0.250  gaze",
+    "bo           -0.25         -   0.70       300  13.0  -0.125  no gaze",
+  ]
+}
+
+test "a warning names its participant and its model" {
+  expect warnings(findings[..1])
+    == "Warning: in ann's no-gaze fit, the delay is at the end of its range.\n"
+}
+
+test "the conclusions give the group's means, and count the undecided" {
+  expect conclusions(findings, 3s).lines() == [
+    "Sway: 14.0 (95% interval 1.3 to 26.7)",
+    "  That's the percentage points added to a snack's chance of being chosen when it",
+    "  gets three quarters of the looking, and not half. Of 4,000 simulated",
+    "  decisions, 300 reached the time limit of 3s and were undecided.",
+    "",
+    "Gain: 0.063 (95% interval -2.320 to 2.445)",
+    "  That's the log likelihood that gaze adds for each held-out trial.",
+    "  On those trials, neither model clearly predicts better.",
+  ]
+}
+
+test "one participant gets a verdict, but no interval for the sway" {
+  expect conclusions(findings[..1], 3s).starts_with("Sway: 15.0\n")
+  expect conclusions(findings[..1], 3s).ends_with("the gaze model predicts better.\n")
+  expect conclusions(findings[1..], 3s).ends_with("the model without gaze predicts better.\n")
+}
