@@ -1,0 +1,75 @@
+"""Makes up a study from known settings, with no code in common with the program.
+
+To write one: python3 test/made_up_study.py FOLDER PARTICIPANTS TRIALS DISCOUNT
+"""
+import math
+import os
+import random
+import sys
+
+DRIFT, NOISE, DELAY_MS = 0.25, 0.65, 350  # close to what Krajbich, Armel and Rangel found
+STEP_MS = 5
+
+
+def glances_forever(rng, favored=None):
+    """Yields (side, start, end). With `favored`, that side gets three quarters of the looking."""
+    side, now = rng.choice(["left", "right"]), 0
+    while True:
+        length = rng.lognormvariate(math.log(450), 0.5)
+        if favored:
+            length *= 1.5 if side == favored else 0.5
+        end = now + STEP_MS * math.ceil(length / STEP_MS)
+        yield side, now, end
+        side, now = "right" if side == "left" else "left", end
+
+
+def decide(rng, left, right, discount, favored=None):
+    """Returns the choice, the response time and the glances."""
+    gaze, glances, evidence = glances_forever(rng, favored), [], 0.0
+    spread = NOISE * math.sqrt(STEP_MS / 1000)
+    for side, start, end in gaze:
+        glances.append((side, start, end))
+        value = left - discount * right if side == "left" else discount * left - right
+        for now in range(start, end, STEP_MS):
+            before = 1 - abs(evidence)
+            evidence += rng.gauss(DRIFT * value * STEP_MS / 1000, spread)
+            after = 1 - abs(evidence)
+
+            # The evidence may have touched the threshold in the middle of the step.
+            if after <= 0 or rng.random() < math.exp(-2 * before * after / spread**2):
+                time = round(now + STEP_MS / 2 + DELAY_MS + rng.triangular(-100, 100))
+                while glances[-1][2] < time:
+                    glances.append(next(gaze))
+                return "left" if evidence > 0 else "right", time, glances
+
+
+def ratings(rng):
+    return rng.randint(1, 8), rng.randint(1, 8)
+
+
+def true_sway(discount, decisions):
+    """Returns the percentage points that three quarters of the looking adds."""
+    rng = random.Random(0)
+    wins = sum(decide(rng, *ratings(rng), discount, "left")[0] == "left" for _ in range(decisions))
+    return 100 * wins / decisions - 50
+
+
+def write(folder, participants, trials, discount):
+    """Writes trials.csv and glances.csv. The camera loses about one trial in fifty."""
+    rng = random.Random(1)
+    os.makedirs(folder, exist_ok=True)
+    with open(f"{folder}/trials.csv", "w") as rows, open(f"{folder}/glances.csv", "w") as looks:
+        print("participant,trial,left_rating,right_rating,choice,rt_ms", file=rows)
+        print("participant,trial,side,start_ms,end_ms", file=looks)
+        for person in range(1, participants + 1):
+            for trial in range(1, trials + 1):
+                left, right = ratings(rng)
+                choice, time, glances = decide(rng, left, right, discount)
+                print(f"p{person:02},{trial},{left},{right},{choice},{time}", file=rows)
+                if rng.random() >= 0.02:
+                    for side, start, end in glances:
+                        print(f"p{person:02},{trial},{side},{start},{min(end, time)}", file=looks)
+
+
+if __name__ == "__main__":
+    write(sys.argv[1], int(sys.argv[2]), int(sys.argv[3]), float(sys.argv[4]))

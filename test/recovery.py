@@ -1,0 +1,76 @@
+#!/usr/bin/env python3
+"""Runs the built program on made-up studies of a real one's size, and checks that it finds the truth.
+
+This takes about 15 seconds with an optimized build. A development build has no vector code, and is
+some thirty times slower.
+"""
+import csv
+import os
+import statistics
+import subprocess
+import sys
+
+sys.dont_write_bytecode = True
+import made_up_study as truth
+
+
+def read(path):
+    with open(path) as file:
+        return list(csv.DictReader(file))
+
+
+def run(study, out, *options, cores=None):
+    """Returns the report, the listing and the fits."""
+    command = [os.environ["PROGRAM"], f"{study}/trials.csv", f"{study}/glances.csv", "--out", out]
+    pin = (lambda: os.sched_setaffinity(0, cores)) if cores else None
+    report = subprocess.check_output(command + list(options), text=True, preexec_fn=pin)
+    return report, read(f"{out}/listing.csv"), read(f"{out}/fits.csv")
+
+
+def expect_mean(fits, column, expected, tolerance):
+    found = statistics.mean(float(row[column]) for row in fits)
+    assert abs(found - expected) <= tolerance, f"{column} is {found}, and should be {expected}"
+
+
+def expect_settings(fits, discount):
+    """The tolerances are about three standard errors for the smallest study here."""
+    expect_mean(fits, "drift", truth.DRIFT, 0.025)
+    expect_mean(fits, "discount", discount, 0.07)
+    expect_mean(fits, "noise", truth.NOISE, 0.035)
+    expect_mean(fits, "delay_ms", truth.DELAY_MS, 40)
+
+
+def ids(rows):
+    return [(row["participant"], row["trial"]) for row in rows]
+
+
+# Krajbich, Armel and Rangel had 39 participants, with 100 trials each.
+truth.write("swayed", 40, 100, 0.3)
+report, listing, fits = run("swayed", "swayed-out")
+assert ids(listing) == ids(read("swayed/trials.csv"))
+assert all((row["status"] == "held_out") == (row["gaze_log_likelihood"] != "") for row in listing)
+assert "the gaze model predicts better" in report, report
+expect_settings(fits, 0.3)
+expect_mean(fits, "sway_points", truth.true_sway(0.3, 20_000), 2.0)
+
+# Gaze does nothing here, and nothing should be found.
+truth.write("unmoved", 12, 200, 1.0)
+report, listing, fits = run("unmoved", "unmoved-out")
+assert "the gaze model predicts better" not in report, report
+expect_settings(fits, 1.0)
+expect_mean(fits, "sway_points", 0.0, 2.0)
+
+# A limit that cuts off about a third of the trials doesn't bend the settings.
+report, listing, fits = run("unmoved", "hurried-out", "--time-limit", "2s")
+expect_settings(fits, 1.0)
+for row in fits:
+    counts = [int(row[f"even_{ending}"]) for ending in ("chosen", "passed_over", "undecided")]
+    assert sum(counts) == int(row["fitted"]) * 4096 and counts[2] > sum(counts) / 5, row
+
+# One core gives the same results as all of them, and another seed holds out other trials.
+truth.write("small", 2, 40, 0.3)
+usual = run("small", "small-out")
+if hasattr(os, "sched_setaffinity"):
+    assert run("small", "small-out", cores={min(os.sched_getaffinity(0))}) == usual
+reseeded = run("small", "small-out", "--seed", "2")
+assert [row["status"] for row in reseeded[1]] != [row["status"] for row in usual[1]]
