@@ -45,8 +45,8 @@ fn Settings.threshold(self) -> Threshold {
   Threshold(units)
 }
 
-// Returns the drift in each step. What's lost in rounding one is carried to the next, so that a
-// faint drift still adds up.
+// Returns the drift in each step. It's their running total that's rounded, so that a faint drift
+// still adds up, and no step's rounding has to wait for the one before.
 fn Settings.drifts(self, ratings: Ratings, glances: [Glance], limit: Steps) -> List<Drift> {
   per_ms = @scale() / 1000.0
   without_gaze = @unlooked_drift * (ratings.left - ratings.right) * per_ms * F64(step_ms)
@@ -61,11 +61,11 @@ fn Settings.drifts(self, ratings: Ratings, glances: [Glance], limit: Steps) -> L
     }
   }
 
-  var carried = 0.0
+  var total = 0.0, given = 0
   exact.map(drift => {
     // Clamping changes no result, since the largest drift already ends every decision at once.
-    whole = (carried + drift).round().to_int_clamped(-simulator.max_drift, simulator.max_drift)
-    carried += drift - F64(whole)
-    Drift(whole)
+    total += drift
+    due = total.round_half_even().to_int_clamped(-(1 << 60), 1 << 60)
+    Drift((due - replace(edit given, due)).clamp(-simulator.max_drift, simulator.max_drift))
   })
 }
