@@ -25,8 +25,14 @@ pub data Exclusion { reason: Reason, line: Int }
 
 pub type Screened = usable(Trial, line: Int) | excluded(Exclusion)
 
+pub spec fn is_recorded(id: TrialId, trial_rows: [TrialRow], glance_rows: [GlanceRow]) -> Bool {
+  trial_rows.any(row => row.id == id) or glance_rows.any(row => row.id == id)
+}
+
 // Returns a verdict for each trial that either file mentions, in the order of first mention.
 pub fn screen(trial_rows: [TrialRow], glance_rows: [GlanceRow]) -> Map<TrialId, Screened> {
+  claim every id: TrialId { result.has(id) == is_recorded(id, trial_rows, glance_rows) }
+
   var glances = Map<TrialId, List<GlanceRow>>()
   for row in glance_rows { glances.get_or_insert(row.id, []).push(row) }
 

@@ -19,6 +19,11 @@ pub type Study {
 }
 
 pub fn Study.new(trial_rows: [TrialRow], glance_rows: [GlanceRow], design: Design) -> Study {
+  // No trial is lost, and none is made up.
+  claim every id: TrialId {
+    result.statuses.has(id) == screening.is_recorded(id, trial_rows, glance_rows)
+  }
+
   verdicts = screening.screen(trial_rows, glance_rows)
   var usable = List<Trial>()
   for _, verdict in verdicts {

@@ -13,13 +13,29 @@ pub fn listing(recorded: Study, findings: [Finding]) -> Text {
 }
 
 fn listing_rows(recorded: Study, findings: [Finding]) -> List<List<Text>> {
+  // A Map's keys are all different, so each trial has exactly one row.
+  claim result.size == recorded.statuses.size
+  claim every at, id in recorded.statuses.keys() {
+    is_row_for(result[at], id, recorded.statuses[id])
+  }
+
   scores = Map.of(findings.flat_map(finding => finding.scores), score => (score.id, score))
   var rows = List<List<Text>>()
   for id, status in recorded.statuses { rows.push(listing_row(id, status, scores.get(id))) }
   rows
 }
 
+spec fn is_row_for(row: [Text], id: TrialId, status: Status) -> Bool {
+  row.size == 8 and row[0] == id.participant and row[1] == id.trial and match status {
+    :fitted => row[2] == "fitted"
+    :held_out => row[2] == "held_out"
+    :excluded(why) => row[2] == "excluded" and row[3] == why.reason.name
+  }
+}
+
 fn listing_row(id: TrialId, status: Status, score: Score?) -> List<Text> {
+  claim is_row_for(result, id, status)
+
   (word, reason, file, line): (Text, Text, Text, Text) = match status {
     :fitted => ("fitted", "", "", "")
     :held_out => ("held_out", "", "", "")
