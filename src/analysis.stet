@@ -24,6 +24,12 @@ pub fn analyze(recorded: Study, simulation: Simulation) -> List<Finding> {
 }
 
 fn analyze_participant(recorded: Study, participant: Str, simulation: Simulation) -> Finding {
+  // Only fitted trials shape the settings and the sway, and only held-out ones are scored.
+  claim before fitting.fit(trials, _) { recorded.all_have(trials, :fitted) }
+  claim before sway.estimate(_, trials, _) { recorded.all_have(trials, :fitted) }
+  claim before fitting.Fit.score(_, trials, _) { recorded.all_have(trials, :held_out) }
+  claim every score in result.scores { recorded.statuses.get(score.id) == :held_out }
+
   fitted = recorded.trials(participant, :fitted)
   fits = fitting.fit(fitted, simulation)
   scores = compare(fits, recorded.trials(participant, :held_out), simulation)

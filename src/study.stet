@@ -39,8 +39,14 @@ pub fn Study.new(trial_rows: [TrialRow], glance_rows: [GlanceRow], design: Desig
   Study { statuses, participants: drawn.participants.keys(), usable }
 }
 
+pub spec fn Study.all_have(self, trials: [Trial], status: Status) -> Bool {
+  every trial in trials { @statuses.get(trial.id) == status }
+}
+
 // Returns a participant's trials that have this status.
 pub fn Study.trials(self, participant: Str, status: Status) -> List<Trial> {
+  claim @all_have(result, status)
+
   @usable.filter(trial => trial.id.participant == participant and @statuses.get(trial.id) == status)
 }
 
