@@ -30,17 +30,23 @@ pub type Tally {
   pub readonly total: Int,
   counts: List<Int>,  // indexed by `slot`
 } where counts.size == 2 * limit + 1
+  claim @counts.sum() == @total
 
-// Returns the place in a Tally for a decision that ran for `steps` and ended with `evidence`. There
-// are two for each step before the limit, and then one for the undecided. It has no branch, since
-// nothing could predict one.
+// Returns the place in a Tally for a decision that ran for `steps` and ended with `evidence`. Left
+// has one for each step before the limit, then so does right, and the last is for the undecided.
 inline fn slot(evidence: i16, steps: u16, limit: u16) -> u16 {
   require limit <= max_steps
+
+  // A decision that reached the time limit is undecided, however its evidence leans. No other is.
+  claim (result == 2 * limit) == (steps >= limit)
+  claim if steps < limit {
+    result == if evidence > 0 { Int(steps) } else { limit + steps }
+  }
 
   if steps >= limit {
     2 * limit
   } else {
-    2 *% steps +% if evidence > 0 { 0 } else { 1 }
+    steps +% if evidence > 0 { 0 } else { limit }
   }
 }
 
@@ -48,24 +54,33 @@ inline fn slot(evidence: i16, steps: u16, limit: u16) -> u16 {
 pub fn Tally.chose_after(self, side: Side, steps: Int) -> Int {
   require 0 <= steps < @limit
 
-  @counts[2 * steps + Int(side)]
+  @counts[Int(side) * @limit + steps]
 }
 
 pub fn Tally.chose(self, side: Side) -> Int {
-  var total = 0
-  for steps in 0..@limit { total += @chose_after(side, steps) }
-  total
+  if side is :left { @counts[..@limit].sum() } else { @counts[@limit..2 * @limit].sum() }
 }
 
 pub fn Tally.undecided(self) -> Int { @counts[2 * @limit] }
 
+pub proof fn each_is_counted_once(tally: Tally) {
+  claim tally.chose(:left) + tally.chose(:right) + tally.undecided() == tally.total
+}
+
 // Simulates `blocks * lanes` decisions. There's a drift for each step, up to the time limit.
 pub fn simulate(drifts: [Drift], threshold: Threshold, blocks: Size, seed: u64) -> Tally {
   require drifts.size <= max_steps
+  claim result.total == blocks * lanes and result.limit == drifts.size
 
   var counts = List.filled(2 * drifts.size + 1, 0), rng = random.new(seed)
-  for _ in 0..blocks {
-    for place in run_block(drifts, threshold, rng.next()) { counts[Int(place)] += 1 }
+  for block in 0..blocks {
+    invariant counts.sum() == block * lanes
+
+    for lane, place in run_block(drifts, threshold, rng.next()) {
+      invariant counts.sum() == block * lanes + lane
+
+      counts[Int(place)] += 1
+    }
   }
 
   Tally { limit: drifts.size, total: blocks * lanes, counts }
