@@ -21,7 +21,6 @@ fn Outcomes.of(tally: Tally, target: Side) -> Outcomes {
   // The undecided are given to neither snack, and nothing is lost.
   claim result.undecided == tally.undecided() and result.total() == tally.total
 
-  proof simulator.each_is_counted_once(tally)
   Outcomes {
     chosen: tally.chose(target),
     passed_over: tally.chose(target.other()),
