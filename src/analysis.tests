@@ -1,7 +1,9 @@
 import ./people { Person }
 import ./sheets
+import ./simulator { Side }
 import ./statistics { Interval }
 import ./study { Design }
+import ./trial { Glance, Ratings }
 
 const quick = Simulation { blocks: 1, time_limit: 3000, seed: 1 }
 
@@ -55,4 +57,31 @@ test winner {
   Estimate { mean: 0.2, interval: Interval { low: -0.1, high: 0.5 } }   => :unclear
   Estimate { mean: 0.0, interval: Interval { low: 0.0, high: 0.0 } }    => :unclear
   Estimate { mean: 9.0, interval: none }                                => :unclear
+}
+
+table OddRating | value: F64 {
+  zero          | 0.0
+  tiny          | 1e-160
+  usual         | 3.0
+  huge          | 1e9
+  hated         | -1e9
+}
+
+data OddTrial { left: OddRating, right: OddRating, choice: Side?, side: Side, time: u64 }
+
+test "odd trials give finite results" (odd: [OddTrial; 4], time_limit: u8) {
+  trials = List.filled_by(4, at => {
+    time = 100 + Int(odd[at].time >> 12)
+    Trial {
+      id: TrialId { participant: "ann", trial: "{at}" },
+      ratings: Ratings { left: odd[at].left.value, right: odd[at].right.value },
+      glances: [Glance { side: odd[at].side, start: 0, end: time }],
+      choice: odd[at].choice,
+      time,
+    }
+  })
+
+  finding =
+    analyze(study_of(trials), Simulation { ..quick, time_limit: 1 + 2 * Int(time_limit) })[0]
+  expect finding.gain().mean.is_finite() and finding.sway.points().abs() <= 100.0
 }
