@@ -3,7 +3,6 @@
 // Such a function is rough at a small scale, so a search that compares nearby points gets stuck on
 // a bump. This one scores a wide grid of three points a side, fits a quadratic through them, moves
 // to its top, and narrows the grid once the top is near the middle.
-import arrays
 
 pub type Point = [F64; 3]
 
@@ -27,7 +26,7 @@ const subdivisions = 16
 pub fn climb(axes: [Axis; 3], score: fn(Point) -> F64) -> Top {
   grid = offsets(axes, 1)
   candidates = offsets(axes, subdivisions)
-  var center = arrays.map(axes, axis => axis.start), is_settled = false
+  var center = [axes[0].start, axes[1].start, axes[2].start], is_settled = false
   for width in [widest, widest / 2.0, 1.0] {
     for _ in 0..rounds_per_width {
       surface =
@@ -51,12 +50,13 @@ pub fn climb(axes: [Axis; 3], score: fn(Point) -> F64) -> Top {
 
 // Returns every point from -1 to 1 on the axes that can move, `divisions` to a unit.
 fn offsets(axes: [Axis; 3], divisions: Int) -> List<Point> {
-  reach = arrays.map(axes, axis => if axis.unit == 0.0 { 0 } else { divisions })
+  reach = axes.map(axis => if axis.unit == 0.0 { 0 } else { divisions })
+  spacing = 1.0 / F64(divisions)
   var points = List<Point>()
   for x in -reach[0]..=reach[0] {
     for y in -reach[1]..=reach[1] {
       for z in -reach[2]..=reach[2] {
-        points.push(arrays.map([x, y, z], place => F64(place) / F64(divisions)))
+        points.push([F64(x) * spacing, F64(y) * spacing, F64(z) * spacing])
       }
     }
   }
