@@ -30,10 +30,9 @@ const lapse_rate = 0.02
 // A trial and the decisions that were simulated for it. One replay serves every delay.
 pub type Replay { choice: Side?, time: TimeLimit, time_limit: TimeLimit, tally: Tally }
 
-// A person who reached the time limit counts as undecided then, as a simulated decision does.
 pub fn Replay.new(trial: Trial, settings: Settings, simulation: Simulation) -> Replay {
   time = min(trial.time, simulation.time_limit)
-  choice = if trial.time < simulation.time_limit { trial.choice } else { none }
+  choice = trial.choice_within(simulation.time_limit)
 
   // No decision that's still running at the response can explain it, so they stop there.
   steps = time.ceil_div(step_ms)

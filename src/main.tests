@@ -135,12 +135,20 @@ test "whatever fails, fits.csv is never beside another run's listing" with scena
 
 test "the report accounts for every trial" with scenarios {
   with_recordings(() => {
-    expect run_command("t.csv g.csv -o out {quick}").stdout.lines()[..5] == [
+    expect run_command("t.csv g.csv -o out {quick}").stdout.lines()[..6] == [
       "Trials: 7 recorded, 3 fitted, 1 held out, 3 excluded",
       "  1 because it has glances, but no row in the trials file",
       "  1 because it has more than one row in the trials file",
       "  1 because the participant has too few usable trials",
+      "Used as undecided, with no choice within 1s: 1",
       "",
     ]
+  })
+}
+
+test "the report says how many recorded choices came too late" with scenarios {
+  with_recordings(() => {
+    result = run_command("t.csv g.csv -o out --simulations 1 --min-trials 2 --time-limit 400ms")
+    expect result.stdout.contains("Used as undecided, with no choice within 400ms: 4\n")
   })
 }

@@ -7,10 +7,10 @@ import ./statistics { Estimate }
 import ./study { Study }
 
 pub fn text(recorded: Study, findings: [Finding], time_limit: Duration) -> Text {
-  if findings.is_empty() { return trial_counts(recorded) }
+  if findings.is_empty() { return trial_counts(recorded, time_limit) }
 
   sections = [
-    trial_counts(recorded),
+    trial_counts(recorded, time_limit),
     participant_table(findings),
     warnings(findings),
     conclusions(findings, time_limit),
@@ -18,7 +18,7 @@ pub fn text(recorded: Study, findings: [Finding], time_limit: Duration) -> Text 
   sections.filter(section => not section.is_empty()).join("\n")
 }
 
-fn trial_counts(recorded: Study) -> Text {
+fn trial_counts(recorded: Study, time_limit: Duration) -> Text {
   statuses = recorded.statuses.values()
   fitted = statuses.count(status => status is :fitted)
   held_out = statuses.count(status => status is :held_out)
@@ -28,6 +28,11 @@ fn trial_counts(recorded: Study) -> Text {
   for reason in Reason.all {
     count = statuses.count(status => status is :excluded(why) and why.reason == reason)
     if count > 0 { out.add("  {count} because {reason.message}\n") }
+  }
+
+  undecided = recorded.count_undecided(time_limit.ms())
+  if undecided > 0 {
+    out.add("Used as undecided, with no choice within {time_limit}: {undecided}\n")
   }
 
   out

@@ -50,6 +50,13 @@ pub fn Study.trials(self, participant: Str, status: Status) -> List<Trial> {
   @usable.filter(trial => trial.id.participant == participant and @statuses.get(trial.id) == status)
 }
 
+// Returns how many of the fitted and held-out trials have no choice within the time limit.
+pub fn Study.count_undecided(self, time_limit: Int) -> Int {
+  @usable.count(trial => {
+    @statuses[trial.id] is not :excluded(_) and trial.choice_within(time_limit) is none
+  })
+}
+
 // A participant's results don't depend on who else is in the study.
 pub fn participant_seed(participant: Str, seed: u64) -> u64 { xxh.xxh64(participant, seed) }
 

@@ -17,3 +17,8 @@ pub data Trial {
   choice: Side?,          // none if the person was still undecided at `time`
   time: Int,
 } where time > 0, glances.size > 0
+
+// A person who reached the time limit counts as undecided then, as a simulated decision does.
+pub fn Trial.choice_within(self, time_limit: Int) -> Side? {
+  if @time < time_limit { @choice } else { none }
+}
