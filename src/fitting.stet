@@ -77,14 +77,20 @@ type Space { difference: F64, sum: F64, seconds: F64 }
 fn Space.of(trials: [Trial], time_limit: Int) -> Space {
   median_ms = trials.map(trial => trial.time).sorted()[trials.size / 2]
   Space {
-    difference: root_mean_square(trials, ratings => ratings.left - ratings.right),
-    sum: root_mean_square(trials, ratings => ratings.left + ratings.right),
+    difference: typical_size(trials, ratings => ratings.left - ratings.right),
+    sum: typical_size(trials, ratings => ratings.left + ratings.right),
     seconds: F64(min(median_ms, time_limit)) / 1000.0,
   }
 }
 
-fn root_mean_square(trials: [Trial], of: fn(Ratings) -> F64) -> F64 {
-  (trials.sum(trial => of(trial.ratings).powi(2)) / F64(trials.size)).sqrt()
+// Ratings that are closer than this count as equal, which keeps every drift finite.
+const rating_precision = 1e-9
+
+// Returns the median of the sizes that aren't 0, or 0 if they all are. A mean would let one stray
+// rating, such as 999, shrink all of the search's steps.
+fn typical_size(trials: [Trial], of: fn(Ratings) -> F64) -> F64 {
+  sizes = trials.map(trial => of(trial.ratings).abs()).filter(size => size >= rating_precision)
+  if sizes.is_empty() { 0.0 } else { sizes.sorted_by(size => size)[sizes.size / 2] }
 }
 
 fn Space.settings(self, point: Point) -> Settings {

@@ -11,9 +11,9 @@ test "recovers the settings that made the trials" {
     Person { discount: 0.1, noise: 0.6 },  // The drift outweighs the noise.
   )
 
-  // With fewer simulations, too many likely trials are missed, and the drift and noise come out
-  // low.
-  fits = fit(person.trials(300, 1), Simulation { ..quick, blocks: 4 })
+  // With 600 trials, the discount's tolerance is three standard errors. With fewer simulations, too
+  // many likely trials are missed, and the drift and noise come out low.
+  fits = fit(person.trials(600, 1), Simulation { ..quick, blocks: 4 })
   expect fits.gaze.warnings.is_empty()
   expect fits.gaze.discount() is some(discount) and discount.is_near(person.discount, 0.12)
   expect fits.gaze.settings.drift.is_near(person.drift, 0.2)
@@ -55,4 +55,11 @@ test "settings at the end of their range give a warning" {
 
   fitted = fit([trial, Trial { ..trial, choice: :right }], quick).gaze
   expect fitted.warnings.has(:noise_at_limit) and fitted.warnings.has(:delay_at_limit)
+}
+
+test "one stray rating doesn't derail the fit" {
+  trials = Person { discount: 0.3 }.trials(60, 4)
+  stray = Trial { ..trials[0], ratings: Ratings { left: 9999.0, right: 1.0 } }
+  (usual, disturbed) = (fit(trials, quick).gaze, fit(trials + [stray], quick).gaze)
+  expect disturbed.settings.drift.is_near(usual.settings.drift, 0.1)
 }

@@ -4,7 +4,7 @@ import ./simulator { Side }
 
 pub data TrialId { participant: Text, trial: Text }
 
-pub type Rating = F64 where -1e9 <= it <= 1e9  // Keeps sums of squares finite.
+pub type Rating = F64 where -1e9 <= it <= 1e9  // Keeps every drift finite.
 
 pub data Ratings { left: Rating, right: Rating }
 
