@@ -16,3 +16,36 @@ SPEC.md is a short brief. These are the choices that its owner should confirm.
 5. Gaze has no effect at all in the model that I compare mine with.
 6. The same recordings and seed give me the same results, in whatever order the rows come.
 7. My recordings are never overwritten.
+
+## Other rules
+Reading:
+- A trial is known by its participant and trial cells, as text, so `1` and `01` are different trials.
+- Cells are trimmed, and headers and the words in `choice` and `side` may be in any case. The separator may be a comma, a semicolon, a tab or a bar. Files are UTF-8, and decimals have a point.
+- A file is refused whole if it lacks or repeats a column, isn't valid CSV, or has a row with a blank participant or trial. A row that's all blank is skipped.
+- Times are rounded to whole milliseconds. A rating may be any number within a billion of 0.
+- Glances are cut to the time between the snacks' appearing and the response. A blank `side` means `neither`.
+
+Excluding, where the first reason that applies is given:
+- `no_trial_row`: the trial is only in the glances file.
+- `repeated`: it has several rows in the trials file. It's listed once, with the last one's line.
+- `bad_rating`, `bad_choice`, `bad_response_time`: that cell is blank or makes no sense.
+- `too_fast`: the response took under 100 ms.
+- `bad_glance`: a glance's side is unknown, a time is missing, or it ends before it starts.
+- `overlapping_glances`: two glances at snacks overlap within the trial.
+- `no_glances`: neither snack was looked at before the response.
+- `too_few_trials`: the participant has fewer usable trials than `--min-trials`.
+
+Fitting:
+- The number of held-out trials is rounded up. They're drawn by lot from the names and the seed.
+- Evidence builds from the moment that the snacks appear, in steps of 10 ms. While neither is looked at, both are discounted.
+- The time limit is on the response, and so includes the delay. A response just at the limit is too late, whether it's simulated or recorded.
+- Both models take 2% of trials to be lapses, and let the delay vary by up to 100 ms either way.
+- The noise is fitted between 0.2 and 4, and the delay between 100 and 1,200 ms. A fit gets a warning if it's at one of those ends, or if its search didn't settle.
+- No discount is shown if the drift isn't positive, or if the two ratings are always equal or always opposite.
+- `--simulations` is rounded up to a multiple of 128, or of 512 for the sway. A held-out trial gets 16 times as many.
+
+Reporting:
+- The sway is simulated on the participant's fitted pairs, with glances as long as their own. For three quarters of the looking, glances at one snack are made half as long again, and those at the other are halved.
+- A snack's chance is out of all the simulations, including the undecided ones.
+- In the group's means each participant counts once, and the intervals are across participants. With only one, the sway has no interval, and the gain's is across trials.
+- A run that's stopped while it saves may leave listing.csv without fits.csv.
