@@ -8,6 +8,7 @@ import random
 import sys
 
 DRIFT, NOISE, DELAY_MS = 0.25, 0.65, 350  # close to what Krajbich, Armel and Rangel found
+GLANCE_MS, RATINGS = 450, (1, 8)
 STEP_MS = 5
 
 
@@ -15,7 +16,7 @@ def glances_forever(rng, favored=None):
     """Yields (side, start, end). With `favored`, that side gets three quarters of the looking."""
     side, now = rng.choice(["left", "right"]), 0
     while True:
-        length = rng.lognormvariate(math.log(450), 0.5)
+        length = rng.lognormvariate(math.log(GLANCE_MS), 0.5)
         if favored:
             length *= 1.5 if side == favored else 0.5
         end = now + STEP_MS * math.ceil(length / STEP_MS)
@@ -44,7 +45,7 @@ def decide(rng, left, right, discount, favored=None):
 
 
 def ratings(rng):
-    return rng.randint(1, 8), rng.randint(1, 8)
+    return rng.randint(*RATINGS), rng.randint(*RATINGS)
 
 
 def true_sway(discount, decisions):

@@ -1,0 +1,31 @@
+#!/usr/bin/env python3
+"""Times programs on a whole study of the usual kind, and checks that they all give the same results.
+
+Run it as slow/usual.py PROGRAM [PROGRAM...]. It needs GNU time, for the memory.
+
+The study has 60 participants with 300 trials each, ratings from 0 to 10, three or four glances in a
+trial, and a median response time of about 1.6 seconds.
+"""
+import os
+import pathlib
+import subprocess
+import sys
+import tempfile
+
+sys.dont_write_bytecode = True
+sys.path.insert(0, os.path.join(os.path.dirname(__file__), "..", "test"))
+import made_up_study
+
+made_up_study.DRIFT, made_up_study.NOISE = 0.13, 0.72
+made_up_study.GLANCE_MS, made_up_study.RATINGS = 550, (0, 10)
+
+with tempfile.TemporaryDirectory() as folder:
+    made_up_study.write(folder, 60, 300, 0.3)
+    results = set()
+    for program in sys.argv[1:]:
+        timer = ["/usr/bin/time", "-f", f"{program}: %e s, %U s of CPU, %M KB"]
+        files = [f"{folder}/trials.csv", f"{folder}/glances.csv"]
+        report = subprocess.check_output([*timer, program, *files, "--out", folder])
+        saved = [pathlib.Path(folder, name).read_bytes() for name in ("listing.csv", "fits.csv")]
+        results.add((report, *saved))
+    assert len(results) == 1, "the programs' results differ"
