@@ -39,6 +39,50 @@ fn make_pool() -> [i16; pool_size + longest_run] {
   numbers
 }
 
+// The same pool, sliced: plane p of a run has bit p of each of its draws, once `offset` has made
+// them positive.
+pub const planes = 10
+pub const offset = 1 << (planes - 1)
+
+// A run can start at any bit, but a load only at a byte, so there's a copy for each of 8 shifts. A
+// copy is cut into overlapping pages that are two runs long, to keep a run's planes together.
+const run_bytes = longest_run / 8
+pub const plane_stride = 2 * run_bytes
+const page_bytes = planes * plane_stride
+const pages = pool_size / longest_run
+
+pub const sliced: [u8; 8 * pages * page_bytes] = slice_pool()
+
+pub const last_place = (8 * pages - 1) * page_bytes + run_bytes - 1
+
+// Returns where the first plane of the run at `start` is.
+pub inline fn sliced_place(start: u64) -> u64 {
+  require start < pool_size
+
+  (start % 8 * pages + start / longest_run) * page_bytes + start / 8 % run_bytes
+}
+
+fn slice_pool() -> [u8; 8 * pages * page_bytes] {
+  var bytes = [u8(0); 8 * pages * page_bytes]
+  for plane in 0..planes {
+    // This has the plane's bits of the 8 draws from `start` on.
+    var byte: u8 = 0
+    for start in reverse 0..pool_size + 2 * longest_run + 8 {
+      byte = (byte <<% 1) | u8(((Int(pool[start % pool_size]) + offset) >> plane) & 1)
+      if start >= pool_size + longest_run { continue }
+
+      // It's in the first half of one page, and the second half of the page before.
+      at = (start % 8 * pages + start / longest_run) * page_bytes
+        + plane * plane_stride
+        + start / 8 % run_bytes
+      if start < pool_size { bytes[at] = byte }
+      if start >= longest_run { bytes[at - page_bytes + run_bytes] = byte }
+    }
+  }
+
+  bytes
+}
+
 // Returns the place in the pool where the next step's noise starts. This is Knuth's 64-bit linear
 // congruential generator, whose top bits are its best.
 pub inline fn next_start(edit state: u64) -> Int {
@@ -60,5 +104,19 @@ test "the lanes of one step get unrelated noise" {
     var product = 0
     for at in 0..pool_size { product += Int(pool[at]) * Int(pool[at + lag]) }
     expect (F64(product) / F64(pool_size) / (deviation * deviation)).abs() < 0.04
+  }
+}
+
+test "the sliced pool has the same runs" {
+  for start in 0..pool_size {
+    for lane in [0, 1 + start % 126, longest_run - 1] {
+      var draw = -offset
+      for plane in 0..planes {
+        byte = sliced[Int(sliced_place(u64(start))) + plane * plane_stride + lane / 8]
+        draw += Int((byte >> (lane % 8)) & 1) << plane
+      }
+
+      expect draw == Int(pool[start + lane])
+    }
   }
 }

@@ -1,0 +1,361 @@
+// Simulates a trial under all the settings of a search's grid at once, with each decision in a lane
+// that's one bit wide.
+//
+// A decision's evidence is its *walk*, the sum of its noise, plus the sum of its drifts. The walk
+// is the same under every setting, and the drifts are the same in every lane. So each step adds up
+// the walks once, and a setting only has to ask which of them have come to one of its two
+// thresholds.
+//
+// The walks are *sliced*: a row holds one bit of each of 512 walks, and a *slab* is the rows that
+// make up those walks. Only their low bits are kept. That's enough, because a decision that was
+// running a step ago is either between the thresholds or in a short *zone* just beyond one.
+import random
+import ./batch { Batch, Counts, Event }
+import ./noise
+import ./simulator { lanes, max_drift }
+
+pub const widest = 32
+
+type Row = [u64; 8]
+
+const words_per_block = lanes / 64
+const blocks_per_slab = 8 / words_per_block
+
+// A comparison looks up a walk's lowest and highest bits in tables that all the settings share, and
+// works through the ones between. Larger tables take longer to fill than they save.
+const low_bits = 4
+const top_bits = 4
+
+pub fn count(
+  batch: Batch<widest>,
+  event: Event,
+  first: Size,
+  blocks: Size,
+  seed: u64,
+) -> Counts<widest> {
+  require first < batch.drifts.size
+
+  twins = first_twins(batch)
+  var columns = List<Column>()
+  for column, twin in twins {
+    if twin == column { columns.push(column) }
+  }
+
+  var counts = batch.initial_counts(event, first, blocks), rng = random.new(seed), left = blocks
+  bits = bits_needed(batch)
+  while left > 0 {
+    // Four slabs share the work of reading a setting, and their middle bits just fit in registers.
+    is_wide = left > blocks_per_slab and bits <= 14
+    slabs = if is_wide { 4 } else { 1 }
+    seeds = List.filled_by(min(left, slabs * blocks_per_slab), _ => rng.next())
+    if not is_wide {
+      run<1, most_bits>(batch, columns, event, seeds, edit counts)
+    } else if bits == 13 {
+      run<4, 13>(batch, columns, event, seeds, edit counts)
+    } else {
+      run<4, 14>(batch, columns, event, seeds, edit counts)
+    }
+
+    left -= seeds.size
+  }
+
+  if columns.size < batch.size {
+    for edit row in counts.rows {
+      for column, twin in twins { row[column] = row[twin] }
+    }
+  }
+
+  counts
+}
+
+type Column = Int where 0 <= it < widest
+
+// Returns, for each setting, the first one that has the same threshold and drifts. A third as many
+// are left to simulate if the two ratings are equal.
+fn first_twins(batch: Batch<widest>) -> List<Column> {
+  List.filled_by(batch.size, column => {
+    var twin = 0
+    while batch.thresholds[twin] != batch.thresholds[column]
+        or twin < column and batch.drifts.any(row => row[twin] != row[column]) {
+      twin += 1
+    }
+
+    Column(twin)
+  })
+}
+
+// A zone is an eighth of the walks' range.
+inline fn zone_size(bits: Int) -> Int { 1 << (bits - 3) }
+
+// This many bits suit any threshold and drift.
+const most_bits = 18
+
+// A step mustn't be able to jump over a zone, or to wrap around into the other one.
+fn are_enough(bits: Int, threshold: Int, drift: Int) -> Bool {
+  require 3 <= bits <= most_bits
+
+  longest_step = drift + noise.largest
+  longest_step <= zone_size(bits) and 2 * threshold + longest_step + zone_size(bits) <= 1 << bits
+}
+
+expect are_enough(most_bits, simulator.max_threshold, max_drift)
+
+simd fn bits_needed(batch: Batch<widest>) -> Int {
+  var steepest = [u16(0); widest]
+  for row in batch.drifts {
+    for column in 0..widest { steepest[column] = max(steepest[column], row[column].abs()) }
+  }
+
+  var bits = 13
+  for column in 0..batch.size {
+    while not are_enough(bits, batch.thresholds[column], steepest[column]) { bits += 1 }
+  }
+
+  bits
+}
+
+// A setting is dropped once all of its decisions have ended, which is checked this often.
+const steps_between_checks = 32
+
+// Simulates a block for each seed under the settings in `columns`, and adds to their counts.
+simd fn run<slabs, bits>(
+  batch: Batch<widest>,
+  columns: [Column],
+  event: Event,
+  seeds: [u64],
+  edit counts: Counts<widest>,
+) {
+  require seeds.size <= slabs * blocks_per_slab, counts.limit() == batch.drifts.size
+
+  var states = [u64(0); slabs * blocks_per_slab], running = [[[u64(0); 8]; slabs]; widest]
+  for block, seed in seeds {
+    states[block] = seed
+    for column in columns {
+      for word in 0..words_per_block {
+        running[column][block / blocks_per_slab][block % blocks_per_slab * words_per_block + word] =
+          u64.max_value()
+      }
+    }
+  }
+
+  // This has the walk at which each setting's zones start. The zone that's counted comes first.
+  var zones = [[u32(0); widest]; 2]
+  left_at = Int(event is :chose(:right))
+  for column in 0..widest {
+    zones[left_at][column] = u32.wrap(Int(batch.thresholds[column]))
+    zones[1 - left_at][column] = u32.wrap(1 - Int(batch.thresholds[column]) - zone_size(bits))
+  }
+
+  var walks = [[[u64(0); 8]; bits]; slabs], tables = Tables<slabs> {}, active = copy columns
+  var places = [u32(0); slabs * blocks_per_slab]
+  used_slabs = seeds.size.ceil_div(blocks_per_slab)
+  for steps in 1..batch.drifts.size {
+    for block in 0..slabs * blocks_per_slab {
+      places[block] = u32(noise.sliced_place(u64(noise.next_start(edit states[block]))))
+    }
+
+    for slab in 0..used_slabs {
+      walk = with_noise(walks[slab], places[slab * blocks_per_slab..][..blocks_per_slab])
+      walks[slab] = walk
+      tables.fill(slab, walk)
+    }
+
+    for side in 0..2 {
+      for column in 0..widest {
+        zones[side][column] =
+          zones[side][column] +% u32.wrap(noise.offset - i32(batch.drifts[steps - 1][column]))
+      }
+    }
+
+    var middles = [[[u64(0); 8]; bits - low_bits - top_bits]; slabs]
+    for slab in 0..slabs {
+      for bit in 0..bits - low_bits - top_bits { middles[slab][bit] = walks[slab][low_bits + bit] }
+    }
+
+    if steps < counts.first {
+      for column in active {
+        _ = stop(edit running[column], tables, middles, zones[0][column], zones[1][column])
+      }
+    } else if event is :running {
+      edit row = counts.rows[steps - counts.first]
+      for column in active {
+        _ = stop(edit running[column], tables, middles, zones[0][column], zones[1][column])
+        row[column] += count_lanes(running[column])
+      }
+    } else {
+      edit row = counts.rows[steps - counts.first]
+      for column in active {
+        chosen = stop(edit running[column], tables, middles, zones[0][column], zones[1][column])
+        row[column] += count_lanes(chosen)
+      }
+    }
+
+    if steps % steps_between_checks == 0 {
+      active.retain(column => count_lanes(running[column]) > 0)
+      if active.is_empty() { break }
+    }
+  }
+}
+
+// Adds a step's noise to a slab's walks. Each block's is at its own place in the sliced pool.
+inline fn with_noise<bits>(walk: [Row; bits], places: [u32]) -> [Row; bits] {
+  var ats = [0; blocks_per_slab]
+  for block in 0..blocks_per_slab {
+    ats[block] = Int(places[block])
+    if ats[block] > noise.last_place { panic("a run is within the pool") }
+  }
+
+  var sums = walk, carry = [u64(0); 8]
+  for bit in 0..bits {
+    var draws = [u64(0); 8]
+    if bit < noise.planes {
+      for block in 0..blocks_per_slab {
+        for word in 0..words_per_block {
+          draws[block * words_per_block + word] =
+            noise.sliced.load_le64(ats[block] + bit * noise.plane_stride + 8 * word)
+        }
+      }
+    }
+
+    for word in 0..8 {
+      sums[bit][word] = walk[bit][word] ^ draws[word] ^ carry[word]
+    }
+
+    carry = majority(walk[bit], draws, carry)
+  }
+
+  sums
+}
+
+type Tables<slabs> {
+  // The lanes whose low bits are at least the index.
+  low: [[Row; slabs]; 1 << low_bits] = [[[u64.max_value(); 8]; slabs]; 1 << low_bits],
+  // The lanes whose top bits are the index, or the number after it. The last entry repeats the
+  // first.
+  top: [[Row; slabs]; (1 << top_bits) + 1] = [[[u64(0); 8]; slabs]; (1 << top_bits) + 1],
+}
+
+inline fn Tables.fill<slabs, bits>(edit self, slab: Int, walk: [Row; bits]) {
+  for least in 1..1 << low_bits {
+    var found = [u64.max_value(); 8]
+    for bit in 0..low_bits {
+      for word in 0..8 {
+        set = walk[bit][word]
+        found[word] = if (least >> bit) & 1 == 1 { found[word] & set } else { found[word] | set }
+      }
+    }
+
+    @low[least][slab] = found
+  }
+
+  var eighths = [[u64.max_value(); 8]; 8]
+  for eighth in 0..8 {
+    for bit in 0..3 {
+      for word in 0..8 {
+        set = walk[bits - 3 + bit][word]
+        eighths[eighth][word] &= if (eighth >> bit) & 1 == 1 { set } else { ~set }
+      }
+    }
+  }
+
+  for eighth in 0..8 {
+    @top[2 * eighth][slab] = eighths[eighth]
+    @top[2 * eighth + 1][slab] =
+      choose(walk[bits - top_bits], eighths[eighth], eighths[(eighth + 1) % 8])
+  }
+
+  @top[1 << top_bits][slab] = eighths[0]
+}
+
+// Stops the running lanes that are in either zone, and returns those in the first.
+inline fn stop<slabs, middle_bits>(
+  edit running: [Row; slabs],
+  tables: Tables<slabs>,
+  middles: [[Row; middle_bits]; slabs],
+  counted_zone: u32,
+  other_zone: u32,
+) -> [Row; slabs] {
+  var counted = lanes_in_zone(tables, middles, counted_zone)
+  other = lanes_in_zone(tables, middles, other_zone)
+  for slab in 0..slabs {
+    var row = running[slab]
+    for word in 0..8 {
+      (row[word], counted[slab][word]) =
+        (row[word] & ~counted[slab][word] & ~other[slab][word], row[word] & counted[slab][word])
+    }
+
+    running[slab] = row
+  }
+
+  counted
+}
+
+// Subtracts `start` from the walks, keeping only the borrow, which then picks the top bits that
+// leave a walk in the zone.
+inline fn lanes_in_zone<slabs, middle_bits>(
+  tables: Tables<slabs>,
+  middles: [[Row; middle_bits]; slabs],
+  start: u32,
+) -> [Row; slabs] {
+  var at_least = tables.low[Int(start) & ((1 << low_bits) - 1)]
+  for bit in 0..middle_bits {
+    digit = (Int(start) >> (low_bits + bit / digit_bits * digit_bits)) & ((1 << digit_bits) - 1)
+    is_clear = [clear_bits[digit][bit % digit_bits]; 8]
+    for slab in 0..slabs {
+      at_least[slab] = majority(at_least[slab], middles[slab][bit], is_clear)
+    }
+  }
+
+  top = (Int(start) >> (low_bits + middle_bits)) & ((1 << top_bits) - 1)
+  var found = at_least
+  for slab in 0..slabs {
+    found[slab] = choose(at_least[slab], tables.top[top][slab], tables.top[top + 1][slab])
+  }
+
+  found
+}
+
+// For each bit of a digit, this has a word of ones if the bit is clear. Loading one is quicker than
+// making it.
+const digit_bits = 6
+const clear_bits: [[u64; 8]; 1 << digit_bits] = find_clear_bits()
+
+fn find_clear_bits() -> [[u64; 8]; 1 << digit_bits] {
+  var words = [[u64(0); 8]; 1 << digit_bits]
+  for digit in 0..1 << digit_bits {
+    for bit in 0..digit_bits {
+      if (digit >> bit) & 1 == 0 { words[digit][bit] = u64.max_value() }
+    }
+  }
+
+  words
+}
+
+inline fn majority(a: Row, b: Row, c: Row) -> Row {
+  var row = a
+  for word in 0..8 {
+    row[word] = (a[word] & b[word]) | (c[word] & (a[word] | b[word]))
+  }
+
+  row
+}
+
+inline fn choose(mask: Row, if_set: Row, if_clear: Row) -> Row {
+  var row = mask
+  for word in 0..8 {
+    row[word] = (if_set[word] & mask[word]) | (if_clear[word] & ~mask[word])
+  }
+
+  row
+}
+
+inline fn count_lanes<slabs>(rows: [Row; slabs]) -> Int {
+  var totals = [u64(0); 8]
+  for slab in 0..slabs {
+    for word in 0..8 { totals[word] += u64(rows[slab][word].count_ones()) }
+  }
+
+  var total: u64 = 0
+  for word in 0..8 { total = total +% totals[word] }
+  Int(total)
+}
