@@ -1,5 +1,5 @@
-// Simulations of one trial under several settings. They all get the same noise, so it only has to be
-// drawn once.
+// Simulations of one trial under several settings. They all get the same noise, so it only has to
+// be drawn once.
 import ./simulator { Drift, Side, Threshold, lanes, max_steps }
 
 // Each setting has a column, and only the first `size` of the `n` columns are used.

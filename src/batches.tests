@@ -5,10 +5,21 @@ import ./simulator { Drift, Side, Threshold, max_drift, max_threshold }
 
 pub const events = [Event.chose(:left), :chose(:right), :running]
 
-pub fn expect_plain_counts<n>(counts: Counts<n>, batch: Batch<n>, event: Event, blocks: Size, seed: u64) {
+pub fn expect_plain_counts<n>(
+  counts: Counts<n>,
+  batch: Batch<n>,
+  event: Event,
+  blocks: Size,
+  seed: u64,
+) {
   expect counts.limit() == batch.drifts.size
   for column in 0..batch.size {
-    tally = simulator.simulate(batch.drifts.map(row => row[column]), batch.thresholds[column], blocks, seed)
+    tally = simulator.simulate(
+      batch.drifts.map(row => row[column]),
+      batch.thresholds[column],
+      blocks,
+      seed,
+    )
     var running = tally.total
     for steps in 0..tally.limit {
       running -= tally.chose_after(:left, steps) + tally.chose_after(:right, steps)
@@ -24,7 +35,8 @@ pub fn expect_plain_counts<n>(counts: Counts<n>, batch: Batch<n>, event: Event, 
   }
 }
 
-// The largest threshold and drift in a batch. Several are just at the limit of a kind of vector loop.
+// The largest threshold and drift in a batch. Several are just at the limit of a kind of vector
+// loop.
 pub table Scale | threshold: Int | drift: Int {
   tiny          | 3              | 0
   low           | 500            | 20

@@ -3,7 +3,7 @@ import parallel
 import random
 import ./likelihood { Delay, Replay, Simulation, longest_delay, shortest_delay }
 import ./model { Settings, step_ms }
-import ./search { Axis, Point }
+import ./search { Axis, Point, Top }
 import ./trial { Ratings, Trial }
 
 pub table Warning   | message: Str {
@@ -39,22 +39,23 @@ pub fn fit(trials: [Trial], simulation: Simulation) -> Fits {
     high: most_noise.ln(),
   }
 
-  (no_gaze, found) =
-    space.fit([pull, Axis { start: 0.0, unit: 0.0 }, log_noise], trials, simulation)
+  var fitter = Fitter { space, trials, simulation }
+  no_gaze = fitter.climb([pull, Axis { start: 0.0, unit: 0.0 }, log_noise])
 
   // The gaze model includes the other, so it starts from that one's best.
-  axes = [
-    Axis { ..pull, start: found[0] },
+  gaze = fitter.climb([
+    Axis { ..pull, start: no_gaze.point[0] },
     Axis { start: 0.0, unit: if space.sum > 0.0 { gaze_pull_unit } else { 0.0 } },
-    Axis { ..log_noise, start: found[2] },
-  ]
-  Fits { gaze: space.fit(axes, trials, simulation).0, no_gaze }
+    Axis { ..log_noise, start: no_gaze.point[2] },
+  ])
+
+  Fits { gaze: fitter.fit_at(gaze), no_gaze: fitter.fit_at(no_gaze) }
 }
 
 // Returns each trial's log likelihood under a fit.
 pub fn Fit.score(self, trials: [Trial], simulation: Simulation) -> List<F64> {
   parallel.filled_by(trials.size, index => {
-    replay(trials, index, @settings, simulation).log_likelihood(@delay)
+    Replay(trials[index], @settings, for_trial(simulation, index)).log_likelihood(@delay)
   })
 }
 
@@ -100,10 +101,27 @@ fn Space.settings(self, point: Point) -> Settings {
   Settings { drift: middle + half_gap, unlooked_drift: middle - half_gap, noise: log_noise.exp() }
 }
 
-fn Space.fit(self, axes: [Axis; 3], trials: [Trial], simulation: Simulation) -> (Fit, Point) {
-  top = search.climb(axes, point => best_delay(@settings(point), trials, simulation).1)
-  settings = @settings(top.point)
-  (delay, _) = best_delay(settings, trials, simulation)
+type Fitter {
+  space: Space,
+  trials: [Trial],
+  simulation: Simulation,
+  tried: List<(Point, Delay)> = [],  // each point that's been scored, and its best delay
+}
+
+fn Fitter.climb(edit self, axes: [Axis; 3]) -> Top {
+  search.climb(axes, grid => {
+    bests = best_delays(grid.map(point => @space.settings(point)), @trials, @simulation)
+    for at, point in grid { @tried.push((point, bests[at].delay)) }
+    bests.map(best => best.log_likelihood)
+  })
+}
+
+fn Fitter.fit_at(self, top: Top) -> Fit {
+  settings = @space.settings(top.point)
+  delay = match @tried.first_where(((point, _)) => point == top.point) {
+    some((_, known)) => known
+    none => best_delays([settings], @trials, @simulation)[0].delay
+  }
 
   var warnings = List<Warning>()
   if not top.is_settled { warnings.push(:unsettled) }
@@ -112,30 +130,48 @@ fn Space.fit(self, axes: [Axis; 3], trials: [Trial], simulation: Simulation) -> 
   }
 
   if delay == shortest_delay or delay == longest_delay { warnings.push(:delay_at_limit) }
-  if @difference == 0.0 or @sum == 0.0 { warnings.push(:ratings_too_alike) }
-  (Fit { settings, delay, warnings }, top.point)
+  if @space.difference == 0.0 or @space.sum == 0.0 { warnings.push(:ratings_too_alike) }
+  Fit { settings, delay, warnings }
 }
 
-const delay_count = (longest_delay - shortest_delay) / step_ms + 1
+const delays: List<Delay> = List.filled_by(
+  (longest_delay - shortest_delay) / step_ms + 1,
+  index => shortest_delay + index * step_ms,
+)
 
-fn delay_at(index: Int) -> Delay { shortest_delay + index * step_ms }
+data Best { delay: Delay, log_likelihood: F64 }
 
-// Returns the delay that suits these settings best, and the trials' log likelihood with it. A delay
-// only shifts the simulated responses, so trying them all takes no more simulation.
-fn best_delay(settings: Settings, trials: [Trial], simulation: Simulation) -> (Delay, F64) {
-  scores = parallel.filled_by(trials.size, index => {
-    replayed = replay(trials, index, settings, simulation)
-    List.filled_by(delay_count, at => replayed.log_likelihood(delay_at(at)))
+// The scores of this many trials are held at a time. They're added up in the trials' order, so the
+// number changes no result.
+const trials_at_once = 32
+
+// Returns the delay that suits each of the settings best, and the trials' log likelihood with it.
+fn best_delays(all: [Settings], trials: [Trial], simulation: Simulation) -> List<Best> {
+  var totals = List.filled(delays.size * all.size, 0.0)
+  for first in 0..trials.size by trials_at_once {
+    scores = parallel.filled_by(min(trials_at_once, trials.size - first), at => {
+      likelihood.log_likelihoods(trials[first + at], all, delays, for_trial(simulation, first + at))
+    })
+
+    for row in scores { add_to(edit totals, row) }
+  }
+
+  List.filled_by(all.size, column => {
+    by_delay = List.filled_by(delays.size, at => totals[at * all.size + column])
+    best = by_delay.find_max_by(total => total) else panic("there's always a delay to try")
+    Best { delay: delays[best], log_likelihood: by_delay[best] }
   })
+}
 
-  totals = List.filled_by(delay_count, at => scores.sum(row => row[at]))
-  best = totals.find_max_by(total => total) else panic("there's always a delay to try")
-  (delay_at(best), totals[best])
+simd fn add_to(edit totals: [F64], terms: [F64]) {
+  require totals.size == terms.size
+
+  for at, term in terms { totals[at] += term }
 }
 
 // Each trial has noise of its own, and gets the same noise under all settings. So a difference
 // between two scores is mostly due to the settings.
-fn replay(trials: [Trial], index: Int, settings: Settings, simulation: Simulation) -> Replay {
+fn for_trial(simulation: Simulation, index: Int) -> Simulation {
   var rng = random.stream(simulation.seed, index)
-  Replay(trials[index], settings, Simulation { ..simulation, seed: rng.next() })
+  Simulation { ..simulation, seed: rng.next() }
 }

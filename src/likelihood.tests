@@ -69,3 +69,32 @@ test "every likelihood is finite" (choice: Side?, time: u16, limit: u16, delay: 
   replay = Replay(staring_left(choice, 1 + Int(time)), settings, brief)
   expect replay.log_likelihood(delay).is_finite()
 }
+
+test "a whole grid gets the likelihoods of one setting and one delay at a time" (
+  choice: Side?,
+  time: u16,
+  left: i8,
+  right: i8,
+  looks: List<(Side, u8, u8)>,
+  seed: u64,
+) {
+  var glances: List<Glance> = [Glance { side: :left, start: 3, end: 4 }], now = 4
+  for (side, gap, length) in looks {
+    glances.push(Glance { side, start: now + gap % 30, end: now + gap % 30 + 1 + length })
+    now += gap % 30 + 1 + length
+  }
+
+  ratings = Ratings { left: F64(left) / 8.0, right: F64(right) / 8.0 }
+  trial = Trial { ..staring_left(choice, 1 + Int(time) % 1700), ratings, glances }
+  all = [
+    settings,
+    Settings { drift: 0.2, unlooked_drift: 0.2, noise: 1.4 },
+    Settings { drift: -0.1, unlooked_drift: 0.4, noise: 0.6 },
+  ]
+
+  delays: List<Delay> = [shortest_delay, 110, 437, longest_delay]
+  brief = Simulation { ..simulation, blocks: 1, seed }
+  replays = all.map(one => Replay(trial, one, brief))
+  expect log_likelihoods(trial, all, delays, brief)
+    == delays.flat_map(delay => replays.map(replay => replay.log_likelihood(delay)))
+}

@@ -4,6 +4,7 @@
 // Evidence starts at 0, and a choice is made when it reaches 1 for left or -1 for right. It drifts
 // by the left snack's rating less the right one's, and a snack that isn't being looked at is
 // weighed differently from one that is.
+import ./batch { Batch }
 import ./noise
 import ./simulator { Drift, Steps, Tally, Threshold }
 import ./trial { Glance, Ratings }
@@ -30,6 +31,79 @@ pub fn Settings.simulate(
   seed: u64,
 ) -> Tally {
   simulator.simulate(@drifts(ratings, glances, limit), @threshold(), blocks, seed)
+}
+
+// Returns each of the settings' threshold, and its drift in each step. The glances have to be in
+// order.
+pub simd fn batch_of<n>(
+  all: [Settings],
+  ratings: Ratings,
+  glances: [Glance],
+  limit: Steps,
+) -> Batch<n> {
+  require all.size <= n
+
+  var thresholds = [Threshold(1); n], without_gaze = [0.0; n], gains_per_ms = [[0.0; n]; 2]
+  for column, settings in all {
+    pulls = settings.pulls(ratings)
+    thresholds[column] = settings.threshold()
+    without_gaze[column] = pulls.without_gaze
+    for side in 0..2 { gains_per_ms[side][column] = pulls.gains_per_ms[side] }
+  }
+
+  var drifts = List.filled(limit, [Drift(0); n]), totals = [0.0; n], given = [0.0; n], next = 0
+  for step in 0..limit {
+    var exact = copy without_gaze
+    while next < glances.size and glances[next].start < (step + 1) * step_ms {
+      glance = glances[next]
+      overlap = F64(overlap_ms(glance, step))
+      for column in 0..n {
+        exact[column] += gains_per_ms[Int(glance.side)][column] * overlap
+      }
+
+      if glance.end > (step + 1) * step_ms { break }
+      next += 1
+    }
+
+    for column in 0..n {
+      totals[column] += exact[column]
+      due = whole_units(totals[column])
+      drifts[step][column] = drift_between(given[column], due)
+      given[column] = due
+    }
+  }
+
+  Batch<n> { size: all.size, thresholds, drifts }
+}
+
+// What moves the evidence, in the simulator's units.
+data Pulls {
+  without_gaze: F64,       // in each step
+  gains_per_ms: [F64; 2],  // what looking at each side adds to that
+}
+
+fn Settings.pulls(self, ratings: Ratings) -> Pulls {
+  per_ms = @scale() / 1000.0
+  bonus = (@drift - @unlooked_drift) * per_ms
+  Pulls {
+    without_gaze: @unlooked_drift * (ratings.left - ratings.right) * per_ms * F64(step_ms),
+    gains_per_ms: [bonus * ratings.left, bonus * -ratings.right],
+  }
+}
+
+inline fn overlap_ms(glance: Glance, step: Int) -> Int {
+  min(glance.end, (step + 1) * step_ms) - max(glance.start, step * step_ms)
+}
+
+// It's the drifts' running total that's rounded, so that a faint drift still adds up, and no step's
+// rounding has to wait for the one before.
+inline fn whole_units(total: F64) -> F64 {
+  total.round_half_even().clamp(-F64(1 << 60), F64(1 << 60))
+}
+
+// Clamping changes no result, since the largest drift already ends every decision at once.
+inline fn drift_between(given: F64, due: F64) -> Drift {
+  Drift((due - given).to_int_clamped(-simulator.max_drift, simulator.max_drift))
 }
 
 // How many of the simulator's units make one of the model's.

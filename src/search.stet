@@ -23,14 +23,15 @@ const rounds_per_width = 16
 // The quadratic's top is looked for at this many places between two points of the grid.
 const subdivisions = 16
 
-pub fn climb(axes: [Axis; 3], score: fn(Point) -> F64) -> Top {
+// `score` gets a whole grid at a time, and returns the function's value at each of its points.
+pub fn climb(axes: [Axis; 3], score: fn([Point]) -> List<F64>) -> Top {
   grid = offsets(axes, 1)
   candidates = offsets(axes, subdivisions)
   var center = [axes[0].start, axes[1].start, axes[2].start], is_settled = false
   for width in [widest, widest / 2.0, 1.0] {
     for _ in 0..rounds_per_width {
       surface =
-        Quadratic.through(grid, grid.map(offset => score(moved(center, offset, width, axes))))
+        Quadratic.through(grid, score(grid.map(offset => moved(center, offset, width, axes))))
       var best: Point = [0.0; 3], best_height = surface.height(best)
       for offset in candidates {
         height = surface.height(offset)

@@ -297,7 +297,11 @@ inline fn lanes_in_zone<slabs, middle_bits>(
   middles: [[Row; middle_bits]; slabs],
   start: u32,
 ) -> [Row; slabs] {
-  var at_least = tables.low[Int(start) & ((1 << low_bits) - 1)]
+  var at_least = [[u64(0); 8]; slabs]
+  for slab in 0..slabs {
+    at_least[slab] = tables.low[Int(start) & ((1 << low_bits) - 1)][slab]
+  }
+
   for bit in 0..middle_bits {
     digit = (Int(start) >> (low_bits + bit / digit_bits * digit_bits)) & ((1 << digit_bits) - 1)
     is_clear = [clear_bits[digit][bit % digit_bits]; 8]
@@ -307,7 +311,7 @@ inline fn lanes_in_zone<slabs, middle_bits>(
   }
 
   top = (Int(start) >> (low_bits + middle_bits)) & ((1 << top_bits) - 1)
-  var found = at_least
+  var found = [[u64(0); 8]; slabs]
   for slab in 0..slabs {
     found[slab] = choose(at_least[slab], tables.top[top][slab], tables.top[top + 1][slab])
   }
