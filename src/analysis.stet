@@ -27,7 +27,7 @@ fn analyze_participant(recorded: Study, participant: Str, simulation: Simulation
   // Only fitted trials shape the settings and the sway, and only held-out ones are scored.
   claim before fitting.fit(trials, _) { recorded.all_have(trials, :fitted) }
   claim before sway.estimate(_, trials, _) { recorded.all_have(trials, :fitted) }
-  claim before fitting.Fit.score(_, trials, _) { recorded.all_have(trials, :held_out) }
+  claim before fitting.Fits.score(_, trials, _) { recorded.all_have(trials, :held_out) }
   claim every score in result.scores { recorded.statuses.get(score.id) == :held_out }
 
   fitted = recorded.trials(participant, :fitted)
@@ -44,12 +44,11 @@ fn analyze_participant(recorded: Study, participant: Str, simulation: Simulation
 
 fn compare(fits: Fits, held_out: [Trial], simulation: Simulation) -> List<Score> {
   thorough = Simulation { ..simulation, blocks: simulation.blocks * scoring_effort }
-  gaze = fits.gaze.score(held_out, thorough)
-  no_gaze = fits.no_gaze.score(held_out, thorough)
+  scores = fits.score(held_out, thorough)
   List.filled_by(held_out.size, at => Score {
     id: held_out[at].id,
-    gaze: gaze[at],
-    no_gaze: no_gaze[at],
+    gaze: scores[at].0,
+    no_gaze: scores[at].1,
   })
 }
 

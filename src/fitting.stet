@@ -1,7 +1,7 @@
 // Fits one participant's settings by maximum likelihood, with and without an effect of gaze.
 import parallel
 import random
-import ./likelihood { Delay, Replay, Simulation, longest_delay, shortest_delay }
+import ./likelihood { Delay, Simulation, longest_delay, shortest_delay }
 import ./model { Settings, step_ms }
 import ./search { Axis, Point, Top }
 import ./trial { Ratings, Trial }
@@ -52,10 +52,14 @@ pub fn fit(trials: [Trial], simulation: Simulation) -> Fits {
   Fits { gaze: fitter.fit_at(gaze), no_gaze: fitter.fit_at(no_gaze) }
 }
 
-// Returns each trial's log likelihood under a fit.
-pub fn Fit.score(self, trials: [Trial], simulation: Simulation) -> List<F64> {
+// Returns each trial's log likelihood under the gaze model, and under the other.
+pub fn Fits.score(self, trials: [Trial], simulation: Simulation) -> List<(F64, F64)> {
+  both = [@gaze.settings, @no_gaze.settings]
+  both_delays = [@gaze.delay, @no_gaze.delay]
   parallel.filled_by(trials.size, index => {
-    Replay(trials[index], @settings, for_trial(simulation, index)).log_likelihood(@delay)
+    scores =
+      likelihood.log_likelihoods(trials[index], both, both_delays, for_trial(simulation, index))
+    (scores[0], scores[3])  // The other two have one model's settings with the other's delay.
   })
 }
 

@@ -1,4 +1,5 @@
 import math { pi }
+import ./simulator { Side, Tally }
 import ./trial { Glance, Ratings, TrialId }
 
 const settings = Settings { drift: 0.3, unlooked_drift: 0.1, noise: 1.0 }
@@ -11,7 +12,7 @@ fn staring_left(choice: Side?, time: Int) -> Trial {
 }
 
 fn likelihood_of(trial: Trial, delay: Delay) -> F64 {
-  Replay(trial, settings, simulation).log_likelihood(delay).exp()
+  log_likelihoods(trial, [settings], [delay], simulation)[0].exp()
 }
 
 // The exact density of first reaching 1 before -1, for a noise of 1 (Feller, 1968).
@@ -28,9 +29,10 @@ fn first_passage_density(drift: F64, seconds: F64) -> F64 {
 test "a choice's likelihood is the exact density of its time" {
   (side, drift) = each((Side.left, 0.5), (Side.right, -0.5))
   time = each(803, 1300)
-  replay = Replay(staring_left(side, time), settings, Simulation { ..simulation, blocks: 300 })
+  thorough = Simulation { ..simulation, blocks: 300 }
+  found = log_likelihoods(staring_left(side, time), [settings], [300], thorough)[0]
   exact = 0.98 * first_passage_density(drift, F64(time - 300) / 1000.0) + 0.02 / 3.0 / 1.5
-  expect (replay.log_likelihood(300).exp() / exact).is_near(1.0, 0.06)
+  expect (found.exp() / exact).is_near(1.0, 0.06)
 }
 
 test "the chances of left, right and undecided add up to 1" {
@@ -66,8 +68,8 @@ test "glances after the response change nothing" {
 
 test "every likelihood is finite" (choice: Side?, time: u16, limit: u16, delay: Delay) {
   brief = Simulation { blocks: 1, time_limit: 1 + Int(limit), seed: 1 }
-  replay = Replay(staring_left(choice, 1 + Int(time)), settings, brief)
-  expect replay.log_likelihood(delay).is_finite()
+  trial = staring_left(choice, 1 + Int(time))
+  expect log_likelihoods(trial, [settings], [delay], brief)[0].is_finite()
 }
 
 test "a whole grid gets the likelihoods of one setting and one delay at a time" (
@@ -76,6 +78,7 @@ test "a whole grid gets the likelihoods of one setting and one delay at a time" 
   left: i8,
   right: i8,
   looks: List<(Side, u8, u8)>,
+  delay: Delay,
   seed: u64,
 ) {
   var glances: List<Glance> = [Glance { side: :left, start: 3, end: 4 }], now = 4
@@ -90,11 +93,66 @@ test "a whole grid gets the likelihoods of one setting and one delay at a time" 
     settings,
     Settings { drift: 0.2, unlooked_drift: 0.2, noise: 1.4 },
     Settings { drift: -0.1, unlooked_drift: 0.4, noise: 0.6 },
-  ]
+  ][..each(1, 2, 3)]
 
-  delays: List<Delay> = [shortest_delay, 110, 437, longest_delay]
+  delays: List<Delay> = [shortest_delay, 110, delay, longest_delay][each(0, 2)..each(3, 4)]
   brief = Simulation { ..simulation, blocks: 1, seed }
   replays = all.map(one => Replay(trial, one, brief))
   expect log_likelihoods(trial, all, delays, brief)
-    == delays.flat_map(delay => replays.map(replay => replay.log_likelihood(delay)))
+    == delays.flat_map(one => replays.map(replay => replay.log_likelihood(one)))
+}
+
+// The plain version: a trial, and the decisions that were simulated for it under one setting.
+type Replay { choice: Side?, time: TimeLimit, time_limit: TimeLimit, tally: Tally }
+
+fn Replay.new(trial: Trial, tried: Settings, plan: Simulation) -> Replay {
+  time = min(trial.time, plan.time_limit)
+  choice = trial.choice_within(plan.time_limit)
+
+  // No decision that's still running at the response can explain it, so they stop there.
+  steps = time.ceil_div(step_ms)
+  tally = tried.simulate(trial.ratings, trial.glances, steps, plan.blocks, plan.seed)
+  Replay { choice, time, time_limit: plan.time_limit, tally }
+}
+
+// For a choice, this is the log of its probability per second at its time. For a trial that was
+// undecided, it's the log of the probability of no response by then.
+fn Replay.log_likelihood(self, delay: Delay) -> F64 {
+  (decisions, lapses) = if @choice is some(side) {
+    (@responses_per_second(side, delay), 1000.0 / 3.0 / F64(@time_limit))
+  } else {
+    (@still_waiting(delay), 1.0 - 2.0 / 3.0 * F64(@time) / F64(@time_limit))
+  }
+
+  ((1.0 - lapse_rate) * decisions / F64(@tally.total) + lapse_rate * lapses).ln()
+}
+
+// Returns how many of the simulated responses per second are for `side`, at the trial's time.
+fn Replay.responses_per_second(self, side: Side, delay: Delay) -> F64 {
+  var weighted = 0
+  for steps in @first_near_step(delay)..@tally.limit {
+    lateness = steps * step_ms + delay - @time
+    if lateness >= delay_spread { break }
+    weighted += @tally.chose_after(side, steps) * (delay_spread - lateness.abs())
+  }
+
+  F64(weighted) * 1000.0 / F64(delay_spread * delay_spread)
+}
+
+// Returns how many of the simulated decisions have had no response by the trial's time.
+fn Replay.still_waiting(self, delay: Delay) -> F64 {
+  var waiting = F64(@tally.undecided())
+  for steps in @first_near_step(delay)..@tally.limit {
+    lateness = min(F64(steps * step_ms + delay - @time) / F64(delay_spread), 1.0)
+    tail = (1.0 - lateness.abs()).powi(2) / 2.0
+    decided = @tally.chose_after(:left, steps) + @tally.chose_after(:right, steps)
+    waiting += F64(decided) * if lateness < 0.0 { tail } else { 1.0 - tail }
+  }
+
+  waiting
+}
+
+// Returns the earliest step whose response can come as late as the trial's time.
+fn Replay.first_near_step(self, delay: Delay) -> Int {
+  max((@time - delay - delay_spread).ceil_div(step_ms), 0)
 }

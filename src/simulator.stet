@@ -12,6 +12,7 @@ pub const lanes = noise.longest_run
 // These keep the evidence, and the count of steps, within 16 bits.
 pub const max_threshold = 10_000
 pub const max_drift = 2 * max_threshold + noise.largest  // This much ends a decision in one step.
+pub const longest_step = max_drift + noise.largest
 pub const max_steps = 30_000
 
 pub type Threshold = i16 where 1 <= it <= max_threshold
