@@ -77,12 +77,12 @@ pub simd fn batch_of<n>(
 }
 
 // What moves the evidence, in the simulator's units.
-data Pulls {
+pub data Pulls {
   without_gaze: F64,       // in each step
   gains_per_ms: [F64; 2],  // what looking at each side adds to that
 }
 
-fn Settings.pulls(self, ratings: Ratings) -> Pulls {
+pub fn Settings.pulls(self, ratings: Ratings) -> Pulls {
   per_ms = @scale() / 1000.0
   bonus = (@drift - @unlooked_drift) * per_ms
   Pulls {
@@ -91,18 +91,18 @@ fn Settings.pulls(self, ratings: Ratings) -> Pulls {
   }
 }
 
-inline fn overlap_ms(glance: Glance, step: Int) -> Int {
+pub inline fn overlap_ms(glance: Glance, step: Int) -> Int {
   min(glance.end, (step + 1) * step_ms) - max(glance.start, step * step_ms)
 }
 
 // It's the drifts' running total that's rounded, so that a faint drift still adds up, and no step's
 // rounding has to wait for the one before.
-inline fn whole_units(total: F64) -> F64 {
+pub inline fn whole_units(total: F64) -> F64 {
   total.round_half_even().clamp(-F64(1 << 60), F64(1 << 60))
 }
 
 // Clamping changes no result, since the largest drift already ends every decision at once.
-inline fn drift_between(given: F64, due: F64) -> Drift {
+pub inline fn drift_between(given: F64, due: F64) -> Drift {
   Drift((due - given).to_int_clamped(-simulator.max_drift, simulator.max_drift))
 }
 
@@ -113,7 +113,7 @@ fn Settings.scale(self) -> F64 { noise.deviation / (@noise * step_seconds.sqrt()
 // (Siegmund, 1979). Moving the threshold in by as much gives the results of continuous time.
 const overshoot = 0.5826
 
-fn Settings.threshold(self) -> Threshold {
+pub fn Settings.threshold(self) -> Threshold {
   units =
     (@scale() - overshoot * noise.deviation).round().to_int() else panic("a Noise is positive")
   Threshold(units)

@@ -6,8 +6,9 @@ import random
 import ./fitting { Fit }
 import ./likelihood { Simulation }
 import ./model { step_ms }
-import ./simulator { Side, Tally }
-import ./trial { Glance, Trial }
+import ./race { Endings, Gaze }
+import ./simulator { Side }
+import ./trial { Trial }
 
 // What became of the target in a number of simulated decisions.
 pub data Outcomes { chosen: Int = 0, passed_over: Int = 0, undecided: Int = 0 }
@@ -17,26 +18,30 @@ pub fn Outcomes.total(self) -> Int { @chosen + @passed_over + @undecided }
 // An undecided simulation counts against the chance. It's neither left out nor shared.
 pub fn Outcomes.chance(self) -> F64 { F64(@chosen) / F64(@total()) }
 
-fn Outcomes.of(tally: Tally, target: Side) -> Outcomes {
+fn Outcomes.of(endings: Endings, target: Side) -> Outcomes {
   // The undecided are given to neither snack, and nothing is lost.
-  claim result.undecided == tally.undecided() and result.total() == tally.total
+  claim result.undecided == endings.undecided
+  claim result.total() == endings.left + endings.right + endings.undecided
 
   Outcomes {
-    chosen: tally.chose(target),
-    passed_over: tally.chose(target.other()),
-    undecided: tally.undecided(),
+    chosen: endings.chose(target),
+    passed_over: endings.chose(target.other()),
+    undecided: endings.undecided,
   }
 }
 
-fn sum(parts: [Outcomes]) -> Outcomes {
-  Outcomes {
-    chosen: parts.sum(part => part.chosen),
-    passed_over: parts.sum(part => part.passed_over),
-    undecided: parts.sum(part => part.undecided),
-  }
+fn Outcomes.add(edit self, more: Outcomes) {
+  @chosen += more.chosen
+  @passed_over += more.passed_over
+  @undecided += more.undecided
 }
 
-pub data Sway { even: Outcomes, favored: Outcomes }
+pub data Sway { even: Outcomes = Outcomes {}, favored: Outcomes = Outcomes {} }
+
+fn Sway.add(edit self, more: Sway) {
+  @even.add(more.even)
+  @favored.add(more.favored)
+}
 
 // Returns what the extra looking adds to the target's chance, in percentage points.
 pub fn Sway.points(self) -> F64 { 100.0 * (@favored.chance() - @even.chance()) }
@@ -45,10 +50,34 @@ pub fn estimate(fit: Fit, trials: [Trial], simulation: Simulation) -> Sway {
   require trials.size > 0
 
   lengths = glance_lengths(trials)
-  Sway {
-    even: offer(fit, trials, lengths, :even, simulation),
-    favored: offer(fit, trials, lengths, :favored, simulation),
-  }
+
+  // The time limit is on the response, which comes a delay after the decision.
+  limit = max(simulation.time_limit - fit.delay, 0).ceil_div(step_ms)
+  parts = parallel.filled_by(trials.size, index => {
+    var rng = random.stream(simulation.seed, index), sway = Sway {}
+    for _ in 0..simulation.blocks.ceil_div(4) {
+      // Each snack is the target, and is looked at first, equally often.
+      for target in Side.all {
+        for first in Side.all {
+          // Both kinds of looking get the same noise, so whatever differs between them is due to
+          // gaze.
+          glance_seed = rng.next()
+          gazes = [
+            Gaze(lengths, Looking.even.halves(target), first, glance_seed),
+            Gaze(lengths, Looking.favored.halves(target), first, glance_seed),
+          ]
+          [even, favored] = race.run(fit.settings, trials[index].ratings, gazes, limit, rng.next())
+          sway.add(Sway { even: Outcomes.of(even, target), favored: Outcomes.of(favored, target) })
+        }
+      }
+    }
+
+    sway
+  })
+
+  var sway = Sway {}
+  for part in parts { sway.add(part) }
+  sway
 }
 
 // How long glances last, in halves of the participant's own.
@@ -57,51 +86,9 @@ table Looking | at_target: Int | at_other: Int {
   favored     | 3              | 1
 }
 
-// Both kinds of looking get the same noise, so whatever differs between them is due to gaze.
-fn offer(
-  fit: Fit,
-  trials: [Trial],
-  lengths: [Int],
-  looking: Looking,
-  simulation: Simulation,
-) -> Outcomes {
-  // The time limit is on the response, which comes a delay after the decision.
-  limit = max(simulation.time_limit - fit.delay, 0).ceil_div(step_ms)
-  sum(parallel.filled_by(trials.size, index => {
-    var rng = random.stream(simulation.seed, index), parts = List<Outcomes>()
-    for _ in 0..simulation.blocks.ceil_div(4) {
-      // Each snack is the target, and is looked at first, equally often.
-      for target in Side.all {
-        for first in Side.all {
-          glances = looking.draw(lengths, target, first, limit * step_ms, rng.next())
-          tally = fit.settings.simulate(trials[index].ratings, glances, limit, 1, rng.next())
-          parts.push(Outcomes.of(tally, target))
-        }
-      }
-    }
-
-    sum(parts)
-  }))
-}
-
-// Returns glances that go back and forth until the time `until`.
-fn Looking.draw(
-  self,
-  lengths: [Int],
-  target: Side,
-  first: Side,
-  until: Int,
-  seed: u64,
-) -> List<Glance> {
-  var rng = random.new(seed), glances = List<Glance>(), side = first, start = 0
-  while start < until {
-    length = rng.choice(lengths) else panic("every trial has a glance")
-    end = start + (length * if side == target { @at_target } else { @at_other }).ceil_div(2)
-    glances.push(Glance { side, start, end })
-    (side, start) = (side.other(), end)
-  }
-
-  glances
+// Returns those for the left snack and the right one.
+fn Looking.halves(self, target: Side) -> [Int; 2] {
+  if target is :left { [@at_target, @at_other] } else { [@at_other, @at_target] }
 }
 
 // Returns how long the participant stayed on one snack before moving to the other. A trial's last
