@@ -1,7 +1,10 @@
 // Made-up batches, and the counts that simulating their settings one at a time gives.
 import random
 import ./batch { Batch, Counts, Event }
-import ./simulator { Drift, Side, Threshold, max_drift, max_threshold }
+import ./few
+import ./plain { Tally }
+import ./simulator { lanes, Drift, Threshold, max_drift, max_threshold }
+import ./sweep
 
 pub const events = [Event.chose(:left), :chose(:right), :running]
 
@@ -14,14 +17,10 @@ pub fn expect_plain_counts<n>(
 ) {
   expect counts.limit() == batch.drifts.size
   for column in 0..batch.size {
-    tally = simulator.simulate(
-      batch.drifts.map(row => row[column]),
-      batch.thresholds[column],
-      blocks,
-      seed,
-    )
+    tally =
+      plain.simulate(batch.drifts.map(row => row[column]), batch.thresholds[column], blocks, seed)
     var running = tally.total
-    for steps in 0..tally.limit {
+    for steps in 0..tally.limit() {
       running -= tally.chose_after(:left, steps) + tally.chose_after(:right, steps)
       if steps >= counts.first {
         expect counts.after(steps, column) == match event {
@@ -31,7 +30,7 @@ pub fn expect_plain_counts<n>(
       }
     }
 
-    expect running == tally.undecided()
+    expect running == tally.undecided
   }
 }
 
@@ -68,4 +67,37 @@ pub fn any_batch<n>(size: Size, steps: Size, scale: Scale, seed: u64) -> Batch<n
   })
 
   Batch<n> { size, thresholds, drifts }
+}
+
+pub type Loop = few_settings | many_settings
+
+// Puts a Tally together from a vector loop's counts of each event.
+pub fn simulate(
+  way: Loop,
+  drifts: [Drift],
+  threshold: Threshold,
+  blocks: Size,
+  seed: u64,
+) -> Tally {
+  counts = events.map(event => match way {
+    :few_settings =>
+      few.count(repeated<1>(drifts, threshold), event, 0, blocks, seed).rows.map(row => row[0])
+    :many_settings => sweep.count(
+      repeated<sweep.widest>(drifts, threshold),
+      event,
+      0,
+      blocks,
+      seed,
+    ).rows.map(row => row[0])
+  })
+
+  Tally {
+    total: blocks * lanes,
+    choices: List.filled_by(drifts.size, steps => [counts[0][steps], counts[1][steps]]),
+    undecided: counts[2][drifts.size - 1],
+  }
+}
+
+fn repeated<n>(drifts: [Drift], threshold: Threshold) -> Batch<n> {
+  Batch<n> { size: 1, thresholds: [threshold; n], drifts: drifts.map(drift => [drift; n]) }
 }

@@ -1,5 +1,6 @@
 import math { pi }
-import ./simulator { Side, Tally }
+import ./plain { Tally }
+import ./simulator { Side }
 import ./trial { Glance, Ratings, TrialId }
 
 const settings = Settings { drift: 0.3, unlooked_drift: 0.1, noise: 1.0 }
@@ -111,7 +112,7 @@ fn Replay.new(trial: Trial, tried: Settings, plan: Simulation) -> Replay {
 
   // No decision that's still running at the response can explain it, so they stop there.
   steps = time.ceil_div(step_ms)
-  tally = tried.simulate(trial.ratings, trial.glances, steps, plan.blocks, plan.seed)
+  tally = plain.simulate_trial(tried, trial.ratings, trial.glances, steps, plan.blocks, plan.seed)
   Replay { choice, time, time_limit: plan.time_limit, tally }
 }
 
@@ -130,7 +131,7 @@ fn Replay.log_likelihood(self, delay: Delay) -> F64 {
 // Returns how many of the simulated responses per second are for `side`, at the trial's time.
 fn Replay.responses_per_second(self, side: Side, delay: Delay) -> F64 {
   var weighted = 0
-  for steps in @first_near_step(delay)..@tally.limit {
+  for steps in @first_near_step(delay)..@tally.limit() {
     lateness = steps * step_ms + delay - @time
     if lateness >= delay_spread { break }
     weighted += @tally.chose_after(side, steps) * (delay_spread - lateness.abs())
@@ -141,8 +142,8 @@ fn Replay.responses_per_second(self, side: Side, delay: Delay) -> F64 {
 
 // Returns how many of the simulated decisions have had no response by the trial's time.
 fn Replay.still_waiting(self, delay: Delay) -> F64 {
-  var waiting = F64(@tally.undecided())
-  for steps in @first_near_step(delay)..@tally.limit {
+  var waiting = F64(@tally.undecided)
+  for steps in @first_near_step(delay)..@tally.limit() {
     lateness = min(F64(steps * step_ms + delay - @time) / F64(delay_spread), 1.0)
     tail = (1.0 - lateness.abs()).powi(2) / 2.0
     decided = @tally.chose_after(:left, steps) + @tally.chose_after(:right, steps)

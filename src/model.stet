@@ -6,7 +6,7 @@
 // weighed differently from one that is.
 import ./batch { Batch }
 import ./noise
-import ./simulator { Drift, Steps, Tally, Threshold }
+import ./simulator { Drift, Steps, Threshold }
 import ./trial { Glance, Ratings }
 
 pub const step_ms = 10
@@ -19,18 +19,6 @@ pub data Settings {
   drift: F64,           // evidence per second, for each rating point of the snack being looked at
   unlooked_drift: F64,  // the same for a snack that isn't. Gaze has no effect if the two are equal
   noise: Noise,         // the standard deviation that the evidence gains in one second
-}
-
-// Simulates `blocks` blocks of decisions between two snacks, with the gaze following `glances`.
-pub fn Settings.simulate(
-  self,
-  ratings: Ratings,
-  glances: [Glance],
-  limit: Steps,
-  blocks: Size,
-  seed: u64,
-) -> Tally {
-  simulator.simulate(@drifts(ratings, glances, limit), @threshold(), blocks, seed)
 }
 
 // Returns each of the settings' threshold, and its drift in each step. The glances have to be in
@@ -117,29 +105,4 @@ pub fn Settings.threshold(self) -> Threshold {
   units =
     (@scale() - overshoot * noise.deviation).round().to_int() else panic("a Noise is positive")
   Threshold(units)
-}
-
-// Returns the drift in each step. It's their running total that's rounded, so that a faint drift
-// still adds up, and no step's rounding has to wait for the one before.
-fn Settings.drifts(self, ratings: Ratings, glances: [Glance], limit: Steps) -> List<Drift> {
-  per_ms = @scale() / 1000.0
-  without_gaze = @unlooked_drift * (ratings.left - ratings.right) * per_ms * F64(step_ms)
-  bonus = (@drift - @unlooked_drift) * per_ms
-
-  var exact = List.filled(limit, without_gaze)
-  for glance in glances {
-    gain_per_ms = bonus * if glance.side is :left { ratings.left } else { -ratings.right }
-    for step in glance.start / step_ms..min(glance.end.ceil_div(step_ms), limit) {
-      overlap = min(glance.end, (step + 1) * step_ms) - max(glance.start, step * step_ms)
-      exact[step] += gain_per_ms * F64(overlap)
-    }
-  }
-
-  var total = 0.0, given = 0
-  exact.map(drift => {
-    // Clamping changes no result, since the largest drift already ends every decision at once.
-    total += drift
-    due = total.round_half_even().to_int_clamped(-(1 << 60), 1 << 60)
-    Drift((due - replace(edit given, due)).clamp(-simulator.max_drift, simulator.max_drift))
-  })
 }

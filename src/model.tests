@@ -1,10 +1,27 @@
+import ./batches
+import ./plain { Tally }
 import ./simulator { Side, lanes }
+
+fn Settings.drifts(self, ratings: Ratings, glances: [Glance], limit: Steps) -> List<Drift> {
+  batch_of<1>([self], ratings, glances, limit).drifts.map(row => row[0])
+}
+
+fn Settings.simulate(
+  self,
+  ratings: Ratings,
+  glances: [Glance],
+  limit: Steps,
+  blocks: Size,
+  seed: u64,
+) -> Tally {
+  batches.simulate(:few_settings, @drifts(ratings, glances, limit), @threshold(), blocks, seed)
+}
 
 fn share(tally: Tally, side: Side) -> F64 { F64(tally.chose(side)) / F64(tally.total) }
 
 fn mean_seconds(tally: Tally) -> F64 {
   var total = 0
-  for steps in 0..tally.limit {
+  for steps in 0..tally.limit() {
     total += steps * (tally.chose_after(:left, steps) + tally.chose_after(:right, steps))
   }
 
@@ -21,7 +38,7 @@ test "a steady gaze gives the textbook's choices and times" {
   tally = settings.simulate(Ratings { left: 3.0, right: 4.0 }, [stare], 3000, 100, 1)
 
   odds = drift / (spread * spread)
-  expect tally.undecided() == 0
+  expect tally.undecided == 0
   expect share(tally, :left).is_near(1.0 / (1.0 + (-2.0 * odds).exp()), 0.012)
   expect (mean_seconds(tally) / (odds.tanh() / drift)).is_near(1.0, 0.025)
 }
@@ -65,4 +82,30 @@ test "with equal drifts, no glances can change a decision" (
   ratings = Ratings { left: F64(left), right: F64(right) }
   expect settings.simulate(ratings, glances, 100, 1, seed)
     == settings.simulate(ratings, [], 100, 1, seed)
+}
+
+test "a batch has the drifts of one setting at a time" (
+  looks: List<(Side, u8, u8)>,
+  left: i8,
+  right: i8,
+  magnitude: u8,
+) {
+  var glances = List<Glance>(), now = 0
+  for (side, gap, length) in looks {
+    glances.push(Glance { side, start: now + gap % 25, end: now + gap % 25 + 1 + length })
+    now += gap % 25 + 1 + length
+  }
+
+  unit = F64(10).powi(Int(magnitude) % 10 - 3)
+  ratings = Ratings { left: F64(left) * unit, right: F64(right) * unit }
+  all = [
+    Settings { drift: 0.3, unlooked_drift: 0.1, noise: 0.7 },
+    Settings { drift: -0.02, unlooked_drift: 1e9, noise: 0.13 },
+    Settings { drift: 0.05, unlooked_drift: 0.05, noise: 6.0 },
+  ]
+
+  batch = batch_of<8>(all, ratings, glances, 100)
+  for column, settings in all {
+    expect batch.drifts.map(row => row[column]) == plain.drifts_of(settings, ratings, glances, 100)
+  }
 }

@@ -1,4 +1,4 @@
-import ./simulator { Tally }
+import ./plain
 
 // Returns a gaze's glances until the time `until`, all drawn at once.
 fn plain_glances(
@@ -31,11 +31,11 @@ fn expect_plain(
   gazes = [Gaze(lengths, patterns[0], first, seed), Gaze(lengths, patterns[1], first, seed)]
   for which, found in run(settings, ratings, gazes, limit, ~seed) {
     glances = plain_glances(lengths, patterns[which], first, limit * step_ms, seed)
-    tally: Tally = settings.simulate(ratings, glances, limit, 1, ~seed)
+    tally = plain.simulate_trial(settings, ratings, glances, limit, 1, ~seed)
     expect found == Endings {
       left: tally.chose(:left),
       right: tally.chose(:right),
-      undecided: tally.undecided(),
+      undecided: tally.undecided,
     }
   }
 }

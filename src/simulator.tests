@@ -1,38 +1,16 @@
-// Simulates one decision by itself, in numbers that can't wrap. Returns its choice and how many
-// steps that took, or none if it reached the time limit.
-fn plain_decision(drifts: [Drift], threshold: Int, seed: u64, lane: Int) -> (Side, Int)? {
-  var evidence = 0, state = seed
-  for index, drift in drifts {
-    evidence += Int(drift) + Int(noise.pool[noise.next_start(edit state) + lane])
-    elapsed = index + 1
-    if elapsed == drifts.size { break }
-    if evidence >= threshold { return (:left, elapsed) }
-    if evidence <= -threshold { return (:right, elapsed) }
-  }
+// These try the rules of a simulation on both of the loops that count steps.
+import ./batches { Loop, simulate }
+import ./plain
 
-  none
-}
+type Drifts = List<Drift> where 1 <= it.size <= 100
 
 fn expect_plain_results(drifts: [Drift], threshold: Threshold, blocks: Size, seed: u64) {
-  var rng = random.new(seed), endings = List<(Side, Int)?>()
-  for _ in 0..blocks {
-    block_seed = rng.next()
-    for lane in 0..lanes {
-      endings.push(plain_decision(drifts, threshold, block_seed, lane))
-    }
-  }
-
-  tally = simulate(drifts, threshold, blocks, seed)
-  expect tally.undecided() == endings.count(ending => ending is none)
-  expect tally.chose(:left) + tally.chose(:right) + tally.undecided() == blocks * lanes
-  for side in Side.all {
-    for steps in 0..drifts.size {
-      expect tally.chose_after(side, steps) == endings.count(ending => ending == (side, steps))
-    }
+  for way in Loop.all {
+    tally = simulate(way, drifts, threshold, blocks, seed)
+    expect tally == plain.simulate(drifts, threshold, blocks, seed)
+    expect tally.chose(:left) + tally.chose(:right) + tally.undecided == blocks * lanes
   }
 }
-
-type Drifts = List<Drift> where it.size <= 100
 
 test "lanes agree with decisions made one at a time" (
   drifts: Drifts,
@@ -43,7 +21,7 @@ test "lanes agree with decisions made one at a time" (
 }
 
 test "lanes agree when they stop at many different times" (size: u8, threshold: u8, seed: u64) {
-  drifts = List.filled_by(Int(size), step => Drift(if step / 40 % 2 == 0 { 12 } else { -20 }))
+  drifts = List.filled_by(1 + Int(size), step => Drift(if step / 40 % 2 == 0 { 12 } else { -20 }))
   expect_plain_results(drifts, Threshold(300 + 8 * Int(threshold)), 2, seed)
 }
 
@@ -54,14 +32,15 @@ test "the largest drifts don't wrap the evidence around" {
 }
 
 test "a decision that reaches the time limit is undecided, however far it leans" {
-  tally = simulate([7000, 0, 0, 0], max_threshold, 2, 1)
-  expect (tally.chose(:left), tally.chose(:right), tally.undecided()) == (0, 0, 2 * lanes)
+  tally = simulate(each(Loop.all), [7000, 0, 0, 0], max_threshold, 2, 1)
+  expect (tally.chose(:left), tally.chose(:right), tally.undecided) == (0, 0, 2 * lanes)
 }
 
 test "reaching the threshold just at the time limit is too late" {
-  expect simulate([0, max_drift], 5000, 1, 1).undecided() == lanes
-  expect simulate([0, max_drift, 0], 5000, 1, 1).chose_after(:left, 2) == lanes
-  expect simulate([], 1, 1, 1).undecided() == lanes
+  way = each(Loop.all)
+  expect simulate(way, [0, max_drift], 5000, 1, 1).undecided == lanes
+  expect simulate(way, [0, max_drift, 0], 5000, 1, 1).chose_after(:left, 2) == lanes
+  expect simulate(way, [max_drift], 1, 1, 1).undecided == lanes
 }
 
 test "the longest time limit is counted in full" {
@@ -69,7 +48,7 @@ test "the longest time limit is counted in full" {
   drifts[max_steps - 2] = -max_drift
 
   // Noise alone leaves about 3 lanes in 1,000 running for this long.
-  tally = simulate(drifts, max_threshold, 8, 3)
+  tally = simulate(each(Loop.all), drifts, max_threshold, 8, 3)
   expect tally.chose_after(:right, max_steps - 1) > 0
   expect tally.chose(:left) + tally.chose(:right) == 8 * lanes
 }
