@@ -147,19 +147,17 @@ simd fn run<slabs, bits>(
   }
 
   var walks = [[[u64(0); 8]; bits]; slabs], tables = Tables<slabs> {}, active = copy columns
-  var places = [u32(0); slabs * blocks_per_slab]
+  var places = next_places(edit states)
   used_slabs = seeds.size.ceil_div(blocks_per_slab)
   for steps in 1..batch.drifts.size {
-    for block in 0..slabs * blocks_per_slab {
-      places[block] = u32(noise.sliced_place(u64(noise.next_start(edit states[block]))))
-    }
-
     for slab in 0..used_slabs {
       walk = with_noise(walks[slab], places[slab * blocks_per_slab..][..blocks_per_slab])
       walks[slab] = walk
       tables.fill(slab, walk)
     }
 
+    // These are found a step early, so that the loads from the pool don't have to wait for them.
+    places = next_places(edit states)
     for side in 0..2 {
       for column in 0..widest {
         zones[side][column] =
@@ -197,7 +195,17 @@ simd fn run<slabs, bits>(
   }
 }
 
-// Adds a step's noise to a slab's walks. Each block's is at its own place in the sliced pool.
+// Returns where each block's next noise is in the sliced pool.
+inline fn next_places<blocks>(edit states: [u64; blocks]) -> [u32; blocks] {
+  var places = [u32(0); blocks]
+  for block in 0..blocks {
+    places[block] = u32(noise.sliced_place(u64(noise.next_start(edit states[block]))))
+  }
+
+  places
+}
+
+// Adds a step's noise to a slab's walks.
 inline fn with_noise<bits>(walk: [Row; bits], places: [u32]) -> [Row; bits] {
   var ats = [0; blocks_per_slab]
   for block in 0..blocks_per_slab {
@@ -303,8 +311,8 @@ inline fn lanes_in_zone<slabs, middle_bits>(
   }
 
   for bit in 0..middle_bits {
-    digit = (Int(start) >> (low_bits + bit / digit_bits * digit_bits)) & ((1 << digit_bits) - 1)
-    is_clear = [clear_bits[digit][bit % digit_bits]; 8]
+    // This loop is limited by its loads, so this isn't looked up in a table.
+    is_clear = [u64.wrap((~Int(start) <<% (63 - low_bits - bit)) >> 63); 8]
     for slab in 0..slabs {
       at_least[slab] = majority(at_least[slab], middles[slab][bit], is_clear)
     }
@@ -317,22 +325,6 @@ inline fn lanes_in_zone<slabs, middle_bits>(
   }
 
   found
-}
-
-// For each bit of a digit, this has a word of ones if the bit is clear. Loading one is quicker than
-// making it.
-const digit_bits = 6
-const clear_bits: [[u64; 8]; 1 << digit_bits] = find_clear_bits()
-
-fn find_clear_bits() -> [[u64; 8]; 1 << digit_bits] {
-  var words = [[u64(0); 8]; 1 << digit_bits]
-  for digit in 0..1 << digit_bits {
-    for bit in 0..digit_bits {
-      if (digit >> bit) & 1 == 0 { words[digit][bit] = u64.max_value() }
-    }
-  }
-
-  words
 }
 
 inline fn majority(a: Row, b: Row, c: Row) -> Row {
