@@ -147,7 +147,7 @@ data Best { delay: Delay, log_likelihood: F64 }
 
 // The scores of this many trials are held at a time. They're added up in the trials' order, so the
 // number changes no result.
-const trials_at_once = 32
+const trials_at_once = 16
 
 // Returns the delay that suits each of the settings best, and the trials' log likelihood with it.
 fn best_delays(all: [Settings], trials: [Trial], simulation: Simulation) -> List<Best> {

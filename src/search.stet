@@ -25,20 +25,21 @@ const subdivisions = 16
 
 // `score` gets a whole grid at a time, and returns the function's value at each of its points.
 pub fn climb(axes: [Axis; 3], score: fn([Point]) -> List<F64>) -> Top {
-  grid = offsets(axes, 1)
-  candidates = offsets(axes, subdivisions)
+  var grid = List<Point>()
+  each_offset(axes, 1, offset => grid.push(offset))
+
   var center = [axes[0].start, axes[1].start, axes[2].start], is_settled = false
   for width in [widest, widest / 2.0, 1.0] {
     for _ in 0..rounds_per_width {
       surface =
         Quadratic.through(grid, score(grid.map(offset => moved(center, offset, width, axes))))
       var best: Point = [0.0; 3], best_height = surface.height(best)
-      for offset in candidates {
+      each_offset(axes, subdivisions, offset => {
         height = surface.height(offset)
         if height > best_height and is_within(moved(center, offset, width, axes), axes) {
           (best, best_height) = (offset, height)
         }
-      }
+      })
 
       center = moved(center, best, width, axes)
       is_settled = best.all(distance => distance.abs() <= 0.5)
@@ -49,20 +50,17 @@ pub fn climb(axes: [Axis; 3], score: fn([Point]) -> List<F64>) -> Top {
   Top { point: center, is_settled }
 }
 
-// Returns every point from -1 to 1 on the axes that can move, `divisions` to a unit.
-fn offsets(axes: [Axis; 3], divisions: Int) -> List<Point> {
+// Visits every point from -1 to 1 on the axes that can move, `divisions` to a unit.
+fn each_offset(axes: [Axis; 3], divisions: Int, visit: fn(Point)) {
   reach = axes.map(axis => if axis.unit == 0.0 { 0 } else { divisions })
   spacing = 1.0 / F64(divisions)
-  var points = List<Point>()
   for x in -reach[0]..=reach[0] {
     for y in -reach[1]..=reach[1] {
       for z in -reach[2]..=reach[2] {
-        points.push([F64(x) * spacing, F64(y) * spacing, F64(z) * spacing])
+        visit([F64(x) * spacing, F64(y) * spacing, F64(z) * spacing])
       }
     }
   }
-
-  points
 }
 
 fn moved(center: Point, offset: Point, width: F64, axes: [Axis; 3]) -> Point {
