@@ -1,5 +1,5 @@
 // Joins each trial's rows, and decides whether the trial can be used.
-import ./sheets { GlanceRow, TrialRow }
+import ./sheets { GlanceRow, GlanceRows, TrialRow }
 import ./trial { Glance, Ratings, Trial, TrialId }
 
 // Nobody can see two snacks and respond this quickly. It also catches times given in seconds.
@@ -23,41 +23,60 @@ pub table Reason      | sheet: Sheet | message: Str {
 
 pub data Exclusion { reason: Reason, line: Int }
 
-pub type Screened = usable(Trial, line: Int) | excluded(Exclusion)
+pub type Status = fitted | held_out | excluded(Exclusion)
 
-pub spec fn is_recorded(id: TrialId, trial_rows: [TrialRow], glance_rows: [GlanceRow]) -> Bool {
-  trial_rows.any(row => row.id == id) or glance_rows.any(row => row.id == id)
+pub data Screened {
+  // A usable trial has `too_few_trials`, until its participant turns out to have enough.
+  statuses: Map<TrialId, Status>,
+  usable: List<Trial>,
 }
 
-// Returns a verdict for each trial that either file mentions, in the order of first mention.
-pub fn screen(trial_rows: [TrialRow], glance_rows: [GlanceRow]) -> Map<TrialId, Screened> {
-  claim every id: TrialId { result.has(id) == is_recorded(id, trial_rows, glance_rows) }
+pub spec fn is_recorded(id: TrialId, trial_rows: [TrialRow], glance_rows: GlanceRows) -> Bool {
+  trial_rows.any(row => row.id == id) or glance_rows.has(id)
+}
 
-  var glances = Map<TrialId, List<GlanceRow>>()
-  for row in glance_rows { glances.get_or_insert(row.id, []).push(row) }
+// Gives a status to each trial that either file mentions, in the order of first mention. The rows
+// are taken, so that their memory can be used again.
+pub fn screen(take trial_rows: List<TrialRow>, take glance_rows: GlanceRows) -> Screened {
+  claim every id: TrialId {
+    result.statuses.has(id) == is_recorded(id, trial_rows, glance_rows)
+  }
 
-  var verdicts = Map<TrialId, Screened>()
+  var statuses = Map<TrialId, Status>(), usable = List<Trial>()
+  statuses.reserve(max(trial_rows.size, glance_rows.size))
+  usable.reserve(trial_rows.size)
   for row in trial_rows {
     // Nothing says which of two rows is right, or which one the glances belong to.
-    verdicts[row.id] = if verdicts.has(row.id) {
-      :excluded(Exclusion { reason: :repeated, line: row.line })
+    exclusion = if statuses.has(row.id) {
+      Exclusion { reason: :repeated, line: row.line }
     } else {
-      judge(row, glances.get(row.id) else [])
+      judge(row, take_rows(edit glance_rows, row.id), edit usable)
+    }
+
+    statuses[row.id] = :excluded(exclusion)
+  }
+
+  usable.retain(trial => statuses[trial.id] is not :excluded(Exclusion { reason: :repeated, .. }))
+  for id, rows in glance_rows {
+    if not statuses.has(id) {
+      statuses[id] = :excluded(Exclusion { reason: :no_trial_row, line: rows[0].line })
     }
   }
 
-  for row in glance_rows {
-    if not verdicts.has(row.id) {
-      verdicts[row.id] = :excluded(Exclusion { reason: :no_trial_row, line: row.line })
-    }
-  }
-
-  verdicts
+  Screened { statuses, usable }
 }
 
-fn judge(row: TrialRow, glance_rows: [GlanceRow]) -> Screened {
-  trial = assemble(row, glance_rows) catch exclusion { return :excluded(exclusion) }
-  :usable(trial, row.line)
+fn take_rows(edit glance_rows: GlanceRows, id: TrialId) -> List<GlanceRow> {
+  claim every other: TrialId { glance_rows.has(other) == (old glance_rows).has(other) }
+
+  edit rows = glance_rows.get(id) else return []
+  replace(edit rows, [])
+}
+
+// Adds the trial to `usable` if it is, and returns why it's excluded for now.
+fn judge(row: TrialRow, glance_rows: [GlanceRow], edit usable: List<Trial>) -> Exclusion {
+  usable.push(assemble(row, glance_rows) catch exclusion { return exclusion })
+  Exclusion { reason: :too_few_trials, line: row.line }
 }
 
 fn assemble(row: TrialRow, glance_rows: [GlanceRow]) -> Trial {
@@ -79,10 +98,9 @@ fn assemble(row: TrialRow, glance_rows: [GlanceRow]) -> Trial {
 fn glances_before(response_time: Int, rows: [GlanceRow]) -> List<Glance> {
   var found = List<(Glance, Int)>()
   for row in rows {
-    if row.place is :neither { continue }
+    if row.look is :neither { continue }
     bad_glance = Exclusion { reason: :bad_glance, line: row.line }
-    (some(:snack(side)), some(start), some(end)) =
-      (row.place, row.start, row.end) else fail bad_glance
+    :snack(side, start, end) = row.look else fail bad_glance
     if end < start { fail bad_glance }
 
     (first, last) = (max(start, 0), min(end, response_time))

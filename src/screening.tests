@@ -2,15 +2,19 @@ import ./sheets
 
 const id = TrialId { participant: "ann", trial: "1" }
 
+type Verdict = usable(Trial, line: Int) | excluded(Exclusion)
+
 // Screens one trial, given what follows the participant and the trial in each of its rows.
-fn verdict(trial_rows: [Str], glance_rows: [Str]) -> Screened {
+fn verdict(trial_rows: [Str], glance_rows: [Str]) -> Verdict {
   trials = "participant,trial,left_rating,right_rating,choice,rt_ms\n"
     + trial_rows.map(row => "ann,1,{row}\n").join("")
   glances =
     "participant,trial,side,start_ms,end_ms\n" + glance_rows.map(row => "ann,1,{row}\n").join("")
-  verdicts = screen(sheets.read_trials(trials), sheets.read_glances(glances))
-  expect verdicts.keys() == [id]
-  verdicts.values()[0]
+  screened = screen(sheets.read_trials(trials), sheets.read_glances(glances))
+  expect screened.statuses.keys() == [id]
+  :excluded(why) = screened.statuses[id] else panic("no lots have been drawn")
+  expect screened.usable.size == Int(why.reason is :too_few_trials)
+  if screened.usable is [trial] { :usable(trial, why.line) } else { :excluded(why) }
 }
 
 fn exclusion(trial_rows: [Str], glance_rows: [Str]) -> (Reason, Int)? {

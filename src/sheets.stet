@@ -1,5 +1,6 @@
-// Reads the two CSV files into rows. A cell that makes no sense is read as none, which costs only
-// its trial. The whole file is refused if it's unclear which trial a row belongs to.
+// Reads the two CSV files into rows. A cell that makes no sense is read as none or as unreadable,
+// which costs only its trial. The whole file is refused if it's unclear which trial a row belongs
+// to.
 import csv
 import ./simulator { Side }
 import ./trial { Rating, TrialId }
@@ -15,9 +16,12 @@ pub data TrialRow {
   time: Int?,
 }
 
-pub type Place = snack(Side) | neither
+pub type Look = snack(Side, start: Int, end: Int) | neither | unreadable
 
-pub data GlanceRow { id: TrialId, line: Int, place: Place?, start: Int?, end: Int? }
+pub data GlanceRow { line: Int, look: Look }
+
+// Each trial's rows of the glances file, in the order of first mention.
+pub type GlanceRows = Map<TrialId, List<GlanceRow>>
 
 pub type Damage = missing_column(Text) | unnamed_row(line: Int)
 
@@ -31,43 +35,39 @@ Damage is Shown {
 }
 
 pub fn read_trials(text: Str) -> List<TrialRow> {
-  read_rows(text, ["left_rating", "right_rating", "choice", "rt_ms"], (id, line, cells) => {
-    TrialRow {
+  var rows = List<TrialRow>()
+  each_row(text, ["left_rating", "right_rating", "choice", "rt_ms"], (id, line, cells) => {
+    rows.push(TrialRow {
       id,
       line,
       left_rating: parse_rating(cells[0]),
       right_rating: parse_rating(cells[1]),
       response: parse_response(cells[2]),
       time: parse_ms(cells[3]),
-    }
+    })
   })
+
+  rows
 }
 
-pub fn read_glances(text: Str) -> List<GlanceRow> {
-  read_rows(text, ["side", "start_ms", "end_ms"], (id, line, cells) => {
-    GlanceRow {
-      id,
-      line,
-      place: parse_place(cells[0]),
-      start: parse_ms(cells[1]),
-      end: parse_ms(cells[2]),
-    }
+pub fn read_glances(text: Str) -> GlanceRows {
+  var rows = GlanceRows()
+  each_row(text, ["side", "start_ms", "end_ms"], (id, line, cells) => {
+    row = GlanceRow { line, look: parse_look(cells[0], cells[1], cells[2]) }
+    rows.get_or_insert(id, []).push(row)
   })
+
+  rows
 }
 
-// Calls `make` with each row's trial, its line, and its cells in `columns`.
-fn read_rows<Row: Owned>(
-  text: Str,
-  columns: [Str],
-  make: fn(TrialId, Int, [Str]) -> Row,
-) -> List<Row> {
+// Calls `visit` with each row's trial, its line, and its cells in `columns`.
+fn each_row(text: Str, columns: [Str], visit: fn(TrialId, Int, [Str])) {
   var reader = csv.named_reader(text, csv.guess_separator(text))
   reader.rename_columns(name => name.trim().lower_ascii())
   participant_at = find_column(reader.names, "participant")
   trial_at = find_column(reader.names, "trial")
   positions = columns.map(name => find_column(reader.names, name))
 
-  var rows = List<Row>()
   while reader.next() {
     if reader.row.all(cell => cell.is_blank()) { continue }  // Spreadsheets leave these at the end.
 
@@ -77,10 +77,8 @@ fn read_rows<Row: Owned>(
     }
 
     if id.participant.is_empty() or id.trial.is_empty() { fail Damage.unnamed_row(reader.line) }
-    rows.push(make(id, reader.line, positions.map(at => reader.row[at].trim())))
+    visit(id, reader.line, positions.map(at => reader.row[at].trim()))
   }
-
-  rows
 }
 
 fn find_column(names: [Text], name: Str) -> Int {
@@ -97,7 +95,10 @@ fn parse_response(cell: Str) -> Response? {
   if word == "none" { :undecided } else { :chose(try Side.from_name(word)) }
 }
 
-fn parse_place(cell: Str) -> Place? {
-  word = cell.lower_ascii()
-  if word == "neither" or word == "" { :neither } else { :snack(try Side.from_name(word)) }
+fn parse_look(side: Str, start: Str, end: Str) -> Look {
+  word = side.lower_ascii()
+  if word == "neither" or word == "" { return :neither }
+  (some(snack), some(from), some(until)) =
+    (Side.from_name(word), parse_ms(start), parse_ms(end)) else return :unreadable
+  :snack(snack, from, until)
 }

@@ -28,8 +28,15 @@ test "reads glances" {
   rows = read_glances(
     "participant,trial,side,start_ms,end_ms\nann,1,right,-20,300\nann,1,,1,2\nann,1,neither,1,2\nann,1,up,1,2"
   )
-  expect rows[0] == GlanceRow { id, line: 2, place: :snack(:right), start: -20, end: 300 }
-  expect rows[1..].map(row => row.place) == [:neither, :neither, none]
+  expect rows.keys() == [id]
+  expect rows[id][0] == GlanceRow { line: 2, look: :snack(:right, -20, 300) }
+  expect rows[id][1..].map(row => row.look) == [:neither, :neither, :unreadable]
+}
+
+test "groups each trial's glances, wherever they are in the file" {
+  rows = read_glances("participant,trial,side,start_ms,end_ms\nbo,1,,,\nann,1,,,\nbo,1,,,")
+  expect rows.map((named, found) => (named.participant, found.map(row => row.line)))
+    == [("bo", [2, 4]), ("ann", [3])]
 }
 
 test "refuses a file whose rows can't all be told apart" {

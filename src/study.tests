@@ -1,4 +1,6 @@
 import random
+import ./screening { Exclusion }
+import ./sheets { GlanceRow }
 
 const design = Design { held_out_percent: 25, min_trials: 2, seed: 1 }
 
@@ -6,8 +8,13 @@ fn trial_row(id: TrialId) -> TrialRow {
   TrialRow { id, line: 2, left_rating: 1.0, right_rating: 2.0, response: :chose(:left), time: 900 }
 }
 
-fn glance_row(id: TrialId) -> GlanceRow {
-  GlanceRow { id, line: 2, place: :snack(:left), start: 0, end: 300 }
+fn glance_rows_of(ids: [TrialId]) -> GlanceRows {
+  var rows = GlanceRows()
+  for id in ids {
+    rows.get_or_insert(id, []).push(GlanceRow { line: 2, look: :snack(:left, 0, 300) })
+  }
+
+  rows
 }
 
 fn numbered(participant: Str, count: Size) -> List<TrialId> {
@@ -15,7 +22,7 @@ fn numbered(participant: Str, count: Size) -> List<TrialId> {
 }
 
 fn study_of(ids: [TrialId], plan: Design) -> Study {
-  Study(ids.map(trial_row), ids.map(glance_row), plan)
+  Study(ids.map(trial_row), glance_rows_of(ids), plan)
 }
 
 // There are few enough names that rows often repeat, and often lack a partner.
@@ -28,7 +35,7 @@ test "every trial has the status that its rows call for" (
   in_glances: List<u8>,
 ) {
   (trials, glances) = (in_trials.map(small_id), in_glances.map(small_id))
-  study = Study(trials.map(trial_row), glances.map(glance_row), design)
+  study = Study(trials.map(trial_row), glance_rows_of(glances), design)
   expect Set.of(study.statuses.keys()) == Set.of(trials + glances)
 
   // A second row in either file spoils a trial, since two equal glances overlap.

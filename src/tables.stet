@@ -3,26 +3,36 @@ import csv
 import printf
 import ./analysis { Finding, Score }
 import ./fitting { Fits }
-import ./study { Status, Study }
+import ./screening { Status }
+import ./study { Study }
 import ./sway { Sway }
 import ./trial { TrialId }
 
 pub fn listing(recorded: Study, findings: [Finding]) -> Text {
+  var writer = csv.Writer.for_programs(',', line_ending: :lf)
+  write_listing(edit writer, recorded, findings)
   header = "participant,trial,status,reason,file,line,gaze_log_likelihood,no_gaze_log_likelihood"
-  to_csv(header, listing_rows(recorded, findings))
+  "{header}\n{writer.take_text()}"
 }
 
-fn listing_rows(recorded: Study, findings: [Finding]) -> List<List<Text>> {
+// Each row is written as soon as it's made, since their cells take far more memory than their text.
+fn write_listing(edit writer: csv.Writer, recorded: Study, findings: [Finding]) {
   // A Map's keys are all different, so each trial has exactly one row.
-  claim result.size == recorded.statuses.size
-  claim every at, id in recorded.statuses.keys() {
-    is_row_for(result[at], id, recorded.statuses[id])
+  claim csv.Writer.write_row.calls.size == recorded.statuses.size
+  claim before csv.Writer.write_row(_, cells) {
+    id = recorded.statuses.keys()[csv.Writer.write_row.calls.size]
+    is_row_for(cells, id, recorded.statuses[id])
   }
 
-  scores = Map.of(findings.flat_map(finding => finding.scores), score => (score.id, score))
-  var rows = List<List<Text>>()
-  for id, status in recorded.statuses { rows.push(listing_row(id, status, scores.get(id))) }
-  rows
+  var scores = Map<TrialId, (F64, F64)>()
+  for finding in findings {
+    for score in finding.scores { scores[score.id] = (score.gaze, score.no_gaze) }
+  }
+
+  for id, status in recorded.statuses {
+    score = scores.get(id).map(((gaze, no_gaze)) => Score { id, gaze, no_gaze })
+    writer.write_row(listing_row(id, status, score))
+  }
 }
 
 spec fn is_row_for(row: [Text], id: TrialId, status: Status) -> Bool {
