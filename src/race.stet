@@ -60,6 +60,8 @@ pub fn run(
   limit: Steps,
   seed: u64,
 ) -> [Endings; 2] {
+  claim every found in result { found.left + found.right + found.undecided == lanes }
+
   pulls = settings.pulls(ratings)
   threshold = u16(settings.threshold())
   gap = 2 * threshold - 1
@@ -156,8 +158,14 @@ simd fn drifts_between(totals: Totals) -> [Drift; stretch] {
 }
 
 simd fn endings(heights: [u16; lanes], gap: u16) -> Endings {
+  // Each decision is counted once, and one that's still running is undecided, however it leans.
+  claim result.left + result.right + result.undecided == lanes
+  claim result.undecided == heights.count(height => height < gap)
+
   var left = 0, right = 0, undecided = 0
-  for height in heights {
+  for lane, height in heights {
+    invariant left + right + undecided == lane
+
     undecided += Int(height < gap)
     left += Int(gap <= height < (1 << 16) - longest_step)
     right += Int(gap <= height and height >= (1 << 16) - longest_step)
