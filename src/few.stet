@@ -1,10 +1,9 @@
 // Simulates a trial under one or two settings, with each decision in a 16-bit lane. That's quicker
 // than a sweep, whose tables only pay if many settings share them.
 //
-// A decision's *height* is how far its evidence is above the lowest value that lets it run on. That
-// wraps around below 0, so a decision is running for as long as its greatest height is less than
-// the
-// *gap* between the thresholds.
+// A decision's *height* is how far its evidence is above the lowest value that lets it run on, and
+// wraps around below 0. So it's running for as long as its *peak*, the greatest height that it has
+// had, is less than the *gap* between the thresholds.
 import random
 import ./batch { Batch, Counts, Event }
 import ./noise
@@ -13,17 +12,12 @@ import ./simulator { lanes, longest_step }
 pub fn count<n>(batch: Batch<n>, event: Event, first: Size, blocks: Size, seed: u64) -> Counts<n> {
   require first < batch.drifts.size
 
-  var counts = batch.initial_counts(event, first, blocks), rng = random.new(seed)
-  plan = Plan.of(batch, event)
-  for done in 0..blocks by blocks_at_once {
-    seeds = List.filled_by(min(blocks_at_once, blocks - done), _ => rng.next())
-    run(plan, seeds, edit counts)
-  }
-
+  var counts = batch.initial_counts(event, first, blocks)
+  run(Plan.of(batch, event), blocks, seed, edit counts)
   counts
 }
 
-// For each setting.
+// What the vector loop needs to know about each setting.
 type Plan<n> {
   gaps: [u16; n],
   lifts: List<[u16; n]>,  // after each number of steps, the height of a decision that had no noise
@@ -55,22 +49,17 @@ fn Plan.of(batch: Batch<n>, event: Event) -> Plan<n> {
 // The two sides' zones don't meet.
 expect 2 * simulator.max_threshold + 2 * longest_step <= 1 << 16
 
-// A block is added up in this many parts, each of which has to count within 16 bits.
-const parts = 32
-const blocks_at_once = 512
-
 // Asking whether any lane is still running costs about as much as two steps.
 const steps_between_checks = 64
 
-// Simulates a block for each seed, and adds to the counts.
-simd fn run<n>(plan: Plan<n>, seeds: [u64], edit counts: Counts<n>) {
-  require seeds.size <= blocks_at_once, counts.limit() == plan.lifts.size
+simd fn run<n>(plan: Plan<n>, blocks: Size, seed: u64, edit counts: Counts<n>) {
+  require counts.limit() == plan.lifts.size
 
   first = max(counts.first, 1)
   (early, late) = (plan.lifts[1..first], plan.lifts[first..])
-  var tallies = List.filled(late.size, [[u16(0); parts]; n])
-  for seed in seeds {
-    var walks = [u16(0); lanes], peaks = [[u16(0); lanes]; n], state = seed, is_over = false
+  var rng = random.new(seed)
+  for _ in 0..blocks {
+    var walks = [u16(0); lanes], peaks = [[u16(0); lanes]; n], state = rng.next(), is_over = false
     for at in 0..early.size by steps_between_checks {
       for lift in early[at..min(at + steps_between_checks, early.size)] {
         add_noise(edit walks, edit state)
@@ -89,28 +78,17 @@ simd fn run<n>(plan: Plan<n>, seeds: [u64], edit counts: Counts<n>) {
     for at, lift in late {
       add_noise(edit walks, edit state)
       for column in 0..n {
-        var tally = tallies[at][column]
-        for group in 0..lanes / parts {
-          for part in 0..parts {
-            lane = group * parts + part
-            height = walks[lane] +% lift[column]
-            was_running = peaks[column][lane] < plan.gaps[column]
-            is_in_zone = height -% plan.zone_starts[column] < plan.zone_sizes[column]
-            tally[part] = if was_running & is_in_zone { tally[part] +% 1 } else { tally[part] }
-            peaks[column][lane] = max(peaks[column][lane], height)
-          }
+        var found = 0
+        for lane in 0..lanes {
+          height = walks[lane] +% lift[column]
+          was_running = peaks[column][lane] < plan.gaps[column]
+          is_in_zone = height -% plan.zone_starts[column] < plan.zone_sizes[column]
+          found += Int(was_running & is_in_zone)
+          peaks[column][lane] = max(peaks[column][lane], height)
         }
 
-        tallies[at][column] = tally
+        counts.rows[first - counts.first + at][column] += found
       }
-    }
-  }
-
-  for at, tally in tallies {
-    for column in 0..n {
-      var total: u32 = 0
-      for part in 0..parts { total += tally[column][part] }
-      counts.rows[first - counts.first + at][column] += total
     }
   }
 }

@@ -32,5 +32,5 @@ test "the largest drifts don't wrap a decision onto the other side" {
 }
 
 test "counts more decisions than 16 bits can" {
-  expect_plain(any_batch<1>(1, 3, :low, 4), :running, 0, 2 * blocks_at_once + 1, 5)
+  expect_plain(any_batch<1>(1, 3, :low, 4), :running, 0, 1025, 5)
 }

@@ -44,7 +44,7 @@ pub fn log_likelihoods(
   require all.size <= widest, delays.size > 0
 
   time = min(trial.time, simulation.time_limit)
-  (shortest, longest) = (delays.min() else 0, delays.max() else 0)
+  (some(shortest), some(longest)) = (delays.min(), delays.max()) else panic("there's a delay")
 
   // No decision that's still running at the response can explain it, so they stop there.
   (event, first, limit): (Event, Int, Int) = match trial.choice_within(simulation.time_limit) {
@@ -69,8 +69,7 @@ pub fn log_likelihoods(
   }
 }
 
-// Returns the earliest step whose response can come as late as a decision at `time` does on
-// average.
+// Returns the earliest step whose response can come as late as one mean delay after `time`.
 fn first_near_step(time: Int) -> Int { max((time - delay_spread).ceil_div(step_ms), 0) }
 
 simd fn weigh<n>(
@@ -167,7 +166,7 @@ inline fn still_waiting<n>(running: Counts<n>, time: Int) -> [F64; n] {
     tail = (1.0 - lateness.abs()).powi(2) / 2.0
     share = if lateness < 0.0 { tail } else { 1.0 - tail }
     for column in 0..n {
-      decided = running.after(steps - 1, column) -% running.after(steps, column)
+      decided = running.after(steps - 1, column) - running.after(steps, column)
       waiting[column] += F64(decided) * share
     }
   }

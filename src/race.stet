@@ -50,9 +50,8 @@ const stretch = 64
 // The drifts' running total at the start of a stretch, and after each of its steps.
 type Totals = [F64; stretch + 1]
 
-// A lane's *height* is how far its evidence is above the lowest value that lets it run on, and
-// wraps around below 0. A lane that has reached a threshold keeps its height while the others go
-// on.
+// Returns the endings under each gaze. As in few.stet, a lane holds its evidence as a height, which
+// wraps around below 0. One that has stopped keeps its height while the others go on.
 pub fn run(
   settings: Settings,
   ratings: Ratings,

@@ -138,7 +138,8 @@ simd fn run<slabs, bits>(
     }
   }
 
-  // This has the walk at which each setting's zones start. The zone that's counted comes first.
+  // This has the walk at which each setting's zones start, and wraps as the walks do. The zone
+  // that's counted comes first.
   var zones = [[u32(0); widest]; 2]
   left_at = Int(event is :chose(:right))
   for column in 0..widest {
@@ -352,6 +353,6 @@ inline fn count_lanes<slabs>(rows: [Row; slabs]) -> Int {
   }
 
   var total: u64 = 0
-  for word in 0..8 { total = total +% totals[word] }
+  for word in 0..8 { total += totals[word] }
   Int(total)
 }
