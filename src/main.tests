@@ -125,7 +125,9 @@ test "two runs at once leave the files of one of them" with scenarios {
 
 test "whatever fails, fits.csv is never beside another run's listing" with scenarios {
   with_recordings(() => {
-    expect run_command("t.csv g.csv -o out {quick}").exit_code == 0
+    // These stand for an earlier run's files, since fitting again for each fault is too slow.
+    write_file("out/listing.csv", "participant,trial,status\nann,1,fitted\n")
+    write_file("out/fits.csv", "participant\nann\n")
     simulate(() => { _ = run_command("t.csv g.csv -o out --min-trials 20") })
 
     is_old_listing = saved_rows("listing.csv")[1][2] == "fitted"
