@@ -1,8 +1,8 @@
 #!/usr/bin/env python3
 """Runs the built program on made-up studies of a real one's size, and checks that it finds the truth.
 
-This takes about 15 seconds with an optimized build. A development build has no vector code, and is
-some thirty times slower.
+This takes about 7 seconds with an optimized build. A development build has no vector code, and is
+some twenty times slower.
 """
 import csv
 import os
