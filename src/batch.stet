@@ -1,6 +1,6 @@
 // Simulations of one trial under several settings. They all get the same noise, so it only has to
 // be drawn once.
-import ./simulator { Drift, Side, Threshold, lanes, max_steps }
+import ./simulator { Drift, Event, Threshold, lanes, max_steps }
 
 // Each setting has a column, and only the first `size` of the `n` columns are used.
 pub data Batch<n> {
@@ -8,10 +8,6 @@ pub data Batch<n> {
   thresholds: [Threshold; n],
   drifts: List<[Drift; n]>,  // for each step, up to the time limit
 } where size <= n, drifts.size <= max_steps
-
-// Which decisions to count after each step: those that the step ended with a choice of this side,
-// or those that are still running.
-pub type Event = chose(Side) | running
 
 // Each setting's count of an event, after each number of steps from `first` until the time limit.
 // There's none for the limit itself, since a choice that's made then is too late.

@@ -1,9 +1,9 @@
 // Made-up batches, and the counts that simulating their settings one at a time gives.
 import random
-import ./batch { Batch, Counts, Event }
+import ./batch { Batch, Counts }
 import ./few
 import ./plain { Tally }
-import ./simulator { lanes, Drift, Threshold, max_drift, max_threshold }
+import ./simulator { Event, lanes, Drift, Threshold, max_drift, max_threshold }
 import ./sweep
 
 pub const events = [Event.chose(:left), :chose(:right), :running]

@@ -5,9 +5,9 @@
 // wraps around below 0. So it's running for as long as its *peak*, the greatest height that it has
 // had, is less than the *gap* between the thresholds.
 import random
-import ./batch { Batch, Counts, Event }
+import ./batch { Batch, Counts }
 import ./noise
-import ./simulator { lanes, longest_step }
+import ./simulator { Event, lanes, longest_step }
 
 pub fn count<n>(batch: Batch<n>, event: Event, first: Size, blocks: Size, seed: u64) -> Counts<n> {
   require first < batch.drifts.size

@@ -1,9 +1,9 @@
 // How likely a recorded trial is under some settings, estimated by simulating it many times with
 // its own glances.
-import ./batch { Counts, Event }
+import ./batch { Counts }
 import ./few
 import ./model { Settings, step_ms }
-import ./simulator { lanes, max_steps }
+import ./simulator { Event, lanes, max_steps }
 import ./sweep { widest }
 import ./trial { Trial }
 

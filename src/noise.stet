@@ -90,6 +90,48 @@ pub inline fn next_start(edit state: u64) -> Int {
   Int(state >> (64 - pool_bits))
 }
 
+// The generator's state after a block has taken this many steps.
+pub spec fn state_after(seed: u64, steps: Int) -> u64 {
+  if steps <= 0 { return seed }
+  var state = state_after(seed, steps - 1)
+  _ = next_start(edit state)
+  state
+}
+
+// Where in the pool a block's noise starts in the step with this index.
+pub spec fn start_in(seed: u64, step: Int) -> Int {
+  claim 0 <= result < pool_size
+
+  var state = state_after(seed, step)
+  next_start(edit state)
+}
+
+// The noise that one of a block's decisions gets in that step.
+pub spec fn draw_in(seed: u64, lane: Int, step: Int) -> Int {
+  claim -largest <= result <= largest
+
+  if 0 <= lane < longest_run { pool[start_in(seed, step) + lane] } else { 0 }
+}
+
+// The sum of a decision's noise over this many steps.
+pub spec fn walk(seed: u64, lane: Int, steps: Int) -> Int {
+  if steps <= 0 { 0 } else { walk(seed, lane, steps - 1) + draw_in(seed, lane, steps - 1) }
+}
+
+// A generator, once it has given this many seeds.
+pub spec fn rng_after(rng: random.Rng, seeds: Int) -> random.Rng {
+  if seeds <= 0 { return rng }
+  var later = rng_after(rng, seeds - 1)
+  _ = later.next()
+  later
+}
+
+// The seed with this index, of those that a generator gives.
+pub spec fn seed_at(rng: random.Rng, index: Int) -> u64 {
+  var later = rng_after(rng, index)
+  later.next()
+}
+
 test "the pool is normal, with a mean of 0" {
   draws = pool[..pool_size].map(draw => F64(draw) / deviation)
   moment = draws.sum(z => z * z) / F64(pool_size)

@@ -25,3 +25,7 @@ pub type Side = left | right
 pub fn Side.other(self) -> Side {
   if self is :left { :right } else { :left }
 }
+
+// Which decisions to count after each step: those that the step ended with a choice of this side,
+// or those that are still running.
+pub type Event = chose(Side) | running

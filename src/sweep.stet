@@ -10,9 +10,9 @@
 // make up those walks. Only their low bits are kept. That's enough, because a decision that was
 // running a step ago is either between the thresholds or in a short *zone* just beyond one.
 import random
-import ./batch { Batch, Counts, Event }
+import ./batch { Batch, Counts }
 import ./noise
-import ./simulator { lanes, max_drift }
+import ./simulator { Event, lanes, max_drift }
 
 pub const widest = 32
 
