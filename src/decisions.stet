@@ -2,7 +2,7 @@
 // and one decision at a time, in numbers that can't wrap. None of it is compiled.
 import random
 import ./noise
-import ./simulator { Drift, Event, Side, lanes }
+import ./simulator { Drift, Event, Side, lanes, longest_step }
 
 // One setting's simulation of a trial. There's a drift for each step, up to the time limit.
 pub spec data Setup { threshold: Int, drifts: List<Drift> }
@@ -144,4 +144,22 @@ pub proof fn stays_stopped(setup: Setup, seed: u64, lane: Int, steps: Int, later
   claim setup.is_running(seed, lane, steps) or not setup.is_running(seed, lane, later)
 
   if steps < later { stays_stopped(setup, seed, lane, steps, later - 1) }
+}
+
+// A decision that's running is between the thresholds, and its next step can only take it so far.
+pub proof fn step_is_short(setup: Setup, seed: u64, lane: Int, steps: Int) {
+  require setup.threshold > 0, steps > 0
+  claim if setup.is_running(seed, lane, steps - 1) {
+    setup.evidence(seed, lane, steps).abs() < setup.threshold + longest_step
+  }
+}
+
+// Once all of a block's decisions have stopped, there's nothing more to count.
+pub proof fn stopped_block_adds_nothing(setup: Setup, event: Event, seed: u64, steps: Int) {
+  require every lane in 0..lanes { not setup.is_running(seed, lane, steps) }
+  claim every later in steps + 1..setup.limit() { setup.count_block(event, seed, later) == 0 } by {
+    prove every lane in 0..lanes { not setup.has_event(event, seed, lane, later) } by {
+      stays_stopped(setup, seed, lane, steps, later - 1)
+    }
+  }
 }
