@@ -3,6 +3,8 @@
 // Drawing a normal number costs far more than the rest of a step. So the numbers are made once, in
 // a pool that fits the first-level cache, and each step reads a run of them from a random place.
 // Every lane then gets an independent draw from the whole pool in every step.
+part proofs/noise
+
 import random
 
 // The standard deviation of one step's noise, in the simulator's units of evidence.
@@ -51,7 +53,11 @@ pub const plane_stride = 2 * run_bytes
 const page_bytes = planes * plane_stride
 const pages = pool_size / longest_run
 
-pub const sliced: [u8; 8 * pages * page_bytes] = slice_pool()
+// A proof knows a constant this large only by its type.
+pub type Sliced { pub readonly bytes: [u8; 8 * pages * page_bytes] }
+  claim every at in 0..@bytes.size { is_slice(@bytes[at], start_at(at), plane_at(at), 8) }
+
+pub const sliced = slice_pool()
 
 pub const last_place = (8 * pages - 1) * page_bytes + run_bytes - 1
 
@@ -62,13 +68,44 @@ pub inline fn sliced_place(start: u64) -> u64 {
   (start % 8 * pages + start / longest_run) * page_bytes + start / 8 % run_bytes
 }
 
-fn slice_pool() -> [u8; 8 * pages * page_bytes] {
+// One plane's bits for the first or the second 64 draws of the run at this place.
+pub spec fn sliced_word(place: Int, plane: Int, half: Int) -> u64 {
+  if 0 <= place <= last_place and 0 <= plane < planes and 0 <= half < 2 {
+    sliced.bytes.load_le64(place + plane * plane_stride + 8 * half)
+  } else {
+    0
+  }
+}
+
+// The sliced pool has the same runs.
+pub proof fn sliced_has_draws(start: Int, plane: Int, half: Int, k: Int) {
+  require 0 <= start < pool_size, 0 <= plane < 32, 0 <= half < 2, 0 <= k < 64
+  claim has_bit(sliced_word(sliced_place(u64(start)), plane, half), k)
+    == has_bit(u64(pool[start + 64 * half + k] + offset), plane)
+
+  draw_fits(start + 64 * half + k, plane)
+  if plane < planes {
+    first = sliced_place(u64(start)) + plane * plane_stride + 8 * half
+    word_has_bytes(sliced.bytes, first, k)
+    place_is_right(start, plane, 8 * half + k / 8)
+    byte_has_draws(first + k / 8, k % 8)
+  }
+}
+
+fn slice_pool() -> Sliced {
   var bytes = [u8(0); 8 * pages * page_bytes]
   for plane in 0..planes {
+    invariant is_sliced_from(bytes, plane - 1, 0)
+
     // This has the plane's bits of the 8 draws from `start` on.
     var byte: u8 = 0
     for start in reverse 0..pool_size + 2 * longest_run + 8 {
+      invariant is_slice(byte, start, plane, min(pool_size + 2 * longest_run + 8 - start, 8))
+      invariant is_sliced_from(bytes, plane, start)
+
+      proof slice_moves_back(byte, start, plane, min(pool_size + 2 * longest_run + 7 - start, 8))
       byte = (byte <<% 1) | u8(((Int(pool[start % pool_size]) + offset) >> plane) & 1)
+      proof places_of(start, plane)
       if start >= pool_size + longest_run { continue }
 
       // It's in the first half of one page, and the second half of the page before.
@@ -80,7 +117,7 @@ fn slice_pool() -> [u8; 8 * pages * page_bytes] {
     }
   }
 
-  bytes
+  Sliced { bytes }
 }
 
 // Returns the place in the pool where the next step's noise starts. This is Knuth's 64-bit linear
@@ -154,7 +191,7 @@ test "the sliced pool has the same runs" {
     for lane in [0, 1 + start % 126, longest_run - 1] {
       var draw = -offset
       for plane in 0..planes {
-        byte = sliced[Int(sliced_place(u64(start))) + plane * plane_stride + lane / 8]
+        byte = sliced.bytes[Int(sliced_place(u64(start))) + plane * plane_stride + lane / 8]
         draw += Int((byte >> (lane % 8)) & 1) << plane
       }
 

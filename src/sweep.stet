@@ -221,7 +221,7 @@ inline fn with_noise<bits>(walk: [Row; bits], places: [u32]) -> [Row; bits] {
       for block in 0..blocks_per_slab {
         for word in 0..words_per_block {
           draws[block * words_per_block + word] =
-            noise.sliced.load_le64(ats[block] + bit * noise.plane_stride + 8 * word)
+            noise.sliced.bytes.load_le64(ats[block] + bit * noise.plane_stride + 8 * word)
         }
       }
     }
