@@ -9,6 +9,8 @@
 // The walks are *sliced*: a row holds one bit of each of 512 walks, and a *slab* is the rows that
 // make up those walks. Only their low bits are kept. That's enough, because a decision that was
 // running a step ago is either between the thresholds or in a short *zone* just beyond one.
+part proofs/slices
+
 import random
 import ./batch { Batch, Counts }
 import ./noise
@@ -208,6 +210,8 @@ inline fn next_places<blocks>(edit states: [u64; blocks]) -> [u32; blocks] {
 
 // Adds a step's noise to a slab's walks.
 inline fn with_noise<bits>(walk: [Row; bits], places: [u32]) -> [Row; bits] {
+  claim every word in 0..8 { is_sum(result, walk, places[word / words_per_block], word) }
+
   var ats = [0; blocks_per_slab]
   for block in 0..blocks_per_slab {
     ats[block] = Int(places[block])
@@ -216,24 +220,42 @@ inline fn with_noise<bits>(walk: [Row; bits], places: [u32]) -> [Row; bits] {
 
   var sums = walk, carry = [u64(0); 8]
   for bit in 0..bits {
-    var draws = [u64(0); 8]
-    if bit < noise.planes {
-      for block in 0..blocks_per_slab {
-        for word in 0..words_per_block {
-          draws[block * words_per_block + word] =
-            noise.sliced.bytes.load_le64(ats[block] + bit * noise.plane_stride + 8 * word)
-        }
-      }
+    invariant every word in 0..8 {
+      place = places[word / words_per_block]
+      carry[word] == carry_into(walk, place, word, bit)
+        and every done in 0..bit { sums[done][word] == sum_word(walk, place, word, done) }
     }
 
-    for word in 0..8 {
-      sums[bit][word] = walk[bit][word] ^ draws[word] ^ carry[word]
-    }
-
+    draws = plane_of(ats, bit)
+    sums[bit] = parity(walk[bit], draws, carry)
     carry = majority(walk[bit], draws, carry)
   }
 
   sums
+}
+
+// Returns this bit of each draw, for the runs at these places in the sliced pool.
+inline fn plane_of(ats: [Int; blocks_per_slab], bit: Int) -> Row {
+  proved require bit >= 0 and every at in ats { 0 <= at <= noise.last_place }
+  claim every word in 0..8 {
+    result[word] == noise_word(ats[word / words_per_block], word, bit)
+  }
+
+  var draws = [u64(0); 8]
+  if bit < noise.planes {
+    for block in 0..blocks_per_slab {
+      invariant every word in 0..block * words_per_block {
+        draws[word] == noise_word(ats[word / words_per_block], word, bit)
+      }
+
+      for word in 0..words_per_block {
+        draws[block * words_per_block + word] =
+          noise.sliced.bytes.load_le64(ats[block] + bit * noise.plane_stride + 8 * word)
+      }
+    }
+  }
+
+  draws
 }
 
 type Tables<slabs> {
@@ -245,9 +267,27 @@ type Tables<slabs> {
 }
 
 inline fn Tables.fill<slabs, bits>(edit self, slab: Int, walk: [Row; bits]) {
+  claim if (old self).is_started() { @is_started() and @is_filled(slab, walk) }
+  claim every other in 0..slabs { other == slab or @is_same_in(old self, other) }
+
   for least in 1..1 << low_bits {
+    invariant @top == old @top
+    invariant every index in 0..1 << low_bits {
+      every other in 0..slabs {
+        if other == slab and 1 <= index < least {
+          every word in 0..8 {
+            @low[index][other][word] == low_word(walk, word, index, low_bits)
+          }
+        } else {
+          @low[index][other] == (old @low)[index][other]
+        }
+      }
+    }
+
     var found = [u64.max_value(); 8]
     for bit in 0..low_bits {
+      invariant every word in 0..8 { found[word] == low_word(walk, word, least, bit) }
+
       for word in 0..8 {
         set = walk[bit][word]
         found[word] = if (least >> bit) & 1 == 1 { found[word] & set } else { found[word] | set }
@@ -259,21 +299,49 @@ inline fn Tables.fill<slabs, bits>(edit self, slab: Int, walk: [Row; bits]) {
 
   var eighths = [[u64.max_value(); 8]; 8]
   for eighth in 0..8 {
-    for bit in 0..3 {
-      for word in 0..8 {
-        set = walk[bits - 3 + bit][word]
-        eighths[eighth][word] &= if (eighth >> bit) & 1 == 1 { set } else { ~set }
-      }
+    invariant every done in 0..eighth {
+      every word in 0..8 { eighths[done][word] == eighth_word(walk, word, done, 3) }
     }
+
+    eighths[eighth] = lanes_in_eighth(walk, eighth)
   }
 
+  spec filled = self
   for eighth in 0..8 {
+    invariant @low == filled.low
+    invariant every index in 0..=1 << top_bits {
+      every other in 0..slabs {
+        if other == slab and index < 2 * eighth {
+          every word in 0..8 { @top[index][other][word] == top_word(walk, word, index) }
+        } else {
+          @top[index][other] == filled.top[index][other]
+        }
+      }
+    }
+
     @top[2 * eighth][slab] = eighths[eighth]
     @top[2 * eighth + 1][slab] =
       choose(walk[bits - top_bits], eighths[eighth], eighths[(eighth + 1) % 8])
   }
 
   @top[1 << top_bits][slab] = eighths[0]
+}
+
+inline fn lanes_in_eighth<bits>(walk: [Row; bits], eighth: Int) -> Row {
+  proved require 0 <= eighth < 8
+  claim every word in 0..8 { result[word] == eighth_word(walk, word, eighth, 3) }
+
+  var found = [u64.max_value(); 8]
+  for bit in 0..3 {
+    invariant every word in 0..8 { found[word] == eighth_word(walk, word, eighth, bit) }
+
+    for word in 0..8 {
+      set = walk[bits - 3 + bit][word]
+      found[word] &= if (eighth >> bit) & 1 == 1 { set } else { ~set }
+    }
+  }
+
+  found
 }
 
 // Stops the running lanes that are in either zone, and returns those in the first.
@@ -306,15 +374,33 @@ inline fn lanes_in_zone<slabs, middle_bits>(
   middles: [[Row; middle_bits]; slabs],
   start: u32,
 ) -> [Row; slabs] {
+  claim every slab in 0..slabs {
+    every word in 0..8 {
+      result[slab][word] == zone_word(tables, middles, slab, word, start)
+    }
+  }
+
   var at_least = [[u64(0); 8]; slabs]
   for slab in 0..slabs {
     at_least[slab] = tables.low[Int(start) & ((1 << low_bits) - 1)][slab]
   }
 
   for bit in 0..middle_bits {
-    // This loop is limited by its loads, so this isn't looked up in a table.
-    is_clear = [u64.wrap((~Int(start) <<% (63 - low_bits - bit)) >> 63); 8]
+    invariant every slab in 0..slabs {
+      every word in 0..8 {
+        at_least[slab][word] == at_least_word(tables, middles, slab, word, start, bit)
+      }
+    }
+
+    is_clear = [all_if_clear(start, low_bits + bit); 8]
     for slab in 0..slabs {
+      invariant every other in 0..slabs {
+        every word in 0..8 {
+          at_least[other][word]
+            == at_least_word(tables, middles, other, word, start, bit + Int(other < slab))
+        }
+      }
+
       at_least[slab] = majority(at_least[slab], middles[slab][bit], is_clear)
     }
   }
@@ -322,13 +408,37 @@ inline fn lanes_in_zone<slabs, middle_bits>(
   top = (Int(start) >> (low_bits + middle_bits)) & ((1 << top_bits) - 1)
   var found = [[u64(0); 8]; slabs]
   for slab in 0..slabs {
+    invariant every done in 0..slab {
+      every word in 0..8 {
+        found[done][word] == zone_word(tables, middles, done, word, start)
+      }
+    }
+
     found[slab] = choose(at_least[slab], tables.top[top][slab], tables.top[top + 1][slab])
   }
 
   found
 }
 
+// The loop that uses this is limited by its loads, so it isn't looked up in a table.
+inline fn all_if_clear(number: u32, bit: Int) -> u64 {
+  proved require 0 <= bit < 32
+  claim result == if has_bit(number, bit) { 0 } else { u64.max_value() }
+
+  u64.wrap((~Int(number) <<% (63 - bit)) >> 63)
+}
+
+inline fn parity(a: Row, b: Row, c: Row) -> Row {
+  claim every word in 0..8 { result[word] == a[word] ^ b[word] ^ c[word] }
+
+  var row = a
+  for word in 0..8 { row[word] = a[word] ^ b[word] ^ c[word] }
+  row
+}
+
 inline fn majority(a: Row, b: Row, c: Row) -> Row {
+  claim every word in 0..8 { result[word] == majority_word(a[word], b[word], c[word]) }
+
   var row = a
   for word in 0..8 {
     row[word] = (a[word] & b[word]) | (c[word] & (a[word] | b[word]))
@@ -338,6 +448,10 @@ inline fn majority(a: Row, b: Row, c: Row) -> Row {
 }
 
 inline fn choose(mask: Row, if_set: Row, if_clear: Row) -> Row {
+  claim every word in 0..8 {
+    result[word] == chosen_word(mask[word], if_set[word], if_clear[word])
+  }
+
   var row = mask
   for word in 0..8 {
     row[word] = (if_set[word] & mask[word]) | (if_clear[word] & ~mask[word])
@@ -347,8 +461,21 @@ inline fn choose(mask: Row, if_set: Row, if_clear: Row) -> Row {
 }
 
 inline fn count_lanes<slabs>(rows: [Row; slabs]) -> Int {
+  claim result == count_bits(rows, slabs * blocks_per_slab)
+
   var totals = [u64(0); 8]
   for slab in 0..slabs {
+    invariant totals[0]
+        + totals[1]
+        + totals[2]
+        + totals[3]
+        + totals[4]
+        + totals[5]
+        + totals[6]
+        + totals[7]
+      == count_bits(rows, slab * blocks_per_slab)
+
+    proof slab_adds_bits(rows, slab)
     for word in 0..8 { totals[word] += u64(rows[slab][word].count_ones()) }
   }
 
