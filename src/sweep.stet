@@ -9,12 +9,13 @@
 // The walks are *sliced*: a row holds one bit of each of 512 walks, and a *slab* is the rows that
 // make up those walks. Only their low bits are kept. That's enough, because a decision that was
 // running a step ago is either between the thresholds or in a short *zone* just beyond one.
-part proofs/slices
+part proofs/slices, proofs/sweep
 
 import random
 import ./batch { Batch, Counts }
+import ./decisions { Setup, block_seed }
 import ./noise
-import ./simulator { Event, lanes, max_drift }
+import ./simulator { Event, Side, lanes, max_drift }
 
 pub const widest = 32
 
@@ -36,20 +37,39 @@ pub fn count(
   seed: u64,
 ) -> Counts<widest> {
   require first < batch.drifts.size
+  claim result.first == first and result.are_plain(batch, event, blocks, seed)
 
   twins = first_twins(batch)
   var columns = List<Column>()
   for column, twin in twins {
+    invariant are_distinct(columns)
+      and every found in columns { found < column and twins[found] == found }
+    invariant every done in 0..column { twins[done] != done or columns.has(Column(done)) }
+
     if twin == column { columns.push(column) }
   }
 
   var counts = batch.initial_counts(event, first, blocks), rng = random.new(seed), left = blocks
   bits = bits_needed(batch)
+  prove every column in columns {
+    suits(bits, batch.setup(column)) and suits(most_bits, batch.setup(column))
+  }
+
   while left > 0 {
+    invariant 0 <= left <= blocks and rng == noise.rng_after(random.new(seed), blocks - left)
+    invariant counts.first == first
+      and has_counted(counts, batch, columns, event, blocks, blocks - left, seed)
+
     // Four slabs share the work of reading a setting, and their middle bits just fit in registers.
     is_wide = left > blocks_per_slab and bits <= 14
     slabs = if is_wide { 4 } else { 1 }
-    seeds = List.filled_by(min(left, slabs * blocks_per_slab), _ => rng.next())
+    seeds = next_seeds(
+      edit rng,
+      min(left, slabs * blocks_per_slab),
+      proof_only(seed),
+      proof_only(blocks - left),
+    )
+    spec before = counts
     if not is_wide {
       run<1, most_bits>(batch, columns, event, seeds, edit counts)
     } else if bits == 13 {
@@ -58,16 +78,67 @@ pub fn count(
       run<4, 14>(batch, columns, event, seeds, edit counts)
     }
 
+    proof pass_is_counted(
+      Pass { batch, event, seeds },
+      counts,
+      before,
+      columns,
+      blocks,
+      blocks - left,
+      seed,
+    )
     left -= seeds.size
   }
 
+  spec simulated = counts
   if columns.size < batch.size {
-    for edit row in counts.rows {
-      for column, twin in twins { row[column] = row[twin] }
-    }
+    copy_twins(edit counts, twins)
+  } else {
+    proof all_are_first(twins, columns)
   }
 
+  proof twins_are_plain(counts, simulated, batch, twins, columns, event, blocks, seed)
   counts
+}
+
+fn next_seeds(
+  edit rng: random.Rng,
+  blocks: Size,
+  seed: ProofOnly<u64>,
+  done: ProofOnly<Int>,
+) -> List<u64> {
+  proved require done >= 0 and rng == noise.rng_after(random.new(seed), done)
+  claim result.size == blocks and rng == noise.rng_after(random.new(seed), done + blocks)
+  claim every at in 0..blocks { result[at] == block_seed(seed, done + at) }
+
+  var seeds = List.filled(blocks, u64(0))
+  for block in 0..blocks {
+    invariant rng == noise.rng_after(random.new(seed), done + block)
+    invariant every at in 0..block { seeds[at] == block_seed(seed, done + at) }
+
+    seeds[block] = rng.next()
+  }
+
+  seeds
+}
+
+fn copy_twins(edit counts: Counts<widest>, twins: [Column]) {
+  proved require are_first(twins)
+  claim counts.first == old counts.first and counts.rows.size == old counts.rows.size
+  claim every at, row in counts.rows {
+    every column, twin in twins { row[column] == (old counts).rows[at][twin] }
+  }
+
+  for at, edit row in counts.rows {
+    spec before = row
+    for column, twin in twins {
+      invariant every other in 0..twins.size {
+        row[other] == before[if other < column { twins[other] } else { other }]
+      }
+
+      row[column] = row[twin]
+    }
+  }
 }
 
 type Column = Int where 0 <= it < widest
@@ -75,15 +146,31 @@ type Column = Int where 0 <= it < widest
 // Returns, for each setting, the first one that has the same threshold and drifts. A third as many
 // are left to simulate if the two ratings are equal.
 fn first_twins(batch: Batch<widest>) -> List<Column> {
-  List.filled_by(batch.size, column => {
-    var twin = 0
-    while batch.thresholds[twin] != batch.thresholds[column]
-        or twin < column and batch.drifts.any(row => row[twin] != row[column]) {
-      twin += 1
-    }
+  claim result.size == batch.size and are_first(result)
+  claim every column, twin in result { are_twins(batch, twin, column) }
 
-    Column(twin)
-  })
+  twins = List.filled_by(batch.size, column => first_twin(batch, Column(column)))
+  prove every column, twin in twins { is_first_twin(batch, twin, column) }
+  prove every column, twin in twins { twins[twin] == twin } by {
+    prove are_twins(batch, twins[twin], column)
+  }
+
+  twins
+}
+
+fn first_twin(batch: Batch<widest>, column: Column) -> Column {
+  claim is_first_twin(batch, result, column)
+
+  var twin = 0
+  while batch.thresholds[twin] != batch.thresholds[column]
+      or twin < column and batch.drifts.any(row => row[twin] != row[column]) {
+    invariant 0 <= twin <= column
+      and every earlier in 0..twin { not are_twins(batch, earlier, column) }
+
+    twin += 1
+  }
+
+  Column(twin)
 }
 
 // A zone is an eighth of the walks' range.
@@ -103,14 +190,29 @@ fn are_enough(bits: Int, threshold: Int, drift: Int) -> Bool {
 expect are_enough(most_bits, simulator.max_threshold, max_drift)
 
 simd fn bits_needed(batch: Batch<widest>) -> Int {
+  claim 13 <= result <= most_bits
+  claim every column in 0..batch.size { suits(result, batch.setup(column)) }
+
   var steepest = [u16(0); widest]
-  for row in batch.drifts {
+  for at, row in batch.drifts {
+    invariant every step in 0..at {
+      every column in 0..widest { batch.drifts[step][column].abs() <= steepest[column] }
+    }
+
     for column in 0..widest { steepest[column] = max(steepest[column], row[column].abs()) }
   }
 
   var bits = 13
   for column in 0..batch.size {
-    while not are_enough(bits, batch.thresholds[column], steepest[column]) { bits += 1 }
+    invariant 13 <= bits <= most_bits
+      and every done in 0..column { is_enough(bits, batch.thresholds[done], steepest[done]) }
+
+    while not are_enough(bits, batch.thresholds[column], steepest[column]) {
+      invariant 13 <= bits <= most_bits + 1
+        and every done in 0..column { is_enough(bits, batch.thresholds[done], steepest[done]) }
+
+      bits += 1
+    }
   }
 
   bits
@@ -128,80 +230,288 @@ simd fn run<slabs, bits>(
   edit counts: Counts<widest>,
 ) {
   require seeds.size <= slabs * blocks_per_slab, counts.limit() == batch.drifts.size
+  proved require are_distinct(columns)
+    and every column in columns { suits(bits, batch.setup(column)) }
+  claim Pass { batch, event, seeds }.has_added(counts, old counts, columns, [], 0)
 
+  pass: ProofOnly<Pass> = proof_only(Pass { batch, event, seeds })
   var states = [u64(0); slabs * blocks_per_slab], running = [[[u64(0); 8]; slabs]; widest]
   for block, seed in seeds {
+    invariant every done in 0..block { states[done] == seeds[done] }
+
     states[block] = seed
-    for column in columns {
-      for word in 0..words_per_block {
-        running[column][block / blocks_per_slab][block % blocks_per_slab * words_per_block + word] =
-          u64.max_value()
-      }
-    }
   }
 
-  // This has the walk at which each setting's zones start, and wraps as the walks do. The zone
-  // that's counted comes first.
-  var zones = [[u32(0); widest]; 2]
-  left_at = Int(event is :chose(:right))
-  for column in 0..widest {
-    zones[left_at][column] = u32.wrap(Int(batch.thresholds[column]))
-    zones[1 - left_at][column] = u32.wrap(1 - Int(batch.thresholds[column]) - zone_size(bits))
+  begun = first_blocks<slabs>(seeds.size)
+  for at, column in columns {
+    invariant every done in 0..at { running[columns[done]] == begun }
+
+    running[column] = begun
   }
 
+  var zones = first_zones<bits>(batch, event)
   var walks = [[[u64(0); 8]; bits]; slabs], tables = Tables<slabs> {}, active = copy columns
-  var places = next_places(edit states)
+  var places = next_places(edit states, pass, proof_only(0))
   used_slabs = seeds.size.ceil_div(blocks_per_slab)
+  proof pass_begins(pass, walks, begun)
   for steps in 1..batch.drifts.size {
-    for slab in 0..used_slabs {
-      walk = with_noise(walks[slab], places[slab * blocks_per_slab..][..blocks_per_slab])
-      walks[slab] = walk
-      tables.fill(slab, walk)
-    }
+    invariant pass.are_states(states, steps) and pass.are_places(places, steps - 1)
+    invariant pass.are_walks(walks, steps - 1) and tables.is_started()
+    invariant are_zones(zones, batch, event, bits, steps - 1)
+    invariant are_distinct(active) and every column in active { columns.has(column) }
+    invariant every column in active { pass.marks(running[column], column, :running, steps - 1) }
+    invariant pass.has_added(counts, old counts, columns, active, steps)
+
+    move_walks(edit walks, edit tables, places, used_slabs, pass, proof_only(steps))
 
     // These are found a step early, so that the loads from the pool don't have to wait for them.
-    places = next_places(edit states)
-    for side in 0..2 {
-      for column in 0..widest {
-        zones[side][column] =
-          zones[side][column] +% u32.wrap(noise.offset - i32(batch.drifts[steps - 1][column]))
-      }
-    }
+    places = next_places(edit states, pass, proof_only(steps))
+    move_zones<bits>(edit zones, batch, steps, proof_only(event))
+    middles = middles_of<slabs, bits, bits - low_bits - top_bits>(walks)
+    proof walks_can_be_compared(pass, tables, middles, walks, steps)
 
-    var middles = [[[u64(0); 8]; bits - low_bits - top_bits]; slabs]
-    for slab in 0..slabs {
-      for bit in 0..bits - low_bits - top_bits { middles[slab][bit] = walks[slab][low_bits + bit] }
-    }
-
-    if steps < counts.first {
-      for column in active {
-        _ = stop(edit running[column], tables, middles, zones[0][column], zones[1][column])
-      }
-    } else if event is :running {
-      edit row = counts.rows[steps - counts.first]
-      for column in active {
-        _ = stop(edit running[column], tables, middles, zones[0][column], zones[1][column])
-        row[column] += count_lanes(running[column])
-      }
-    } else {
-      edit row = counts.rows[steps - counts.first]
-      for column in active {
-        chosen = stop(edit running[column], tables, middles, zones[0][column], zones[1][column])
-        row[column] += count_lanes(chosen)
-      }
-    }
+    spec before = counts
+    stop_all(edit running, edit counts, active, tables, middles, zones, event, steps, pass)
+    proof step_is_added(pass, counts, before, old counts, columns, active, steps)
 
     if steps % steps_between_checks == 0 {
-      active.retain(column => count_lanes(running[column]) > 0)
+      spec earlier = active
+      drop_stopped(edit active, running, pass, proof_only(steps))
+      proof dropping_loses_none(pass, counts, old counts, columns, earlier, active, steps)
       if active.is_empty() { break }
     }
   }
 }
 
+// Returns rows that have every lane of the first blocks.
+inline fn first_blocks<slabs>(blocks: Size) -> [Row; slabs] {
+  proved require blocks <= slabs * blocks_per_slab
+  claim are_first_blocks(result, blocks)
+
+  var rows = [[u64(0); 8]; slabs]
+  for block in 0..blocks {
+    invariant are_first_blocks(rows, block)
+
+    for word in 0..words_per_block {
+      rows[block / blocks_per_slab][block % blocks_per_slab * words_per_block + word] =
+        u64.max_value()
+    }
+  }
+
+  rows
+}
+
+// The walk at which each setting's zones start, which wraps as the walks do. The zone that's
+// counted comes first.
+type Zones = [[u32; widest]; 2]
+
+inline fn first_zones<bits>(batch: Batch<widest>, event: Event) -> Zones {
+  claim are_zones(result, batch, event, bits, 0)
+
+  var zones = [[u32(0); widest]; 2]
+  left_at = Int(event is :chose(:right))
+  for column in 0..widest {
+    invariant every side in 0..2 {
+      every done in 0..column {
+        zones[side][done] == zone_start(batch.setup(done), event, side, bits, 0)
+      }
+    }
+
+    zones[left_at][column] = u32.wrap(Int(batch.thresholds[column]))
+    zones[1 - left_at][column] = u32.wrap(1 - Int(batch.thresholds[column]) - zone_size(bits))
+  }
+
+  zones
+}
+
+inline fn move_zones<bits>(
+  edit zones: Zones,
+  batch: Batch<widest>,
+  steps: Int,
+  event: ProofOnly<Event>,
+) {
+  proved require 0 < steps < batch.drifts.size and are_zones(zones, batch, event, bits, steps - 1)
+  claim are_zones(zones, batch, event, bits, steps)
+
+  for side in 0..2 {
+    invariant are_zones_moved(zones, batch, event, bits, steps, side, 0)
+
+    for column in 0..widest {
+      invariant are_zones_moved(zones, batch, event, bits, steps, side, column)
+
+      proof zone_moves(batch.setup(column), event, side, bits, steps)
+      zones[side][column] =
+        zones[side][column] +% u32.wrap(noise.offset - i32(batch.drifts[steps - 1][column]))
+    }
+  }
+}
+
+// Adds a step's noise to the walks, and fills in their tables.
+inline fn move_walks<slabs, bits>(
+  edit walks: [[Row; bits]; slabs],
+  edit tables: Tables<slabs>,
+  places: [u32; slabs * blocks_per_slab],
+  used_slabs: Int,
+  pass: ProofOnly<Pass>,
+  steps: ProofOnly<Int>,
+) {
+  proved require pass.seeds.size <= used_slabs * blocks_per_slab
+    and used_slabs <= slabs
+    and steps > 0
+  proved require pass.are_places(places, steps - 1) and pass.are_walks(walks, steps - 1)
+  proved require tables.is_started()
+  claim pass.are_walks(walks, steps) and tables.is_started()
+  claim every slab in 0..used_slabs { tables.is_filled(slab, walks[slab]) }
+
+  for slab in 0..used_slabs {
+    invariant tables.is_started()
+    invariant every done in 0..slab { tables.is_filled(done, walks[done]) }
+    invariant every other in 0..slabs {
+      pass.is_walk(walks[other], other, if other < slab { steps } else { steps - 1 })
+    }
+
+    walk = with_noise(walks[slab], places[slab * blocks_per_slab..][..blocks_per_slab])
+    proof walk_moves(pass, walk, walks[slab], places, slab, steps)
+    walks[slab] = walk
+    spec before = tables
+    tables.fill(slab, walk)
+    prove every done in 0..slab { tables.is_filled(done, walks[done]) } by {
+      stays_filled(tables, before, done, walks[done])
+    }
+  }
+}
+
+inline fn middles_of<slabs, bits, middle_bits>(
+  walks: [[Row; bits]; slabs],
+) -> [[Row; middle_bits]; slabs] {
+  claim every slab in 0..slabs { are_middles(result[slab], walks[slab]) }
+
+  var middles = [[[u64(0); 8]; middle_bits]; slabs]
+  for slab in 0..slabs {
+    for bit in 0..middle_bits { middles[slab][bit] = walks[slab][low_bits + bit] }
+  }
+
+  middles
+}
+
+// Stops each active setting's decisions that have come to a threshold, and counts the event.
+inline fn stop_all<slabs, middle_bits>(
+  edit running: [[Row; slabs]; widest],
+  edit counts: Counts<widest>,
+  active: [Column],
+  tables: Tables<slabs>,
+  middles: [[Row; middle_bits]; slabs],
+  zones: Zones,
+  event: Event,
+  steps: Int,
+  pass: ProofOnly<Pass>,
+) {
+  proved require event == pass.event
+    and are_distinct(active)
+    and pass.seeds.size <= slabs * blocks_per_slab
+  proved require every column in active {
+    pass.can_stop(tables, middles, zones[0][column], zones[1][column], column, steps)
+  }
+
+  proved require pass.have_stopped(running, active, 0, steps)
+  claim pass.have_stopped(running, active, active.size, steps)
+  claim pass.has_added_step(counts, old counts, active, steps)
+
+  if steps < counts.first {
+    for at, column in active {
+      invariant pass.have_stopped(running, active, at, steps)
+
+      _ = stop(
+        edit running[column],
+        tables,
+        middles,
+        zones[0][column],
+        zones[1][column],
+        pass,
+        proof_only((column, steps)),
+      )
+    }
+  } else if event is :running {
+    edit row = counts.rows[steps - counts.first]
+    spec before = row
+    for at, column in active {
+      invariant pass.have_stopped(running, active, at, steps)
+      invariant pass.has_added_to_row(row, before, active, at, steps)
+
+      _ = stop(
+        edit running[column],
+        tables,
+        middles,
+        zones[0][column],
+        zones[1][column],
+        pass,
+        proof_only((column, steps)),
+      )
+      proof marks_are_counted(pass, running[column], column, event, steps, slabs * blocks_per_slab)
+      row[column] += count_lanes(running[column])
+    }
+  } else {
+    edit row = counts.rows[steps - counts.first]
+    spec before = row
+    for at, column in active {
+      invariant pass.have_stopped(running, active, at, steps)
+      invariant pass.has_added_to_row(row, before, active, at, steps)
+
+      chosen = stop(
+        edit running[column],
+        tables,
+        middles,
+        zones[0][column],
+        zones[1][column],
+        pass,
+        proof_only((column, steps)),
+      )
+      proof marks_are_counted(pass, chosen, column, event, steps, slabs * blocks_per_slab)
+      row[column] += count_lanes(chosen)
+    }
+  }
+}
+
+inline fn drop_stopped<slabs>(
+  edit active: List<Column>,
+  running: [[Row; slabs]; widest],
+  pass: ProofOnly<Pass>,
+  steps: ProofOnly<Int>,
+) {
+  proved require are_distinct(active) and pass.seeds.size <= slabs * blocks_per_slab
+  proved require every column in active { pass.marks(running[column], column, :running, steps) }
+  claim are_distinct(active) and every column in active { (old active).has(column) }
+  claim every column in old active {
+    active.has(column) or pass.count(column, :running, pass.seeds.size, steps) == 0
+  }
+
+  prove every column in active {
+    count_bits(running[column], slabs * blocks_per_slab)
+      == pass.count(column, :running, pass.seeds.size, steps)
+      >= 0
+  } by {
+    marks_are_counted(pass, running[column], column, :running, steps, slabs * blocks_per_slab)
+  }
+
+  active.retain(column => count_lanes(running[column]) > 0)
+}
+
 // Returns where each block's next noise is in the sliced pool.
-inline fn next_places<blocks>(edit states: [u64; blocks]) -> [u32; blocks] {
+inline fn next_places<blocks>(
+  edit states: [u64; blocks],
+  pass: ProofOnly<Pass>,
+  steps: ProofOnly<Int>,
+) -> [u32; blocks] {
+  proved require steps >= 0 and pass.are_states(states, steps)
+  claim pass.are_states(states, steps + 1) and pass.are_places(result, steps)
+
   var places = [u32(0); blocks]
   for block in 0..blocks {
+    invariant every at, seed in pass.seeds {
+      states[at] == noise.state_after(seed, steps + Int(at < block))
+        and (at >= block or places[at] == noise.sliced_place(u64(noise.start_in(seed, steps))))
+    }
+
     places[block] = u32(noise.sliced_place(u64(noise.next_start(edit states[block]))))
   }
 
@@ -351,10 +661,28 @@ inline fn stop<slabs, middle_bits>(
   middles: [[Row; middle_bits]; slabs],
   counted_zone: u32,
   other_zone: u32,
+  pass: ProofOnly<Pass>,
+  turn: ProofOnly<(Column, Int)>,
 ) -> [Row; slabs] {
+  spec column = turn.0
+  spec steps = turn.1
+  proved require pass.can_stop(tables, middles, counted_zone, other_zone, column, steps)
+  proved require pass.marks(running, column, :running, steps - 1)
+  claim pass.marks(running, column, :running, steps)
+  claim pass.event is :running or pass.marks(result, column, pass.event, steps)
+
   var counted = lanes_in_zone(tables, middles, counted_zone)
   other = lanes_in_zone(tables, middles, other_zone)
+  spec in_zone = counted
   for slab in 0..slabs {
+    invariant every at in 0..slabs {
+      every word in 0..8 {
+        (was, found) = ((old running)[at][word], in_zone[at][word])
+        running[at][word] == (if at < slab { was & ~found & ~other[at][word] } else { was })
+          and counted[at][word] == if at < slab { was & found } else { found }
+      }
+    }
+
     var row = running[slab]
     for word in 0..8 {
       (row[word], counted[slab][word]) =
@@ -364,6 +692,18 @@ inline fn stop<slabs, middle_bits>(
     running[slab] = row
   }
 
+  proof stop_is_right(
+    pass,
+    tables,
+    middles,
+    counted_zone,
+    other_zone,
+    column,
+    steps,
+    old running,
+    running,
+    counted,
+  )
   counted
 }
 

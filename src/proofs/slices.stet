@@ -106,7 +106,7 @@ proof fn carry_lane<bits>(
 }
 
 // Each lane's walk gains its own draw from the run at `start`.
-pub proof fn sum_lane<bits>(
+proof fn sum_lane<bits>(
   sums: [Row; bits],
   walk: [Row; bits],
   start: Int,
@@ -354,7 +354,7 @@ proof fn at_least_lane<slabs, bits, middle_bits>(
 }
 
 // The comparison finds just the lanes whose walks are in the zone.
-pub proof fn zone_lane<slabs, bits, middle_bits>(
+proof fn zone_lane<slabs, bits, middle_bits>(
   tables: Tables<slabs>,
   middles: [[Row; middle_bits]; slabs],
   walk: [Row; bits],
