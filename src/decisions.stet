@@ -56,6 +56,15 @@ pub spec fn Setup.count_block(self, event: Event, seed: u64, steps: Int) -> Int 
   range_list(0, lanes).count(lane => @has_event(event, seed, lane, steps))
 }
 
+// How many of one block's decisions choose this side at any time.
+pub spec fn Setup.count_chosen(self, side: Side, seed: u64) -> Int {
+  range_list(0, lanes).count(lane => @has_chosen(side, seed, lane, @limit() - 1))
+}
+
+pub spec fn Setup.count_undecided(self, seed: u64) -> Int {
+  range_list(0, lanes).count(lane => @is_undecided(seed, lane))
+}
+
 // Each block of a simulation has a seed of its own.
 pub spec fn block_seed(seed: u64, block: Int) -> u64 { noise.seed_at(random.new(seed), block) }
 

@@ -3,10 +3,13 @@
 //
 // The time limit is usually far off, so the glances and the drifts are made a *stretch* of steps at
 // a time, for as long as any decision is running.
+part proofs/race
+
 import random
+import ./decisions { Setup, block_seed }
 import ./model { Pulls, Settings, step_ms }
 import ./noise
-import ./simulator { Drift, Side, Steps, lanes, longest_step }
+import ./simulator { Drift, Side, Steps, lanes, longest_step, max_steps }
 import ./trial { Glance, Ratings }
 
 // Glances that go back and forth without end, with lengths that are drawn from `lengths`.
@@ -50,6 +53,44 @@ const stretch = 64
 // The drifts' running total at the start of a stretch, and after each of its steps.
 type Totals = [F64; stretch + 1]
 
+// A gaze and its drifts' totals, once this many stretches have been made.
+spec fn Gaze.after(self, pulls: Pulls, stretches: Int) -> (Gaze, Totals) {
+  require stretches * stretch < max_steps + stretch
+
+  if stretches <= 0 { return (self, [0.0; stretch + 1]) }
+  before = @after(pulls, stretches - 1)
+  added_up(before.0, pulls, (stretches - 1) * stretch, before.1) else before
+}
+
+// A spec function can't call `add_up` itself, since that edits its arguments. To a proof, this
+// is none if the call would panic.
+fn added_up(take gaze: Gaze, pulls: Pulls, first: Steps, take totals: Totals) -> (Gaze, Totals)? {
+  gaze.add_up(pulls, first, edit totals)
+  (gaze, totals)
+}
+
+spec fn Gaze.drift_at(self, pulls: Pulls, step: Int) -> Drift {
+  require 0 <= step < max_steps
+
+  totals = @after(pulls, step / stretch + 1).1
+  drifts_between(totals)[step % stretch]
+}
+
+spec fn Gaze.drifts(self, pulls: Pulls, limit: Steps) -> List<Drift> {
+  range_list(0, limit).map(step => @drift_at(pulls, step))
+}
+
+// What's simulated under a gaze. That these drifts are the model's is only tested.
+pub spec fn Gaze.setup(self, settings: Settings, ratings: Ratings, limit: Steps) -> Setup {
+  Setup { threshold: settings.threshold(), drifts: @drifts(settings.pulls(ratings), limit) }
+}
+
+pub spec fn Endings.are_plain(self, setup: Setup, seed: u64) -> Bool {
+  @left == setup.count_chosen(:left, seed)
+    and @right == setup.count_chosen(:right, seed)
+    and @undecided == setup.count_undecided(seed)
+}
+
 // Returns the endings under each gaze. As in few.stet, a lane holds its evidence as a height, which
 // wraps around below 0. One that has stopped keeps its height while the others go on.
 pub fn run(
@@ -60,6 +101,9 @@ pub fn run(
   seed: u64,
 ) -> [Endings; 2] {
   claim every found in result { found.left + found.right + found.undecided == lanes }
+  claim every which in 0..2 {
+    result[which].are_plain((old gazes)[which].setup(settings, ratings, limit), block_seed(seed, 0))
+  }
 
   pulls = settings.pulls(ratings)
   threshold = u16(settings.threshold())
@@ -69,13 +113,42 @@ pub fn run(
 
   // A choice in the step that reaches the time limit would be too late, so that one isn't taken.
   steps = max(limit - 1, 0)
-  for first in 0..steps by stretch {
-    for which, edit gaze in gazes { gaze.add_up(pulls, first, edit totals[which]) }
-    drifts = [drifts_between(totals[0]), drifts_between(totals[1])]
-    if not advance(edit heights, edit state, drifts, min(stretch, steps - first), gap) { break }
+  spec start = gazes
+  spec race = Race {
+    setups: [
+      Setup { threshold, drifts: gazes[0].drifts(pulls, limit) },
+      Setup { threshold, drifts: gazes[1].drifts(pulls, limit) },
+    ],
+    seed: state,
   }
 
-  [endings(heights[0], gap), endings(heights[1], gap)]
+  spec var done = 0
+  for first in 0..steps by stretch {
+    invariant first % stretch == 0 and done == min(first, steps)
+    invariant race.has_run(heights, done) and state == noise.state_after(race.seed, done)
+    invariant every which in 0..2 {
+      identical((gazes[which], totals[which]), start[which].after(pulls, first / stretch))
+    }
+
+    for which, edit gaze in gazes { gaze.add_up(pulls, first, edit totals[which]) }
+    prove identical((gazes[0], totals[0]), start[0].after(pulls, first / stretch + 1))
+    prove identical((gazes[1], totals[1]), start[1].after(pulls, first / stretch + 1))
+    drifts = [drifts_between(totals[0]), drifts_between(totals[1])]
+    taken = min(stretch, steps - first)
+    spec (before, was) = (heights, state)
+    is_running = advance(edit heights, edit state, drifts, taken, gap)
+    proof stretch_keeps_run(race, heights, before, was, drifts, gap, first, taken)
+    spec done += taken
+    if not is_running { break }
+  }
+
+  proof heights_are_final(race, heights, gap, 0, done)
+  proof heights_are_final(race, heights, gap, 1, done)
+
+  found = [endings(heights[0], gap), endings(heights[1], gap)]
+  prove found[0].are_plain(race.setups[0], race.seed)
+  prove found[1].are_plain(race.setups[1], race.seed)
+  found
 }
 
 // Takes some steps, and returns whether any lane is still running.
@@ -87,32 +160,60 @@ simd fn advance(
   gap: u16,
 ) -> Bool {
   require steps <= stretch
-
-  // Copying lane by lane keeps these in registers, where a whole copy would be edited in place.
-  var heights = [[u16(0); lanes]; 2]
-  for which in 0..2 {
-    for lane in 0..lanes { heights[which][lane] = saved[which][lane] }
+  claim state == noise.state_after(old state, steps)
+  claim have_moved(saved, old saved, old state, drifts, gap, steps)
+  claim result or every which in 0..2 {
+    every height in saved[which] { height >= gap }
   }
 
+  var heights = [[u16(0); lanes]; 2]
+  copy_lanes(edit heights, saved)
   for step in 0..steps {
+    invariant state == noise.state_after(old state, step)
+    invariant have_moved(heights, saved, old state, drifts, gap, step)
+
     start = noise.next_start(edit state)
     draws = noise.pool[start..start + lanes]
+    prove every lane in 0..lanes { draws[lane] == noise.draw_in(old state, lane, step) }
     for which in 0..2 {
-      for lane in 0..lanes {
-        height = heights[which][lane]
-        moved = height +% u16.wrap(draws[lane] +% drifts[which][step])
-        heights[which][lane] = if height < gap { moved } else { height }
-      }
+      move_lanes(edit heights[which], draws, drifts[which][step], gap)
     }
   }
+
+  is_running = any_is_running(heights, gap)
+  copy_lanes(edit saved, heights)
+  is_running
+}
+
+// Copying lane by lane keeps the heights in registers, where a whole copy would be edited in place.
+inline fn copy_lanes(edit to: [[u16; lanes]; 2], from: [[u16; lanes]; 2]) {
+  claim every which in 0..2 {
+    every lane in 0..lanes { to[which][lane] == from[which][lane] }
+  }
+
+  for which in 0..2 {
+    for lane in 0..lanes { to[which][lane] = from[which][lane] }
+  }
+}
+
+inline fn move_lanes(edit heights: [u16; lanes], draws: [i16], drift: Drift, gap: u16) {
+  claim every lane, height in old heights {
+    heights[lane] == if height < gap { u16.wrap(Int(height) + draws[lane] + drift) } else { height }
+  }
+
+  for lane in 0..lanes {
+    height = heights[lane]
+    moved = height +% u16.wrap(draws[lane] +% drift)
+    heights[lane] = if height < gap { moved } else { height }
+  }
+}
+
+inline fn any_is_running(heights: [[u16; lanes]; 2], gap: u16) -> Bool {
+  claim result or every lane in 0..lanes { heights[0][lane] >= gap and heights[1][lane] >= gap }
 
   var running: u16 = 0
   for lane in 0..lanes {
     running |= if min(heights[0][lane], heights[1][lane]) < gap { 1 } else { 0 }
-  }
-
-  for which in 0..2 {
-    for lane in 0..lanes { saved[which][lane] = heights[which][lane] }
   }
 
   running != 0
@@ -160,10 +261,13 @@ simd fn endings(heights: [u16; lanes], gap: u16) -> Endings {
   // Each decision is counted once, and one that's still running is undecided, however it leans.
   claim result.left + result.right + result.undecided == lanes
   claim result.undecided == heights.count(height => height < gap)
+  claim result.left == count_left(heights, gap) and result.right == count_right(heights, gap)
 
   var left = 0, right = 0, undecided = 0
   for lane, height in heights {
     invariant left + right + undecided == lane
+    invariant left == count_left(heights[..lane], gap)
+      and right == count_right(heights[..lane], gap)
 
     undecided += Int(height < gap)
     left += Int(gap <= height < (1 << 16) - longest_step)
