@@ -21,6 +21,8 @@ pub type Gaze {
 }
 
 pub fn Gaze.new(lengths: [Int], halves: [Int; 2], first: Side, seed: u64) -> Gaze {
+  from lengths
+
   var rng = random.new(seed)
   glance = draw_glance(lengths, halves, first, 0, edit rng)
   Gaze { lengths, halves, rng, glance }

@@ -3,12 +3,14 @@
 // once with three quarters of it going to one of them, the target.
 import parallel
 import random
+import ./decisions { block_seed }
 import ./fitting { Fit }
 import ./likelihood { Simulation }
-import ./model { step_ms }
+import ./model { Settings, step_ms }
+import ./noise
 import ./race { Endings, Gaze }
-import ./simulator { Side }
-import ./trial { Trial }
+import ./simulator { Side, Steps, lanes }
+import ./trial { Ratings, Trial }
 
 // What became of the target in a number of simulated decisions.
 pub data Outcomes { chosen: Int = 0, passed_over: Int = 0, undecided: Int = 0 }
@@ -21,7 +23,8 @@ pub fn Outcomes.chance(self) -> F64 { F64(@chosen) / F64(@total()) }
 fn Outcomes.of(endings: Endings, target: Side) -> Outcomes {
   // The undecided are given to neither snack, and nothing is lost.
   claim result.undecided == endings.undecided
-  claim result.total() == endings.left + endings.right + endings.undecided
+  claim result.chosen + result.passed_over + result.undecided
+    == endings.left + endings.right + endings.undecided
 
   Outcomes {
     chosen: endings.chose(target),
@@ -39,6 +42,12 @@ fn Outcomes.add(edit self, more: Outcomes) {
 pub data Sway { even: Outcomes = Outcomes {}, favored: Outcomes = Outcomes {} }
 
 fn Sway.add(edit self, more: Sway) {
+  claim every looking: Looking {
+    every outcome: Outcome {
+      @count(looking, outcome) == (old self).count(looking, outcome) + more.count(looking, outcome)
+    }
+  }
+
   @even.add(more.even)
   @favored.add(more.favored)
 }
@@ -49,35 +58,183 @@ pub fn Sway.points(self) -> F64 { 100.0 * (@favored.chance() - @even.chance()) }
 pub fn estimate(fit: Fit, trials: [Trial], simulation: Simulation) -> Sway {
   require trials.size > 0
 
-  lengths = glance_lengths(trials)
+  // Each count is the sum of `run_block`'s, over all the trials and blocks.
+  claim every looking: Looking {
+    every outcome: Outcome {
+      result.count(looking, outcome) == Experiment.of(fit, trials, simulation)
+        .count_trials(trials, trials.size, looking, outcome)
+    }
+  }
 
-  // The time limit is on the response, which comes a delay after the decision.
-  limit = max(simulation.time_limit - fit.delay, 0).ceil_div(step_ms)
-  parts = parallel.filled_by(trials.size, index => {
-    var rng = random.stream(simulation.seed, index), sway = Sway {}
-    for _ in 0..simulation.blocks.ceil_div(4) {
-      // Each snack is the target, and is looked at first, equally often.
-      for target in Side.all {
-        for first in Side.all {
-          // Both kinds of looking get the same noise, so whatever differs between them is due to
-          // gaze.
-          glance_seed = rng.next()
-          gazes = [
-            Gaze(lengths, Looking.even.halves(target), first, glance_seed),
-            Gaze(lengths, Looking.favored.halves(target), first, glance_seed),
-          ]
-          [even, favored] = race.run(fit.settings, trials[index].ratings, gazes, limit, rng.next())
-          sway.add(Sway { even: Outcomes.of(even, target), favored: Outcomes.of(favored, target) })
-        }
+  // No decision is lost or counted twice.
+  claim every looking: Looking {
+    result.count_all(looking) == trials.size * simulation.blocks.round_up(4) * lanes
+  }
+
+  experiment = Experiment.of(fit, trials, simulation)
+  parts = parallel.filled_by(trials.size, index => experiment.offer(trials[index].ratings, index))
+
+  var sway = Sway {}
+  for done, part in parts {
+    invariant every looking: Looking {
+      sway.count_all(looking) == done * experiment.blocks * lanes and every outcome: Outcome {
+        sway.count(looking, outcome) == experiment.count_trials(trials, done, looking, outcome)
       }
     }
 
-    sway
-  })
+    sway.add(part)
+  }
 
-  var sway = Sway {}
-  for part in parts { sway.add(part) }
   sway
+}
+
+type Experiment { settings: Settings, lengths: List<Int>, limit: Steps, blocks: Size, seed: u64 }
+  where lengths.size > 0, lengths.all(length => length > 0)
+
+fn Experiment.of(fit: Fit, trials: [Trial], simulation: Simulation) -> Experiment {
+  claim identical(result.settings, fit.settings) and result.blocks == simulation.blocks.round_up(4)
+
+  // A decision can choose after just those steps whose response comes before the time limit.
+  claim every steps: Size {
+    (steps < result.limit) == (steps * step_ms + fit.delay < simulation.time_limit)
+  }
+
+  Experiment {
+    settings: fit.settings,
+    lengths: glance_lengths(trials),
+    limit: max(simulation.time_limit - fit.delay, 0).ceil_div(step_ms),
+    blocks: simulation.blocks.round_up(4),
+    seed: simulation.seed,
+  }
+}
+
+// Offers the pair of snacks of the trial with this index.
+fn Experiment.offer(self, ratings: Ratings, index: Int) -> Sway {
+  claim @is_sum(result, ratings, index, @blocks)
+
+  var rng = random.stream(@seed, index), sway = Sway {}
+  for block in 0..@blocks {
+    invariant rng == noise.rng_after(random.stream(@seed, index), 2 * block)
+    invariant @is_sum(sway, ratings, index, block)
+
+    glance_seed = rng.next()
+    noise_seed = rng.next()
+    more = @run_block(ratings, block, glance_seed, noise_seed)
+    prove glance_seed == noise.seed_at(random.stream(@seed, index), 2 * block)
+    prove noise_seed == noise.seed_at(random.stream(@seed, index), 2 * block + 1)
+    prove @known_block(ratings, block, glance_seed, noise_seed) == more
+    sway.add(more)
+  }
+
+  sway
+}
+
+// Both kinds of looking get the same noise, so whatever differs between them is due to gaze.
+fn Experiment.run_block(self, ratings: Ratings, block: Size, glance_seed: u64, seed: u64) -> Sway {
+  // These are the plain simulator's counts, with the target's choices as `chosen`.
+  claim every looking: Looking {
+    setup = @gaze(looking, block, glance_seed).setup(@settings, ratings, @limit)
+    (target, other): (Side, Side) = if target_in(block) is :left {
+      (:left, :right)
+    } else {
+      (:right, :left)
+    }
+
+    result.count(looking, :chosen) == setup.count_chosen(target, block_seed(seed, 0))
+      and result.count(looking, :passed_over) == setup.count_chosen(other, block_seed(seed, 0))
+      and result.count(looking, :undecided) == setup.count_undecided(block_seed(seed, 0))
+  }
+
+  claim every looking: Looking { result.count_all(looking) == lanes }
+
+  gazes = [@gaze(:even, block, glance_seed), @gaze(:favored, block, glance_seed)]
+  [even, favored] = race.run(@settings, ratings, gazes, @limit, seed)
+  target = target_in(block)
+  Sway { even: Outcomes.of(even, target), favored: Outcomes.of(favored, target) }
+}
+
+fn target_in(block: Size) -> Side { Side.all[block / 2 % 2] }
+
+fn first_look_in(block: Size) -> Side { Side.all[block % 2] }
+
+// Each snack is the target, and is looked at first, equally often.
+pub proof fn blocks_are_balanced(start: u32, target: Side, first: Side) {
+  claim [0, 1, 2, 3].count(
+    at => target_in(Int(start) + at) == target and first_look_in(Int(start) + at) == first
+  ) == 1
+}
+
+fn Experiment.gaze(self, looking: Looking, block: Size, seed: u64) -> Gaze {
+  Gaze(@lengths, looking.halves(target_in(block)), first_look_in(block), seed)
+}
+
+// The experiment's sums, for claims to use.
+
+spec type Outcome = chosen | passed_over | undecided
+
+spec fn Sway.count(self, looking: Looking, outcome: Outcome) -> Int {
+  outcomes = if looking is :even { @even } else { @favored }
+  match outcome {
+    :chosen => outcomes.chosen
+    :passed_over => outcomes.passed_over
+    :undecided => outcomes.undecided
+  }
+}
+
+spec fn Sway.count_all(self, looking: Looking) -> Int {
+  @count(looking, :chosen) + @count(looking, :passed_over) + @count(looking, :undecided)
+}
+
+// To a proof, this is none if the call would panic.
+fn Experiment.known_block(
+  self,
+  ratings: Ratings,
+  block: Size,
+  glance_seed: u64,
+  seed: u64,
+) -> Sway? {
+  @run_block(ratings, block, glance_seed, seed)
+}
+
+spec fn Experiment.count_blocks(
+  self,
+  ratings: Ratings,
+  index: Int,
+  blocks: Size,
+  looking: Looking,
+  outcome: Outcome,
+) -> Int {
+  if blocks == 0 { return 0 }
+  rng = random.stream(@seed, index)
+  last = @known_block(
+    ratings,
+    blocks - 1,
+    noise.seed_at(rng, 2 * blocks - 2),
+    noise.seed_at(rng, 2 * blocks - 1),
+  ) else Sway {}
+  @count_blocks(ratings, index, blocks - 1, looking, outcome) + last.count(looking, outcome)
+}
+
+spec fn Experiment.count_trials(
+  self,
+  trials: [Trial],
+  until: Size,
+  looking: Looking,
+  outcome: Outcome,
+) -> Int {
+  require until <= trials.size
+
+  if until == 0 { return 0 }
+  @count_trials(trials, until - 1, looking, outcome)
+    + @count_blocks(trials[until - 1].ratings, until - 1, @blocks, looking, outcome)
+}
+
+spec fn Experiment.is_sum(self, sway: Sway, ratings: Ratings, index: Int, blocks: Size) -> Bool {
+  every looking: Looking {
+    sway.count_all(looking) == blocks * lanes and every outcome: Outcome {
+      sway.count(looking, outcome) == @count_blocks(ratings, index, blocks, looking, outcome)
+    }
+  }
 }
 
 // How long glances last, in halves of the participant's own.
@@ -88,6 +245,9 @@ table Looking | at_target: Int | at_other: Int {
 
 // Returns those for the left snack and the right one.
 fn Looking.halves(self, target: Side) -> [Int; 2] {
+  // The target's share of the looking is a half, or three quarters.
+  claim 4 * result[Int(target)] == (result[0] + result[1]) * if self is :even { 2 } else { 3 }
+
   if target is :left { [@at_target, @at_other] } else { [@at_other, @at_target] }
 }
 

@@ -1,7 +1,5 @@
-import ./model { Settings }
 import ./people { Person }
-import ./simulator { lanes }
-import ./trial { Glance, Ratings }
+import ./trial { Glance }
 
 const simulation = Simulation { blocks: 4, time_limit: 4000, seed: 1 }
 const trials = Person { discount: 0.3 }.trials(20, 1)
