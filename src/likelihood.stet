@@ -43,6 +43,21 @@ pub fn log_likelihoods(
 ) -> List<F64> {
   require all.size <= widest, delays.size > 0
 
+  // Whichever loop does the work, it runs all the decisions, and stops by the time limit.
+  claim before few.count<1>(batch, event, _, blocks, _) {
+    simulation.allows(trial, event, batch.drifts.size, blocks)
+  }
+
+  claim before few.count<2>(batch, event, _, blocks, _) {
+    simulation.allows(trial, event, batch.drifts.size, blocks)
+  }
+
+  claim before sweep.count(batch, event, _, blocks, _) {
+    simulation.allows(trial, event, batch.drifts.size, blocks)
+  }
+
+  claim few.count.calls.size + sweep.count.calls.size == 1
+
   time = min(trial.time, simulation.time_limit)
   (some(shortest), some(longest)) = (delays.min(), delays.max()) else panic("there's a delay")
 
@@ -66,6 +81,16 @@ pub fn log_likelihoods(
   } else {
     batch = model.batch_of<widest>(all, trial.ratings, trial.glances, limit)
     weigh(sweep.count(batch, event, first, blocks, seed), all.size, event, time, delays, simulation)
+  }
+}
+
+// The last step that's counted is `limit - 1`, and it ends before the time limit. A recorded choice
+// that came too late is matched with the decisions that are still running, up to that last step.
+spec fn Simulation.allows(self, trial: Trial, event: Event, limit: Int, blocks: Int) -> Bool {
+  blocks == @blocks and (limit - 1) * step_ms < @time_limit and match event {
+    :chose(side) => trial.choice == side and trial.time < @time_limit
+    :running => (trial.choice is none or trial.time >= @time_limit)
+      and limit * step_ms >= min(trial.time, @time_limit)
   }
 }
 

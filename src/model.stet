@@ -30,6 +30,7 @@ pub simd fn batch_of<n>(
   limit: Steps,
 ) -> Batch<n> {
   require all.size <= n
+  claim result.size == all.size and result.drifts.size == limit
 
   var thresholds = [Threshold(1); n], without_gaze = [0.0; n], gains_per_ms = [[0.0; n]; 2]
   for column, settings in all {
