@@ -1,7 +1,7 @@
 // Fits one participant's settings by maximum likelihood, with and without an effect of gaze.
 import parallel
 import random
-import ./likelihood { Delay, Simulation, longest_delay, shortest_delay }
+import ./likelihood { Delay, Simulation, TimeLimit, longest_delay, shortest_delay }
 import ./model { Settings, step_ms }
 import ./search { Axis, Point, Top }
 import ./trial { Ratings, Trial }
@@ -28,6 +28,7 @@ const log_noise_unit = 0.08
 
 pub fn fit(trials: [Trial], simulation: Simulation) -> Fits {
   require trials.size > 0
+  claim result.no_gaze.settings.ignore_gaze()
 
   space = Space.of(trials, simulation.time_limit)
   pull = Axis { start: 0.0, unit: if space.difference > 0.0 { rating_pull_unit } else { 0.0 } }
@@ -79,7 +80,9 @@ pub fn Fit.discount(self) -> F64? {
 // A pull is the evidence that a drift adds in a trial of typical length.
 type Space { difference: F64, sum: F64, seconds: F64 }
 
-fn Space.of(trials: [Trial], time_limit: Int) -> Space {
+fn Space.of(trials: [Trial], time_limit: TimeLimit) -> Space {
+  claim result.seconds > 0.0
+
   median_ms = trials.map(trial => trial.time).sorted()[trials.size / 2]
   Space {
     difference: typical_size(trials, ratings => ratings.left - ratings.right),
@@ -99,6 +102,8 @@ fn typical_size(trials: [Trial], of: fn(Ratings) -> F64) -> F64 {
 }
 
 fn Space.settings(self, point: Point) -> Settings {
+  claim if point[1] == 0.0 and @seconds > 0.0 { result.ignore_gaze() }
+
   [rating_pull, gaze_pull, log_noise] = point
   middle = if @difference > 0.0 { rating_pull / @seconds / @difference } else { 0.0 }
   half_gap = if @sum > 0.0 { gaze_pull / @seconds / @sum } else { 0.0 }
@@ -113,6 +118,8 @@ type Fitter {
 }
 
 fn Fitter.climb(edit self, axes: [Axis; 3]) -> Top {
+  claim search.has_fixed_axes_of(result.point, axes) and identical(@space, old @space)
+
   search.climb(axes, grid => {
     bests = best_delays(grid.map(point => @space.settings(point)), @trials, @simulation)
     for at, point in grid { @tried.push((point, bests[at].delay)) }
@@ -121,6 +128,8 @@ fn Fitter.climb(edit self, axes: [Axis; 3]) -> Top {
 }
 
 fn Fitter.fit_at(self, top: Top) -> Fit {
+  claim if top.point[1] == 0.0 and @space.seconds > 0.0 { result.settings.ignore_gaze() }
+
   settings = @space.settings(top.point)
   delay = match @tried.first_where(((point, _)) => point == top.point) {
     some((_, known)) => known

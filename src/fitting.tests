@@ -63,3 +63,31 @@ test "one stray rating doesn't derail the fit" {
   (usual, disturbed) = (fit(trials, quick).gaze, fit(trials + [stray], quick).gaze)
   expect disturbed.settings.drift.is_near(usual.settings.drift, 0.1)
 }
+
+test "each model is scored with its own settings and delay" {
+  gaze = Fit {
+    settings: Settings { drift: 0.9, unlooked_drift: 0.2, noise: 1.5 },
+    delay: 250,
+    warnings: [],
+  }
+
+  no_gaze = Fit {
+    settings: Settings { drift: 0.5, unlooked_drift: 0.5, noise: 1.8 },
+    delay: 200,
+    warnings: [],
+  }
+
+  trials = Person { discount: 0.3 }.trials(5, 5)
+  for index, (with_gaze, without) in Fits { gaze, no_gaze }.score(trials, quick) {
+    alone = [gaze, no_gaze].flat_map(one => {
+      likelihood.log_likelihoods(
+        trials[index],
+        [one.settings],
+        [one.delay],
+        for_trial(quick, index),
+      )
+    })
+
+    expect [with_gaze, without] == alone
+  }
+}

@@ -19,7 +19,10 @@ pub data Settings {
   drift: F64,           // evidence per second, for each rating point of the snack being looked at
   unlooked_drift: F64,  // the same for a snack that isn't. Gaze has no effect if the two are equal
   noise: Noise,         // the standard deviation that the evidence gains in one second
-}
+} where drift.is_finite(), unlooked_drift.is_finite()
+
+// Both snacks have their full weight, wherever the gaze is.
+pub spec fn Settings.ignore_gaze(self) -> Bool { @unlooked_drift == @drift }
 
 // Returns each of the settings' threshold, and its drift in each step. The glances have to be in
 // order.
@@ -72,6 +75,10 @@ pub data Pulls {
 }
 
 pub fn Settings.pulls(self, ratings: Ratings) -> Pulls {
+  claim if @ignore_gaze() {
+    every gain in result.gains_per_ms { gain == 0.0 }
+  }
+
   per_ms = @scale() / 1000.0
   bonus = (@drift - @unlooked_drift) * per_ms
   Pulls {

@@ -25,12 +25,18 @@ const subdivisions = 16
 
 // `score` gets a whole grid at a time, and returns the function's value at each of its points.
 pub fn climb(axes: [Axis; 3], score: fn([Point]) -> List<F64>) -> Top {
+  claim has_fixed_axes_of(result.point, axes)
+
   var grid = List<Point>()
   each_offset(axes, 1, offset => grid.push(offset))
 
   var center = [axes[0].start, axes[1].start, axes[2].start], is_settled = false
   for width in [widest, widest / 2.0, 1.0] {
+    invariant has_fixed_axes_of(center, axes)
+
     for _ in 0..rounds_per_width {
+      invariant has_fixed_axes_of(center, axes)
+
       surface =
         Quadratic.through(grid, score(grid.map(offset => moved(center, offset, width, axes))))
       var best: Point = [0.0; 3], best_height = surface.height(best)
@@ -50,6 +56,11 @@ pub fn climb(axes: [Axis; 3], score: fn([Point]) -> List<F64>) -> Top {
   Top { point: center, is_settled }
 }
 
+// The point is at the start of each axis that can't move.
+pub spec fn has_fixed_axes_of(point: Point, axes: [Axis; 3]) -> Bool {
+  every index, axis in axes { axis.unit != 0.0 or identical(point[index], axis.start) }
+}
+
 // Visits every point from -1 to 1 on the axes that can move, `divisions` to a unit.
 fn each_offset(axes: [Axis; 3], divisions: Int, visit: fn(Point)) {
   reach = axes.map(axis => if axis.unit == 0.0 { 0 } else { divisions })
@@ -64,8 +75,13 @@ fn each_offset(axes: [Axis; 3], divisions: Int, visit: fn(Point)) {
 }
 
 fn moved(center: Point, offset: Point, width: F64, axes: [Axis; 3]) -> Point {
+  claim every index, axis in axes { axis.unit != 0.0 or identical(result[index], center[index]) }
+
   var point = center
-  for index, axis in axes { point[index] += offset[index] * width * axis.unit }
+  for index, axis in axes {
+    if axis.unit != 0.0 { point[index] += offset[index] * width * axis.unit }
+  }
+
   point
 }
 
