@@ -4,6 +4,8 @@
 // Evidence starts at 0, and a choice is made when it reaches 1 for left or -1 for right. It drifts
 // by the left snack's rating less the right one's, and a snack that isn't being looked at is
 // weighed differently from one that is.
+part proofs/model
+
 import ./batch { Batch }
 import ./noise
 import ./simulator { Drift, Steps, Threshold }
@@ -35,8 +37,21 @@ pub simd fn batch_of<n>(
   require all.size <= n
   claim result.size == all.size and result.drifts.size == limit
 
+  // In the model without gaze, no glance changes the drift in any step.
+  claim every column, settings in all {
+    if settings.ignore_gaze() {
+      pull = settings.pulls(ratings).without_gaze
+      every step in 0..limit { result.drifts[step][column] == steady_drift(pull, step) }
+    }
+  }
+
   var thresholds = [Threshold(1); n], without_gaze = [0.0; n], gains_per_ms = [[0.0; n]; 2]
   for column, settings in all {
+    invariant every done in 0..column {
+      identical(without_gaze[done], all[done].pulls(ratings).without_gaze)
+        and (not all[done].ignore_gaze() or has_no_gains(gains_per_ms, done))
+    }
+
     pulls = settings.pulls(ratings)
     thresholds[column] = settings.threshold()
     without_gaze[column] = pulls.without_gaze
@@ -45,12 +60,26 @@ pub simd fn batch_of<n>(
 
   var drifts = List.filled(limit, [Drift(0); n]), totals = [0.0; n], given = [0.0; n], next = 0
   for step in 0..limit {
+    invariant drifts.size == limit and every column in 0..n {
+      if has_no_gains(gains_per_ms, column) {
+        is_steady(without_gaze[column], totals[column], given[column], step)
+          and every done in 0..step {
+            drifts[done][column] == steady_drift(without_gaze[column], done)
+          }
+      }
+    }
+
     var exact = copy without_gaze
     while next < glances.size and glances[next].start < (step + 1) * step_ms {
+      invariant are_unmoved(exact, without_gaze, gains_per_ms)
+
       glance = glances[next]
-      overlap = F64(overlap_ms(glance, step))
-      for column in 0..n {
-        exact[column] += gains_per_ms[Int(glance.side)][column] * overlap
+      spec before = exact
+      add_gains(edit exact, gains_per_ms[Int(glance.side)], overlap_ms(glance, step))
+      prove every column in 0..n {
+        if has_no_gains(gains_per_ms, column) { is_same(exact[column], without_gaze[column]) }
+      } by {
+        same_as_same(exact[column], before[column], without_gaze[column])
       }
 
       if glance.end > (step + 1) * step_ms { break }
@@ -58,6 +87,23 @@ pub simd fn batch_of<n>(
     }
 
     for column in 0..n {
+      invariant drifts.size == limit and every other in 0..n {
+        if has_no_gains(gains_per_ms, other) {
+          steps = step + Int(other < column)
+          is_steady(without_gaze[other], totals[other], given[other], steps)
+            and every done in 0..steps {
+              drifts[done][other] == steady_drift(without_gaze[other], done)
+            }
+        }
+      }
+
+      proof step_stays_steady(
+        without_gaze[column],
+        exact[column],
+        totals[column],
+        given[column],
+        step,
+      )
       totals[column] += exact[column]
       due = whole_units(totals[column])
       drifts[step][column] = drift_between(given[column], due)
@@ -66,6 +112,36 @@ pub simd fn batch_of<n>(
   }
 
   Batch<n> { size: all.size, thresholds, drifts }
+}
+
+inline fn add_gains<n>(edit drifts: [F64; n], gains_per_ms: [F64; n], ms: Int) {
+  proved require -simulator.max_steps * step_ms <= ms <= step_ms
+  claim every column in 0..n {
+    if gains_per_ms[column] == 0.0 { is_same(drifts[column], (old drifts)[column]) }
+  } by {
+    no_gain_adds_nothing((old drifts)[column], gains_per_ms[column], F64(ms))
+  }
+
+  for column in 0..n {
+    invariant every other in 0..n {
+      was = (old drifts)[other]
+      identical(
+        drifts[other],
+        if other < column { was + gains_per_ms[other] * F64(ms) } else { was },
+      )
+    }
+
+    drifts[column] += gains_per_ms[column] * F64(ms)
+  }
+}
+
+// The running total of a drift that's the same in every step.
+pub spec fn steady_total(pull: F64, steps: Int) -> F64 {
+  if steps <= 0 { 0.0 } else { steady_total(pull, steps - 1) + pull }
+}
+
+pub spec fn steady_drift(pull: F64, step: Int) -> Drift {
+  drift_between(whole_units(steady_total(pull, step)), whole_units(steady_total(pull, step + 1)))
 }
 
 // What moves the evidence, in the simulator's units.
