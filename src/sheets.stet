@@ -34,52 +34,177 @@ Damage is Shown {
   }
 }
 
+// A trial's two cells, as bytes.
+pub spec data Name { participant: List<u8>, trial: List<u8> }
+
+pub spec fn name_of(id: TrialId) -> Name {
+  Name { participant: id.participant.bytes, trial: id.trial.bytes }
+}
+
+// The trial of each row of a file, going by the csv library's own account of its format.
+pub spec fn names_in(text: Str) -> List<Name> {
+  rows = csv.table_of(csv.without_bom(text, true), csv.guess_separator(text))
+  header = rows.first() else return []
+  names_under(rows[1..], column_of(header, "participant"), column_of(header, "trial"))
+}
+
+spec fn column_of(header: [List<u8>], name: [u8]) -> Int {
+  header.find_where(cell => cell.trim().lower_ascii() == name) else -1
+}
+
+spec fn names_under(rows: [List<List<u8>>], participant_at: Int, trial_at: Int) -> List<Name> {
+  row = rows.first() else return []
+  later = names_under(rows[1..], participant_at, trial_at)
+  if row.all(cell => every char in utf8_chars(cell) { is_blank_char(char) }) { return later }
+  [
+    Name {
+      participant: (row.get(participant_at) else []).trim(),
+      trial: (row.get(trial_at) else []).trim(),
+    },
+  ] + later
+}
+
 pub fn read_trials(text: Str) -> List<TrialRow> {
+  // Each of the file's rows is read once, unless it's all blank.
+  claim if succeeds { result.map(row => name_of(row.id)) == names_in(text) }
+
   var rows = List<TrialRow>()
-  each_row(text, ["left_rating", "right_rating", "choice", "rt_ms"], (id, line, cells) => {
+  var sheet = Sheet(text, ["left_rating", "right_rating", "choice", "rt_ms"])
+  while sheet.next() is some(id) {
+    invariant sheet.skips_blank_lines()
+      and rows.map(row => name_of(row.id)) + sheet.remaining() == names_in(text)
+
     rows.push(TrialRow {
       id,
-      line,
-      left_rating: parse_rating(cells[0]),
-      right_rating: parse_rating(cells[1]),
-      response: parse_response(cells[2]),
-      time: parse_ms(cells[3]),
+      line: sheet.reader.line,
+      left_rating: parse_rating(sheet.cell(0)),
+      right_rating: parse_rating(sheet.cell(1)),
+      response: parse_response(sheet.cell(2)),
+      time: parse_ms(sheet.cell(3)),
     })
-  })
+  }
 
   rows
 }
 
 pub fn read_glances(text: Str) -> GlanceRows {
-  var rows = GlanceRows()
-  each_row(text, ["side", "start_ms", "end_ms"], (id, line, cells) => {
-    row = GlanceRow { line, look: parse_look(cells[0], cells[1], cells[2]) }
-    rows.get_or_insert(id, []).push(row)
-  })
+  // A trial that has any row in the file has a group, with just as many rows. There are no others.
+  claim if succeeds {
+    every id: TrialId {
+      result.has(id) == names_in(text).has(name_of(id))
+        and count_rows(result, id) == names_in(text).count_of(name_of(id))
+    }
+  }
+
+  var rows = GlanceRows(), sheet = Sheet(text, ["side", "start_ms", "end_ms"])
+  spec var done = List<Name>()
+  while sheet.next() is some(id) {
+    invariant sheet.skips_blank_lines() and done + sheet.remaining() == names_in(text)
+    invariant every other: TrialId {
+      rows.has(other) == done.has(name_of(other))
+        and count_rows(rows, other) == done.count_of(name_of(other))
+    }
+
+    spec done = done + [name_of(id)]
+    look = parse_look(sheet.cell(0), sheet.cell(1), sheet.cell(2))
+    rows.get_or_insert(id, []).push(GlanceRow { line: sheet.reader.line, look })
+  }
 
   rows
 }
 
-// Calls `visit` with each row's trial, its line, and its cells in `columns`.
-fn each_row(text: Str, columns: [Str], visit: fn(TrialId, Int, [Str])) {
+spec fn count_rows(rows: GlanceRows, id: TrialId) -> Int {
+  if rows.get(id) is some(found) { found.size } else { 0 }
+}
+
+// A file that's being read, and where its columns are.
+type Sheet { reader: csv.Reader, participant_at: Int, trial_at: Int, positions: List<Int> }
+
+spec fn Sheet.skips_blank_lines(self) -> Bool { not @reader.is_exact() }
+
+spec fn Sheet.remaining(self) -> List<Name> {
+  names_under(
+    csv.table_of(@reader.remaining(), @reader.separator_byte()),
+    @participant_at,
+    @trial_at,
+  )
+}
+
+fn Sheet.new(text: Str, columns: [Str]) -> Sheet {
+  from text
+  claim if succeeds {
+    result.skips_blank_lines() and result.remaining() == names_in(text)
+  }
+
   var reader = csv.named_reader(text, csv.guess_separator(text))
-  reader.rename_columns(name => name.trim().lower_ascii())
+  spec rows = csv.table_of(csv.without_bom(text, true), csv.guess_separator(text))
+  spec header = reader.names
+  spec rest = reader.remaining()
+  proof csv.table_splits_at_first_record(
+    header,
+    csv.without_bom(text, true),
+    csv.guess_separator(text),
+  )
+  prove if header.size > 0 {
+    rows.size > 0 and rows[1..] == csv.table_of(rest, csv.guess_separator(text))
+  }
+
+  prove if header.size > 0 {
+    rows[0].size == header.size and every at, name in header { rows[0][at] == name.bytes }
+  }
+
+  tidy_names(edit reader)
   participant_at = find_column(reader.names, "participant")
   trial_at = find_column(reader.names, "trial")
+  prove participant_at == column_of(rows[0], "participant")
+  prove trial_at == column_of(rows[0], "trial")
   positions = columns.map(name => find_column(reader.names, name))
+  Sheet { reader, participant_at, trial_at, positions }
+}
 
-  while reader.next() {
-    if reader.row.all(cell => cell.is_blank()) { continue }  // Spreadsheets leave these at the end.
+fn tidy_names(edit reader: csv.Reader) {
+  claim reader.remaining() == (old reader).remaining()
+    and reader.is_exact() == (old reader).is_exact()
+    and reader.separator_byte() == (old reader).separator_byte()
+  claim if succeeds {
+    reader.names.size == (old reader).names.size and every at, name in (old reader).names {
+      reader.names[at].bytes == name.bytes.trim().lower_ascii()
+    }
+  }
+
+  reader.rename_columns(name => name.trim().lower_ascii())
+}
+
+// Moves on to the next row, and returns its trial.
+fn Sheet.next(edit self) -> TrialId? {
+  proved require @skips_blank_lines()
+  claim if succeeds {
+    @skips_blank_lines() and match result {
+      some(id) => (old self).remaining() == [name_of(id)] + @remaining()
+      none => (old self).remaining().is_empty()
+    }
+  }
+
+  while @reader.next() {
+    invariant @skips_blank_lines() and @remaining() == (old self).remaining()
+
+    // Spreadsheets leave these at the end.
+    if @reader.row.all(cell => cell.is_blank()) { continue }
 
     id = TrialId {
-      participant: reader.row[participant_at].trim(),
-      trial: reader.row[trial_at].trim(),
+      participant: @reader.row[@participant_at].trim(),
+      trial: @reader.row[@trial_at].trim(),
     }
 
-    if id.participant.is_empty() or id.trial.is_empty() { fail Damage.unnamed_row(reader.line) }
-    visit(id, reader.line, positions.map(at => reader.row[at].trim()))
+    if id.participant.is_empty() or id.trial.is_empty() { fail Damage.unnamed_row(@reader.line) }
+    return id
   }
+
+  none
 }
+
+// Returns the row's cell in one of the columns that were asked for.
+fn Sheet.cell(self, index: Int) -> Str { @reader.row[@positions[index]].trim() }
 
 fn find_column(names: [Text], name: Str) -> Int {
   names.find(name) else fail Damage.missing_column(name)
