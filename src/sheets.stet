@@ -96,6 +96,12 @@ pub fn read_glances(text: Str) -> GlanceRows {
     }
   }
 
+  claim if succeeds {
+    every name in names_in(text) {
+      any id, _ in result { name_of(id) == name }
+    }
+  }
+
   var rows = GlanceRows(), sheet = Sheet(text, ["side", "start_ms", "end_ms"])
   spec var done = List<Name>()
   while sheet.next() is some(id) {
@@ -103,6 +109,10 @@ pub fn read_glances(text: Str) -> GlanceRows {
     invariant every other: TrialId {
       rows.has(other) == done.has(name_of(other))
         and count_rows(rows, other) == done.count_of(name_of(other))
+    }
+
+    invariant every name in done {
+      any known, _ in rows { name_of(known) == name }
     }
 
     spec done = done + [name_of(id)]

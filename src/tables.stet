@@ -8,34 +8,110 @@ import ./study { Study }
 import ./sway { Sway }
 import ./trial { TrialId }
 
+const listing_header: List<Text> = [
+  "participant", "trial", "status", "reason", "file", "line", "gaze_log_likelihood",
+  "no_gaze_log_likelihood",
+]
+
+// The rows that the csv library would read from a listing, after its header.
+pub spec fn rows_in(listing: [u8]) -> List<List<List<u8>>> {
+  rows = csv.table_of(listing, ',')
+  if rows.is_empty() { [] } else { rows[1..] }
+}
+
+// The text has a row for each trial in turn, with its status and any reason, and no other rows.
+pub spec fn lists(text: [u8], statuses: Map<TrialId, Status>) -> Bool {
+  rows_in(text).size == statuses.size and every at, entry in statuses.entry_list() {
+    is_row_for(rows_in(text)[at], entry.key, entry.value)
+  }
+}
+
 pub fn listing(recorded: Study, findings: [Finding]) -> Text {
+  claim lists(result, recorded.statuses)
+
   var writer = csv.Writer.for_programs(',', line_ending: :lf)
+  add_row(edit writer, listing_header, proof_only([]))
   write_listing(edit writer, recorded, findings)
-  header = "participant,trial,status,reason,file,line,gaze_log_likelihood,no_gaze_log_likelihood"
-  "{header}\n{writer.take_text()}"
+  writer.take_text()
 }
 
 // Each row is written as soon as it's made, since their cells take far more memory than their text.
 fn write_listing(edit writer: csv.Writer, recorded: Study, findings: [Finding]) {
-  // A Map's keys are all different, so each trial has exactly one row.
-  claim csv.Writer.write_row.calls.size == recorded.statuses.size
-  claim before csv.Writer.write_row(_, cells) {
-    id = recorded.statuses.keys()[csv.Writer.write_row.calls.size]
-    is_row_for(cells, id, recorded.statuses[id])
-  }
+  proved require has_written(writer, [listing_header])
+  claim lists(writer.pending_text(), recorded.statuses)
 
   var scores = Map<TrialId, (F64, F64)>()
   for finding in findings {
     for score in finding.scores { scores[score.id] = (score.gaze, score.no_gaze) }
   }
 
+  spec entries = recorded.statuses.entry_list()
+  spec var written: List<List<Text>> = [listing_header]
+  spec var done = 0
   for id, status in recorded.statuses {
+    invariant written.size == done + 1
+    invariant done <= entries.size
+    invariant has_written(writer, written)
+    invariant every at in 0..done {
+      is_row_for(written[at + 1], entries[at].key, entries[at].value)
+    }
+
     score = scores.get(id).map(((gaze, no_gaze)) => Score { id, gaze, no_gaze })
-    writer.write_row(listing_row(id, status, score))
+    row = listing_row(id, status, score)
+    add_row(edit writer, row, proof_only(written))
+    spec written = written + [row]
+    spec done += 1
+  }
+
+  proof written_rows_are_listed(writer, written, recorded.statuses)
+}
+
+fn add_row(edit writer: csv.Writer, row: [Text], written: ProofOnly<List<List<Text>>>) {
+  proved require has_written(writer, written) and row.size == 8
+  claim has_written(writer, written + [row])
+
+  spec before = writer.pending_text()
+  writer.write_row(row)
+  prove (written + [row])[..written.size] == written
+  proof csv.written_table_grows(
+    writer.pending_text(),
+    before,
+    written + [row],
+    written.size,
+    writer,
+  )
+  prove (written + [row])[..written.size + 1] == written + [row]
+}
+
+proof fn written_rows_are_listed(
+  writer: csv.Writer,
+  written: [List<Text>],
+  statuses: Map<TrialId, Status>,
+) {
+  require has_written(writer, written), written.size == statuses.size + 1
+  require every at, entry in statuses.entry_list() {
+    is_row_for(written[at + 1], entry.key, entry.value)
+  }
+
+  claim lists(writer.pending_text(), statuses)
+
+  csv.written_table_reads_back(writer.pending_text(), written, ',', false)
+  spec rows = rows_in(writer.pending_text())
+  prove every at in 0..statuses.size {
+    rows[at].size == 8 and every cell in 0..8 { rows[at][cell] == written[at + 1][cell].bytes }
   }
 }
 
-spec fn is_row_for(row: [Text], id: TrialId, status: Status) -> Bool {
+spec fn has_written(writer: csv.Writer, rows: [List<Text>]) -> Bool {
+  opaque
+
+  not writer.escapes_formulas()
+    and writer.separator_byte() == ','
+    and (every row in rows { row.size == 8 })
+    and csv.is_written_table(writer.pending_text(), rows, ',', false)
+}
+
+pub spec fn is_row_for(row: [List<u8>], id: TrialId, status: Status) -> Bool {
   row.size == 8 and row[0] == id.participant and row[1] == id.trial and match status {
     :fitted => row[2] == "fitted"
     :held_out => row[2] == "held_out"
