@@ -1,11 +1,12 @@
 // Reads the command line and the recordings, and writes the results. No other module uses a file.
 import cli
+import csv
 import io
 import system
 import ./analysis
 import ./likelihood { Simulation, longest_time_limit }
 import ./report
-import ./sheets
+import ./sheets { names_in }
 import ./simulator { lanes }
 import ./study { Design, HeldOutPercent, MinTrials, Study }
 import ./tables
@@ -36,10 +37,26 @@ const fits_name = "fits.csv"
 type Failure = nobody_fitted(Text) | refused(Text) | write_failed(Text)
 
 fn run(options: Options) {
+  // The listing that's saved has each trial of the two files that were read, exactly once.
+  claim before save(folder, listing, _) {
+    folder == options.out.path() and any io.read_text(one) returned trials {
+      one == options.trials.path() and any io.read_text(other) returned glances {
+        other == options.glances.path()
+          and tables.lists_each_once(
+            listing,
+            names_in(trials, csv.guess_separator(trials))
+              + names_in(glances, csv.guess_separator(glances)),
+          )
+      }
+    }
+  }
+
+  claim if succeeds or fails :nobody_fitted(_) { save returned _ }
+
   (trials_path, glances_path, folder) =
     (options.trials.path(), options.glances.path(), options.out.path())
-  trial_rows = read(trials_path, options.trials.text(), sheets.read_trials)
-  glance_rows = read(glances_path, options.glances.text(), sheets.read_glances)
+  (trial_rows, trials_text) = read(trials_path, options.trials.text(), sheets.read_trials)
+  (glance_rows, glances_text) = read(glances_path, options.glances.text(), sheets.read_glances)
   prepare(folder, [trials_path, glances_path]) catch io.Error(e) {
     fail Failure.write_failed("{e}")
   }
@@ -56,11 +73,19 @@ fn run(options: Options) {
     seed: options.seed,
   }
 
+  spec rows = (trial_rows, glance_rows)
   recorded = Study(trial_rows, glance_rows, design)
   findings = analysis.analyze(recorded, simulation)
-  save(folder, tables.listing(recorded, findings), tables.fits(findings)) catch e {
-    fail Failure.write_failed("{e}")
-  }
+  listing = tables.listing(recorded, findings)
+  proof tables.each_is_listed_once(
+    listing,
+    recorded.statuses,
+    rows.0,
+    rows.1,
+    names_in(trials_text, csv.guess_separator(trials_text)),
+    names_in(glances_text, csv.guess_separator(glances_text)),
+  )
+  save(folder, listing, tables.fits(findings)) catch e { fail Failure.write_failed("{e}") }
 
   io.write_stdout(report.text(recorded, findings, options.time_limit)) catch e {
     fail Failure.write_failed("the report is incomplete: {e}")
@@ -73,9 +98,14 @@ fn run(options: Options) {
   }
 }
 
-fn read<Rows: Owned, E: Shown>(path: Path, name: Str, parse: fn(Str) -> Rows fails E) -> Rows {
+fn read<Rows: Owned, E: Shown>(
+  path: Path,
+  name: Str,
+  parse: fn(Str) -> Rows fails E,
+) -> (Rows, ProofOnly<Text>) {
   text = io.read_text(path) catch e { fail Failure.refused("{e.unquoted()}") }
-  parse(text) catch e { fail Failure.refused("{name}: {e}") }
+  rows = parse(text) catch e { fail Failure.refused("{name}: {e}") }
+  (rows, proof_only(text))
 }
 
 // Finds out before the long work whether its results can go in `folder`.
@@ -90,11 +120,15 @@ fn prepare(folder: Path, inputs: [Path]) {
   }
 }
 
+fn listing_path(folder: Path) -> Path { "{folder}/{listing_name}" }
+
 // The old fits go first, so that a run that's stopped can't leave them beside the new listing.
 fn save(folder: Path, listing: Str, fits: Str) {
+  claim if succeeds { io.save(listing_path(folder), listing) returned _ }
+
   _lock = io.lock("{folder}/")
   io.remove("{folder}/{fits_name}")
-  io.save("{folder}/{listing_name}", listing)
+  io.save(listing_path(folder), listing)
   io.save("{folder}/{fits_name}", fits)
 }
 

@@ -42,8 +42,8 @@ pub spec fn name_of(id: TrialId) -> Name {
 }
 
 // The trial of each row of a file, going by the csv library's own account of its format.
-pub spec fn names_in(text: Str) -> List<Name> {
-  rows = csv.table_of(csv.without_bom(text, true), csv.guess_separator(text))
+pub spec fn names_in(text: Str, separator: u8) -> List<Name> {
+  rows = csv.table_of(csv.without_bom(text, true), separator)
   header = rows.first() else return []
   names_under(rows[1..], column_of(header, "participant"), column_of(header, "trial"))
 }
@@ -64,15 +64,29 @@ spec fn names_under(rows: [List<List<u8>>], participant_at: Int, trial_at: Int) 
   ] + later
 }
 
+// A trial that has any of these rows has a group, with just as many rows. There are no others.
+pub spec fn are_grouped(rows: GlanceRows, names: [Name]) -> Bool {
+  (every name in names {
+    any id, _ in rows { name_of(id) == name }
+  })
+    and every id: TrialId {
+      rows.has(id) == names.has(name_of(id)) and count_rows(rows, id) == names.count_of(name_of(id))
+    }
+}
+
 pub fn read_trials(text: Str) -> List<TrialRow> {
   // Each of the file's rows is read once, unless it's all blank.
-  claim if succeeds { result.map(row => name_of(row.id)) == names_in(text) }
+  claim if succeeds {
+    csv.guess_separator(text) returns _
+      and result.map(row => name_of(row.id)) == names_in(text, csv.guess_separator(text))
+  }
 
   var rows = List<TrialRow>()
   var sheet = Sheet(text, ["left_rating", "right_rating", "choice", "rt_ms"])
   while sheet.next() is some(id) {
     invariant sheet.skips_blank_lines()
-      and rows.map(row => name_of(row.id)) + sheet.remaining() == names_in(text)
+      and rows.map(row => name_of(row.id)) + sheet.remaining()
+        == names_in(text, csv.guess_separator(text))
 
     rows.push(TrialRow {
       id,
@@ -88,32 +102,17 @@ pub fn read_trials(text: Str) -> List<TrialRow> {
 }
 
 pub fn read_glances(text: Str) -> GlanceRows {
-  // A trial that has any row in the file has a group, with just as many rows. There are no others.
   claim if succeeds {
-    every id: TrialId {
-      result.has(id) == names_in(text).has(name_of(id))
-        and count_rows(result, id) == names_in(text).count_of(name_of(id))
-    }
-  }
-
-  claim if succeeds {
-    every name in names_in(text) {
-      any id, _ in result { name_of(id) == name }
-    }
+    csv.guess_separator(text) returns _
+      and are_grouped(result, names_in(text, csv.guess_separator(text)))
   }
 
   var rows = GlanceRows(), sheet = Sheet(text, ["side", "start_ms", "end_ms"])
   spec var done = List<Name>()
   while sheet.next() is some(id) {
-    invariant sheet.skips_blank_lines() and done + sheet.remaining() == names_in(text)
-    invariant every other: TrialId {
-      rows.has(other) == done.has(name_of(other))
-        and count_rows(rows, other) == done.count_of(name_of(other))
-    }
-
-    invariant every name in done {
-      any known, _ in rows { name_of(known) == name }
-    }
+    invariant sheet.skips_blank_lines()
+      and done + sheet.remaining() == names_in(text, csv.guess_separator(text))
+    invariant are_grouped(rows, done)
 
     spec done = done + [name_of(id)]
     look = parse_look(sheet.cell(0), sheet.cell(1), sheet.cell(2))
@@ -143,7 +142,7 @@ spec fn Sheet.remaining(self) -> List<Name> {
 fn Sheet.new(text: Str, columns: [Str]) -> Sheet {
   from text
   claim if succeeds {
-    result.skips_blank_lines() and result.remaining() == names_in(text)
+    result.skips_blank_lines() and result.remaining() == names_in(text, csv.guess_separator(text))
   }
 
   var reader = csv.named_reader(text, csv.guess_separator(text))

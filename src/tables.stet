@@ -1,9 +1,12 @@
 // The CSV files that a run writes, for R, Python or a spreadsheet. A blank cell has no value.
+part proofs/tables
+
 import csv
 import printf
 import ./analysis { Finding, Score }
 import ./fitting { Fits }
 import ./screening { Status }
+import ./sheets { GlanceRows, Name, TrialRow }
 import ./study { Study }
 import ./sway { Sway }
 import ./trial { TrialId }
@@ -24,6 +27,24 @@ pub spec fn lists(text: [u8], statuses: Map<TrialId, Status>) -> Bool {
   rows_in(text).size == statuses.size and every at, entry in statuses.entry_list() {
     is_row_for(rows_in(text)[at], entry.key, entry.value)
   }
+}
+
+pub spec fn name_in(row: [List<u8>]) -> Name {
+  Name { participant: row.get(0) else [], trial: row.get(1) else [] }
+}
+
+// Rule 1. Each of the recorded trials is listed exactly once, as fitted, as held out
+// or as excluded with a reason. Nothing else is listed.
+pub spec fn lists_each_once(text: [u8], recorded: [Name]) -> Bool {
+  opaque
+
+  (every name in recorded { rows_in(text).count(row => name_in(row) == name) == 1 })
+    and every row in rows_in(text) { recorded.has(name_in(row)) and has_status(row) }
+}
+
+pub spec fn has_status(row: [List<u8>]) -> Bool {
+  row.size == 8
+    and (row[2] == "fitted" or row[2] == "held_out" or row[2] == "excluded" and row[3] != "")
 }
 
 pub fn listing(recorded: Study, findings: [Finding]) -> Text {
@@ -81,34 +102,6 @@ fn add_row(edit writer: csv.Writer, row: [Text], written: ProofOnly<List<List<Te
     writer,
   )
   prove (written + [row])[..written.size + 1] == written + [row]
-}
-
-proof fn written_rows_are_listed(
-  writer: csv.Writer,
-  written: [List<Text>],
-  statuses: Map<TrialId, Status>,
-) {
-  require has_written(writer, written), written.size == statuses.size + 1
-  require every at, entry in statuses.entry_list() {
-    is_row_for(written[at + 1], entry.key, entry.value)
-  }
-
-  claim lists(writer.pending_text(), statuses)
-
-  csv.written_table_reads_back(writer.pending_text(), written, ',', false)
-  spec rows = rows_in(writer.pending_text())
-  prove every at in 0..statuses.size {
-    rows[at].size == 8 and every cell in 0..8 { rows[at][cell] == written[at + 1][cell].bytes }
-  }
-}
-
-spec fn has_written(writer: csv.Writer, rows: [List<Text>]) -> Bool {
-  opaque
-
-  not writer.escapes_formulas()
-    and writer.separator_byte() == ','
-    and (every row in rows { row.size == 8 })
-    and csv.is_written_table(writer.pending_text(), rows, ',', false)
 }
 
 pub spec fn is_row_for(row: [List<u8>], id: TrialId, status: Status) -> Bool {
