@@ -36,17 +36,28 @@ const fits_name = "fits.csv"
 // Each holds the message for the user.
 type Failure = nobody_fitted(Text) | refused(Text) | write_failed(Text)
 
+// This is all that the program does to files, and `run` has the rules for it.
+claim never uses files except [run]
+
+// It was found not to be either of the recordings, under any name.
+spec fn is_no_input(path: Path, options: Options) -> Bool {
+  io.is_same_file(path, options.trials.path()) returned false
+    and io.is_same_file(path, options.glances.path()) returned false
+}
+
 fn run(options: Options) {
+  // A recording is never replaced or removed.
+  claim before io.save(path, _) { is_no_input(path, options) }
+  claim before io.remove(path, _) { is_no_input(path, options) }
+  claim never uses files except [files.read, io.make_folders, io.lock, io.remove, io.save]
+
   // The listing that's saved has each trial of the two files that were read, exactly once.
-  claim before save(folder, listing, _) {
-    folder == options.out.path() and any io.read_text(one) returned trials {
+  claim before save(outputs, listing, _) {
+    outputs.folder == options.out.path() and any io.read_text(one) returned trials {
       one == options.trials.path() and any io.read_text(other) returned glances {
-        other == options.glances.path()
-          and tables.lists_each_once(
-            listing,
-            names_in(trials, csv.guess_separator(trials))
-              + names_in(glances, csv.guess_separator(glances)),
-          )
+        in_trials = names_in(trials, csv.guess_separator(trials))
+        in_glances = names_in(glances, csv.guess_separator(glances))
+        other == options.glances.path() and tables.lists_each_once(listing, in_trials + in_glances)
       }
     }
   }
@@ -57,9 +68,8 @@ fn run(options: Options) {
     (options.trials.path(), options.glances.path(), options.out.path())
   (trial_rows, trials_text) = read(trials_path, options.trials.text(), sheets.read_trials)
   (glance_rows, glances_text) = read(glances_path, options.glances.text(), sheets.read_glances)
-  prepare(folder, [trials_path, glances_path]) catch io.Error(e) {
-    fail Failure.write_failed("{e}")
-  }
+  outputs = Outputs { folder, listing: "{folder}/{listing_name}", fits: "{folder}/{fits_name}" }
+  prepare(outputs, trials_path, glances_path) catch io.Error(e) { fail Failure.write_failed("{e}") }
 
   design = Design {
     held_out_percent: options.hold_out,
@@ -85,7 +95,7 @@ fn run(options: Options) {
     names_in(trials_text, csv.guess_separator(trials_text)),
     names_in(glances_text, csv.guess_separator(glances_text)),
   )
-  save(folder, listing, tables.fits(findings)) catch e { fail Failure.write_failed("{e}") }
+  save(outputs, listing, tables.fits(findings)) catch e { fail Failure.write_failed("{e}") }
 
   io.write_stdout(report.text(recorded, findings, options.time_limit)) catch e {
     fail Failure.write_failed("the report is incomplete: {e}")
@@ -108,28 +118,36 @@ fn read<Rows: Owned, E: Shown>(
   (rows, proof_only(text))
 }
 
-// Finds out before the long work whether its results can go in `folder`.
-fn prepare(folder: Path, inputs: [Path]) {
-  io.make_folders(folder)
-  for input in inputs {
-    for name in [listing_name, fits_name] {
-      if io.is_same_file("{folder}/{name}", input) {
-        fail Failure.refused("{name} in the --out folder is an input, and would be overwritten")
-      }
-    }
-  }
+data Outputs { folder: Path, listing: Path, fits: Path }
+
+// Finds out before the long work whether its results can be saved.
+fn prepare(outputs: Outputs, trials: Path, glances: Path) {
+  io.make_folders(outputs.folder)
+  protect(trials, outputs)
+  protect(glances, outputs)
 }
 
-fn listing_path(folder: Path) -> Path { "{folder}/{listing_name}" }
+fn protect(input: Path, outputs: Outputs) {
+  if io.is_same_file(outputs.listing, input) { fail would_overwrite(listing_name) }
+  if io.is_same_file(outputs.fits, input) { fail would_overwrite(fits_name) }
+}
+
+fn would_overwrite(name: Str) -> Failure {
+  :refused("{name} in the --out folder is an input, and would be overwritten")
+}
 
 // The old fits go first, so that a run that's stopped can't leave them beside the new listing.
-fn save(folder: Path, listing: Str, fits: Str) {
-  claim if succeeds { io.save(listing_path(folder), listing) returned _ }
+fn save(outputs: Outputs, listing: Str, fits: Str) {
+  claim before io.save(path, _) { path == outputs.listing or path == outputs.fits }
+  claim before io.remove(path, _) { path == outputs.fits }
+  claim if succeeds {
+    io.save(outputs.listing, listing) returned _ and io.save(outputs.fits, fits) returned _
+  }
 
-  _lock = io.lock("{folder}/")
-  io.remove("{folder}/{fits_name}")
-  io.save(listing_path(folder), listing)
-  io.save("{folder}/{fits_name}", fits)
+  _lock = io.lock("{outputs.folder}/")
+  io.remove(outputs.fits)
+  io.save(outputs.listing, listing)
+  io.save(outputs.fits, fits)
 }
 
 fn main() -> u8 {
