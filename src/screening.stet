@@ -1,5 +1,5 @@
 // Joins each trial's rows, and decides whether the trial can be used.
-import ./sheets { GlanceRow, GlanceRows, TrialRow }
+import ./sheets { GlanceRow, GlanceRows, Response, TrialRow }
 import ./trial { Glance, Ratings, Trial, TrialId }
 
 // Nobody can see two snacks and respond this quickly. It also catches times given in seconds.
@@ -35,6 +35,55 @@ pub spec fn is_recorded(id: TrialId, trial_rows: [TrialRow], glance_rows: Glance
   trial_rows.any(row => row.id == id) or glance_rows.has(id)
 }
 
+// The trial has one row in the trials file, and is just what that row and its glances say.
+pub spec fn is_as_recorded(trial: Trial, trial_rows: [TrialRow], glance_rows: GlanceRows) -> Bool {
+  trial_rows.count(row => row.id == trial.id) == 1 and comes_from(trial, trial_rows, glance_rows)
+}
+
+spec fn comes_from(trial: Trial, trial_rows: [TrialRow], glance_rows: GlanceRows) -> Bool {
+  any row in trial_rows { matches(trial, row, glance_rows.get(row.id) else []) }
+}
+
+spec fn matches(trial: Trial, row: TrialRow, glance_rows: [GlanceRow]) -> Bool {
+  opaque
+
+  claim if result { row.id == trial.id }
+
+  response: Response = if trial.choice is some(side) { :chose(side) } else { :undecided }
+  row.id == trial.id
+    and row.left_rating == trial.ratings.left
+    and row.right_rating == trial.ratings.right
+    and row.response == response
+    and row.time == trial.time
+    and are_glances_of(trial.glances, glance_rows, trial.time)
+}
+
+// They're all the rows' glances at snacks, in order, and cut to the time before the response.
+spec fn are_glances_of(glances: [Glance], rows: [GlanceRow], time: Int) -> Bool {
+  (every at in 1..glances.size { glances[at - 1].end <= glances[at].start })
+    and (every glance in glances {
+      any row in rows { is_cut_from(glance, row, time) }
+    })
+    and every row in rows {
+      if is_in_time(row, time) {
+        any glance in glances { is_cut_from(glance, row, time) }
+      }
+    }
+}
+
+spec fn is_in_time(row: GlanceRow, time: Int) -> Bool {
+  row.look is :snack(_, start, end) and max(start, 0) < min(end, time)
+}
+
+spec fn is_cut_from(glance: Glance, row: GlanceRow, time: Int) -> Bool {
+  row.look is :snack(side, start, end)
+    and glance.side == side
+    and glance.start == max(start, 0)
+    and glance.end == min(end, time)
+}
+
+pub spec fn are_distinct(trials: [Trial]) -> Bool { trials.all_distinct(trial => trial.id) }
+
 // Gives a status to each trial that either file mentions, in the order of first mention. The rows
 // are taken, so that their memory can be used again.
 pub fn screen(take trial_rows: List<TrialRow>, take glance_rows: GlanceRows) -> Screened {
@@ -42,10 +91,30 @@ pub fn screen(take trial_rows: List<TrialRow>, take glance_rows: GlanceRows) -> 
     result.statuses.has(id) == is_recorded(id, trial_rows, glance_rows)
   }
 
+  claim every trial in result.usable { is_as_recorded(trial, trial_rows, glance_rows) }
+  claim are_distinct(result.usable)
+  claim every id: TrialId { result.statuses.get(id) is not some(:fitted | :held_out) }
+
+  spec recorded = glance_rows
   var statuses = Map<TrialId, Status>(), usable = List<Trial>()
   statuses.reserve(max(trial_rows.size, glance_rows.size))
   usable.reserve(trial_rows.size)
-  for row in trial_rows {
+  for at, row in trial_rows {
+    invariant every id: TrialId {
+      rows = trial_rows[..at].count(other => other.id == id)
+      match statuses.get(id) {
+        none => rows == 0 and identical(glance_rows.get(id), recorded.get(id))
+        some(:excluded(why)) => rows >= 1 and (rows == 1 or why.reason is :repeated)
+        else => false
+      }
+    }
+
+    invariant every id: TrialId { glance_rows.has(id) == recorded.has(id) }
+    invariant are_distinct(usable)
+    invariant every trial in usable {
+      statuses.has(trial.id) and comes_from(trial, trial_rows, recorded)
+    }
+
     // Nothing says which of two rows is right, or which one the glances belong to.
     exclusion = if statuses.has(row.id) {
       Exclusion { reason: :repeated, line: row.line }
@@ -57,6 +126,8 @@ pub fn screen(take trial_rows: List<TrialRow>, take glance_rows: GlanceRows) -> 
   }
 
   usable.retain(trial => statuses[trial.id] is not :excluded(Exclusion { reason: :repeated, .. }))
+  prove every trial in usable { is_as_recorded(trial, trial_rows, recorded) }
+  prove are_distinct(usable)
   for id, rows in glance_rows {
     if not statuses.has(id) {
       statuses[id] = :excluded(Exclusion { reason: :no_trial_row, line: rows[0].line })
@@ -68,6 +139,11 @@ pub fn screen(take trial_rows: List<TrialRow>, take glance_rows: GlanceRows) -> 
 
 fn take_rows(edit glance_rows: GlanceRows, id: TrialId) -> List<GlanceRow> {
   claim every other: TrialId { glance_rows.has(other) == (old glance_rows).has(other) }
+  claim every other: TrialId {
+    other == id or identical(glance_rows.get(other), (old glance_rows).get(other))
+  }
+
+  claim result == ((old glance_rows).get(id) else [])
 
   edit rows = glance_rows.get(id) else return []
   replace(edit rows, [])
@@ -75,11 +151,18 @@ fn take_rows(edit glance_rows: GlanceRows, id: TrialId) -> List<GlanceRow> {
 
 // Adds the trial to `usable` if it is, and returns why it's excluded for now.
 fn judge(row: TrialRow, glance_rows: [GlanceRow], edit usable: List<Trial>) -> Exclusion {
+  claim identical(usable, old usable)
+    or usable.last() is some(trial)
+      and identical(usable, old usable + [trial])
+      and matches(trial, row, glance_rows)
+
   usable.push(assemble(row, glance_rows) catch exclusion { return exclusion })
   Exclusion { reason: :too_few_trials, line: row.line }
 }
 
 fn assemble(row: TrialRow, glance_rows: [GlanceRow]) -> Trial {
+  claim if succeeds { matches(result, row, glance_rows) }
+
   line = row.line
   left = row.left_rating else fail Exclusion { reason: :bad_rating, line }
   right = row.right_rating else fail Exclusion { reason: :bad_rating, line }
@@ -96,8 +179,20 @@ fn assemble(row: TrialRow, glance_rows: [GlanceRow]) -> Trial {
 
 // Returns the glances at snacks in order, cut to the time between their appearing and the response.
 fn glances_before(response_time: Int, rows: [GlanceRow]) -> List<Glance> {
+  claim if succeeds { are_glances_of(result, rows, response_time) }
+
   var found = List<(Glance, Int)>()
-  for row in rows {
+  for done, row in rows {
+    invariant every pair in found {
+      any other in rows { is_cut_from(pair.0, other, response_time) }
+    }
+
+    invariant every other in rows[..done] {
+      if is_in_time(other, response_time) {
+        any pair in found { is_cut_from(pair.0, other, response_time) }
+      }
+    }
+
     if row.look is :neither { continue }
     bad_glance = Exclusion { reason: :bad_glance, line: row.line }
     :snack(side, start, end) = row.look else fail bad_glance
@@ -111,6 +206,8 @@ fn glances_before(response_time: Int, rows: [GlanceRow]) -> List<Glance> {
 
   found.sort_by(((glance, _)) => glance.start)
   for at in 1..found.size {
+    invariant every done in 1..min(at, found.size) { found[done - 1].0.end <= found[done].0.start }
+
     (glance, line) = found[at]
     if glance.start < found[at - 1].0.end { fail Exclusion { reason: :overlapping_glances, line } }
   }
