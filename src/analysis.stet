@@ -17,18 +17,41 @@ pub data Finding { participant: Text, fitted: Size, fits: Fits, scores: List<Sco
 const scoring_effort = 16
 
 pub fn analyze(recorded: Study, simulation: Simulation) -> List<Finding> {
+  // Each participant has one finding. A trial has a score in it just if it's theirs and held out.
+  claim result.map(finding => finding.participant) == recorded.participants
+  claim every finding in result { finding.scores_held_out(recorded) }
+
   parallel.map(recorded.participants, participant => {
     seed = study.participant_seed(participant, simulation.seed)
     analyze_participant(recorded, participant, Simulation { ..simulation, seed })
   })
 }
 
+spec fn Finding.scores_held_out(self, recorded: Study) -> Bool {
+  @scores.all_distinct(score => score.id) and every id: TrialId {
+    @scores.any(score => score.id == id)
+      == (id.participant == @participant and recorded.statuses.get(id) == :held_out)
+  }
+}
+
 fn analyze_participant(recorded: Study, participant: Str, simulation: Simulation) -> Finding {
-  // Only fitted trials shape the settings and the sway, and only held-out ones are scored.
-  claim before fitting.fit(trials, _) { recorded.all_have(trials, :fitted) }
-  claim before sway.estimate(_, trials, _) { recorded.all_have(trials, :fitted) }
-  claim before fitting.Fits.score(_, trials, _) { recorded.all_have(trials, :held_out) }
-  claim every score in result.scores { recorded.statuses.get(score.id) == :held_out }
+  // The fitted trials alone shape the settings and the sway, and the held-out ones alone are
+  // scored.
+  claim before fitting.fit(trials, _) { recorded.are_all(trials, participant, :fitted) }
+  claim before sway.estimate(_, trials, _) { recorded.are_all(trials, participant, :fitted) }
+  claim before fitting.Fits.score(_, trials, _) { recorded.are_all(trials, participant, :held_out) }
+
+  // The finding holds that fit, the sway of its gaze model, and the scores under its two models.
+  claim last fitting.fit returned fits and identical(fits, result.fits)
+  claim any sway.estimate(fit, _, _) returned found {
+    identical(fit, result.fits.gaze) and found == result.sway
+  }
+
+  claim any fitting.Fits.score(fits, trials, _) returned pairs {
+    identical(fits, result.fits) and are_scores_of(result.scores, trials, pairs)
+  }
+
+  claim result.participant == participant and result.scores_held_out(recorded)
 
   fitted = recorded.trials(participant, :fitted)
   fits = fitting.fit(fitted, simulation)
@@ -39,6 +62,12 @@ fn analyze_participant(recorded: Study, participant: Str, simulation: Simulation
     fits,
     scores,
     sway: sway.estimate(fits.gaze, fitted, simulation),
+  }
+}
+
+spec fn are_scores_of(scores: [Score], trials: [Trial], pairs: [(F64, F64)]) -> Bool {
+  scores.size == trials.size <= pairs.size and every at, score in scores {
+    score.id == trials[at].id and identical((score.gaze, score.no_gaze), pairs[at])
   }
 }
 

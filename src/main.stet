@@ -62,6 +62,15 @@ fn run(options: Options) {
     }
   }
 
+  // What's analyzed is made from the rows of those files, with the time limit that was asked for.
+  claim before analysis.analyze(recorded, simulation) {
+    (last sheets.read_trials returned trial_rows and identical(recorded.trial_rows, trial_rows))
+      and (last sheets.read_glances returned glance_rows
+        and identical(recorded.glance_rows, glance_rows))
+      and simulation.time_limit == options.time_limit.ms()
+      and simulation.blocks * lanes >= options.simulations
+  }
+
   claim if succeeds or fails :nobody_fitted(_) { save returned _ }
 
   (trials_path, glances_path, folder) =

@@ -14,7 +14,45 @@ pub type Study {
   pub readonly statuses: Map<TrialId, Status>,  // in the order of first mention
   pub readonly participants: List<Text>,        // those with enough trials, by name
   usable: List<Trial>,
-  positions: Map<Text, List<Int>>,  // of each participant's usable trials, by the trials' names
+  positions: Positions,
+  pub readonly trial_rows: ProofOnly<List<TrialRow>>,
+  pub readonly glance_rows: ProofOnly<GlanceRows>,
+}
+  claim every trial in @usable { screening.is_as_recorded(trial, @trial_rows, @glance_rows) }
+  claim screening.are_distinct(@usable) and are_positions(@positions, @usable)
+  claim are_all_kept(@statuses, @usable, @participants)
+  claim @participants.all_distinct(name => name)
+
+// Where each participant's usable trials are, in the order of the trials' names.
+type Positions = Map<Text, List<Int>>
+
+spec fn is_used(status: Status?) -> Bool { status is some(:fitted | :held_out) }
+
+// Each trial that's fitted or held out is there to be used, and so is its participant.
+spec fn are_all_kept(
+  statuses: Map<TrialId, Status>,
+  usable: [Trial],
+  participants: [Text],
+) -> Bool {
+  every id: TrialId {
+    if is_used(statuses.get(id)) {
+      participants.has(id.participant) and any trial in usable { trial.id == id }
+    }
+  }
+}
+
+spec fn are_positions(positions: Positions, usable: [Trial]) -> Bool {
+  every participant: Text {
+    are_theirs(positions.get(participant) else [], participant, usable, usable.size)
+  }
+}
+
+// They're the participant's positions before `until`, each once.
+spec fn are_theirs(found: [Int], participant: Str, usable: [Trial], until: Int) -> Bool {
+  until <= usable.size
+    and found.all_distinct(at => at)
+    and (every at in found { 0 <= at < until and usable[at].id.participant == participant })
+    and every at in 0..until { usable[at].id.participant != participant or found.has(at) }
 }
 
 pub fn Study.new(
@@ -27,34 +65,86 @@ pub fn Study.new(
     result.statuses.has(id) == screening.is_recorded(id, trial_rows, glance_rows)
   }
 
-  var screened = screening.screen(trial_rows, glance_rows), positions = Map<Text, List<Int>>()
-  for at, trial in screened.usable { positions.get_or_insert(trial.id.participant, []).push(at) }
+  claim identical(result.trial_rows, trial_rows) and identical(result.glance_rows, glance_rows)
 
-  // Everything after this sees the same order, however the rows were arranged.
-  var participants = List<Text>()
-  for participant, edit found in positions {
-    found.sort_by(at => screened.usable[at].id.trial[..])
+  spec rows = (trial_rows, glance_rows)
+  Screened { statuses: screened, usable } = take screening.screen(trial_rows, glance_rows)
+  var statuses = screened, participants = List<Text>()
+  spec before = statuses
+  positions = positions_of(usable)
+  for participant, found in positions {
+    invariant every id: TrialId { statuses.has(id) == before.has(id) }
+    invariant are_all_kept(statuses, usable, participants)
+    invariant participants.all_distinct(name => name)
+      and every name in participants { not _rest.has(name) }
+
     if found.size < design.min_trials { continue }
+    prove are_theirs(found, participant, usable, usable.size)
     participants.push(participant)
-    draw(edit screened.statuses, found.map(at => screened.usable[at].id), design)
+    draw(edit statuses, found.map(at => usable[at].id), design)
   }
 
   participants.sort()
-  Screened { statuses, usable } = take screened
-  Study { statuses, participants, usable, positions }
+  Study {
+    statuses,
+    participants,
+    usable,
+    positions,
+    trial_rows: proof_only(rows.0),
+    glance_rows: proof_only(rows.1),
+  }
 }
 
-pub spec fn Study.all_have(self, trials: [Trial], status: Status) -> Bool {
-  every trial in trials { @statuses.get(trial.id) == status }
+fn positions_of(usable: [Trial]) -> Positions {
+  claim are_positions(result, usable)
+
+  var positions = Positions()
+  for at, trial in usable {
+    invariant every participant: Text {
+      are_theirs(positions.get(participant) else [], participant, usable, at)
+    }
+
+    positions.get_or_insert(trial.id.participant, []).push(at)
+  }
+
+  // Everything after this sees the same order, however the rows were arranged.
+  for _, edit found in positions {
+    invariant are_positions(positions, usable)
+
+    found.sort_by(at => usable[at].id.trial[..])
+  }
+
+  positions
+}
+
+// They're all of the participant's trials that have this status, each once and as it was recorded.
+pub spec fn Study.are_all(self, trials: [Trial], participant: Str, status: Status) -> Bool {
+  screening.are_distinct(trials)
+    and (every trial in trials {
+      trial.id.participant == participant
+        and @statuses.get(trial.id) == status
+        and screening.is_as_recorded(trial, @trial_rows, @glance_rows)
+    })
+    and every id: TrialId {
+      if id.participant == participant and @statuses.get(id) == status {
+        any trial in trials { trial.id == id }
+      }
+    }
 }
 
 // Returns a participant's trials that have this status.
 pub fn Study.trials(self, participant: Str, status: Status) -> List<Trial> {
-  claim @all_have(result, status)
+  claim if status is :fitted | :held_out { @are_all(result, participant, status) }
 
-  (@positions.get(participant) else [])
-    .map(at => @usable[at])
-    .filter(trial => @statuses.get(trial.id) == status)
+  spec found = @positions.get(participant) else []
+  prove are_theirs(found, participant, @usable, @usable.size)
+  theirs = (@positions.get(participant) else []).map(at => @usable[at])
+  prove screening.are_distinct(theirs)
+  prove every trial in @usable {
+    trial.id.participant != participant or any other in theirs { other.id == trial.id }
+  }
+
+  theirs.filter(trial => @statuses.get(trial.id) == status)
 }
 
 // Returns how many of the fitted and held-out trials have no choice within the time limit.
@@ -72,6 +162,7 @@ pub fn participant_seed(participant: Str, seed: u64) -> u64 { xxh.xxh64(particip
 fn draw(edit statuses: Map<TrialId, Status>, ids: [TrialId], design: Design) {
   require ids.size >= 2
   claim every id: TrialId { statuses.has(id) == (old statuses).has(id) }
+  claim every id: TrialId { ids.has(id) or statuses.get(id) == (old statuses).get(id) }
 
   seed = participant_seed(ids[0].participant, design.seed)
   held_out = held_out_count(ids.size, design.held_out_percent)
