@@ -1,4 +1,6 @@
+import random
 import ./people { Person }
+import ./screening { Status }
 import ./sheets
 import ./simulator { Side }
 import ./statistics { Interval }
@@ -9,6 +11,10 @@ const quick = Simulation { blocks: 1, time_limit: 3000, seed: 1 }
 
 fn study_of(trials: [Trial]) -> Study {
   (trial_file, glance_file) = people.files(trials)
+  study_from(trial_file, glance_file)
+}
+
+fn study_from(trial_file: Str, glance_file: Str) -> Study {
   design = Design { held_out_percent: 50, min_trials: 2, seed: 1 }
   Study(sheets.read_trials(trial_file), sheets.read_glances(glance_file), design)
 }
@@ -84,4 +90,27 @@ test "odd trials give finite results" (odd: [OddTrial; 4], time_limit: u8) {
   finding =
     analyze(study_of(trials), Simulation { ..quick, time_limit: 1 + 2 * Int(time_limit) })[0]
   expect finding.gain().mean.is_finite() and finding.sway.points().abs() <= 100.0
+}
+
+fn shuffled(file: Str, edit rng: random.Rng) -> Text {
+  var lines = file.lines()
+  rng.shuffle(edit lines[1..])
+  lines.join("\n")
+}
+
+test "both files' rows may come in any order, even within a trial" (seed: u64) {
+  trials =
+    Person { discount: 0.3 }.trials(12, 1) + Person { name: "al", discount: 0.5 }.trials(4, 2)
+  (trial_file, glance_file) = people.files(trials)
+  var rng = random.new(seed)
+  mixed = study_from(shuffled(trial_file, edit rng), shuffled(glance_file, edit rng))
+
+  // The analysis sees no more of a study than this.
+  usual = study_of(trials)
+  expect mixed.statuses == usual.statuses and mixed.participants == usual.participants
+  for participant in usual.participants {
+    for status in [Status.fitted, :held_out] {
+      expect mixed.trials(participant, status) == usual.trials(participant, status)
+    }
+  }
 }
