@@ -43,11 +43,6 @@ fn Plan.of(batch: Batch<n>, event: Event) -> Plan<n> {
 
   var gaps = [u16(0); n], lift = [u16(0); n], zone_starts = [u16(0); n], zone_sizes = [u16(0); n]
   for column, threshold in batch.thresholds {
-    invariant every done in 0..column {
-      lift[done] == lift_after(batch.setup(done), 0)
-        and is_zone(batch.thresholds[done], event, gaps[done], zone_starts[done], zone_sizes[done])
-    }
-
     gaps[column] = 2 * u16(threshold) - 1
     lift[column] = u16(threshold) - 1
     (zone_starts[column], zone_sizes[column]) = match event {
@@ -61,7 +56,6 @@ fn Plan.of(batch: Batch<n>, event: Event) -> Plan<n> {
   lifts.reserve(batch.drifts.size)
   for step, row in batch.drifts {
     invariant lifts.size == step and are_lifts(batch, lift, step)
-    invariant every done in 0..step { are_lifts(batch, lifts[done], done) }
 
     lifts.push(lift)
     for column in 0..n { lift[column] = lift[column] +% u16.wrap(row[column]) }
@@ -101,9 +95,7 @@ inline fn run_block<n>(plan: Plan<n>, seed: u64, edit counts: Counts<n>) {
   for at in 0..early.size by steps_between_checks {
     invariant steps == min(at, early.size) and plan.has_run(walks, peaks, state, seed, steps)
 
-    for offset, lift in early[at..min(at + steps_between_checks, early.size)] {
-      invariant steps == at + offset and plan.has_run(walks, peaks, state, seed, steps)
-
+    for lift in early[at..min(at + steps_between_checks, early.size)] {
       spec before = (walks, peaks, state)
       add_noise(edit walks, edit state)
       raise_peaks(edit peaks, walks, lift)
@@ -118,6 +110,7 @@ inline fn run_block<n>(plan: Plan<n>, seed: u64, edit counts: Counts<n>) {
   }
 
   for at, lift in late {
+    // The walks are the plain simulator's, and a peak is below its gap just if its decision runs.
     invariant plan.has_run(walks, peaks, state, seed, first - 1 + at)
     invariant plan.has_added_block(counts, old counts, seed, first + at)
 
@@ -170,23 +163,6 @@ inline fn count_zones<n>(
   }
 
   for column in 0..n {
-    invariant every other in 0..n {
-      every lane in 0..lanes {
-        peaks[other][lane]
-          == if other < column {
-            max((old peaks)[other][lane], walks[lane] +% lift[other])
-          } else {
-            (old peaks)[other][lane]
-          }
-      }
-    }
-
-    invariant every other in 0..n {
-      row[other]
-        == (old row)[other]
-          + if other < column { plan.count_zone(other, old peaks, walks, lift, lanes) } else { 0 }
-    }
-
     var found = 0
     for lane in 0..lanes {
       invariant found == plan.count_zone(column, old peaks, walks, lift, lane)

@@ -118,21 +118,9 @@ inline fn add_gains<n>(edit drifts: [F64; n], gains_per_ms: [F64; n], ms: Int) {
   proved require -simulator.max_steps * step_ms <= ms <= step_ms
   claim every column in 0..n {
     if gains_per_ms[column] == 0.0 { is_same(drifts[column], (old drifts)[column]) }
-  } by {
-    no_gain_adds_nothing((old drifts)[column], gains_per_ms[column], F64(ms))
   }
 
-  for column in 0..n {
-    invariant every other in 0..n {
-      was = (old drifts)[other]
-      identical(
-        drifts[other],
-        if other < column { was + gains_per_ms[other] * F64(ms) } else { was },
-      )
-    }
-
-    drifts[column] += gains_per_ms[column] * F64(ms)
-  }
+  for column in 0..n { drifts[column] += gains_per_ms[column] * F64(ms) }
 }
 
 // The running total of a drift that's the same in every step.

@@ -88,22 +88,18 @@ pub proof fn sliced_has_draws(start: Int, plane: Int, half: Int, k: Int) {
     first = sliced_place(u64(start)) + plane * plane_stride + 8 * half
     word_has_bytes(sliced.bytes, first, k)
     place_is_right(start, plane, 8 * half + k / 8)
-    byte_has_draws(first + k / 8, k % 8)
   }
 }
 
 fn slice_pool() -> Sliced {
   var bytes = [u8(0); 8 * pages * page_bytes]
   for plane in 0..planes {
-    invariant is_sliced_from(bytes, plane - 1, 0)
-
     // This has the plane's bits of the 8 draws from `start` on.
     var byte: u8 = 0
     for start in reverse 0..pool_size + 2 * longest_run + 8 {
       invariant is_slice(byte, start, plane, min(pool_size + 2 * longest_run + 8 - start, 8))
       invariant is_sliced_from(bytes, plane, start)
 
-      proof slice_moves_back(byte, start, plane, min(pool_size + 2 * longest_run + 7 - start, 8))
       byte = (byte <<% 1) | u8(((Int(pool[start % pool_size]) + offset) >> plane) & 1)
       proof places_of(start, plane)
       if start >= pool_size + longest_run { continue }

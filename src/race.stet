@@ -127,6 +127,8 @@ pub fn run(
   spec var done = 0
   for first in 0..steps by stretch {
     invariant first % stretch == 0 and done == min(first, steps)
+
+    // Each height says whether its decision is running, has chosen left or has chosen right.
     invariant race.has_run(heights, done) and state == noise.state_after(race.seed, done)
     invariant every which in 0..2 {
       identical((gazes[which], totals[which]), start[which].after(pulls, first / stretch))
@@ -148,8 +150,7 @@ pub fn run(
   proof heights_are_final(race, heights, gap, 1, done)
 
   found = [endings(heights[0], gap), endings(heights[1], gap)]
-  prove found[0].are_plain(race.setups[0], race.seed)
-  prove found[1].are_plain(race.setups[1], race.seed)
+  prove every which in 0..2 { found[which].are_plain(race.setups[which], race.seed) }
   found
 }
 
@@ -268,8 +269,6 @@ simd fn endings(heights: [u16; lanes], gap: u16) -> Endings {
   var left = 0, right = 0, undecided = 0
   for lane, height in heights {
     invariant left + right + undecided == lane
-    invariant left == count_left(heights[..lane], gap)
-      and right == count_right(heights[..lane], gap)
 
     undecided += Int(height < gap)
     left += Int(gap <= height < (1 << 16) - longest_step)

@@ -206,8 +206,6 @@ fn glances_before(response_time: Int, rows: [GlanceRow]) -> List<Glance> {
 
   found.sort_by(((glance, _)) => glance.start)
   for at in 1..found.size {
-    invariant every done in 1..min(at, found.size) { found[done - 1].0.end <= found[done].0.start }
-
     (glance, line) = found[at]
     if glance.start < found[at - 1].0.end { fail Exclusion { reason: :overlapping_glances, line } }
   }

@@ -32,11 +32,7 @@ pub fn climb(axes: [Axis; 3], score: fn([Point]) -> List<F64>) -> Top {
 
   var center = [axes[0].start, axes[1].start, axes[2].start], is_settled = false
   for width in [widest, widest / 2.0, 1.0] {
-    invariant has_fixed_axes_of(center, axes)
-
     for _ in 0..rounds_per_width {
-      invariant has_fixed_axes_of(center, axes)
-
       surface =
         Quadratic.through(grid, score(grid.map(offset => moved(center, offset, width, axes))))
       var best: Point = [0.0; 3], best_height = surface.height(best)

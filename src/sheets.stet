@@ -148,15 +148,11 @@ fn Sheet.new(text: Str, columns: [Str]) -> Sheet {
   var reader = csv.named_reader(text, csv.guess_separator(text))
   spec rows = csv.table_of(csv.without_bom(text, true), csv.guess_separator(text))
   spec header = reader.names
-  spec rest = reader.remaining()
   proof csv.table_splits_at_first_record(
     header,
     csv.without_bom(text, true),
     csv.guess_separator(text),
   )
-  prove if header.size > 0 {
-    rows.size > 0 and rows[1..] == csv.table_of(rest, csv.guess_separator(text))
-  }
 
   prove if header.size > 0 {
     rows[0].size == header.size and every at, name in header { rows[0][at] == name.bytes }

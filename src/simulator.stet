@@ -3,7 +3,7 @@
 // stopped before the step that reaches the time limit is undecided.
 //
 // Evidence is a whole number, so every processor gives the same answers. Decisions run side by
-// side, a block of lanes for each seed, in three loops that all give the results of plain.tests:
+// side, a block of lanes for each seed, in three loops that all give the results of decisions.stet:
 // sweep for a grid of settings, few for one or two, and race for choices without their times.
 import ./noise
 

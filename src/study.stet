@@ -70,10 +70,8 @@ pub fn Study.new(
   spec rows = (trial_rows, glance_rows)
   Screened { statuses: screened, usable } = take screening.screen(trial_rows, glance_rows)
   var statuses = screened, participants = List<Text>()
-  spec before = statuses
   positions = positions_of(usable)
   for participant, found in positions {
-    invariant every id: TrialId { statuses.has(id) == before.has(id) }
     invariant are_all_kept(statuses, usable, participants)
     invariant participants.all_distinct(name => name)
       and every name in participants { not _rest.has(name) }

@@ -115,6 +115,8 @@ fn Experiment.offer(self, ratings: Ratings, index: Int) -> Sway {
   var rng = random.stream(@seed, index), sway = Sway {}
   for block in 0..@blocks {
     invariant rng == noise.rng_after(random.stream(@seed, index), 2 * block)
+
+    // The sums have each of the blocks so far once.
     invariant @is_sum(sway, ratings, index, block)
 
     glance_seed = rng.next()

@@ -51,13 +51,11 @@ pub fn count(
 
   var counts = batch.initial_counts(event, first, blocks), rng = random.new(seed), left = blocks
   bits = bits_needed(batch)
-  prove every column in columns {
-    suits(bits, batch.setup(column)) and suits(most_bits, batch.setup(column))
-  }
-
   while left > 0 {
-    invariant 0 <= left <= blocks and rng == noise.rng_after(random.new(seed), blocks - left)
-    invariant counts.first == first
+    // The blocks so far are counted, and the generator is at the next one's seed.
+    invariant 0 <= left <= blocks
+      and rng == noise.rng_after(random.new(seed), blocks - left)
+      and counts.first == first
       and has_counted(counts, batch, columns, event, blocks, blocks - left, seed)
 
     // Four slabs share the work of reading a setting, and their middle bits just fit in registers.
@@ -112,13 +110,7 @@ fn next_seeds(
   claim every at in 0..blocks { result[at] == block_seed(seed, done + at) }
 
   var seeds = List.filled(blocks, u64(0))
-  for block in 0..blocks {
-    invariant rng == noise.rng_after(random.new(seed), done + block)
-    invariant every at in 0..block { seeds[at] == block_seed(seed, done + at) }
-
-    seeds[block] = rng.next()
-  }
-
+  for block in 0..blocks { seeds[block] = rng.next() }
   seeds
 }
 
@@ -130,14 +122,7 @@ fn copy_twins(edit counts: Counts<widest>, twins: [Column]) {
   }
 
   for at, edit row in counts.rows {
-    spec before = row
-    for column, twin in twins {
-      invariant every other in 0..twins.size {
-        row[other] == before[if other < column { twins[other] } else { other }]
-      }
-
-      row[column] = row[twin]
-    }
+    for column, twin in twins { row[column] = row[twin] }
   }
 }
 
@@ -149,13 +134,7 @@ fn first_twins(batch: Batch<widest>) -> List<Column> {
   claim result.size == batch.size and are_first(result)
   claim every column, twin in result { are_twins(batch, twin, column) }
 
-  twins = List.filled_by(batch.size, column => first_twin(batch, Column(column)))
-  prove every column, twin in twins { is_first_twin(batch, twin, column) }
-  prove every column, twin in twins { twins[twin] == twin } by {
-    prove are_twins(batch, twins[twin], column)
-  }
-
-  twins
+  List.filled_by(batch.size, column => first_twin(batch, Column(column)))
 }
 
 fn first_twin(batch: Batch<widest>, column: Column) -> Column {
@@ -164,9 +143,6 @@ fn first_twin(batch: Batch<widest>, column: Column) -> Column {
   var twin = 0
   while batch.thresholds[twin] != batch.thresholds[column]
       or twin < column and batch.drifts.any(row => row[twin] != row[column]) {
-    invariant 0 <= twin <= column
-      and every earlier in 0..twin { not are_twins(batch, earlier, column) }
-
     twin += 1
   }
 
@@ -207,12 +183,7 @@ simd fn bits_needed(batch: Batch<widest>) -> Int {
     invariant 13 <= bits <= most_bits
       and every done in 0..column { is_enough(bits, batch.thresholds[done], steepest[done]) }
 
-    while not are_enough(bits, batch.thresholds[column], steepest[column]) {
-      invariant 13 <= bits <= most_bits + 1
-        and every done in 0..column { is_enough(bits, batch.thresholds[done], steepest[done]) }
-
-      bits += 1
-    }
+    while not are_enough(bits, batch.thresholds[column], steepest[column]) { bits += 1 }
   }
 
   bits
@@ -236,11 +207,7 @@ simd fn run<slabs, bits>(
 
   pass: ProofOnly<Pass> = proof_only(Pass { batch, event, seeds })
   var states = [u64(0); slabs * blocks_per_slab], running = [[[u64(0); 8]; slabs]; widest]
-  for block, seed in seeds {
-    invariant every done in 0..block { states[done] == seeds[done] }
-
-    states[block] = seed
-  }
+  for block, seed in seeds { states[block] = seed }
 
   begun = first_blocks<slabs>(seeds.size)
   for at, column in columns {
@@ -253,12 +220,11 @@ simd fn run<slabs, bits>(
   var walks = [[[u64(0); 8]; bits]; slabs], tables = Tables<slabs> {}, active = copy columns
   var places = next_places(edit states, pass, proof_only(0))
   used_slabs = seeds.size.ceil_div(blocks_per_slab)
-  proof pass_begins(pass, walks, begun)
   for steps in 1..batch.drifts.size {
-    invariant pass.are_states(states, steps) and pass.are_places(places, steps - 1)
-    invariant pass.are_walks(walks, steps - 1) and tables.is_started()
-    invariant are_zones(zones, batch, event, bits, steps - 1)
-    invariant are_distinct(active) and every column in active { columns.has(column) }
+    // The rows hold each decision's walk, and the zones have followed the drifts.
+    invariant pass.are_walks(walks, steps - 1) and are_zones(zones, batch, event, bits, steps - 1)
+
+    // A setting's lanes are set for just the decisions that are running.
     invariant every column in active { pass.marks(running[column], column, :running, steps - 1) }
     invariant pass.has_added(counts, old counts, columns, active, steps)
 
@@ -270,9 +236,7 @@ simd fn run<slabs, bits>(
     middles = middles_of<slabs, bits, bits - low_bits - top_bits>(walks)
     proof walks_can_be_compared(pass, tables, middles, walks, steps)
 
-    spec before = counts
     stop_all(edit running, edit counts, active, tables, middles, zones, event, steps, pass)
-    proof step_is_added(pass, counts, before, old counts, columns, active, steps)
 
     if steps % steps_between_checks == 0 {
       spec earlier = active
@@ -290,8 +254,6 @@ inline fn first_blocks<slabs>(blocks: Size) -> [Row; slabs] {
 
   var rows = [[u64(0); 8]; slabs]
   for block in 0..blocks {
-    invariant are_first_blocks(rows, block)
-
     for word in 0..words_per_block {
       rows[block / blocks_per_slab][block % blocks_per_slab * words_per_block + word] =
         u64.max_value()
@@ -311,12 +273,6 @@ inline fn first_zones<bits>(batch: Batch<widest>, event: Event) -> Zones {
   var zones = [[u32(0); widest]; 2]
   left_at = Int(event is :chose(:right))
   for column in 0..widest {
-    invariant every side in 0..2 {
-      every done in 0..column {
-        zones[side][done] == zone_start(batch.setup(done), event, side, bits, 0)
-      }
-    }
-
     zones[left_at][column] = u32.wrap(Int(batch.thresholds[column]))
     zones[1 - left_at][column] = u32.wrap(1 - Int(batch.thresholds[column]) - zone_size(bits))
   }
@@ -334,12 +290,9 @@ inline fn move_zones<bits>(
   claim are_zones(zones, batch, event, bits, steps)
 
   for side in 0..2 {
-    invariant are_zones_moved(zones, batch, event, bits, steps, side, 0)
-
     for column in 0..widest {
       invariant are_zones_moved(zones, batch, event, bits, steps, side, column)
 
-      proof zone_moves(batch.setup(column), event, side, bits, steps)
       zones[side][column] =
         zones[side][column] +% u32.wrap(noise.offset - i32(batch.drifts[steps - 1][column]))
     }
@@ -364,8 +317,6 @@ inline fn move_walks<slabs, bits>(
   claim every slab in 0..used_slabs { tables.is_filled(slab, walks[slab]) }
 
   for slab in 0..used_slabs {
-    invariant tables.is_started()
-    invariant every done in 0..slab { tables.is_filled(done, walks[done]) }
     invariant every other in 0..slabs {
       pass.is_walk(walks[other], other, if other < slab { steps } else { steps - 1 })
     }
@@ -418,9 +369,7 @@ inline fn stop_all<slabs, middle_bits>(
   claim pass.has_added_step(counts, old counts, active, steps)
 
   if steps < counts.first {
-    for at, column in active {
-      invariant pass.have_stopped(running, active, at, steps)
-
+    for column in active {
       _ = stop(
         edit running[column],
         tables,
@@ -507,11 +456,6 @@ inline fn next_places<blocks>(
 
   var places = [u32(0); blocks]
   for block in 0..blocks {
-    invariant every at, seed in pass.seeds {
-      states[at] == noise.state_after(seed, steps + Int(at < block))
-        and (at >= block or places[at] == noise.sliced_place(u64(noise.start_in(seed, steps))))
-    }
-
     places[block] = u32(noise.sliced_place(u64(noise.next_start(edit states[block]))))
   }
 
@@ -554,10 +498,6 @@ inline fn plane_of(ats: [Int; blocks_per_slab], bit: Int) -> Row {
   var draws = [u64(0); 8]
   if bit < noise.planes {
     for block in 0..blocks_per_slab {
-      invariant every word in 0..block * words_per_block {
-        draws[word] == noise_word(ats[word / words_per_block], word, bit)
-      }
-
       for word in 0..words_per_block {
         draws[block * words_per_block + word] =
           noise.sliced.bytes.load_le64(ats[block] + bit * noise.plane_stride + 8 * word)
@@ -581,7 +521,6 @@ inline fn Tables.fill<slabs, bits>(edit self, slab: Int, walk: [Row; bits]) {
   claim every other in 0..slabs { other == slab or @is_same_in(old self, other) }
 
   for least in 1..1 << low_bits {
-    invariant @top == old @top
     invariant every index in 0..1 << low_bits {
       every other in 0..slabs {
         if other == slab and 1 <= index < least {
@@ -618,7 +557,6 @@ inline fn Tables.fill<slabs, bits>(edit self, slab: Int, walk: [Row; bits]) {
 
   spec filled = self
   for eighth in 0..8 {
-    invariant @low == filled.low
     invariant every index in 0..=1 << top_bits {
       every other in 0..slabs {
         if other == slab and index < 2 * eighth {
@@ -643,8 +581,6 @@ inline fn lanes_in_eighth<bits>(walk: [Row; bits], eighth: Int) -> Row {
 
   var found = [u64.max_value(); 8]
   for bit in 0..3 {
-    invariant every word in 0..8 { found[word] == eighth_word(walk, word, eighth, bit) }
-
     for word in 0..8 {
       set = walk[bits - 3 + bit][word]
       found[word] &= if (eighth >> bit) & 1 == 1 { set } else { ~set }
@@ -673,16 +609,7 @@ inline fn stop<slabs, middle_bits>(
 
   var counted = lanes_in_zone(tables, middles, counted_zone)
   other = lanes_in_zone(tables, middles, other_zone)
-  spec in_zone = counted
   for slab in 0..slabs {
-    invariant every at in 0..slabs {
-      every word in 0..8 {
-        (was, found) = ((old running)[at][word], in_zone[at][word])
-        running[at][word] == (if at < slab { was & ~found & ~other[at][word] } else { was })
-          and counted[at][word] == if at < slab { was & found } else { found }
-      }
-    }
-
     var row = running[slab]
     for word in 0..8 {
       (row[word], counted[slab][word]) =
@@ -748,12 +675,6 @@ inline fn lanes_in_zone<slabs, middle_bits>(
   top = (Int(start) >> (low_bits + middle_bits)) & ((1 << top_bits) - 1)
   var found = [[u64(0); 8]; slabs]
   for slab in 0..slabs {
-    invariant every done in 0..slab {
-      every word in 0..8 {
-        found[done][word] == zone_word(tables, middles, done, word, start)
-      }
-    }
-
     found[slab] = choose(at_least[slab], tables.top[top][slab], tables.top[top + 1][slab])
   }
 
@@ -805,17 +726,6 @@ inline fn count_lanes<slabs>(rows: [Row; slabs]) -> Int {
 
   var totals = [u64(0); 8]
   for slab in 0..slabs {
-    invariant totals[0]
-        + totals[1]
-        + totals[2]
-        + totals[3]
-        + totals[4]
-        + totals[5]
-        + totals[6]
-        + totals[7]
-      == count_bits(rows, slab * blocks_per_slab)
-
-    proof slab_adds_bits(rows, slab)
     for word in 0..8 { totals[word] += u64(rows[slab][word].count_ones()) }
   }
 

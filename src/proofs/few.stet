@@ -150,7 +150,6 @@ proof fn height_tells(
   claim setup.has_event(event, seed, lane, steps) == (was_running and height -% start < size)
 
   decisions.step_is_short(setup, seed, lane, steps)
-  prove height == u16.wrap(setup.evidence(seed, lane, steps) + setup.threshold - 1)
 }
 
 proof fn step_keeps_run<n>(

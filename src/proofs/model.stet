@@ -23,11 +23,6 @@ spec fn is_steady(pull: F64, total: F64, given: F64, steps: Int) -> Bool {
     and is_same(given, whole_units(steady_total(pull, steps)))
 }
 
-proof fn no_gain_adds_nothing(drift: F64, gain: F64, ms: F64) {
-  require ms.is_finite()
-  claim if gain == 0.0 { is_same(drift + gain * ms, drift) }
-}
-
 proof fn same_as_same(a: F64, b: F64, c: F64) {
   claim if is_same(a, b) and is_same(b, c) { is_same(a, c) }
 }

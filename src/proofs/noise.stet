@@ -26,16 +26,6 @@ spec fn is_sliced_from(bytes: [u8], plane: Int, start: Int) -> Bool {
   }
 }
 
-proof fn slice_moves_back(byte: u8, start: Int, plane: Int, bits: Int) {
-  require 0 <= start, 0 <= plane < planes, 0 <= bits <= 8, is_slice(byte, start + 1, plane, bits)
-
-  spec bit = u8(((Int(pool[start % pool_size]) + offset) >> plane) & 1)
-  claim is_slice((byte <<% 1) | bit, start, plane, min(bits + 1, 8))
-
-  prove every k in 1..8 { has_bit((byte <<% 1) | bit, k) == has_bit(byte, k - 1) }
-  prove has_bit((byte <<% 1) | bit, 0) == plane_bit(start, plane)
-}
-
 // These are the only places for a plane's byte.
 proof fn places_of(start: Int, plane: Int) {
   require 0 <= start, 0 <= plane < planes
@@ -57,11 +47,6 @@ proof fn place_is_right(start: Int, plane: Int, byte: Int) {
   claim sliced_place(u64(start)) <= last_place
     and start_at(at) == start + 8 * byte
     and plane_at(at) == plane
-}
-
-proof fn byte_has_draws(at: Int, k: Int) {
-  require 0 <= at < sliced.bytes.size, 0 <= k < 8
-  claim has_bit(sliced.bytes[at], k) == plane_bit(start_at(at) + k, plane_at(at))
 }
 
 proof fn word_has_bytes(bytes: [u8], at: Int, k: Int) {

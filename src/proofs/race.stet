@@ -134,7 +134,6 @@ proof fn stretch_keeps_height(
   if steps > 0 {
     stretch_keeps_height(race, which, height, drifts, gap, lane, first, steps - 1)
     noise_goes_on(race.seed, first, steps - 1)
-    prove noise.draw_in(state, lane, steps - 1) == noise.draw_in(race.seed, lane, first + steps - 1)
     step_keeps_height(
       moved_height(height, state, drifts[which], gap, lane, steps - 1),
       setup,

@@ -32,14 +32,6 @@ proof fn chosen_lane(mask: u64, if_set: u64, if_clear: u64, k: Int) {
     == if has_bit(mask, k) { has_bit(if_set, k) } else { has_bit(if_clear, k) }
 }
 
-proof fn logic_lane(a: u64, b: u64, k: Int) {
-  require 0 <= k < 64
-  claim has_bit(a & b, k) == (has_bit(a, k) and has_bit(b, k))
-  claim has_bit(a | b, k) == (has_bit(a, k) or has_bit(b, k))
-  claim has_bit(a ^ b, k) == (has_bit(a, k) != has_bit(b, k))
-  claim has_bit(~b, k) == not has_bit(b, k)
-}
-
 // Adding noise
 
 spec fn noise_word(place: Int, word: Int, bit: Int) -> u64 {
@@ -132,12 +124,6 @@ proof fn sum_lane<bits>(
   prove every bit in 0..bits { has_bit(sums[bit][word], k) == has_bit(value +% draw, bit) } by {
     carry_lane(walk, place, word, k, value, draw, bit)
     adds_by_bits(value, draw, bit)
-    logic_lane(walk[bit][word], noise_word(place, word, bit), k)
-    logic_lane(
-      walk[bit][word] ^ noise_word(place, word, bit),
-      carry_into(walk, place, word, bit),
-      k,
-    )
   }
 }
 
@@ -212,37 +198,12 @@ proof fn low_lane<bits>(walk: [Row; bits], word: Int, k: Int, value: u32, least:
   if until > 0 {
     low_lane(walk, word, k, value, least, until - 1)
     compares_by_bits(value, least, until - 1)
-    logic_lane(low_word(walk, word, least, until - 1), walk[until - 1][word], k)
   }
 }
 
 proof fn eighth_lane<bits>(walk: [Row; bits], word: Int, k: Int, value: u32, eighth: Int) {
   require holds(walk, word, k, value), 0 <= eighth < 8
   claim has_bit(eighth_word(walk, word, eighth, 3), k) == ((value >> (bits - 3)) & 7 == eighth)
-
-  unfold eighth_word(walk, word, eighth, 3) 4
-  eighth_of_words(
-    walk[bits - 3][word],
-    walk[bits - 2][word],
-    walk[bits - 1][word],
-    k,
-    value,
-    bits,
-    eighth,
-  )
-}
-
-proof fn eighth_of_words(a: u64, b: u64, c: u64, k: Int, value: u32, bits: Int, eighth: Int) {
-  require 0 <= k < 64, 3 <= bits <= most_bits, 0 <= eighth < 8
-  require has_bit(a, k) == has_bit(value, bits - 3),
-    has_bit(b, k) == has_bit(value, bits - 2),
-    has_bit(c, k) == has_bit(value, bits - 1)
-  claim has_bit(
-    ((u64.max_value() & if (eighth >> 0) & 1 == 1 { a } else { ~a })
-        & if (eighth >> 1) & 1 == 1 { b } else { ~b })
-      & if (eighth >> 2) & 1 == 1 { c } else { ~c },
-    k,
-  ) == ((value >> (bits - 3)) & 7 == eighth)
 }
 
 // The value's top bits are the index, or the number after it.
@@ -259,14 +220,7 @@ proof fn top_lane<bits>(walk: [Row; bits], word: Int, k: Int, value: u32, index:
 
   spec own = index / 2 % 8
   spec next = (index / 2 + 1) % 8
-  eighth_lane(walk, word, k, value, own)
   eighth_lane(walk, word, k, value, next)
-  chosen_lane(
-    walk[bits - top_bits][word],
-    eighth_word(walk, word, own, 3),
-    eighth_word(walk, word, next, 3),
-    k,
-  )
   prove is_in_top(value, bits, index)
     == ((value >> (bits - 3)) & 7
       == if index % 2 == 0 or has_bit(value, bits - top_bits) { own } else { next }) by bits
@@ -344,12 +298,6 @@ proof fn at_least_lane<slabs, bits, middle_bits>(
   } else {
     at_least_lane(tables, middles, walk, slab, word, k, value, start, until - 1)
     compares_by_bits(value, start, low_bits + until - 1)
-    majority_lane(
-      at_least_word(tables, middles, slab, word, start, until - 1),
-      middles[slab][until - 1][word],
-      if has_bit(start, low_bits + until - 1) { 0 } else { u64.max_value() },
-      k,
-    )
   }
 }
 
@@ -398,22 +346,4 @@ spec fn count_bits<slabs>(rows: [Row; slabs], blocks: Int) -> Int {
   row = rows[(blocks - 1) / blocks_per_slab]
   word = (blocks - 1) % blocks_per_slab * words_per_block
   count_bits(rows, blocks - 1) + row[word].count_ones() + row[word + 1].count_ones()
-}
-
-proof fn slab_adds_bits<slabs>(rows: [Row; slabs], slab: Int) {
-  require 0 <= slab < slabs
-
-  spec row = rows[slab]
-  claim count_bits(rows, (slab + 1) * blocks_per_slab)
-    == count_bits(rows, slab * blocks_per_slab)
-      + row[0].count_ones()
-      + row[1].count_ones()
-      + row[2].count_ones()
-      + row[3].count_ones()
-      + row[4].count_ones()
-      + row[5].count_ones()
-      + row[6].count_ones()
-      + row[7].count_ones()
-
-  unfold count_bits(rows, (slab + 1) * blocks_per_slab) 4
 }

@@ -85,7 +85,6 @@ proof fn twins_are_plain(
     }
   } by {
     prove batch.setup(twins[column]).drifts == batch.setup(column).drifts
-    prove identical(batch.setup(twins[column]), batch.setup(column))
     decisions.all_begin_running(batch.setup(column), blocks, seed)
   }
 }
@@ -156,13 +155,6 @@ spec fn are_zones_moved(
   }
 }
 
-proof fn zone_moves(setup: Setup, event: Event, index: Int, bits: Int, steps: Int) {
-  require bits >= 3, 0 < steps <= setup.limit()
-  claim zone_start(setup, event, index, bits, steps)
-    == zone_start(setup, event, index, bits, steps - 1)
-      +% u32.wrap(noise.offset - setup.drifts[steps - 1])
-}
-
 // A decision that was running is in a side's zone just if it has reached that side's threshold.
 proof fn zone_tells<bits>(
   setup: Setup,
@@ -181,17 +173,7 @@ proof fn zone_tells<bits>(
 
   spec evidence = setup.evidence(seed, lane, steps)
   spec drift = Int(setup.drifts[steps - 1]).abs()
-  prove is_enough(bits, setup.threshold, drift)
   prove evidence.abs() < setup.threshold + drift + noise.largest
-  spec edge = if zone_side(event, index) is :left {
-    setup.threshold
-  } else {
-    1 - setup.threshold - (1 << (bits - 3))
-  }
-
-  prove raised_walk(seed, lane, steps) -% zone_start(setup, event, index, bits, steps)
-    == u32.wrap(evidence - edge)
-  prove low_part(u32.wrap(evidence - edge), bits) == (evidence - edge).floor_mod(1 << bits)
 }
 
 // One pass
@@ -321,20 +303,6 @@ spec fn Pass.can_stop<slabs, middle_bits>(
     and other_zone == zone_start(@batch.setup(column), @event, 1, bits, steps)
 }
 
-proof fn pass_begins<slabs, bits>(pass: Pass, walks: [[Row; bits]; slabs], begun: [Row; slabs]) {
-  require every slab in 0..slabs {
-    every bit in 0..bits {
-      every word in 0..8 { walks[slab][bit][word] == 0 }
-    }
-  }
-
-  require are_first_blocks(begun, pass.seeds.size)
-  claim pass.are_walks(walks, 0)
-  claim every column: Column { pass.marks(begun, column, :running, 0) }
-
-  prove every k in 0..64 { has_bit(u64.max_value(), k) and not has_bit(0, k) }
-}
-
 proof fn walk_moves<bits>(
   pass: Pass,
   sums: [Row; bits],
@@ -420,8 +388,6 @@ proof fn walks_can_be_compared<slabs, bits, middle_bits>(
       start,
     )
   }
-
-  unfold pass.can_compare(tables, middles, steps)
 }
 
 proof fn stop_lane(was: u64, counted: u64, other: u64, k: Int) {
@@ -456,8 +422,6 @@ proof fn stop_is_right<slabs, middle_bits>(
   claim pass.marks(running, column, :running, steps)
   claim pass.event is :running or pass.marks(counted, column, pass.event, steps)
 
-  unfold pass.marks(before, column, :running, steps - 1)
-  unfold pass.can_compare(tables, middles, steps)
   prove every slab in 0..slabs {
     every word in 0..8 {
       every k in 0..64 {
@@ -497,9 +461,6 @@ proof fn stop_is_right<slabs, middle_bits>(
       )
     }
   }
-
-  unfold pass.marks(running, column, :running, steps)
-  unfold pass.marks(counted, column, pass.event, steps)
 }
 
 // Counting
@@ -550,7 +511,6 @@ proof fn block_is_counted(low: u64, high: u64, setup: Setup, event: Event, seed:
   claim low.count_ones() + high.count_ones() == setup.count_block(event, seed, steps)
 
   ones_are_bits(low)
-  ones_are_bits(high)
   word_is_counted(low, setup, event, seed, steps, 0, 64)
   word_is_counted(high, setup, event, seed, steps, 64, 64)
 }
@@ -558,8 +518,6 @@ proof fn block_is_counted(low: u64, high: u64, setup: Setup, event: Event, seed:
 proof fn no_bits_no_ones(word: u64) {
   require every k in 0..64 { not has_bit(word, k) }
   claim word.count_ones() == 0
-
-  ones_are_bits(word)
 }
 
 proof fn marks_are_counted<slabs>(
@@ -577,8 +535,6 @@ proof fn marks_are_counted<slabs>(
     marks_are_counted(pass, rows, column, event, steps, blocks - 1)
     spec slab = (blocks - 1) / blocks_per_slab
     spec word = (blocks - 1) % blocks_per_slab * words_per_block
-    unfold pass.marks(rows, column, event, steps)
-    prove block_at(slab, word) == block_at(slab, word + 1) == blocks - 1
     prove every k in 0..64 {
       has_bit(rows[slab][word], k) == pass.has_event(column, event, blocks - 1, k, steps)
     }
@@ -661,21 +617,6 @@ spec fn Pass.has_added(
     }
 }
 
-proof fn step_is_added(
-  pass: Pass,
-  counts: Counts<widest>,
-  before: Counts<widest>,
-  start: Counts<widest>,
-  columns: [Column],
-  active: [Column],
-  steps: Int,
-) {
-  require steps > 0,
-    pass.has_added(before, start, columns, active, steps),
-    pass.has_added_step(counts, before, active, steps)
-  claim pass.has_added(counts, start, columns, active, steps + 1)
-}
-
 proof fn stopped_pass_adds_nothing(
   pass: Pass,
   column: Column,
@@ -690,10 +631,6 @@ proof fn stopped_pass_adds_nothing(
   if blocks > 0 {
     stopped_pass_adds_nothing(pass, column, blocks - 1, steps, later)
     spec setup = pass.batch.setup(column)
-    prove setup.count_block(:running, pass.seeds[blocks - 1], steps) == 0
-    prove every lane in 0..lanes {
-      not setup.has_event(:running, pass.seeds[blocks - 1], lane, steps)
-    }
 
     decisions.stopped_block_adds_nothing(setup, pass.event, pass.seeds[blocks - 1], steps)
   }

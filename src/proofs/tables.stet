@@ -14,10 +14,6 @@ proof fn written_rows_are_listed(
   claim lists(writer.pending_text(), statuses)
 
   csv.written_table_reads_back(writer.pending_text(), written, ',', false)
-  spec rows = rows_in(writer.pending_text())
-  prove every at in 0..statuses.size {
-    rows[at].size == 8 and every cell in 0..8 { rows[at][cell] == written[at + 1][cell].bytes }
-  }
 }
 
 spec fn has_written(writer: csv.Writer, rows: [List<Text>]) -> Bool {
@@ -46,7 +42,6 @@ pub proof fn each_is_listed_once(
 
   claim lists_each_once(text, in_trials + in_glances)
 
-  prove every id, _ in statuses { (in_trials + in_glances).has(sheets.name_of(id)) }
   prove every at, name in in_trials { rows_in(text).count(row => name_in(row) == name) == 1 } by {
     status_has_one_row(text, statuses, trial_rows[at].id, name)
   }
@@ -57,12 +52,6 @@ pub proof fn each_is_listed_once(
       status_has_one_row(text, statuses, entry.key, name)
     }
   }
-
-  prove every at, row in rows_in(text) {
-    name_in(row) == sheets.name_of(statuses.entry_list()[at].key) and has_status(row)
-  }
-
-  unfold lists_each_once(text, in_trials + in_glances)
 }
 
 proof fn status_has_one_row(text: [u8], statuses: Map<TrialId, Status>, id: TrialId, name: Name) {
@@ -70,7 +59,6 @@ proof fn status_has_one_row(text: [u8], statuses: Map<TrialId, Status>, id: Tria
   claim rows_in(text).count(row => name_in(row) == name) == 1
 
   spec entries = statuses.entry_list()
-  prove every at, row in rows_in(text) { name_in(row) == sheets.name_of(entries[at].key) }
   if entries.find_where(entry => entry.key == id) is some(at) {
     only_row_counts_once(rows_in(text), name, at)
   }
@@ -79,6 +67,4 @@ proof fn status_has_one_row(text: [u8], statuses: Map<TrialId, Status>, id: Tria
 proof fn only_row_counts_once(rows: [List<List<u8>>], name: Name, at: Int) {
   require 0 <= at < rows.size, every other, row in rows { (name_in(row) == name) == (other == at) }
   claim rows.count(row => name_in(row) == name) == 1
-
-  count_differs_at(rows, at, row => name_in(row) == name, _ => false)
 }
