@@ -41,6 +41,21 @@ test "held-out trials are the ones that are scored, and have no say in the fit o
   expect before.scores.map(score => score.id) == held_out and held_out.size == 8
 }
 
+test "the time limit reaches the fit, the scores and the sway" {
+  // Every response is later than this, and so is the shortest delay. So when the responses came,
+  // and what was chosen, can't matter.
+  brief = Simulation { ..quick, time_limit: 100 }
+  trials = Person { discount: 0.3 }.trials(8, 1)
+  finding = analyze(study_of(trials), brief)[0]
+  others =
+    trials.map(trial => Trial { ..trial, choice: trial.choice?.other(), time: trial.time + 1 })
+  changed = analyze(study_of(others), brief)[0]
+  expect (changed.fits, changed.scores) == (finding.fits, finding.scores)
+  for outcomes in [finding.sway.even, finding.sway.favored] {
+    expect outcomes.undecided == outcomes.total() == 4 * 512
+  }
+}
+
 test "a participant's results don't depend on the rows' order, or on other participants" {
   ann = Person { discount: 0.3 }.trials(10, 1)
   both = (ann + Person { name: "al", discount: 0.5 }.trials(6, 2)).reversed()

@@ -4,6 +4,7 @@ import csv
 import io
 import system
 import ./analysis
+import ./fitting
 import ./likelihood { Simulation, longest_time_limit }
 import ./report
 import ./sheets { names_in }
@@ -39,6 +40,10 @@ type Failure = nobody_fitted(Text) | refused(Text) | write_failed(Text)
 // This is all that the program does to files, and `run` has the rules for it.
 claim never uses files except [run]
 
+// Nothing is fitted or scored except under that function's rules.
+claim never uses fitting.fit except [analysis.analyze_participant]
+claim never uses fitting.Fits.score except [analysis.analyze_participant]
+
 // It was found not to be either of the recordings, under any name.
 spec fn is_no_input(path: Path, options: Options) -> Bool {
   io.is_same_file(path, options.trials.path()) returned false
@@ -60,6 +65,11 @@ fn run(options: Options) {
         other == options.glances.path() and tables.lists_each_once(listing, in_trials + in_glances)
       }
     }
+  }
+
+  // Its statuses are the ones that the analysis went by.
+  claim before save(_, listing, _) {
+    last analysis.analyze(recorded, _) returned _ and tables.lists(listing, recorded.statuses)
   }
 
   // What's analyzed is made from the rows of those files, with the time limit that was asked for.
