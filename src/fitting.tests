@@ -64,6 +64,17 @@ test "one stray rating doesn't derail the fit" {
   expect disturbed.settings.drift.is_near(usual.settings.drift, 0.1)
 }
 
+test "recovers the settings when most pairs were matched to be nearly equal" {
+  pairs = List.filled_by(240, at => {
+    left = F64(1 + at % 7)
+    Ratings { left, right: if at % 3 == 0 { F64(1 + at % 5) } else { left + 0.02 } }
+  })
+
+  fitted = fit(Person { discount: 0.3 }.offered(pairs, 1), Simulation { ..quick, blocks: 4 }).gaze
+  expect fitted.settings.drift.is_near(1.0, 0.3)
+  expect fitted.discount() is some(discount) and discount.is_near(0.3, 0.2)
+}
+
 test "each model is scored with its own settings and delay" {
   gaze = Fit {
     settings: Settings { drift: 0.9, unlooked_drift: 0.2, noise: 1.5 },

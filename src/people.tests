@@ -21,6 +21,14 @@ pub fn Person.trials(self, count: Size, seed: Int) -> List<Trial> {
   })
 }
 
+// Returns a trial for each of these pairs of snacks.
+pub fn Person.offered(self, pairs: [Ratings], seed: Int) -> List<Trial> {
+  var rng = random.new(seed)
+  List.filled_by(pairs.size, index => {
+    @decide(TrialId { participant: @name, trial: "{index + 1}" }, pairs[index], edit rng)
+  })
+}
+
 fn Person.decide(self, id: TrialId, ratings: Ratings, edit rng: random.Rng) -> Trial {
   var glances = List<Glance>()
   var evidence = 0.0
