@@ -75,6 +75,47 @@ test "recovers the settings when most pairs were matched to be nearly equal" {
   expect fitted.discount() is some(discount) and discount.is_near(0.3, 0.2)
 }
 
+// How the ratings of a study's faint pairs are related.
+type Faint = nearly_equal | nearly_opposite | nearly_zero
+
+// Most of the pairs are faint, by this factor, and the others are spread evenly.
+fn mixed_pairs(faint: Faint, share: F64, factor: F64, seed: Int) -> List<Ratings> {
+  var rng = random.new(seed)
+  List.filled_by(100, _ => {
+    (left, right) = (7.0 * rng.float(), 7.0 * rng.float())
+    if not rng.chance(share) { return Ratings { left, right } }
+    match faint {
+      :nearly_equal => Ratings { left, right: left + right / factor }
+      :nearly_opposite => Ratings { left, right: right / factor - left }
+      :nearly_zero => Ratings { left: left / factor, right: right / factor }
+    }
+  })
+}
+
+test "however the ratings are spread, no model's fit is clearly worse than its true settings" {
+  set_time_limit(120s)
+  pairs = mixed_pairs(each(Faint.all), each(0.6, 0.85), each(20.0, 5000.0), 1)
+  person = Person { discount: each(0.2, 1.0) }
+  trials = person.offered(pairs, 2)
+  fits = fit(trials, Simulation { ..quick, blocks: 4 })
+
+  truth = Fit {
+    settings: Settings {
+      drift: person.drift,
+      unlooked_drift: person.drift * person.discount,
+      noise: person.noise,
+    },
+    delay: person.delay,
+    warnings: [],
+  }
+
+  // The tolerance is for the simulations' noise.
+  for found in [fits.gaze, fits.no_gaze][..if person.discount == 1.0 { 2 } else { 1 }] {
+    scores = Fits { gaze: found, no_gaze: truth }.score(trials, Simulation { ..quick, blocks: 16 })
+    expect scores.sum(((fitted, true_one)) => fitted - true_one) > -5.0
+  }
+}
+
 test "each model is scored with its own settings and delay" {
   gaze = Fit {
     settings: Settings { drift: 0.9, unlooked_drift: 0.2, noise: 1.5 },
