@@ -41,6 +41,7 @@ Fitting:
 - The time limit is on the response, and so includes the delay. A response just at the limit is too late, whether it's simulated or recorded.
 - Both models take 2% of trials to be lapses, and let the delay vary by up to 100 ms either way.
 - The noise is fitted between 0.2 and 4, and the delay between 100 and 1,200 ms. A fit gets a warning if it's at one of those ends, or if its search didn't settle.
+- Ratings whose difference or sum is over six times the median get a finer search of their own, unless they're in only one trial or 2% of them. Its fit is used if it's likelier. But if it's clearly worse for the other trials, as when 999 stands for a missing rating, the earlier fit is kept, with a warning.
 - No discount is shown if the drift isn't positive, or if the two ratings are always equal or always opposite.
 - `--simulations` is rounded up to a multiple of 128, or of 512 for the sway. A held-out trial gets 16 times as many.
 

@@ -1,7 +1,7 @@
 // Fits one participant's settings by maximum likelihood, with and without an effect of gaze.
 import parallel
 import random
-import ./likelihood { Delay, Simulation, TimeLimit, longest_delay, shortest_delay }
+import ./likelihood { Delay, Simulation, TimeLimit, lapse_rate, longest_delay, shortest_delay }
 import ./model { Settings, step_ms }
 import ./search { Axis, Point, Top }
 import ./trial { Ratings, Trial }
@@ -11,6 +11,7 @@ pub table Warning   | message: Str {
   noise_at_limit    | "the noise is at the end of its range"
   delay_at_limit    | "the delay is at the end of its range"
   ratings_too_alike | "the ratings can't tell the drift from the discount"
+  stray_ratings     | "some very large ratings don't agree with the rest"
 }
 
 pub data Fit { settings: Settings, delay: Delay, warnings: List<Warning> }
@@ -30,7 +31,44 @@ pub fn fit(trials: [Trial], simulation: Simulation) -> Fits {
   require trials.size > 0
   claim result.no_gaze.settings.ignore_gaze()
 
-  space = Space.of(trials, simulation.time_limit)
+  var space = Space.of(trials, simulation.time_limit)
+  var (gaze, no_gaze) = fit_in(space, trials, simulation)
+  while space.finer(trials) is some(finer) {
+    invariant no_gaze.fit.settings.ignore_gaze()
+
+    (finer_gaze, finer_no_gaze) = fit_in(finer, trials, simulation)
+    covered = trials.filter(trial => space.covers(trial.ratings))
+    gaze.consider(finer_gaze, covered, simulation)
+    no_gaze.consider(finer_no_gaze, covered, simulation)
+    space = finer
+  }
+
+  Fits { gaze: gaze.fit, no_gaze: no_gaze.fit }
+}
+
+data Candidate { fit: Fit, log_likelihood: F64 }
+
+// Chance alone seldom lets a fit beat the true settings by this much log likelihood.
+const clearly_likelier = 8.0
+
+// Changes to a finer space's fit if it's likelier, unless that's at the cost of the trials that
+// were already covered. Then the larger ratings are probably codes, such as 999 for a missing one.
+fn Candidate.consider(edit self, finer: Candidate, covered: [Trial], simulation: Simulation) {
+  claim identical(@fit.settings, old @fit.settings) or identical(@fit.settings, finer.fit.settings)
+
+  if finer.log_likelihood <= @log_likelihood { return }
+  bests = best_delays([@fit.settings, finer.fit.settings], covered, simulation)
+  if bests[0].log_likelihood - bests[1].log_likelihood < clearly_likelier {
+    self = finer
+  } else {
+    @fit.warnings.push_unique(:stray_ratings)
+  }
+}
+
+// Returns the best that a search of this space finds for the gaze model, and for the other.
+fn fit_in(space: Space, trials: [Trial], simulation: Simulation) -> (Candidate, Candidate) {
+  claim result.1.fit.settings.ignore_gaze()
+
   pull = Axis { start: 0.0, unit: if space.difference > 0.0 { rating_pull_unit } else { 0.0 } }
   log_noise = Axis {
     // With no drift, the mean decision takes 1 / noise² seconds.
@@ -50,7 +88,7 @@ pub fn fit(trials: [Trial], simulation: Simulation) -> Fits {
     Axis { ..log_noise, start: no_gaze.point[2] },
   ])
 
-  Fits { gaze: fitter.fit_at(gaze), no_gaze: fitter.fit_at(no_gaze) }
+  (fitter.fit_at(gaze), fitter.fit_at(no_gaze))
 }
 
 // Returns each trial's log likelihood under the gaze model, and under the other.
@@ -78,31 +116,57 @@ pub fn Fit.discount(self) -> F64? {
 // - the pull of gaze, which grows with their sum, and
 // - the log of the noise.
 // A pull is the evidence that a drift adds in a trial of typical length.
-type Space { difference: F64, sum: F64, seconds: F64 }
+type Space { difference: F64, sum: F64, seconds: F64 } where seconds > 0.0
 
 fn Space.of(trials: [Trial], time_limit: TimeLimit) -> Space {
-  claim result.seconds > 0.0
-
   median_ms = trials.map(trial => trial.time).sorted()[trials.size / 2]
   Space {
-    difference: typical_size(trials, ratings => ratings.left - ratings.right),
-    sum: typical_size(trials, ratings => ratings.left + ratings.right),
+    difference: typical_size(trials, difference_of),
+    sum: typical_size(trials, sum_of),
     seconds: F64(min(median_ms, time_limit)) / 1000.0,
   }
 }
 
+// The search's steps are too coarse for ratings that are more than this many times the typical
+// size.
+const reach = 6.0
+
+fn Space.covers(self, ratings: Ratings) -> Bool {
+  difference_of(ratings) <= reach * @difference and sum_of(ratings) <= reach * @sum
+}
+
+// Returns a space for the trials that this one doesn't cover, such as the easy ones among pairs
+// that were mostly matched. There's none if they're few enough to be lapses.
+fn Space.finer(self, trials: [Trial]) -> Space? {
+  beyond = trials.filter(trial => not @covers(trial.ratings))
+  if F64(beyond.size) <= max(lapse_rate * F64(trials.size), 1.0) { return none }
+  Space {
+    ..self,
+    difference: max(@difference, typical_size(beyond, difference_of)),
+    sum: max(@sum, typical_size(beyond, sum_of)),
+  }
+}
+
+fn difference_of(ratings: Ratings) -> F64 { size_of(ratings.left - ratings.right) }
+
+fn sum_of(ratings: Ratings) -> F64 { size_of(ratings.left + ratings.right) }
+
 // Ratings that are closer than this count as equal, which keeps every drift finite.
 const rating_precision = 1e-9
+
+fn size_of(value: F64) -> F64 {
+  if value.abs() < rating_precision { 0.0 } else { value.abs() }
+}
 
 // Returns the median of the sizes that aren't 0, or 0 if they all are. A mean would let one stray
 // rating, such as 999, shrink all of the search's steps.
 fn typical_size(trials: [Trial], of: fn(Ratings) -> F64) -> F64 {
-  sizes = trials.map(trial => of(trial.ratings).abs()).filter(size => size >= rating_precision)
+  sizes = trials.map(trial => of(trial.ratings)).filter(size => size > 0.0)
   if sizes.is_empty() { 0.0 } else { sizes.sorted_by(size => size)[sizes.size / 2] }
 }
 
 fn Space.settings(self, point: Point) -> Settings {
-  claim if point[1] == 0.0 and @seconds > 0.0 { result.ignore_gaze() }
+  claim if point[1] == 0.0 { result.ignore_gaze() }
 
   [rating_pull, gaze_pull, log_noise] = point
   middle = if @difference > 0.0 { rating_pull / @seconds / @difference } else { 0.0 }
@@ -114,7 +178,7 @@ type Fitter {
   space: Space,
   trials: [Trial],
   simulation: Simulation,
-  tried: List<(Point, Delay)> = [],  // each point that's been scored, and its best delay
+  tried: List<(Point, Best)> = [],  // each point that's been scored
 }
 
 fn Fitter.climb(edit self, axes: [Axis; 3]) -> Top {
@@ -122,18 +186,18 @@ fn Fitter.climb(edit self, axes: [Axis; 3]) -> Top {
 
   search.climb(axes, grid => {
     bests = best_delays(grid.map(point => @space.settings(point)), @trials, @simulation)
-    for at, point in grid { @tried.push((point, bests[at].delay)) }
+    for at, point in grid { @tried.push((point, bests[at])) }
     bests.map(best => best.log_likelihood)
   })
 }
 
-fn Fitter.fit_at(self, top: Top) -> Fit {
-  claim if top.point[1] == 0.0 and @space.seconds > 0.0 { result.settings.ignore_gaze() }
+fn Fitter.fit_at(self, top: Top) -> Candidate {
+  claim if top.point[1] == 0.0 { result.fit.settings.ignore_gaze() }
 
   settings = @space.settings(top.point)
-  delay = match @tried.first_where(((point, _)) => point == top.point) {
+  Best { delay, log_likelihood } = match @tried.first_where(((point, _)) => point == top.point) {
     some((_, known)) => known
-    none => best_delays([settings], @trials, @simulation)[0].delay
+    none => best_delays([settings], @trials, @simulation)[0]
   }
 
   var warnings = List<Warning>()
@@ -144,7 +208,7 @@ fn Fitter.fit_at(self, top: Top) -> Fit {
 
   if delay == shortest_delay or delay == longest_delay { warnings.push(:delay_at_limit) }
   if @space.difference == 0.0 or @space.sum == 0.0 { warnings.push(:ratings_too_alike) }
-  Fit { settings, delay, warnings }
+  Candidate { fit: Fit { settings, delay, warnings }, log_likelihood }
 }
 
 const delays: List<Delay> = List.filled_by(

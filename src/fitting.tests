@@ -64,6 +64,16 @@ test "one stray rating doesn't derail the fit" {
   expect disturbed.settings.drift.is_near(usual.settings.drift, 0.1)
 }
 
+test "a finer search that suits only stray ratings is set aside, with a warning" {
+  person = Person { drift: 0.6, discount: 0.3 }
+  strays = person.trials(30, 5)
+    .map(trial => Trial { ..trial, ratings: Ratings { ..trial.ratings, left: 999.0 } })
+  trials = person.trials(120, 4) + strays
+  simulation = Simulation { ..quick, blocks: 4 }
+  (typical, _) = fit_in(Space.of(trials, simulation.time_limit), trials, simulation)
+  expect fit(trials, simulation).gaze == Fit { ..typical.fit, warnings: [:stray_ratings] }
+}
+
 test "recovers the settings when most pairs were matched to be nearly equal" {
   pairs = List.filled_by(240, at => {
     left = F64(1 + at % 7)

@@ -28,7 +28,7 @@ pub type Delay = Int where shortest_delay <= it <= longest_delay
 
 // The share of trials that are lapses, so that one odd trial can't steer a fit. A lapse is equally
 // likely to be left, right or no response, and its response comes at any time within the limit.
-const lapse_rate = 0.02
+pub const lapse_rate = 0.02
 
 // Returns the trial's log likelihood for each delay in turn, under each of the settings. A delay
 // only shifts the simulated responses, so trying several takes no more simulation.
