@@ -35,6 +35,28 @@ test "matches the exact chances for rapid glances" {
   expect sway.favored.chance().is_near(1.0 / (1.0 + (-2.0 * drift).exp()), 0.012)
 }
 
+// Two snacks that are rated 2, and glances of these lengths at each in turn. The response comes
+// just after the last of them.
+fn looking_for(lengths: [Int]) -> Trial {
+  var glances = List<Glance>(), start = 0
+  for at, length in lengths + [1] {
+    glances.push(Glance { side: Side.all[at % 2], start, end: start + length })
+    start += length
+  }
+
+  Trial { ..trials[0], ratings: Ratings { left: 2.0, right: 2.0 }, glances, time: start }
+}
+
+// Each decision has a steady drift, which three times in four is toward the target.
+test "matches the exact chances for glances that outlast the decision" {
+  patient = Simulation { blocks: 200, time_limit: 300_000, seed: 1 }
+  sway = estimate(with_discount(0.2), [looking_for([200_000])], patient)
+
+  chance = 1.0 / (1.0 + (-2.0 * 0.5 * (2.0 - 0.2 * 2.0)).exp())
+  expect sway.even.chance().is_near(0.5, 0.012)
+  expect sway.favored.chance().is_near(0.75 * chance + 0.25 * (1.0 - chance), 0.012)
+}
+
 test "decisions that run out of time are undecided, and don't add to the chance" {
   sway = estimate(with_discount(0.3), trials, Simulation { ..simulation, time_limit: 500 })
   for outcomes in [sway.even, sway.favored] {
