@@ -57,6 +57,25 @@ test "matches the exact chances for glances that outlast the decision" {
   expect sway.favored.chance().is_near(0.75 * chance + 0.25 * (1.0 - chance), 0.012)
 }
 
+// A faint pull adds to the chance in proportion to the share of the looking, however that's split
+// into glances. Here the exact sway is 9.9 for the briefest glances, and 9.5 for the longest.
+test "a faint pull has the sway of three quarters of the looking, at any pace" {
+  set_time_limit(120s)
+  trial = looking_for(
+    each<List<Int>>([2], [50, 300], [450], [1500], [20, 20, 20, 3000], [8000], [1 << 50])
+  )
+  noise_level = each(1.2, 3.0)
+  settings = Settings {
+    drift: 0.2 * noise_level * noise_level,
+    unlooked_drift: 0.0,
+    noise: noise_level,
+  }
+
+  thorough = Simulation { blocks: 400, time_limit: 9000, seed: 1 }
+  sway = estimate(Fit { settings, delay: 300, warnings: [] }, [trial], thorough)
+  expect sway.points().is_near(9.7, 1.2)
+}
+
 test "decisions that run out of time are undecided, and don't add to the chance" {
   sway = estimate(with_discount(0.3), trials, Simulation { ..simulation, time_limit: 500 })
   for outcomes in [sway.even, sway.favored] {
