@@ -43,10 +43,10 @@ Fitting:
 - The noise is fitted between 0.2 and 4, and the delay between 100 and 1,200 ms. A fit gets a warning if it's at one of those ends, or if its search didn't settle.
 - Ratings whose difference or sum is over six times the median get a finer search of their own, unless they're in only one trial or 2% of them. Its fit is used if it's likelier. But if it's clearly worse for the other trials, as when 999 stands for a missing rating, the earlier fit is kept, with a warning.
 - No discount is shown if the drift isn't positive, or if the two ratings are always equal or always opposite.
-- `--simulations` is rounded up to a multiple of 128, or of 512 for the sway. A held-out trial gets 16 times as many.
+- `--simulations` is rounded up to a multiple of 128, or of 1,024 for the sway. A held-out trial gets 16 times as many.
 
 Reporting:
-- The sway is simulated on the participant's fitted pairs, with glances as long as their own. For three quarters of the looking, glances at one snack are made half as long again, and those at the other are halved.
+- The sway is simulated on the participant's fitted pairs, with glances as long as their own. For three quarters of the looking, glances at one snack are made half as long again, and those at the other are halved. Each decision begins at a random moment of that looking, so the snack has its share at every moment, including the first. No glance counts as longer than the time limit.
 - A snack's chance is out of all the simulations, including the undecided ones.
 - In the group's means each participant counts once, and the intervals are across participants. With only one, the sway has no interval, and the gain's is across trials.
 - A run that's stopped while it saves may leave listing.csv without fits.csv.

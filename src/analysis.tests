@@ -21,7 +21,7 @@ fn study_from(trial_file: Str, glance_file: Str) -> Study {
 
 test "the gaze model wins only for someone whom gaze sways" {
   trials = Person { name: "swayed", discount: 0.1 }.trials(160, 1)
-    + Person { name: "unmoved", discount: 1.0 }.trials(160, 2)
+    + Person { name: "unmoved", discount: 1.0 }.trials(480, 2)
   [swayed, unmoved] = analyze(study_of(trials), quick) else panic("there are two participants")
   expect winner(swayed.gain()) == :gaze and swayed.sway.points() > 8.0
   expect winner(unmoved.gain()) != :gaze and unmoved.sway.points().abs() < 4.0
@@ -52,7 +52,7 @@ test "the time limit reaches the fit, the scores and the sway" {
   changed = analyze(study_of(others), brief)[0]
   expect (changed.fits, changed.scores) == (finding.fits, finding.scores)
   for outcomes in [finding.sway.even, finding.sway.favored] {
-    expect outcomes.undecided == outcomes.total() == 4 * 512
+    expect outcomes.undecided == outcomes.total() == 4 * 1024
   }
 }
 

@@ -20,26 +20,19 @@ pub type Gaze {
   glance: Glance,
 }
 
-pub fn Gaze.new(lengths: [Int], halves: [Int; 2], first: Side, seed: u64) -> Gaze {
+// The first glance is given, with its length before `halves` is applied.
+pub fn Gaze.new(lengths: [Int], halves: [Int; 2], first: Side, length: Int, seed: u64) -> Gaze {
   from lengths
 
-  var rng = random.new(seed)
-  glance = draw_glance(lengths, halves, first, 0, edit rng)
-  Gaze { lengths, halves, rng, glance }
+  Gaze { lengths, halves, rng: random.new(seed), glance: glance_at(first, 0, length, halves) }
 }
 
 fn Gaze.move_on(edit self) {
-  @glance = draw_glance(@lengths, @halves, @glance.side.other(), @glance.end, edit @rng)
+  length = @rng.choice(@lengths) else panic("every trial has a glance")
+  @glance = glance_at(@glance.side.other(), @glance.end, length, @halves)
 }
 
-fn draw_glance(
-  lengths: [Int],
-  halves: [Int; 2],
-  side: Side,
-  start: Int,
-  edit rng: random.Rng,
-) -> Glance {
-  length = rng.choice(lengths) else panic("every trial has a glance")
+fn glance_at(side: Side, start: Int, length: Int, halves: [Int; 2]) -> Glance {
   Glance { side, start, end: start + (length * halves[Int(side)]).ceil_div(2) }
 }
 

@@ -1,6 +1,7 @@
 import ./plain
 
-// Returns a gaze's glances until the time `until`, all drawn at once.
+// Returns a gaze's glances until the time `until`, all drawn at once. The first has the first
+// length.
 fn plain_glances(
   lengths: [Int],
   halves: [Int; 2],
@@ -10,7 +11,12 @@ fn plain_glances(
 ) -> List<Glance> {
   var rng = random.new(seed), glances = List<Glance>(), side = first, start = 0
   while start < until {
-    length = rng.choice(lengths) else panic("there's a length")
+    length = if start == 0 {
+      lengths[0]
+    } else {
+      rng.choice(lengths) else panic("there's a length")
+    }
+
     end = start + (length * halves[Int(side)]).ceil_div(2)
     glances.push(Glance { side, start, end })
     (side, start) = (side.other(), end)
@@ -28,7 +34,10 @@ fn expect_plain(
   seed: u64,
 ) {
   patterns = [[2, 2], [3, 1]]
-  gazes = [Gaze(lengths, patterns[0], first, seed), Gaze(lengths, patterns[1], first, seed)]
+  gazes = [
+    Gaze(lengths, patterns[0], first, lengths[0], seed),
+    Gaze(lengths, patterns[1], first, lengths[0], seed),
+  ]
   for which, found in run(settings, ratings, gazes, limit, ~seed) {
     glances = plain_glances(lengths, patterns[which], first, limit * step_ms, seed)
     tally = plain.simulate_trial(settings, ratings, glances, limit, 1, ~seed)

@@ -10,6 +10,7 @@ import ./model { Settings, step_ms }
 import ./noise
 import ./race { Endings, Gaze }
 import ./simulator { Side, Steps, lanes }
+import ./stays { Stays }
 import ./trial { Ratings, Trial }
 
 // What became of the target in a number of simulated decisions.
@@ -68,7 +69,7 @@ pub fn estimate(fit: Fit, trials: [Trial], simulation: Simulation) -> Sway {
 
   // No decision is lost or counted twice.
   claim every looking: Looking {
-    result.count_all(looking) == trials.size * simulation.blocks.round_up(4) * lanes
+    result.count_all(looking) == trials.size * simulation.blocks.round_up(blocks_per_round) * lanes
   }
 
   experiment = Experiment.of(fit, trials, simulation)
@@ -88,11 +89,11 @@ pub fn estimate(fit: Fit, trials: [Trial], simulation: Simulation) -> Sway {
   sway
 }
 
-type Experiment { settings: Settings, lengths: List<Int>, limit: Steps, blocks: Size, seed: u64 }
-  where lengths.size > 0, lengths.all(length => length > 0)
+type Experiment { settings: Settings, stays: Stays, limit: Steps, blocks: Size, seed: u64 }
 
 fn Experiment.of(fit: Fit, trials: [Trial], simulation: Simulation) -> Experiment {
-  claim identical(result.settings, fit.settings) and result.blocks == simulation.blocks.round_up(4)
+  claim identical(result.settings, fit.settings)
+    and result.blocks == simulation.blocks.round_up(blocks_per_round)
 
   // A decision can choose after just those steps whose response comes before the time limit.
   claim every steps: Size {
@@ -101,9 +102,9 @@ fn Experiment.of(fit: Fit, trials: [Trial], simulation: Simulation) -> Experimen
 
   Experiment {
     settings: fit.settings,
-    lengths: glance_lengths(trials),
+    stays: Stays(trials, simulation.time_limit),
     limit: max(simulation.time_limit - fit.delay, 0).ceil_div(step_ms),
-    blocks: simulation.blocks.round_up(4),
+    blocks: simulation.blocks.round_up(blocks_per_round),
     seed: simulation.seed,
   }
 }
@@ -155,19 +156,33 @@ fn Experiment.run_block(self, ratings: Ratings, block: Size, glance_seed: u64, s
   Sway { even: Outcomes.of(even, target), favored: Outcomes.of(favored, target) }
 }
 
-fn target_in(block: Size) -> Side { Side.all[block / 2 % 2] }
+// This many blocks make a balanced round: each snack is the target in four.
+const blocks_per_round = 8
 
-fn first_look_in(block: Size) -> Side { Side.all[block % 2] }
+fn target_in(block: Size) -> Side { Side.all[block / 4 % 2] }
 
-// Each snack is the target, and is looked at first, equally often.
-pub proof fn blocks_are_balanced(start: u32, target: Side, first: Side) {
-  claim [0, 1, 2, 3].count(
-    at => target_in(Int(start) + at) == target and first_look_in(Int(start) + at) == first
-  ) == 1
+fn Looking.first_look_in(self, block: Size) -> Side {
+  if block % 4 < @at_target { target_in(block) } else { target_in(block).other() }
 }
 
+// Each snack is the target equally often, and then has its share of the first looks.
+pub proof fn rounds_are_balanced(round: u32, target: Side) {
+  spec start = Int(round) * blocks_per_round
+  claim [0, 1, 2, 3, 4, 5, 6, 7].count(at => target_in(start + at) == target) == 4
+  claim every looking: Looking {
+    [0, 1, 2, 3, 4, 5, 6, 7].count(
+      at => target_in(start + at) == target and looking.first_look_in(start + at) == target
+    ) == if looking is :even { 2 } else { 3 }
+  }
+}
+
+// A decision begins at a random moment of the looking, so that the target has its share at every
+// moment, however few glances the decision takes.
 fn Experiment.gaze(self, looking: Looking, block: Size, seed: u64) -> Gaze {
-  Gaze(@lengths, looking.halves(target_in(block)), first_look_in(block), seed)
+  var rng = random.new(seed)
+  rest = @stays.draw_rest(edit rng)
+  halves = looking.halves(target_in(block))
+  Gaze(@stays.lengths, halves, looking.first_look_in(block), rest, rng.next())
 }
 
 // The experiment's sums, for claims to use.
@@ -247,28 +262,8 @@ table Looking | at_target: Int | at_other: Int {
 
 // Returns those for the left snack and the right one.
 fn Looking.halves(self, target: Side) -> [Int; 2] {
-  // The target's share of the looking is a half, or three quarters.
+  // In the long run, the target's share of the looking is a half, or three quarters.
   claim 4 * result[Int(target)] == (result[0] + result[1]) * if self is :even { 2 } else { 3 }
 
   if target is :left { [@at_target, @at_other] } else { [@at_other, @at_target] }
-}
-
-// Returns how long the participant stayed on one snack before moving to the other. A trial's last
-// stay was cut short by the response, so it's used only if there are no others.
-fn glance_lengths(trials: [Trial]) -> List<Int> {
-  var whole = List<Int>(), cut_short = List<Int>()
-  for trial in trials {
-    var length = 0
-    for index, glance in trial.glances {
-      length += glance.end - glance.start
-      if trial.glances.get(index + 1) is some(next) and next.side != glance.side {
-        whole.push(length)
-        length = 0
-      }
-    }
-
-    cut_short.push(length)
-  }
-
-  if whole.is_empty() { cut_short } else { whole }
 }

@@ -1,7 +1,7 @@
 import ./people { Person }
 import ./trial { Glance }
 
-const simulation = Simulation { blocks: 4, time_limit: 4000, seed: 1 }
+const simulation = Simulation { blocks: 8, time_limit: 4000, seed: 1 }
 const trials = Person { discount: 0.3 }.trials(20, 1)
 
 fn with_discount(discount: F64) -> Fit {
@@ -79,22 +79,12 @@ test "a faint pull has the sway of three quarters of the looking, at any pace" {
 test "decisions that run out of time are undecided, and don't add to the chance" {
   sway = estimate(with_discount(0.3), trials, Simulation { ..simulation, time_limit: 500 })
   for outcomes in [sway.even, sway.favored] {
-    expect outcomes.total() == 20 * 4 * lanes
+    expect outcomes.total() == 20 * 8 * lanes
     expect outcomes.undecided > outcomes.total() / 2 and outcomes.chance() < 0.25
   }
 }
 
 test "a time limit that's no longer than the delay leaves every decision undecided" {
   sway = estimate(with_discount(0.3), trials, Simulation { ..simulation, time_limit: each(1, 300) })
-  expect sway.favored == Outcomes { undecided: 20 * 4 * lanes } and sway.points() == 0.0
-}
-
-test "fixations on one snack make one glance, and the last glance is a last resort" {
-  glances = [
-    Glance { side: :left, start: 0, end: 100 },
-    Glance { side: :left, start: 130, end: 300 },
-    Glance { side: :right, start: 300, end: 350 },
-  ]
-  expect glance_lengths([Trial { ..trials[0], glances }]) == [270]
-  expect glance_lengths([Trial { ..trials[0], glances: glances[2..] }]) == [50]
+  expect sway.favored == Outcomes { undecided: 20 * 8 * lanes } and sway.points() == 0.0
 }

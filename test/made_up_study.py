@@ -14,13 +14,15 @@ STEP_MS = 5
 
 def glances_forever(rng, favored=None):
     """Yields (side, start, end). With `favored`, that side gets three quarters of the looking."""
-    side, now = rng.choice(["left", "right"]), 0
+    # Such looking starts long before the decision does, so that it has that share from the first step.
+    side, now = rng.choice(["left", "right"]), -20 * GLANCE_MS if favored else 0
     while True:
         length = rng.lognormvariate(math.log(GLANCE_MS), 0.5)
         if favored:
             length *= 1.5 if side == favored else 0.5
         end = now + STEP_MS * math.ceil(length / STEP_MS)
-        yield side, now, end
+        if end > 0:
+            yield side, max(now, 0), end
         side, now = "right" if side == "left" else "left", end
 
 

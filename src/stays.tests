@@ -1,0 +1,32 @@
+import ./trial { Glance, Ratings, TrialId }
+
+fn trial_with(glances: [Glance]) -> Trial {
+  Trial {
+    id: TrialId { participant: "ann", trial: "1" },
+    ratings: Ratings { left: 1.0, right: 2.0 },
+    glances,
+    choice: :left,
+    time: glances[glances.size - 1].end,
+  }
+}
+
+test "fixations on one snack make one glance, and the last glance is a last resort" {
+  glances = [
+    Glance { side: :left, start: 0, end: 100 },
+    Glance { side: :left, start: 130, end: 300 },
+    Glance { side: :right, start: 300, end: 350 },
+  ]
+  expect glance_lengths([trial_with(glances)]) == [270]
+  expect glance_lengths([trial_with(glances[2..])]) == [50]
+}
+
+test "a random moment is as likely to be in any millisecond of any stay" {
+  stays = Stays([1, 9].map(end => trial_with([Glance { side: :left, start: 0, end }])), 3)
+  expect stays.lengths == [1, 3]
+
+  var rng = random.new(1)
+  rests = List.filled_by(4000, _ => stays.draw_rest(edit rng))
+  for (rest, expected) in [(1, 2000), (2, 1000), (3, 1000)] {
+    expect (rests.count(drawn => drawn == rest) - expected).abs() < 120
+  }
+}
