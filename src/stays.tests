@@ -30,3 +30,14 @@ test "a random moment is as likely to be in any millisecond of any stay" {
     expect (rests.count(drawn => drawn == rest) - expected).abs() < 120
   }
 }
+
+test "one brief glance doesn't stand for someone who keeps to one snack" {
+  steady = List.filled(99, trial_with([Glance { side: :left, start: 0, end: 1500 }]))
+  flicker = trial_with([
+    Glance { side: :right, start: 0, end: 40 },
+    Glance { side: :left, start: 40, end: 1540 },
+  ])
+
+  lengths = glance_lengths(steady + [flicker])
+  expect lengths.count(length => length == 40) * 100 <= lengths.size
+}
