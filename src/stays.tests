@@ -1,3 +1,4 @@
+import ./simulator { Side }
 import ./trial { Glance, Ratings, TrialId }
 
 fn trial_with(glances: [Glance]) -> Trial {
@@ -40,4 +41,30 @@ test "one brief glance doesn't stand for someone who keeps to one snack" {
 
   lengths = glance_lengths(steady + [flicker])
   expect lengths.count(length => length == 40) * 100 <= lengths.size
+}
+
+// Stays of up to `longest`, back and forth until a response that comes within `slowest`.
+fn cut_short(longest: Int, slowest: Int, edit rng: random.Rng) -> Trial {
+  time = 1 + rng.below(slowest)
+  var glances = List<Glance>(), start = 0
+  while start < time {
+    end = min(start + 1 + rng.below(longest), time)
+    glances.push(Glance { side: Side.all[glances.size % 2], start, end })
+    start = end
+  }
+
+  trial_with(glances)
+}
+
+test "the lengths are spread as the person's own are, however often a response cuts one short" (
+  longest: u8,
+  seed: u64,
+) {
+  (most, slowest) = (400 + 10 * Int(longest), 4000)
+  var rng = random.new(seed)
+  lengths = glance_lengths(List.filled_by(2000, _ => cut_short(most, slowest, edit rng)))
+  for quarters in 1..=3 {
+    share = F64(lengths.count(length => 4 * length <= quarters * most)) / F64(lengths.size)
+    expect share.is_near(F64(quarters) / 4.0, 0.06)
+  }
 }
