@@ -46,7 +46,8 @@ Fitting:
 - `--simulations` is rounded up to a multiple of 128, or of 1,024 for the sway. A held-out trial gets 16 times as many.
 
 Reporting:
-- The sway is simulated on the participant's fitted pairs, with glances as long as their own. For three quarters of the looking, glances at one snack are made half as long again, and those at the other are halved. Each decision begins at a random moment of that looking, so the snack has its share at every moment, including the first. No glance counts as longer than the time limit.
+- The sway is simulated on the participant's fitted pairs, with glances as long as their own. For three quarters of the looking, glances at one snack are made half as long again, and those at the other are halved. Each decision begins at a random moment of that looking, so the snack has its share at every moment, including the first.
+- A glance that the response cut short is taken to go on as the participant's longer ones did. None counts as longer than their longest, or than the time limit.
 - A snack's chance is out of all the simulations, including the undecided ones.
 - In the group's means each participant counts once, and the intervals are across participants. With only one, the sway has no interval, and the gain's is across trials.
 - A run that's stopped while it saves may leave listing.csv without fits.csv.

@@ -22,22 +22,38 @@ pub fn Stays.draw_rest(self, edit rng: random.Rng) -> Int {
   @ends[@ends.partition_point(end => end <= moment)] - moment
 }
 
-// Returns how long the participant stayed on one snack before moving to the other. A trial's last
-// stay was cut short by the response, so it's used only if there are no others.
-fn glance_lengths(trials: [Trial]) -> List<Int> {
-  var whole = List<Int>(), cut_short = List<Int>()
+// A trial's last stay is cut short by the response, and would have lasted longer.
+data Stay { length: Int, is_cut_short: Bool }
+
+fn recorded_stays(trials: [Trial]) -> List<Stay> {
+  var found = List<Stay>()
   for trial in trials {
     var length = 0
     for index, glance in trial.glances {
       length += glance.end - glance.start
       if trial.glances.get(index + 1) is some(next) and next.side != glance.side {
-        whole.push(length)
+        found.push(Stay { length, is_cut_short: false })
         length = 0
       }
     }
 
-    cut_short.push(length)
+    found.push(Stay { length, is_cut_short: true })
   }
 
-  if whole.is_empty() { cut_short } else { whole }
+  found
+}
+
+// Returns a length for each stay, spread as they would be if none had been cut short. This is
+// Kaplan and Meier's estimate, in which a stay that's cut short is shared among the longer ones.
+fn glance_lengths(trials: [Trial]) -> List<Int> {
+  stays = recorded_stays(trials).sorted_by(stay => (stay.length, stay.is_cut_short))
+  var lengths = List<Int>(), lasting = F64(stays.size)  // how many would go on past this length
+  for at, stay in stays {
+    longer = stays.size - at - 1
+    if stay.is_cut_short and longer > 0 { continue }
+    lasting *= F64(longer) / F64(longer + 1)
+    while F64(stays.size - lengths.size) > lasting + 0.5 { lengths.push(stay.length) }
+  }
+
+  lengths
 }

@@ -11,18 +11,19 @@ fn trial_with(glances: [Glance]) -> Trial {
   }
 }
 
-test "fixations on one snack make one glance, and the last glance is a last resort" {
+test "fixations on one snack make one glance, and one that's cut short goes on as a longer one did" {
   glances = [
     Glance { side: :left, start: 0, end: 100 },
     Glance { side: :left, start: 130, end: 300 },
     Glance { side: :right, start: 300, end: 350 },
   ]
-  expect glance_lengths([trial_with(glances)]) == [270]
+  expect glance_lengths([trial_with(glances)]) == [270, 270]
   expect glance_lengths([trial_with(glances[2..])]) == [50]
 }
 
 test "a random moment is as likely to be in any millisecond of any stay" {
-  stays = Stays([1, 9].map(end => trial_with([Glance { side: :left, start: 0, end }])), 3)
+  glances = [Glance { side: :left, start: 0, end: 1 }, Glance { side: :right, start: 1, end: 10 }]
+  stays = Stays([trial_with(glances)], 3)
   expect stays.lengths == [1, 3]
 
   var rng = random.new(1)

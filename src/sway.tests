@@ -23,18 +23,6 @@ test "the sway grows with the discount, and turns around with it" {
   expect points[0] > points[1] > 3.0 and points[2] < -3.0
 }
 
-// Glances this brief blend into a steady drift, whose chance of each choice is known exactly.
-test "matches the exact chances for rapid glances" {
-  glances = [Glance { side: :left, start: 0, end: 2 }, Glance { side: :right, start: 2, end: 500 }]
-  trial = Trial { ..trials[0], ratings: Ratings { left: 2.0, right: 2.0 }, glances }
-  sway =
-    estimate(with_discount(0.2), [trial], Simulation { blocks: 100, time_limit: 9000, seed: 1 })
-
-  drift = 0.75 * 0.5 * (2.0 - 0.2 * 2.0) + 0.25 * 0.5 * (0.2 * 2.0 - 2.0)
-  expect sway.even.chance().is_near(0.5, 0.012)
-  expect sway.favored.chance().is_near(1.0 / (1.0 + (-2.0 * drift).exp()), 0.012)
-}
-
 // Two snacks that are rated 2, and glances of these lengths at each in turn. The response comes
 // just after the last of them.
 fn looking_for(lengths: [Int]) -> Trial {
@@ -45,6 +33,17 @@ fn looking_for(lengths: [Int]) -> Trial {
   }
 
   Trial { ..trials[0], ratings: Ratings { left: 2.0, right: 2.0 }, glances, time: start }
+}
+
+// Glances this brief blend into a steady drift, whose chance of each choice is known exactly.
+test "matches the exact chances for rapid glances" {
+  trial = looking_for([2])
+  sway =
+    estimate(with_discount(0.2), [trial], Simulation { blocks: 100, time_limit: 9000, seed: 1 })
+
+  drift = 0.75 * 0.5 * (2.0 - 0.2 * 2.0) + 0.25 * 0.5 * (0.2 * 2.0 - 2.0)
+  expect sway.even.chance().is_near(0.5, 0.012)
+  expect sway.favored.chance().is_near(1.0 / (1.0 + (-2.0 * drift).exp()), 0.012)
 }
 
 // Each decision has a steady drift, which three times in four is toward the target.
