@@ -24,6 +24,16 @@ test "a cell that makes no sense keeps its row" {
     == [TrialRow { id, line: 2, left_rating: none, right_rating: none, response: none, time: none }]
 }
 
+test "a space that can't be seen is trimmed from any cell, and isn't a name" {
+  space = each("\u{a0}", "\u{202f}", "\u{3000}", "\u{200b}", "\u{feff}", "\u{b}")
+  text = "{trial_header}ann,1,5,2,left,900\n"
+  expect read_trials(text.replace(",", "{space},{space} ")) == read_trials(text)
+  expect read_trials("{trial_header}{space},1,5,2,left,900\n") fails Damage.unnamed_row(2)
+
+  glances = "participant,trial,side,start_ms,end_ms\nann,1,left,0,300\n"
+  expect read_glances(glances.replace(",", "{space},{space} ")) == read_glances(glances)
+}
+
 test "reads glances" {
   rows = read_glances(
     "participant,trial,side,start_ms,end_ms\nann,1,right,-20,300\nann,1,,1,2\nann,1,neither,1,2\nann,1,up,1,2"
