@@ -49,19 +49,34 @@ pub spec fn names_in(text: Str, separator: u8) -> List<Name> {
 }
 
 spec fn column_of(header: [List<u8>], name: [u8]) -> Int {
-  header.find_where(cell => cell.trim().lower_ascii() == name) else -1
+  header.find_where(cell => trimmed(cell).lower_ascii() == name) else -1
 }
 
 spec fn names_under(rows: [List<List<u8>>], participant_at: Int, trial_at: Int) -> List<Name> {
   row = rows.first() else return []
   later = names_under(rows[1..], participant_at, trial_at)
-  if row.all(cell => every char in utf8_chars(cell) { is_blank_char(char) }) { return later }
+  if row.all(cell => is_blank(cell)) { return later }
   [
     Name {
-      participant: (row.get(participant_at) else []).trim(),
-      trial: (row.get(trial_at) else []).trim(),
+      participant: trimmed(row.get(participant_at) else []),
+      trial: trimmed(row.get(trial_at) else []),
     },
   ] + later
+}
+
+spec fn is_blank(cell: [u8]) -> Bool {
+  every char in utf8_chars(cell) { is_blank_char(char) }
+}
+
+// The cell without the blank characters at its ends.
+spec fn trimmed(cell: [u8]) -> [u8] {
+  decreases cell.size
+
+  if cell.is_empty() { return cell }
+  second = min(utf8_width(cell[0]), cell.size)
+  if is_blank(cell[..second]) { return trimmed(cell[second..]) }
+  last = cell.find_last_where(byte => byte is not 0x80..=0xbf) else 0
+  if is_blank(cell[last..]) { trimmed(cell[..last]) } else { cell }
 }
 
 // A trial that has any of these rows has a group, with just as many rows. There are no others.
@@ -173,11 +188,11 @@ fn tidy_names(edit reader: csv.Reader) {
     and reader.separator_byte() == (old reader).separator_byte()
   claim if succeeds {
     reader.names.size == (old reader).names.size and every at, name in (old reader).names {
-      reader.names[at].bytes == name.bytes.trim().lower_ascii()
+      reader.names[at].bytes == trimmed(name.bytes).lower_ascii()
     }
   }
 
-  reader.rename_columns(name => name.trim().lower_ascii())
+  reader.rename_columns(name => trim(name).lower_ascii())
 }
 
 // Moves on to the next row, and returns its trial.
@@ -197,8 +212,8 @@ fn Sheet.next(edit self) -> TrialId? {
     if @reader.row.all(cell => cell.is_blank()) { continue }
 
     id = TrialId {
-      participant: @reader.row[@participant_at].trim(),
-      trial: @reader.row[@trial_at].trim(),
+      participant: trim(@reader.row[@participant_at]),
+      trial: trim(@reader.row[@trial_at]),
     }
 
     if id.participant.is_empty() or id.trial.is_empty() { fail Damage.unnamed_row(@reader.line) }
@@ -209,7 +224,29 @@ fn Sheet.next(edit self) -> TrialId? {
 }
 
 // Returns the row's cell in one of the columns that were asked for.
-fn Sheet.cell(self, index: Int) -> Str { @reader.row[@positions[index]].trim() }
+fn Sheet.cell(self, index: Int) -> Str { trim(@reader.row[@positions[index]]) }
+
+// Unlike `Str.trim`, this takes off every blank character, such as a no-break or zero-width space.
+fn trim(cell: Str) -> Str {
+  claim result.bytes == trimmed(cell.bytes)
+
+  var rest = cell
+  while not rest.is_empty() {
+    invariant trimmed(rest.bytes) == trimmed(cell.bytes)
+
+    (_, second) = rest.bytes.decode_char(0) else panic("a Str is UTF-8")
+    last = rest.bytes.find_last_where(byte => byte is not 0x80..=0xbf) else 0
+    if rest[..second].is_blank() {
+      rest = rest[second..]
+    } else if rest[last..].is_blank() {
+      rest = rest[..last]
+    } else {
+      break
+    }
+  }
+
+  rest
+}
 
 fn find_column(names: [Text], name: Str) -> Int {
   names.find(name) else fail Damage.missing_column(name)
