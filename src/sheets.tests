@@ -34,6 +34,16 @@ test "a space that can't be seen is trimmed from any cell, and isn't a name" {
   expect read_glances(glances.replace(",", "{space},{space} ")) == read_glances(glances)
 }
 
+test "blank rows of any length are skipped, and other columns may share a name" {
+  text = each(
+    "{trial_header}ann,1,5,2,left,900\n  \n",
+    "{trial_header}ann,1,5,2,left,900\n,,\n",
+    ",,,,,\n{trial_header}ann,1,5,2,left,900\n",
+    "note,Note,{trial_header}a,b,ann,1,5,2,left,900\n",
+  )
+  expect read_trials(text).map(row => (row.id, row.time else 0)) == [(id, 900)]
+}
+
 test "reads glances" {
   rows = read_glances(
     "participant,trial,side,start_ms,end_ms\nann,1,right,-20,300\nann,1,,1,2\nann,1,neither,1,2\nann,1,up,1,2"
