@@ -44,6 +44,45 @@ test "blank rows of any length are skipped, and other columns may share a name" 
   expect read_trials(text).map(row => (row.id, row.time else 0)) == [(id, 900)]
 }
 
+table Separator | text: Str {
+  comma         | ","
+  semicolon     | ";"
+  tab           | "\t"
+  bar           | "|"
+}
+
+// What a file may hold that isn't read. It's used both as a column's name and for its cells.
+table Unused  | text: Str {
+  empty       | ""
+  space       | " "
+  note        | "note"
+  capitalized | "Note"
+  commas      | "a,b,c,d,e,f,g,h,i"
+  bars        | "a|b|c|d|e|f|g|h|i"
+}
+
+type Clutter = column(at: u8, Unused) | blank_row(at: u8, width: u8)
+
+test "what isn't read makes no difference" (clutter: List<Clutter>, separator: Separator) {
+  plain = "{trial_header}ann,1,5,2,left,900\nann,2,1,,right,800\n"
+  var rows = csv.rows(plain, ',')
+  for piece in clutter {
+    if piece is :column(at, unused) and not unused.text.contains(separator.text) {
+      for edit row in rows { row.insert(Int(at) % 7, unused.text) }
+    }
+  }
+
+  for piece in clutter {
+    if piece is :blank_row(at, width) {
+      rows.insert(Int(at) % (rows.size + 1), List.filled(Int(width) % 12, " "))
+    }
+  }
+
+  found = read_trials(rows.map(row => row.join(separator.text)).join("\n"))
+  expect found.map(row => TrialRow { ..row, line: 0 })
+    == read_trials(plain).map(row => TrialRow { ..row, line: 0 })
+}
+
 test "reads glances" {
   rows = read_glances(
     "participant,trial,side,start_ms,end_ms\nann,1,right,-20,300\nann,1,,1,2\nann,1,neither,1,2\nann,1,up,1,2"
