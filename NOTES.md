@@ -21,7 +21,7 @@ SPEC.md is a short brief. These are the choices that its owner should confirm.
 Reading:
 - A trial is known by its participant and trial cells, as text, so `1` and `01` are different trials.
 - Cells are trimmed of all blanks, such as no-break spaces, and headers and the words in `choice` and `side` may be in any case. The separator may be a comma, a semicolon, a tab or a bar. Files are UTF-8, and decimals have a point.
-- A file is refused whole if it lacks or repeats a column, isn't valid CSV, or has a row with a blank participant or trial. A row that's all blank is skipped.
+- A file is refused whole if it lacks or repeats a column that's needed, isn't valid CSV, or has a row with a blank participant or trial or with more or fewer cells than the header. A row that's all blank is skipped, even above the header.
 - Times are rounded to whole milliseconds. A rating may be any number within a billion of 0.
 - Glances are cut to the time between the snacks' appearing and the response. A blank `side` means `neither`.
 

@@ -1,13 +1,12 @@
 // Reads the command line and the recordings, and writes the results. No other module uses a file.
 import cli
-import csv
 import io
 import system
 import ./analysis
 import ./fitting
 import ./likelihood { Simulation, longest_time_limit }
 import ./report
-import ./sheets { names_in }
+import ./sheets { names_in, separator_of }
 import ./simulator { lanes }
 import ./study { Design, HeldOutPercent, MinTrials, Study }
 import ./tables
@@ -60,8 +59,8 @@ fn run(options: Options) {
   claim before save(outputs, listing, _) {
     outputs.folder == options.out.path() and any io.read_text(one) returned trials {
       one == options.trials.path() and any io.read_text(other) returned glances {
-        in_trials = names_in(trials, csv.guess_separator(trials))
-        in_glances = names_in(glances, csv.guess_separator(glances))
+        in_trials = names_in(trials, separator_of(trials))
+        in_glances = names_in(glances, separator_of(glances))
         other == options.glances.path() and tables.lists_each_once(listing, in_trials + in_glances)
       }
     }
@@ -111,8 +110,8 @@ fn run(options: Options) {
     recorded.statuses,
     rows.0,
     rows.1,
-    names_in(trials_text, csv.guess_separator(trials_text)),
-    names_in(glances_text, csv.guess_separator(glances_text)),
+    names_in(trials_text, separator_of(trials_text)),
+    names_in(glances_text, separator_of(glances_text)),
   )
   save(outputs, listing, tables.fits(findings)) catch e { fail Failure.write_failed("{e}") }
 

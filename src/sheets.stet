@@ -43,8 +43,13 @@ pub spec fn name_of(id: TrialId) -> Name {
 
 // The trial of each row of a file, going by the csv library's own account of its format.
 pub spec fn names_in(text: Str, separator: u8) -> List<Name> {
-  rows = csv.table_of(csv.without_bom(text, true), separator)
+  names_from(csv.table_of(csv.without_bom(text, true), separator))
+}
+
+// The header is the first row that isn't blank.
+spec fn names_from(rows: [List<List<u8>>]) -> List<Name> {
   header = rows.first() else return []
+  if header.all(cell => is_blank(cell)) { return names_from(rows[1..]) }
   names_under(rows[1..], column_of(header, "participant"), column_of(header, "trial"))
 }
 
@@ -92,16 +97,15 @@ pub spec fn are_grouped(rows: GlanceRows, names: [Name]) -> Bool {
 pub fn read_trials(text: Str) -> List<TrialRow> {
   // Each of the file's rows is read once, unless it's all blank.
   claim if succeeds {
-    csv.guess_separator(text) returns _
-      and result.map(row => name_of(row.id)) == names_in(text, csv.guess_separator(text))
+    separator_of(text) returns _
+      and result.map(row => name_of(row.id)) == names_in(text, separator_of(text))
   }
 
   var rows = List<TrialRow>()
   var sheet = Sheet(text, ["left_rating", "right_rating", "choice", "rt_ms"])
   while sheet.next() is some(id) {
     invariant sheet.skips_blank_lines()
-      and rows.map(row => name_of(row.id)) + sheet.remaining()
-        == names_in(text, csv.guess_separator(text))
+      and rows.map(row => name_of(row.id)) + sheet.remaining() == names_in(text, separator_of(text))
 
     rows.push(TrialRow {
       id,
@@ -118,15 +122,14 @@ pub fn read_trials(text: Str) -> List<TrialRow> {
 
 pub fn read_glances(text: Str) -> GlanceRows {
   claim if succeeds {
-    csv.guess_separator(text) returns _
-      and are_grouped(result, names_in(text, csv.guess_separator(text)))
+    separator_of(text) returns _ and are_grouped(result, names_in(text, separator_of(text)))
   }
 
   var rows = GlanceRows(), sheet = Sheet(text, ["side", "start_ms", "end_ms"])
   spec var done = List<Name>()
   while sheet.next() is some(id) {
     invariant sheet.skips_blank_lines()
-      and done + sheet.remaining() == names_in(text, csv.guess_separator(text))
+      and done + sheet.remaining() == names_in(text, separator_of(text))
     invariant are_grouped(rows, done)
 
     spec done = done + [name_of(id)]
@@ -142,57 +145,77 @@ spec fn count_rows(rows: GlanceRows, id: TrialId) -> Int {
 }
 
 // A file that's being read, and where its columns are.
-type Sheet { reader: csv.Reader, participant_at: Int, trial_at: Int, positions: List<Int> }
+type Sheet {
+  reader: csv.Reader,
+  participant_at: Int,
+  trial_at: Int,
+  positions: List<Int>,
+  width: Int,
+}
 
 spec fn Sheet.skips_blank_lines(self) -> Bool { not @reader.is_exact() }
 
 spec fn Sheet.remaining(self) -> List<Name> {
-  names_under(
-    csv.table_of(@reader.remaining(), @reader.separator_byte()),
-    @participant_at,
-    @trial_at,
-  )
+  names_under(rows_left(@reader), @participant_at, @trial_at)
 }
 
 fn Sheet.new(text: Str, columns: [Str]) -> Sheet {
   from text
   claim if succeeds {
-    result.skips_blank_lines() and result.remaining() == names_in(text, csv.guess_separator(text))
+    result.skips_blank_lines() and result.remaining() == names_in(text, separator_of(text))
   }
 
-  var reader = csv.named_reader(text, csv.guess_separator(text))
-  spec rows = csv.table_of(csv.without_bom(text, true), csv.guess_separator(text))
-  spec header = reader.names
-  proof csv.table_splits_at_first_record(
-    header,
-    csv.without_bom(text, true),
-    csv.guess_separator(text),
-  )
-
-  prove if header.size > 0 {
-    rows[0].size == header.size and every at, name in header { rows[0][at] == name.bytes }
-  }
-
-  tidy_names(edit reader)
-  participant_at = find_column(reader.names, "participant")
-  trial_at = find_column(reader.names, "trial")
-  prove participant_at == column_of(rows[0], "participant")
-  prove trial_at == column_of(rows[0], "trial")
-  positions = columns.map(name => find_column(reader.names, name))
-  Sheet { reader, participant_at, trial_at, positions }
+  // A named reader would refuse a blank row of another width, or two unused columns of one name.
+  var reader = csv.reader(text, separator_of(text))
+  header = read_header(edit reader)
+  participant_at = find_column(header, "participant", reader.line)
+  trial_at = find_column(header, "trial", reader.line)
+  positions = columns.map(name => find_column(header, name, reader.line))
+  Sheet { reader, participant_at, trial_at, positions, width: header.size }
 }
 
-fn tidy_names(edit reader: csv.Reader) {
-  claim reader.remaining() == (old reader).remaining()
-    and reader.is_exact() == (old reader).is_exact()
-    and reader.separator_byte() == (old reader).separator_byte()
-  claim if succeeds {
-    reader.names.size == (old reader).names.size and every at, name in (old reader).names {
-      reader.names[at].bytes == trimmed(name.bytes).lower_ascii()
-    }
+// Returns the separator that gives the header a participant column, or a guess if none does.
+pub fn separator_of(text: Str) -> csv.Separator {
+  separators: [csv.Separator; 4] = [',', ';', '\t', '|']
+  for separator in separators {
+    var reader = csv.reader(text, separator)
+    header = read_header(edit reader) catch _ { continue }
+    if header.has("participant") { return separator }
   }
 
-  reader.rename_columns(name => trim(name).lower_ascii())
+  csv.guess_separator(text)
+}
+
+// Returns the columns' names, trimmed and in lower case.
+fn read_header(edit reader: csv.Reader) -> List<Text> {
+  proved require not reader.is_exact()
+  claim if succeeds {
+    not reader.is_exact()
+      and names_from(rows_left(old reader)) == names_under(
+        rows_left(reader),
+        result.find("participant") else -1,
+        result.find("trial") else -1,
+      )
+  }
+
+  loop {
+    invariant not reader.is_exact()
+      and names_from(rows_left(reader)) == names_from(rows_left(old reader))
+
+    spec header = rows_left(reader).first() else []
+    if not reader.next() { return [] }
+    if reader.row.all(cell => cell.is_blank()) { continue }
+    names = reader.row.map(name => trim(name).lower_ascii())
+    prove header.size == names.size
+      and every at, name in names { name.bytes == trimmed(header[at]).lower_ascii() }
+    prove (names.find("participant") else -1) == column_of(header, "participant")
+    prove (names.find("trial") else -1) == column_of(header, "trial")
+    return names
+  }
+}
+
+spec fn rows_left(reader: csv.Reader) -> List<List<List<u8>>> {
+  csv.table_of(reader.remaining(), reader.separator_byte())
 }
 
 // Moves on to the next row, and returns its trial.
@@ -210,6 +233,10 @@ fn Sheet.next(edit self) -> TrialId? {
 
     // Spreadsheets leave these at the end.
     if @reader.row.all(cell => cell.is_blank()) { continue }
+
+    if @reader.row.size != @width {
+      fail csv.ParseError { line: @reader.line, kind: :wrong_cell_count }
+    }
 
     id = TrialId {
       participant: trim(@reader.row[@participant_at]),
@@ -248,7 +275,11 @@ fn trim(cell: Str) -> Str {
   rest
 }
 
-fn find_column(names: [Text], name: Str) -> Int {
+fn find_column(names: [Text], name: Str, line: Size) -> Int {
+  if names.count(other => other == name) > 1 {
+    fail csv.ParseError { line, kind: :duplicate_column }
+  }
+
   names.find(name) else fail Damage.missing_column(name)
 }
 
