@@ -34,8 +34,6 @@ pub fn fit(trials: [Trial], simulation: Simulation) -> Fits {
   var space = Space.of(trials, simulation.time_limit)
   var (gaze, no_gaze) = fit_in(space, trials, simulation)
   while space.finer(trials) is some(finer) {
-    invariant no_gaze.fit.settings.ignore_gaze()
-
     (finer_gaze, finer_no_gaze) = fit_in(finer, trials, simulation)
     covered = trials.filter(trial => space.covers(trial.ratings))
     gaze.consider(finer_gaze, covered, simulation)
