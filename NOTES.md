@@ -5,8 +5,11 @@ SPEC.md is a short brief. These are the choices that its owner should confirm.
 
 - **Must the snack that isn't looked at count for less?** The fit doesn't force it. A discount that could only fall below 1 would find some sway even where there is none, so it may come out above 1 or below 0.
 - **Where is the ratings' zero?** The discount multiplies a rating, so the zero matters, and looking at a snack that's rated below 0 counts against it. Ratings are used as they're given.
-- **What is "looking at an option"?** The estimate compares a snack that gets three quarters of the looking with one that gets half.
+- **What is "looking at an option"?** The estimate compares a snack that gets three quarters of the looking with one that gets half. It has that share from the first moment. An experiment that balanced the first look, and only lengthened the glances, would find less, above all in quick deciders.
+- **Should the sway include lapses, and time spent looking at neither snack?** It has neither, and its delay doesn't vary, though the fit allows for all three. Lapses would make it about 2% smaller.
+- **How much of a trial must the camera have caught?** One millisecond is enough today. So a glances file in seconds is fitted without a warning, and gives nonsense. A least share would catch that, but would also exclude real trials.
 - **What about a person who ran out of time?** The trial is kept as undecided, since leaving out slow trials would make everyone seem quicker than they are.
+- **Should earlier results be replaced without asking?** They are. So a recording that's renamed to listing.csv or fits.csv in the `--out` folder during a run is lost, despite rule 7. Refusing a folder that has those files would close that gap, but a second run would need a new folder.
 
 ## Rules that must always hold
 1. Every trial that I recorded is listed exactly once: as fitted, as held out, or as excluded with a reason.
