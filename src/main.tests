@@ -154,3 +154,52 @@ test "the report says how many recorded choices came too late" with scenarios {
     expect result.stdout.contains("Used as undecided, with no choice within 400ms: 4\n")
   })
 }
+
+const four_trials = """
+  participant,trial,left_rating,right_rating,choice,rt_ms
+  ann,1,7,4,left,1420
+  ann,2,3,6,right,1800
+  ann,3,5,5,left,2610
+  ann,4,8,1,left,480
+  """
+
+// Returns the glances of `four_trials`, in a unit that's this many milliseconds long.
+fn glances_in(unit_ms: F64) -> Text {
+  looks = [
+    (1, "right", 180, 610),
+    (1, "left", 640, 1420),
+    (2, "left", 200, 900),
+    (2, "right", 930, 1800),
+    (3, "left", 210, 1200),
+    (3, "right", 1240, 2610),
+    (4, "left", 150, 480),
+  ]
+  rows = looks.map(((number, side, start, end)) => {
+    "ann,{number},{side},{F64(start) / unit_ms},{F64(end) / unit_ms}\n"
+  })
+
+  "participant,trial,side,start_ms,end_ms\n" + rows.join("")
+}
+
+fn run_on(trial_file: Str, glance_file: Str, options: Str) -> CommandResult {
+  write_file("t.csv", trial_file)
+  write_file("g.csv", glance_file)
+  run_command("t.csv g.csv -o out {options}")
+}
+
+test "glances in seconds or in frames get no fit" with scenarios {
+  (unit_ms, exit_code, fits) = each((1.0, 0, 1), (1000.0, 1, 0), (1000.0 / 60.0, 1, 0))
+  with_recordings(() => {
+    expect run_on(four_trials, glances_in(unit_ms), quick).exit_code == exit_code
+    expect saved_rows("fits.csv")[1..].size == fits
+  })
+}
+
+test "a trial in which the camera lost the eyes early is excluded" with scenarios {
+  with_recordings(() => {
+    result = run_on("{trials}\nann,7,6,2,left,900", "{glances}\nann,7,left,0,150", quick)
+    expect result.exit_code == 0
+    expect saved_rows("listing.csv").filter(row => row[1] == "7")
+      == [["ann", "7", "excluded", "too_little_looking", "trials", "9", "", ""]]
+  })
+}
