@@ -5,6 +5,9 @@ import ./trial { Glance, Ratings, Trial, TrialId }
 // Nobody can see two snacks and respond this quickly. It also catches times given in seconds.
 const fastest_response_ms = 100
 
+// The least percentage of a trial that the snacks have to be looked at for.
+const min_looking = 25
+
 pub type Sheet = trials | glances
 
 // Why a trial is excluded, and the file that shows it.
@@ -18,6 +21,7 @@ pub table Reason      | sheet: Sheet | message: Str {
   bad_glance          | :glances     | "a glance has an unknown side, or impossible times"
   overlapping_glances | :glances     | "two glances overlap"
   no_glances          | :trials      | "neither snack was looked at before the response"
+  too_little_looking  | :trials      | "the snacks were looked at for too little of the trial"
   too_few_trials      | :trials      | "the participant has too few usable trials"
 }
 
@@ -80,6 +84,41 @@ spec fn is_cut_from(glance: Glance, row: GlanceRow, time: Int) -> Bool {
     and glance.side == side
     and glance.start == max(start, 0)
     and glance.end == min(end, time)
+}
+
+// No trial with too little looking is used, or counts toward its participant's trials. No other
+// trial is excluded for that reason, and one that is points to its row.
+pub spec fn follow_looking(
+  statuses: Map<TrialId, Status>,
+  trial_rows: [TrialRow],
+  glance_rows: GlanceRows,
+) -> Bool {
+  every id: TrialId {
+    if statuses.get(id) is some(status) {
+      status is :excluded(Exclusion { reason: :no_trial_row, .. }) or any row in trial_rows {
+        row.id == id and suits_looking(status, row, glance_rows.get(id) else [])
+      }
+    }
+  }
+}
+
+spec fn suits_looking(status: Status, row: TrialRow, glance_rows: [GlanceRow]) -> Bool {
+  match status {
+    :fitted | :held_out | :excluded(Exclusion { reason: :too_few_trials, .. }) =>
+      row.time is some(time) and 100 * looking_in(glance_rows, time) >= min_looking * time
+    :excluded(Exclusion { reason: :too_little_looking, line }) => row.time is some(time)
+      and 100 * looking_in(glance_rows, time) < min_looking * time
+      and line == row.line
+    else => true
+  }
+}
+
+// How long the rows say that the snacks were looked at, between their appearing and the response.
+spec fn looking_in(rows: [GlanceRow], time: Int) -> Int {
+  rows.sum(row => match row.look {
+    :snack(_, start, end) => max(min(end, time) - max(start, 0), 0)
+    else => 0
+  })
 }
 
 pub spec fn are_distinct(trials: [Trial]) -> Bool { trials.all_distinct(trial => trial.id) }

@@ -20,6 +20,7 @@ pub type Study {
 }
   claim every trial in @usable { screening.is_as_recorded(trial, @trial_rows, @glance_rows) }
   claim screening.are_distinct(@usable) and are_positions(@positions, @usable)
+  claim screening.follow_looking(@statuses, @trial_rows, @glance_rows)
   claim are_all_kept(@statuses, @usable, @participants)
   claim @participants.all_distinct(name => name)
 
