@@ -203,3 +203,80 @@ test "a trial in which the camera lost the eyes early is excluded" with scenario
       == [["ann", "7", "excluded", "too_little_looking", "trials", "9", "", ""]]
   })
 }
+
+// Returns the report's lines, for a run in which nobody is fitted.
+fn counts_for(trial_file: Str, glance_file: Str, options: Str) -> List<Text> {
+  result = run_on(trial_file, glance_file, options)
+  expect result.exit_code == 1 and result.stderr.contains("usable")
+  result.stdout.lines().map(line => "{line}")
+}
+
+test "the report says that glances in seconds are too little looking" with scenarios {
+  with_recordings(() => {
+    expect counts_for(four_trials, glances_in(1000.0), "--min-trials 2") == [
+      "Trials: 4 recorded, 0 fitted, 0 held out, 4 excluded",
+      "  1 because neither snack was looked at before the response",
+      "  3 because the snacks were looked at for too little of the trial",
+    ]
+  })
+}
+
+test "too little looking comes after the other faults, and isn't counted as usable" with scenarios {
+  trial_file = """
+    participant,trial,left_rating,right_rating,choice,rt_ms
+    ann,1,7,4,left,90
+    ann,2,7,4,left,2000
+    ann,3,7,4,left,2000
+    ann,4,7,4,left,2000
+    ann,5,2,6,right,900
+    ann,6,5,3,left,800
+    """
+  glance_file = """
+    participant,trial,side,start_ms,end_ms
+    ann,1,left,0,10
+    ann,2,left,0,50
+    ann,2,right,40,90
+    ann,3,neither,0,2000
+    ann,4,left,0,300
+    ann,5,right,100,900
+    ann,6,left,150,800
+    """
+  with_recordings(() => {
+    expect counts_for(trial_file, glance_file, "--min-trials 3") == [
+      "Trials: 6 recorded, 0 fitted, 0 held out, 6 excluded",
+      "  1 because the response time is under 100 ms",
+      "  1 because two glances overlap",
+      "  1 because neither snack was looked at before the response",
+      "  1 because the snacks were looked at for too little of the trial",
+      "  2 because the participant has too few usable trials",
+    ]
+  })
+}
+
+test "the time limit plays no part in the share of looking" with scenarios {
+  trial_file = """
+    participant,trial,left_rating,right_rating,choice,rt_ms
+    ann,1,7,4,left,1000
+    ann,2,7,4,right,1000
+    ann,3,7,4,none,4000
+    ann,4,7,4,left,30000
+    ann,5,7,4,left,40000
+    """
+  glance_file = """
+    participant,trial,side,start_ms,end_ms
+    ann,1,left,0,200
+    ann,1,neither,200,1000
+    ann,2,left,-500,100
+    ann,2,right,900,3000
+    ann,3,left,0,999
+    ann,4,left,0,6000
+    ann,5,right,25000,35000
+    """
+  with_recordings(() => {
+    expect counts_for(trial_file, glance_file, each("", "--time-limit 500ms")) == [
+      "Trials: 5 recorded, 0 fitted, 0 held out, 5 excluded",
+      "  4 because the snacks were looked at for too little of the trial",
+      "  1 because the participant has too few usable trials",
+    ]
+  })
+}

@@ -212,6 +212,10 @@ fn assemble(row: TrialRow, glance_rows: [GlanceRow]) -> Trial {
   glances = glances_before(time, glance_rows)
   if glances.is_empty() { fail Exclusion { reason: :no_glances, line } }
 
+  // This also catches glances that are given in seconds or in frames.
+  looking = glances.sum(glance => glance.end - glance.start)
+  if 100 * looking < min_looking * time { fail Exclusion { reason: :too_little_looking, line } }
+
   choice = if response is :chose(side) { side } else { none }
   Trial { id: row.id, ratings: Ratings { left, right }, glances, choice, time }
 }

@@ -44,6 +44,26 @@ test exclusion {
   ["1,2,left,900"], ["neither,0,900", "left,900,950", "left,5,5", "right,-9,0"] => (:no_glances, 2)
 }
 
+test "a trial needs a quarter of its time in glances at snacks, once they're rounded and cut" {
+  (response, glance_rows, is_enough): (Str, List<Str>, Bool) = each(
+    ("left,1000", ["left,200,450"], true),
+    ("left,1000", ["left,200,449"], false),
+    ("left,1001", ["left,200,450"], false),
+    ("left,1000", ["left,100,200", "right,850,1000"], true),
+    ("left,1000", ["left,200.4,449.6"], true),
+    ("left,1000", ["left,0,200", "neither,200,1000"], false),
+    ("right,1000", ["left,-500,100", "right,900,3000"], false),
+    ("none,4000", ["left,0,999"], false),
+    ("none,4000", ["left,0,1000"], true),
+    ("left,30000", ["left,0,6000"], false),
+    ("left,40000", ["right,25000,35000"], true),
+    ("left,9007199254740992", ["left,0,2251799813685248"], true),
+    ("left,9007199254740992", ["left,0,2251799813685247"], false),
+  )
+  expected: (Reason, Int)? = if is_enough { none } else { (:too_little_looking, 2) }
+  expect exclusion(["7,4,{response}"], glance_rows) == expected
+}
+
 test "glances are put in order, and cut to the trial" {
   glances = [
     Glance { side: :left, start: 0, end: 300 },
