@@ -15,7 +15,7 @@ fn study_of(trials: [Trial]) -> Study {
 }
 
 fn study_from(trial_file: Str, glance_file: Str) -> Study {
-  design = Design { held_out_percent: 50, min_trials: 2, seed: 1 }
+  design = Design { held_out_percent: 50, min_looking: 25, min_trials: 2, seed: 1 }
   Study(sheets.read_trials(trial_file), sheets.read_glances(glance_file), design)
 }
 

@@ -6,6 +6,7 @@ import ./analysis
 import ./fitting
 import ./likelihood { Simulation, longest_time_limit }
 import ./report
+import ./screening { MinLooking }
 import ./sheets { names_in, separator_of }
 import ./simulator { lanes }
 import ./study { Design, HeldOutPercent, MinTrials, Study }
@@ -19,12 +20,17 @@ data Options {
   simulations: Simulations = 4096,  // decisions to simulate for each trial
   time_limit: Limit = 20s,  // when a decision counts as undecided
   hold_out: HeldOutPercent = 25,  // the share of each participant's trials to compare on
+  min_looking: MinLooking = 25,  // the least share of a trial that's spent looking at the snacks
   min_trials: MinTrials = 20,  // the fewest usable trials that a participant needs
   seed: u64 = 1,  // chooses the held-out trials and the noise
 }
 
 Options is cli.Cli {
-  trials as "TRIALS", glances as "GLANCES", out as "-o --out DIR", hold_out as "--hold-out PERCENT"
+  trials as "TRIALS",
+  glances as "GLANCES",
+  out as "-o --out DIR",
+  hold_out as "--hold-out PERCENT",
+  min_looking as "--min-looking PERCENT"
 }
 
 type Simulations = u32 where it > 0, "must be at least 1"
@@ -71,11 +77,12 @@ fn run(options: Options) {
     last analysis.analyze(recorded, _) returned _ and tables.lists(listing, recorded.statuses)
   }
 
-  // What's analyzed is made from the rows of those files, with the time limit that was asked for.
+  // What's analyzed is made from the rows of those files, with the options that were asked for.
   claim before analysis.analyze(recorded, simulation) {
     (last sheets.read_trials returned trial_rows and identical(recorded.trial_rows, trial_rows))
       and (last sheets.read_glances returned glance_rows
         and identical(recorded.glance_rows, glance_rows))
+      and recorded.min_looking == options.min_looking
       and simulation.time_limit == options.time_limit.ms()
       and simulation.blocks * lanes >= options.simulations
   }
@@ -91,6 +98,7 @@ fn run(options: Options) {
 
   design = Design {
     held_out_percent: options.hold_out,
+    min_looking: options.min_looking,
     min_trials: options.min_trials,
     seed: options.seed,
   }

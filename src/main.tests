@@ -92,6 +92,10 @@ test "an option that's out of range is refused" with scenarios {
     "--time-limit 301s",
     "--hold-out 0",
     "--hold-out 51",
+    "--min-looking 101",
+    "--min-looking -1",
+    "--min-looking 25.5",
+    "--min-looking 25%",
     "--min-trials 1",
   )
   with_recordings(() => {
@@ -277,6 +281,67 @@ test "the time limit plays no part in the share of looking" with scenarios {
       "Trials: 5 recorded, 0 fitted, 0 held out, 5 excluded",
       "  4 because the snacks were looked at for too little of the trial",
       "  1 because the participant has too few usable trials",
+    ]
+  })
+}
+
+test "with --min-looking 0, any looking is enough" with scenarios {
+  with_recordings(() => {
+    expect counts_for(four_trials, glances_in(1000.0), "--min-looking 0") == [
+      "Trials: 4 recorded, 0 fitted, 0 held out, 4 excluded",
+      "  1 because neither snack was looked at before the response",
+      "  3 because the participant has too few usable trials",
+    ]
+  })
+}
+
+test "with --min-looking 100, a gap of one millisecond is too much" with scenarios {
+  trial_file = """
+    participant,trial,left_rating,right_rating,choice,rt_ms
+    ann,1,7,4,left,1000
+    ann,2,7,4,left,1000
+    ann,3,7,4,left,1000
+    """
+  glance_file = """
+    participant,trial,side,start_ms,end_ms
+    ann,1,left,0,400
+    ann,1,right,400,1000
+    ann,2,left,0,400
+    ann,2,right,401,1000
+    ann,3,right,-20,1300
+    """
+  with_recordings(() => {
+    expect counts_for(trial_file, glance_file, "--min-looking 100") == [
+      "Trials: 3 recorded, 0 fitted, 0 held out, 3 excluded",
+      "  1 because the snacks were looked at for too little of the trial",
+      "  2 because the participant has too few usable trials",
+    ]
+  })
+}
+
+test "the least share is 25% unless it's given" with scenarios {
+  trial_file = """
+    participant,trial,left_rating,right_rating,choice,rt_ms
+    ann,1,7,4,left,1000
+    ann,2,7,4,left,1000
+    ann,3,7,4,left,1001
+    ann,4,7,4,left,1000
+    ann,5,7,4,left,1000
+    """
+  glance_file = """
+    participant,trial,side,start_ms,end_ms
+    ann,1,left,200,450
+    ann,2,left,200,449
+    ann,3,left,200,450
+    ann,4,left,100,200
+    ann,4,right,850,1000
+    ann,5,left,200.4,449.6
+    """
+  with_recordings(() => {
+    expect counts_for(trial_file, glance_file, "") == [
+      "Trials: 5 recorded, 0 fitted, 0 held out, 5 excluded",
+      "  2 because the snacks were looked at for too little of the trial",
+      "  3 because the participant has too few usable trials",
     ]
   })
 }

@@ -6,7 +6,7 @@ import ./trial { Glance, Ratings, Trial, TrialId }
 const fastest_response_ms = 100
 
 // The least percentage of a trial that the snacks have to be looked at for.
-const min_looking = 25
+pub type MinLooking = Int where 0 <= it <= 100, "must be from 0 to 100"
 
 pub type Sheet = trials | glances
 
@@ -92,17 +92,23 @@ pub spec fn follow_looking(
   statuses: Map<TrialId, Status>,
   trial_rows: [TrialRow],
   glance_rows: GlanceRows,
+  min_looking: MinLooking,
 ) -> Bool {
   every id: TrialId {
     if statuses.get(id) is some(status) {
       status is :excluded(Exclusion { reason: :no_trial_row, .. }) or any row in trial_rows {
-        row.id == id and suits_looking(status, row, glance_rows.get(id) else [])
+        row.id == id and suits_looking(status, row, glance_rows.get(id) else [], min_looking)
       }
     }
   }
 }
 
-spec fn suits_looking(status: Status, row: TrialRow, glance_rows: [GlanceRow]) -> Bool {
+spec fn suits_looking(
+  status: Status,
+  row: TrialRow,
+  glance_rows: [GlanceRow],
+  min_looking: MinLooking,
+) -> Bool {
   match status {
     :fitted | :held_out | :excluded(Exclusion { reason: :too_few_trials, .. }) =>
       row.time is some(time) and 100 * looking_in(glance_rows, time) >= min_looking * time
@@ -125,7 +131,11 @@ pub spec fn are_distinct(trials: [Trial]) -> Bool { trials.all_distinct(trial =>
 
 // Gives a status to each trial that either file mentions, in the order of first mention. The rows
 // are taken, so that their memory can be used again.
-pub fn screen(take trial_rows: List<TrialRow>, take glance_rows: GlanceRows) -> Screened {
+pub fn screen(
+  take trial_rows: List<TrialRow>,
+  take glance_rows: GlanceRows,
+  min_looking: MinLooking,
+) -> Screened {
   claim every id: TrialId {
     result.statuses.has(id) == is_recorded(id, trial_rows, glance_rows)
   }
@@ -158,7 +168,7 @@ pub fn screen(take trial_rows: List<TrialRow>, take glance_rows: GlanceRows) -> 
     exclusion = if statuses.has(row.id) {
       Exclusion { reason: :repeated, line: row.line }
     } else {
-      judge(row, take_rows(edit glance_rows, row.id), edit usable)
+      judge(row, take_rows(edit glance_rows, row.id), min_looking, edit usable)
     }
 
     statuses[row.id] = :excluded(exclusion)
@@ -189,17 +199,22 @@ fn take_rows(edit glance_rows: GlanceRows, id: TrialId) -> List<GlanceRow> {
 }
 
 // Adds the trial to `usable` if it is, and returns why it's excluded for now.
-fn judge(row: TrialRow, glance_rows: [GlanceRow], edit usable: List<Trial>) -> Exclusion {
+fn judge(
+  row: TrialRow,
+  glance_rows: [GlanceRow],
+  min_looking: MinLooking,
+  edit usable: List<Trial>,
+) -> Exclusion {
   claim identical(usable, old usable)
     or usable.last() is some(trial)
       and identical(usable, old usable + [trial])
       and matches(trial, row, glance_rows)
 
-  usable.push(assemble(row, glance_rows) catch exclusion { return exclusion })
+  usable.push(assemble(row, glance_rows, min_looking) catch exclusion { return exclusion })
   Exclusion { reason: :too_few_trials, line: row.line }
 }
 
-fn assemble(row: TrialRow, glance_rows: [GlanceRow]) -> Trial {
+fn assemble(row: TrialRow, glance_rows: [GlanceRow], min_looking: MinLooking) -> Trial {
   claim if succeeds { matches(result, row, glance_rows) }
 
   line = row.line

@@ -5,12 +5,12 @@ const id = TrialId { participant: "ann", trial: "1" }
 type Verdict = usable(Trial, line: Int) | excluded(Exclusion)
 
 // Screens one trial, given what follows the participant and the trial in each of its rows.
-fn verdict(trial_rows: [Str], glance_rows: [Str]) -> Verdict {
+fn verdict(trial_rows: [Str], glance_rows: [Str], min_looking: MinLooking = 25) -> Verdict {
   trials = "participant,trial,left_rating,right_rating,choice,rt_ms\n"
     + trial_rows.map(row => "ann,1,{row}\n").join("")
   glances =
     "participant,trial,side,start_ms,end_ms\n" + glance_rows.map(row => "ann,1,{row}\n").join("")
-  screened = screen(sheets.read_trials(trials), sheets.read_glances(glances))
+  screened = screen(sheets.read_trials(trials), sheets.read_glances(glances), min_looking)
   expect screened.statuses.keys() == [id]
   :excluded(why) = screened.statuses[id] else panic("no lots have been drawn")
   expect screened.usable.size == Int(why.reason is :too_few_trials)
@@ -62,6 +62,34 @@ test "a trial needs a quarter of its time in glances at snacks, once they're rou
   )
   expected: (Reason, Int)? = if is_enough { none } else { (:too_little_looking, 2) }
   expect exclusion(["7,4,{response}"], glance_rows) == expected
+}
+
+type Gaze = left | right | neither | lost
+
+// The recording is a row of 20 ms frames, which begins before the snacks appear.
+test "any share is held against the milliseconds of looking, counted one by one" (
+  frames: [Gaze; 12],
+  extra_ms: u8,
+  min_looking: MinLooking,
+) {
+  time = 100 + Int(extra_ms)
+  var glance_rows = List<Text>(), looking = 0
+  for at, gaze in frames {
+    (start, end) = (20 * at - 30, 20 * at - 10)
+    if gaze is not :lost { glance_rows.push("{gaze.name},{start},{end}") }
+    for ms in start..end {
+      if gaze is :left | :right and 0 <= ms < time { looking += 1 }
+    }
+  }
+
+  found = verdict(["7,4,left,{time}"], glance_rows.map(row => row[..]), min_looking)
+  if looking == 0 {
+    expect found == :excluded(Exclusion { reason: :no_glances, line: 2 })
+  } else if F64(100 * looking) / F64(time) < F64(min_looking) {
+    expect found == :excluded(Exclusion { reason: :too_little_looking, line: 2 })
+  } else {
+    expect found is :usable(_, _)
+  }
 }
 
 test "glances are put in order, and cut to the trial" {

@@ -1,6 +1,6 @@
 // Gives every recorded trial its one status: fitted, held out or excluded.
 import xxh
-import ./screening { Screened, Status }
+import ./screening { MinLooking, Screened, Status }
 import ./sheets { GlanceRows, TrialRow }
 import ./trial { Trial, TrialId }
 
@@ -8,7 +8,12 @@ import ./trial { Trial, TrialId }
 pub type HeldOutPercent = Int where 1 <= it <= 50, "must be from 1 to 50"
 pub type MinTrials = Int where it >= 2, "must be at least 2"
 
-pub data Design { held_out_percent: HeldOutPercent, min_trials: MinTrials, seed: u64 }
+pub data Design {
+  held_out_percent: HeldOutPercent,
+  min_looking: MinLooking,
+  min_trials: MinTrials,
+  seed: u64,
+}
 
 pub type Study {
   pub readonly statuses: Map<TrialId, Status>,  // in the order of first mention
@@ -17,10 +22,11 @@ pub type Study {
   positions: Positions,
   pub readonly trial_rows: ProofOnly<List<TrialRow>>,
   pub readonly glance_rows: ProofOnly<GlanceRows>,
+  pub readonly min_looking: ProofOnly<MinLooking>,
 }
   claim every trial in @usable { screening.is_as_recorded(trial, @trial_rows, @glance_rows) }
   claim screening.are_distinct(@usable) and are_positions(@positions, @usable)
-  claim screening.follow_looking(@statuses, @trial_rows, @glance_rows)
+  claim screening.follow_looking(@statuses, @trial_rows, @glance_rows, @min_looking)
   claim are_all_kept(@statuses, @usable, @participants)
   claim @participants.all_distinct(name => name)
 
@@ -67,9 +73,11 @@ pub fn Study.new(
   }
 
   claim identical(result.trial_rows, trial_rows) and identical(result.glance_rows, glance_rows)
+  claim result.min_looking == design.min_looking
 
   spec rows = (trial_rows, glance_rows)
-  Screened { statuses: screened, usable } = take screening.screen(trial_rows, glance_rows)
+  Screened { statuses: screened, usable } =
+    take screening.screen(trial_rows, glance_rows, design.min_looking)
   var statuses = screened, participants = List<Text>()
   positions = positions_of(usable)
   for participant, found in positions {
@@ -91,6 +99,7 @@ pub fn Study.new(
     positions,
     trial_rows: proof_only(rows.0),
     glance_rows: proof_only(rows.1),
+    min_looking: proof_only(design.min_looking),
   }
 }
 

@@ -2,7 +2,7 @@ import random
 import ./screening { Exclusion }
 import ./sheets { GlanceRow }
 
-const design = Design { held_out_percent: 25, min_trials: 2, seed: 1 }
+const design = Design { held_out_percent: 25, min_looking: 25, min_trials: 2, seed: 1 }
 
 fn trial_row(id: TrialId) -> TrialRow {
   TrialRow { id, line: 2, left_rating: 1.0, right_rating: 2.0, response: :chose(:left), time: 900 }
