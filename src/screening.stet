@@ -127,6 +127,10 @@ spec fn looking_in(rows: [GlanceRow], time: Int) -> Int {
   })
 }
 
+pub spec fn is_waiting(status: Status?) -> Bool {
+  status is some(:excluded(Exclusion { reason: :too_few_trials, .. }))
+}
+
 pub spec fn are_distinct(trials: [Trial]) -> Bool { trials.all_distinct(trial => trial.id) }
 
 // Gives a status to each trial that either file mentions, in the order of first mention. The rows
@@ -143,6 +147,8 @@ pub fn screen(
   claim every trial in result.usable { is_as_recorded(trial, trial_rows, glance_rows) }
   claim are_distinct(result.usable)
   claim every id: TrialId { result.statuses.get(id) is not some(:fitted | :held_out) }
+  claim follow_looking(result.statuses, trial_rows, glance_rows, min_looking)
+  claim every trial in result.usable { is_waiting(result.statuses.get(trial.id)) }
 
   spec recorded = glance_rows
   var statuses = Map<TrialId, Status>(), usable = List<Trial>()
@@ -159,6 +165,11 @@ pub fn screen(
     }
 
     invariant every id: TrialId { glance_rows.has(id) == recorded.has(id) }
+    invariant follow_looking(statuses, trial_rows, recorded, min_looking)
+    invariant every trial in usable {
+      statuses.get(trial.id) is some(:excluded(why)) and why.reason is :too_few_trials | :repeated
+    }
+
     invariant are_distinct(usable)
     invariant every trial in usable {
       statuses.has(trial.id) and comes_from(trial, trial_rows, recorded)
@@ -178,6 +189,9 @@ pub fn screen(
   prove every trial in usable { is_as_recorded(trial, trial_rows, recorded) }
   prove are_distinct(usable)
   for id, rows in glance_rows {
+    invariant follow_looking(statuses, trial_rows, recorded, min_looking)
+    invariant every trial in usable { is_waiting(statuses.get(trial.id)) }
+
     if not statuses.has(id) {
       statuses[id] = :excluded(Exclusion { reason: :no_trial_row, line: rows[0].line })
     }
@@ -209,6 +223,8 @@ fn judge(
     or usable.last() is some(trial)
       and identical(usable, old usable + [trial])
       and matches(trial, row, glance_rows)
+      and result.reason is :too_few_trials
+  claim suits_looking(:excluded(result), row, glance_rows, min_looking)
 
   usable.push(assemble(row, glance_rows, min_looking) catch exclusion { return exclusion })
   Exclusion { reason: :too_few_trials, line: row.line }
@@ -238,6 +254,9 @@ fn assemble(row: TrialRow, glance_rows: [GlanceRow], min_looking: MinLooking) ->
 // Returns the glances at snacks in order, cut to the time between their appearing and the response.
 fn glances_before(response_time: Int, rows: [GlanceRow]) -> List<Glance> {
   claim if succeeds { are_glances_of(result, rows, response_time) }
+  claim if succeeds {
+    result.sum(glance => glance.end - glance.start) == looking_in(rows, response_time)
+  }
 
   var found = List<(Glance, Int)>()
   for done, row in rows {
@@ -250,6 +269,9 @@ fn glances_before(response_time: Int, rows: [GlanceRow]) -> List<Glance> {
         any pair in found { is_cut_from(pair.0, other, response_time) }
       }
     }
+
+    invariant found.sum(pair => pair.0.end - pair.0.start)
+      == looking_in(rows[..done], response_time)
 
     if row.look is :neither { continue }
     bad_glance = Exclusion { reason: :bad_glance, line: row.line }

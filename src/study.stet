@@ -78,10 +78,16 @@ pub fn Study.new(
   spec rows = (trial_rows, glance_rows)
   Screened { statuses: screened, usable } =
     take screening.screen(trial_rows, glance_rows, design.min_looking)
+  spec undrawn = screened
   var statuses = screened, participants = List<Text>()
   positions = positions_of(usable)
   for participant, found in positions {
     invariant are_all_kept(statuses, usable, participants)
+    invariant every id: TrialId {
+      statuses.get(id) == undrawn.get(id)
+        or is_used(statuses.get(id)) and screening.is_waiting(undrawn.get(id))
+    }
+
     invariant participants.all_distinct(name => name)
       and every name in participants { not _rest.has(name) }
 
@@ -171,6 +177,9 @@ fn draw(edit statuses: Map<TrialId, Status>, ids: [TrialId], design: Design) {
   require ids.size >= 2
   claim every id: TrialId { statuses.has(id) == (old statuses).has(id) }
   claim every id: TrialId { ids.has(id) or statuses.get(id) == (old statuses).get(id) }
+  claim every id: TrialId {
+    is_used(statuses.get(id)) or statuses.get(id) == (old statuses).get(id)
+  }
 
   seed = participant_seed(ids[0].participant, design.seed)
   held_out = held_out_count(ids.size, design.held_out_percent)
