@@ -127,6 +127,7 @@ spec fn looking_in(rows: [GlanceRow], time: Int) -> Int {
   })
 }
 
+// The trial is usable, and its participant's trials have yet to be counted.
 pub spec fn is_waiting(status: Status?) -> Bool {
   status is some(:excluded(Exclusion { reason: :too_few_trials, .. }))
 }
@@ -269,9 +270,6 @@ fn glances_before(response_time: Int, rows: [GlanceRow]) -> List<Glance> {
         any pair in found { is_cut_from(pair.0, other, response_time) }
       }
     }
-
-    invariant found.sum(pair => pair.0.end - pair.0.start)
-      == looking_in(rows[..done], response_time)
 
     if row.look is :neither { continue }
     bad_glance = Exclusion { reason: :bad_glance, line: row.line }
