@@ -62,6 +62,34 @@ test "a participant's results don't depend on the rows' order, or on other parti
   expect analyze(study_of(both), quick)[1] == analyze(study_of(ann), quick)[0]
 }
 
+// The camera caught just the first fifth of the trial.
+fn barely_caught(trial: Trial) -> Trial {
+  Trial { ..trial, glances: [Glance { ..trial.glances[0], end: trial.time / 5 }] }
+}
+
+test "trials with too little looking might as well be in neither file" (is_lost: [Bool; 12]) {
+  trials = Person { discount: 0.3 }.trials(9, 1) + Person { name: "al", discount: 0.5 }.trials(3, 2)
+  var recorded = List<Trial>(), caught = List<Trial>()
+  for at, trial in trials {
+    recorded.push(if is_lost[at] { barely_caught(trial) } else { trial })
+    if not is_lost[at] { caught.push(trial) }
+  }
+
+  (whole, without) = (study_of(recorded), study_of(caught))
+  expect whole.statuses.size == 12 and whole.participants == without.participants
+  for at, trial in trials {
+    is_too_little = whole.statuses[trial.id] is :excluded(why) and why.reason is :too_little_looking
+    expect is_too_little == is_lost[at]
+  }
+
+  // The analysis sees no more of a study than this.
+  for participant in without.participants {
+    for status in [Status.fitted, :held_out] {
+      expect whole.trials(participant, status) == without.trials(participant, status)
+    }
+  }
+}
+
 test "in the group's means, each participant counts once" {
   trials =
     Person { discount: 0.3 }.trials(12, 1) + Person { name: "bo", discount: 0.5 }.trials(4, 2)

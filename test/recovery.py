@@ -19,6 +19,14 @@ def read(path):
         return list(csv.DictReader(file))
 
 
+def write(path, rows):
+    os.makedirs(os.path.dirname(path), exist_ok=True)
+    with open(path, "w") as file:
+        writer = csv.DictWriter(file, rows[0].keys())
+        writer.writeheader()
+        writer.writerows(rows)
+
+
 def run(study, out, *options, cores=None):
     """Returns the report, the listing and the fits."""
     command = [os.environ["PROGRAM"], f"{study}/trials.csv", f"{study}/glances.csv", "--out", out]
@@ -74,3 +82,19 @@ if hasattr(os, "sched_setaffinity"):
     assert run("small", "small-out", cores={min(os.sched_getaffinity(0))}) == usual
 reseeded = run("small", "small-out", "--seed", "2")
 assert [row["status"] for row in reseeded[1]] != [row["status"] for row in usual[1]]
+
+# In three trials of ten, the camera loses the eyes after 50 ms. That's like leaving them out.
+trials, glances = read("small/trials.csv"), read("small/glances.csv")
+lost = {trial for trial in ids(glances) if int(trial[1]) % 10 < 3}
+kept = lambda rows: [row for row, trial in zip(rows, ids(rows)) if trial not in lost]
+glimpses = [{**glances[0], "participant": p, "trial": t, "end_ms": 50} for p, t in sorted(lost)]
+write("patchy/trials.csv", trials)
+write("patchy/glances.csv", glimpses + kept(glances))
+write("trimmed/trials.csv", kept(trials))
+write("trimmed/glances.csv", kept(glances))
+patchy, trimmed = run("patchy", "patchy-out"), run("trimmed", "trimmed-out")
+assert ids(patchy[1]) == ids(trials)
+assert set(ids([row for row in patchy[1] if row["reason"] == "too_little_looking"])) == lost
+scores = lambda listing: [{**row, "line": None} for row in listing]  # the lines have moved
+assert scores(kept(patchy[1])) == scores(trimmed[1]) and patchy[2] == trimmed[2]
+assert len(patchy[2]) == 2 and patchy[0].split("\n\n")[1:] == trimmed[0].split("\n\n")[1:]
