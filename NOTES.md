@@ -1,15 +1,7 @@
 # Notes
 
 ## Open questions
-SPEC.md is a short brief. These are the choices that its owner should confirm.
-
-- **Must the snack that isn't looked at count for less?** The fit doesn't force it. A discount that could only fall below 1 would find some sway even where there is none, so it may come out above 1 or below 0.
-- **Where is the ratings' zero?** The discount multiplies a rating, so the zero matters, and looking at a snack that's rated below 0 counts against it. Ratings are used as they're given.
-- **What is "looking at an option"?** The estimate compares a snack that gets three quarters of the looking with one that gets half. It has that share from the first moment. An experiment that balanced the first look, and only lengthened the glances, would find less, above all in quick deciders.
-- **Should the sway include lapses, and time spent looking at neither snack?** It has neither, and its delay doesn't vary, though the fit allows for all three. Lapses would make it about 2% smaller.
-- **How much of a trial must the camera have caught?** One millisecond is enough today. So a glances file in seconds is fitted without a warning, and gives nonsense. A least share would catch that, but would also exclude real trials.
-- **What about a person who ran out of time?** The trial is kept as undecided, since leaving out slow trials would make everyone seem quicker than they are.
-- **Should earlier results be replaced without asking?** They are. So a recording that's renamed to listing.csv or fits.csv in the `--out` folder during a run is lost, despite rule 7. Refusing a folder that has those files would close that gap, but a second run would need a new folder.
+None.
 
 ## Rules that must always hold
 1. Every trial that I recorded is listed exactly once: as fitted, as held out, or as excluded with a reason.
@@ -18,7 +10,9 @@ SPEC.md is a short brief. These are the choices that its owner should confirm.
 4. No simulated decision is lost or counted twice.
 5. Gaze has no effect at all in the model that I compare mine with.
 6. The same recordings and seed give me the same results, in whatever order the rows come.
-7. My recordings are never overwritten.
+7. My recordings are never overwritten. The one exception is a file that's moved onto a result's name during a run.
+8. No trial with less than the least share of looking is fitted or held out, and no other trial is excluded for that reason.
+9. A trial that's excluded in this way has no say in any fit, sway or gain. Those are just what they'd be if it were in neither file.
 
 ## Other rules
 Reading:
@@ -26,6 +20,7 @@ Reading:
 - Cells are trimmed of all blanks, such as no-break spaces, and headers and the words in `choice` and `side` may be in any case. The separator may be a comma, a semicolon, a tab or a bar. Files are UTF-8, and decimals have a point.
 - A file is refused whole if it lacks or repeats a column that's needed, isn't valid CSV, or has a row with a blank participant or trial or with more or fewer cells than the header. A row that's all blank is skipped, even above the header.
 - Times are rounded to whole milliseconds. A rating may be any number within a billion of 0.
+- Ratings are used as they're given. That includes a code such as 999, and their zero, so looking at a snack that's rated below 0 counts against it.
 - Glances are cut to the time between the snacks' appearing and the response. A blank `side` means `neither`.
 
 Excluding, where the first reason that applies is given:
@@ -36,11 +31,14 @@ Excluding, where the first reason that applies is given:
 - `bad_glance`: a glance's side is unknown, a time is missing, or it ends before it starts.
 - `overlapping_glances`: two glances at snacks overlap within the trial.
 - `no_glances`: neither snack was looked at before the response.
+- `too_little_looking`: the looking is less than `--min-looking` of `rt_ms`. The listing points to its row in the trials file.
 - `too_few_trials`: the participant has fewer usable trials than `--min-trials`.
 
 Fitting:
 - The number of held-out trials is rounded up. They're drawn by lot from the names and the seed.
 - Evidence builds from the moment that the snacks appear, in steps of 10 ms. While neither is looked at, both are discounted.
+- The discount is free to come out above 1 or below 0, since one that could only fall below 1 would find some sway even where there is none.
+- A trial in which the person ran out of time is kept as undecided, since leaving out slow trials would make everyone seem quicker than they are.
 - The time limit is on the response, and so includes the delay. A response just at the limit is too late, whether it's simulated or recorded.
 - Both models take 2% of trials to be lapses, and let the delay vary by up to 100 ms either way.
 - The noise is fitted between 0.2 and 4, and the delay between 100 and 1,200 ms. A fit gets a warning if it's at one of those ends, or if its search didn't settle.
@@ -49,8 +47,10 @@ Fitting:
 - `--simulations` is rounded up to a multiple of 128, or of 1,024 for the sway. A held-out trial gets 16 times as many.
 
 Reporting:
+- The sway compares three quarters of the looking with half, from the first moment. It has no lapses, no looks at neither snack, and a fixed delay.
 - The sway is simulated on the participant's fitted pairs, with glances as long as their own. For three quarters of the looking, glances at one snack are made half as long again, and those at the other are halved. Each decision begins at a random moment of that looking, so the snack has its share at every moment, including the first.
 - A glance that the response cut short is taken to go on as the participant's longer ones did. None counts as longer than their longest, or than the time limit.
 - A snack's chance is out of all the simulations, including the undecided ones.
 - In the group's means each participant counts once, and the intervals are across participants. With only one, the sway has no interval, and the gain's is across trials.
+- Earlier results are replaced without asking.
 - A run that's stopped while it saves may leave listing.csv without fits.csv.
