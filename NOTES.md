@@ -5,14 +5,15 @@ None.
 
 ## Rules that must always hold
 1. Every trial that I recorded is listed exactly once: as fitted, as held out, or as excluded with a reason.
-2. The models are compared only on held-out trials, and those trials have no say in the fit.
+2. The models are compared only on held-out trials, and those trials have no say in the fit, nor in any bonus or lean.
 3. A simulated decision that reaches the time limit is counted as undecided, and is never given a choice.
 4. No simulated decision is lost or counted twice.
-5. Gaze has no effect at all in the model that I compare mine with.
+5. Gaze has no effect at all in the model that I compare mine with, whichever options I give.
 6. The same recordings and seed give me the same results, in whatever order the rows come.
 7. My recordings are never overwritten. The one exception is a file that's moved onto a result's name during a run.
 8. No trial with less than the least share of looking is fitted or held out, and no other trial is excluded for that reason.
 9. A trial that's excluded in this way has no say in any fit, sway or gain. Those are just what they'd be if it were in neither file.
+10. With `--fit-bonus`, adding one number to all of a participant's ratings, within their limits, changes nothing but their bonus and the group's. That's exact where the ratings and the number are whole. Otherwise only rounding may make a difference.
 
 ## Other rules
 Reading:
@@ -20,7 +21,7 @@ Reading:
 - Cells are trimmed of all blanks, such as no-break spaces, and headers and the words in `choice` and `side` may be in any case. The separator may be a comma, a semicolon, a tab or a bar. Files are UTF-8, and decimals have a point.
 - A file is refused whole if it lacks or repeats a column that's needed, isn't valid CSV, or has a row with a blank participant or trial or with more or fewer cells than the header. A row that's all blank is skipped, even above the header.
 - Times are rounded to whole milliseconds. A rating may be any number within a billion of 0.
-- Ratings are used as they're given. That includes a code such as 999, and their zero, so looking at a snack that's rated below 0 counts against it.
+- Ratings are used as they're given. That includes a code such as 999, and their zero, so without `--fit-bonus`, looking at a snack that's rated below 0 counts against it.
 - Glances are cut to the time between the snacks' appearing and the response. A blank `side` means `neither`.
 
 Excluding, where the first reason that applies is given:
@@ -42,15 +43,19 @@ Fitting:
 - The time limit is on the response, and so includes the delay. A response just at the limit is too late, whether it's simulated or recorded.
 - Both models take 2% of trials to be lapses, and let the delay vary by up to 100 ms either way.
 - The noise is fitted between 0.2 and 4, and the delay between 100 and 1,200 ms. A fit gets a warning if it's at one of those ends, or if its search didn't settle.
-- Ratings whose difference or sum is over six times the median get a finer search of their own, unless they're in only one trial or 2% of them. Its fit is used if it's likelier. But if it's clearly worse for the other trials, as when 999 stands for a missing rating, the earlier fit is kept, with a warning.
-- No discount is shown if the drift isn't positive, or if the two ratings are always equal or always opposite.
+- The lean is fitted between -0.7 and 0.7. A fit gets `lean_at_limit` if its lean rounds to one of those ends. The bonus has no limits.
+- A lean stays at 0 unless it's likelier than none. A bonus stays at 0 unless gaze's whole effect is likelier than none, since asking that of the bonus alone would depend on the scale's zero.
+- Ratings whose difference or sum is over six times the median get a finer search of their own, unless they're in only one trial or 2% of them. With `--fit-bonus`, a sum's size is its distance from the median sum. Its fit is used if it's likelier. But if it's clearly worse for the other trials, as when 999 stands for a missing rating, the earlier fit is kept, with a warning.
+- No discount is shown if the drift isn't positive, or if the two ratings are always equal or always opposite. With `--fit-bonus`, that goes for any sum that all of the fitted pairs share, and the bonus then takes all of gaze's effect.
 - `--simulations` is rounded up to a multiple of 128, or of 1,024 for the sway. A held-out trial gets 16 times as many.
 
 Reporting:
+- A bonus or a lean that wasn't asked for has no column and no line. One that was has its columns in fits.csv even with nobody fitted, but then no line in the report.
+- Without `--fit-bonus`, a rating below 0 in any fitted or held-out trial gets one warning, after all the others. It's only in the report.
 - The sway compares three quarters of the looking with half, from the first moment. It has no lapses, no looks at neither snack, and a fixed delay.
 - The sway is simulated on the participant's fitted pairs, with glances as long as their own. For three quarters of the looking, glances at one snack are made half as long again, and those at the other are halved. Each decision begins at a random moment of that looking, so the snack has its share at every moment, including the first.
 - A glance that the response cut short is taken to go on as the participant's longer ones did. None counts as longer than their longest, or than the time limit.
 - A snack's chance is out of all the simulations, including the undecided ones.
-- In the group's means each participant counts once, and the intervals are across participants. With only one, the sway has no interval, and the gain's is across trials.
+- In the group's means each participant counts once, and the intervals are across participants. With only one, the sway, the bonus and the lean have no interval, and the gain's is across trials.
 - Earlier results are replaced without asking.
 - A run that's stopped while it saves may leave listing.csv without fits.csv.
