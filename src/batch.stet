@@ -1,21 +1,31 @@
 // Simulations of one trial under several settings. They all get the same noise, so it only has to
 // be drawn once.
 import ./decisions { Setup }
-import ./simulator { Drift, Event, Threshold, lanes, max_steps }
+import ./simulator { Drift, Event, Start, Threshold, lanes, max_steps }
 
 // Each setting has a column, and only the first `size` of the `n` columns are used.
 pub data Batch<n> {
   size: Size,
   thresholds: [Threshold; n],
+  starts: [Start; n] = [0; n],
   drifts: List<[Drift; n]>,  // for each step, up to the time limit
-} where size <= n, drifts.size <= max_steps
+} where size <= n, drifts.size <= max_steps, are_between(starts, thresholds)
+
+fn are_between<n>(starts: [Start; n], thresholds: [Threshold; n]) -> Bool {
+  every column in 0..n { -thresholds[column] < starts[column] < thresholds[column] }
+}
 
 pub spec fn Batch.setup(self, column: Int) -> Setup {
   require 0 <= column < n
   claim result.threshold == @thresholds[column] and result.limit() == @drifts.size
+  claim result.start == @starts[column]
   claim every step in 0..@drifts.size { result.drifts[step] == @drifts[step][column] }
 
-  Setup { threshold: @thresholds[column], drifts: @drifts.map(row => row[column]) }
+  Setup {
+    threshold: @thresholds[column],
+    start: @starts[column],
+    drifts: @drifts.map(row => row[column]),
+  }
 }
 
 // Each setting's count of an event, after each number of steps from `first` until the time limit.

@@ -3,7 +3,7 @@ import random
 import ./batch { Batch, Counts }
 import ./few
 import ./plain { Tally }
-import ./simulator { Event, lanes, Drift, Threshold, max_drift, max_threshold }
+import ./simulator { Event, lanes, Drift, Start, Threshold, max_drift, max_threshold }
 import ./sweep
 
 pub const events = [Event.chose(:left), :chose(:right), :running]
@@ -17,8 +17,8 @@ pub fn expect_plain_counts<n>(
 ) {
   expect counts.limit() == batch.drifts.size
   for column in 0..batch.size {
-    tally =
-      plain.simulate(batch.drifts.map(row => row[column]), batch.thresholds[column], blocks, seed)
+    drifts = batch.drifts.map(row => row[column])
+    tally = plain.simulate(drifts, batch.thresholds[column], blocks, seed, batch.starts[column])
     var running = tally.total
     for steps in 0..tally.limit() {
       running -= tally.chose_after(:left, steps) + tally.chose_after(:right, steps)
@@ -67,6 +67,17 @@ pub fn any_batch<n>(size: Size, steps: Size, scale: Scale, seed: u64) -> Batch<n
   })
 
   Batch<n> { size, thresholds, drifts }
+}
+
+// Half of the starts are just inside a threshold.
+pub fn with_any_starts<n>(batch: Batch<n>, seed: u64) -> Batch<n> {
+  var rng = random.new(seed), starts = [Start(0); n]
+  for column, threshold in batch.thresholds {
+    farthest = Int(threshold) - 1
+    starts[column] = Start(rng.between(-2 * farthest, 2 * farthest).clamp(-farthest, farthest))
+  }
+
+  Batch<n> { ..batch, starts }
 }
 
 pub type Loop = few_settings | many_settings

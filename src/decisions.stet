@@ -5,13 +5,14 @@ import ./noise
 import ./simulator { Drift, Event, Side, lanes, longest_step }
 
 // One setting's simulation of a trial. There's a drift for each step, up to the time limit.
-pub spec data Setup { threshold: Int, drifts: List<Drift> }
+pub spec data Setup { threshold: Int, start: Int, drifts: List<Drift> }
+  where -threshold < start < threshold
 
 pub spec fn Setup.limit(self) -> Int { @drifts.size }
 
-// The sum of the drifts in this many steps.
+// Where the drifts alone take the evidence in this many steps.
 pub spec fn Setup.drifted(self, steps: Int) -> Int {
-  if steps <= 0 { 0 } else { @drifted(steps - 1) + (@drifts.get(steps - 1) else 0) }
+  if steps <= 0 { @start } else { @drifted(steps - 1) + (@drifts.get(steps - 1) else 0) }
 }
 
 // A decision is known by its block's seed and its lane.

@@ -44,7 +44,7 @@ fn Plan.of(batch: Batch<n>, event: Event) -> Plan<n> {
   var gaps = [u16(0); n], lift = [u16(0); n], zone_starts = [u16(0); n], zone_sizes = [u16(0); n]
   for column, threshold in batch.thresholds {
     gaps[column] = 2 * u16(threshold) - 1
-    lift[column] = u16(threshold) - 1
+    lift[column] = u16(threshold - 1 + batch.starts[column])
     (zone_starts[column], zone_sizes[column]) = match event {
       :chose(:left) => (gaps[column], u16(longest_step))
       :chose(:right) => (u16.wrap(-longest_step), u16(longest_step))

@@ -1,4 +1,4 @@
-import ./batches { Scale, any_batch, events, expect_plain_counts }
+import ./batches { Scale, any_batch, events, expect_plain_counts, with_any_starts }
 import ./simulator { Drift, max_drift, max_threshold }
 
 fn expect_plain<n>(batch: Batch<n>, event: Event, first: Size, blocks: Size, seed: u64) {
@@ -22,6 +22,11 @@ test "agrees with one setting at a time" (
 
 test "agrees at every scale" {
   expect_plain(any_batch<2>(2, 100, each(Scale.all), 1), each(events), each(0, 70), 2, 2)
+}
+
+test "agrees from any start" (steps: u8, scale: Scale, event: Event, seed: u64) {
+  batch = with_any_starts(any_batch<2>(2, 1 + Int(steps), scale, seed), ~seed)
+  expect_plain(batch, event, 0, 1, seed)
 }
 
 test "the largest drifts don't wrap a decision onto the other side" {

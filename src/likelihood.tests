@@ -92,8 +92,8 @@ test "a whole grid gets the likelihoods of one setting and one delay at a time" 
   trial = Trial { ..staring_left(choice, 1 + Int(time) % 1700), ratings, glances }
   all = [
     settings,
-    Settings { drift: 0.2, unlooked_drift: 0.2, noise: 1.4 },
-    Settings { drift: -0.1, unlooked_drift: 0.4, noise: 0.6 },
+    Settings { drift: 0.2, unlooked_drift: 0.2, noise: 1.4, lean: 0.3 },
+    Settings { drift: -0.1, unlooked_drift: 0.4, noise: 0.6, lean: -0.7 },
   ][..each(1, 2, 3)]
 
   delays: List<Delay> = [shortest_delay, 110, delay, longest_delay][each(0, 2)..each(3, 4)]

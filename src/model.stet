@@ -1,14 +1,14 @@
 // The attentional drift diffusion model (Krajbich, Armel and Rangel, 2010), in the simulator's
 // terms.
 //
-// Evidence starts at 0, and a choice is made when it reaches 1 for left or -1 for right. It drifts
-// by the left snack's rating less the right one's, and a snack that isn't being looked at is
+// Evidence starts at the lean, and a choice is made when it reaches 1 for left or -1 for right. It
+// drifts by the left snack's rating less the right one's, and a snack that isn't being looked at is
 // weighed differently from one that is.
 part proofs/model
 
 import ./batch { Batch }
 import ./noise
-import ./simulator { Drift, Steps, Threshold }
+import ./simulator { Drift, Start, Steps, Threshold }
 import ./trial { Glance, Ratings }
 
 pub const step_ms = 10
@@ -17,17 +17,20 @@ const step_seconds = F64(step_ms) / 1000.0
 // The noises whose thresholds the simulator can hold.
 pub type Noise = F64 where 0.13 <= it <= 6.0
 
+pub type Lean = F64 where -1.0 < it < 1.0
+
 pub data Settings {
   drift: F64,           // evidence per second, for each rating point of the snack being looked at
   unlooked_drift: F64,  // the same for a snack that isn't. Gaze has no effect if the two are equal
   noise: Noise,         // the standard deviation that the evidence gains in one second
+  lean: Lean = 0.0,     // where the evidence starts
 } where drift.is_finite(), unlooked_drift.is_finite()
 
 // Both snacks have their full weight, wherever the gaze is.
 pub spec fn Settings.ignore_gaze(self) -> Bool { @unlooked_drift == @drift }
 
-// Returns each of the settings' threshold, and its drift in each step. The glances have to be in
-// order.
+// Returns each of the settings' threshold and start, and its drift in each step. The glances have
+// to be in order.
 pub simd fn batch_of<n>(
   all: [Settings],
   ratings: Ratings,
@@ -45,7 +48,8 @@ pub simd fn batch_of<n>(
     }
   }
 
-  var thresholds = [Threshold(1); n], without_gaze = [0.0; n], gains_per_ms = [[0.0; n]; 2]
+  var thresholds = [Threshold(1); n], starts = [Start(0); n]
+  var without_gaze = [0.0; n], gains_per_ms = [[0.0; n]; 2]
   for column, settings in all {
     invariant every done in 0..column {
       identical(without_gaze[done], all[done].pulls(ratings).without_gaze)
@@ -54,6 +58,7 @@ pub simd fn batch_of<n>(
 
     pulls = settings.pulls(ratings)
     thresholds[column] = settings.threshold()
+    starts[column] = settings.start()
     without_gaze[column] = pulls.without_gaze
     for side in 0..2 { gains_per_ms[side][column] = pulls.gains_per_ms[side] }
   }
@@ -111,7 +116,7 @@ pub simd fn batch_of<n>(
     }
   }
 
-  Batch<n> { size: all.size, thresholds, drifts }
+  Batch<n> { size: all.size, thresholds, starts, drifts }
 }
 
 inline fn add_gains<n>(edit drifts: [F64; n], gains_per_ms: [F64; n], ms: Int) {
@@ -177,4 +182,13 @@ pub fn Settings.threshold(self) -> Threshold {
   units =
     (@scale() - overshoot * noise.deviation).round().to_int() else panic("a Noise is positive")
   Threshold(units)
+}
+
+// With a large noise, a threshold is moved in so far that a large lean would be beyond it. The
+// evidence then starts just inside. No fit has such settings, but a search may try them.
+pub fn Settings.start(self) -> Start {
+  claim -@threshold() < result < @threshold()
+
+  farthest = @threshold() - 1
+  Start((@lean * @scale()).round().to_int_clamped(-farthest, farthest))
 }

@@ -43,6 +43,18 @@ test "a steady gaze gives the textbook's choices and times" {
   expect (mean_seconds(tally) / (odds.tanh() / drift)).is_near(1.0, 0.025)
 }
 
+test "a lean gives the textbook's choices and times" {
+  (lean, spread) = (each(-0.7, 0.25), each(0.7, 1.5))
+  settings = Settings { drift: 0.3, unlooked_drift: 0.3, noise: spread, lean }
+  drifts = settings.drifts(Ratings { left: 2.0, right: 1.0 }, [], 3000)
+  tally = plain.simulate(drifts, settings.threshold(), 100, 1, settings.start())
+
+  rate = -2.0 * 0.3 / (spread * spread)
+  chance = (1.0 - (rate * (1.0 + lean)).exp()) / (1.0 - (rate * 2.0).exp())
+  expect share(tally, :left).is_near(chance, 0.012)
+  expect (mean_seconds(tally) / ((2.0 * chance - 1.0 - lean) / 0.3)).is_near(1.0, 0.04)
+}
+
 test "the drift follows the gaze, to the millisecond" {
   // With this noise, a drift of 1 a second is 10 units a step.
   settings = Settings { drift: 2.0, unlooked_drift: 1.0, noise: 1.28 }

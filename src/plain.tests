@@ -20,8 +20,8 @@ pub fn Tally.chose_after(self, side: Side, steps: Int) -> Int { @choices[steps][
 pub fn Tally.chose(self, side: Side) -> Int { @choices.sum(counts => counts[Int(side)]) }
 
 // Returns a decision's choice and how many steps that took, or none if it reached the time limit.
-fn decide(drifts: [Drift], threshold: Int, seed: u64, lane: Int) -> (Side, Int)? {
-  var evidence = 0, state = seed
+fn decide(drifts: [Drift], threshold: Int, start: Int, seed: u64, lane: Int) -> (Side, Int)? {
+  var evidence = start, state = seed
   for index, drift in drifts {
     evidence += Int(drift) + Int(noise.pool[noise.next_start(edit state) + lane])
     elapsed = index + 1
@@ -34,7 +34,7 @@ fn decide(drifts: [Drift], threshold: Int, seed: u64, lane: Int) -> (Side, Int)?
 }
 
 // Simulates `blocks * lanes` decisions. There's a drift for each step, up to the time limit.
-pub fn simulate(drifts: [Drift], threshold: Int, blocks: Size, seed: u64) -> Tally {
+pub fn simulate(drifts: [Drift], threshold: Int, blocks: Size, seed: u64, start: Int = 0) -> Tally {
   var tally = Tally {
     total: blocks * lanes,
     choices: List.filled(drifts.size, [0; 2]),
@@ -45,7 +45,7 @@ pub fn simulate(drifts: [Drift], threshold: Int, blocks: Size, seed: u64) -> Tal
   for _ in 0..blocks {
     block_seed = rng.next()
     for lane in 0..lanes {
-      match decide(drifts, threshold, block_seed, lane) {
+      match decide(drifts, threshold, start, block_seed, lane) {
         some((side, steps)) => tally.choices[steps][Int(side)] += 1
         none => tally.undecided += 1
       }
@@ -66,7 +66,8 @@ pub fn simulate_trial(
 ) -> Tally {
   threshold =
     (scale(settings) - 0.5826 * noise.deviation).round().to_int() else panic("it's finite")
-  simulate(drifts_of(settings, ratings, glances, limit), threshold, blocks, seed)
+  start = (settings.lean * scale(settings)).round().to_int_clamped(1 - threshold, threshold - 1)
+  simulate(drifts_of(settings, ratings, glances, limit), threshold, blocks, seed, start)
 }
 
 fn scale(settings: Settings) -> F64 {

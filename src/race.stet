@@ -77,7 +77,11 @@ spec fn Gaze.drifts(self, pulls: Pulls, limit: Steps) -> List<Drift> {
 
 // What's simulated under a gaze. That these drifts are the model's is only tested.
 pub spec fn Gaze.setup(self, settings: Settings, ratings: Ratings, limit: Steps) -> Setup {
-  Setup { threshold: settings.threshold(), drifts: @drifts(settings.pulls(ratings), limit) }
+  Setup {
+    threshold: settings.threshold(),
+    start: settings.start(),
+    drifts: @drifts(settings.pulls(ratings), limit),
+  }
 }
 
 pub spec fn Endings.are_plain(self, setup: Setup, seed: u64) -> Bool {
@@ -103,16 +107,18 @@ pub fn run(
   pulls = settings.pulls(ratings)
   threshold = u16(settings.threshold())
   gap = 2 * threshold - 1
-  var heights = [[threshold - 1; lanes]; 2], totals: [Totals; 2] = [[0.0; stretch + 1]; 2]
+  start = settings.start()
+  var heights = [[u16(Int(threshold) - 1 + start); lanes]; 2]
+  var totals: [Totals; 2] = [[0.0; stretch + 1]; 2]
   var rng = random.new(seed), state = rng.next()
 
   // A choice in the step that reaches the time limit would be too late, so that one isn't taken.
   steps = max(limit - 1, 0)
-  spec start = gazes
+  spec begun = gazes
   spec race = Race {
     setups: [
-      Setup { threshold, drifts: gazes[0].drifts(pulls, limit) },
-      Setup { threshold, drifts: gazes[1].drifts(pulls, limit) },
+      Setup { threshold, start, drifts: gazes[0].drifts(pulls, limit) },
+      Setup { threshold, start, drifts: gazes[1].drifts(pulls, limit) },
     ],
     seed: state,
   }
@@ -124,12 +130,12 @@ pub fn run(
     // Each height says whether its decision is running, has chosen left or has chosen right.
     invariant race.has_run(heights, done) and state == noise.state_after(race.seed, done)
     invariant every which in 0..2 {
-      identical((gazes[which], totals[which]), start[which].after(pulls, first / stretch))
+      identical((gazes[which], totals[which]), begun[which].after(pulls, first / stretch))
     }
 
     for which, edit gaze in gazes { gaze.add_up(pulls, first, edit totals[which]) }
-    prove identical((gazes[0], totals[0]), start[0].after(pulls, first / stretch + 1))
-    prove identical((gazes[1], totals[1]), start[1].after(pulls, first / stretch + 1))
+    prove identical((gazes[0], totals[0]), begun[0].after(pulls, first / stretch + 1))
+    prove identical((gazes[1], totals[1]), begun[1].after(pulls, first / stretch + 1))
     drifts = [drifts_between(totals[0]), drifts_between(totals[1])]
     taken = min(stretch, steps - first)
     spec (before, was) = (heights, state)

@@ -55,13 +55,14 @@ test "agrees with glances and drifts that are all made beforehand" (
   left: i8,
   right: i8,
   noise_level: u8,
+  lean: i8,
   lengths: [u8; 3],
   is_long: Bool,
   first: Side,
   limit: u8,
   seed: u64,
 ) {
-  settings = Settings { ..usual, noise: 0.5 + F64(noise_level) / 128.0 }
+  settings = Settings { ..usual, noise: 0.5 + F64(noise_level) / 128.0, lean: F64(lean) / 129.0 }
   ratings = Ratings { left: F64(left) / 8.0, right: F64(right) / 8.0 }
   drawn_from = lengths.map(length => 1 + Int(length) * if is_long { 10 } else { 1 })
   expect_plain(settings, ratings, drawn_from, first, Int(limit), seed)
@@ -74,7 +75,7 @@ test "agrees where glances and the time limit meet the ends of steps and stretch
 }
 
 test "agrees for huge ratings" {
-  settings = Settings { ..usual, noise: each(0.13, 6.0) }
+  settings = Settings { ..usual, noise: each(0.13, 6.0), lean: each(0.0, 0.99, -0.99) }
   ratings = Ratings { left: each(1e9, -1e9, 500.0), right: each(1e9, 0.0) }
   expect_plain(settings, ratings, [7, 300], each(Side.all), 100, 2)
 }

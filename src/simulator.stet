@@ -1,6 +1,6 @@
-// The terms of a simulation. Evidence starts at 0, and in each step gains the step's drift and some
-// noise. It stops at the threshold for left, or at its negative for right. A decision that hasn't
-// stopped before the step that reaches the time limit is undecided.
+// The terms of a simulation. Evidence has a start, and in each step gains the step's drift and some
+// noise. It stops at the threshold for left, or at its negative for right, and its start is between
+// the two. A decision that hasn't stopped before the step that reaches the time limit is undecided.
 //
 // Evidence is a whole number, so every processor gives the same answers. Decisions run side by
 // side, a block of lanes for each seed, in three loops that all give the results of decisions.stet:
@@ -17,6 +17,7 @@ pub const longest_step = max_drift + noise.largest
 pub const max_steps = 30_000
 
 pub type Threshold = i16 where 1 <= it <= max_threshold
+pub type Start = i16 where -max_threshold < it < max_threshold
 pub type Drift = i16 where -max_drift <= it <= max_drift
 pub type Steps = Int where 0 <= it <= max_steps
 

@@ -87,3 +87,11 @@ test "a time limit that's no longer than the delay leaves every decision undecid
   sway = estimate(with_discount(0.3), trials, Simulation { ..simulation, time_limit: each(1, 300) })
   expect sway.favored == Outcomes { undecided: 20 * 8 * lanes } and sway.points() == 0.0
 }
+
+test "a lean alone has no sway, and helps the target as often as it hinders it" {
+  fit = with_discount(1.0)
+  leaning = Fit { ..fit, settings: Settings { ..fit.settings, lean: each(0.7, -0.25) } }
+  sway = estimate(leaning, trials, simulation)
+  expect sway.favored == sway.even and sway.even.chance().is_near(0.5, 0.012)
+  expect sway.even != estimate(fit, trials, simulation).even
+}

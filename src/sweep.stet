@@ -1,9 +1,9 @@
 // Simulates a trial under all the settings of a search's grid at once, with each decision in a lane
 // that's one bit wide.
 //
-// A decision's evidence is its *walk*, the sum of its noise, plus the sum of its drifts. The walk
-// is the same under every setting, and the drifts are the same in every lane. So each step adds up
-// the walks once, and a setting only has to ask which of them have come to one of its two
+// A decision's evidence is its *walk*, the sum of its noise, plus its start and its drifts. The
+// walk is the same under every setting, and the rest is the same in every lane. So each step adds
+// up the walks once, and a setting only has to ask which of them have come to one of its two
 // thresholds.
 //
 // The walks are *sliced*: a row holds one bit of each of 512 walks, and a *slab* is the rows that
@@ -128,8 +128,8 @@ fn copy_twins(edit counts: Counts<widest>, twins: [Column]) {
 
 type Column = Int where 0 <= it < widest
 
-// Returns, for each setting, the first one that has the same threshold and drifts. A third as many
-// are left to simulate if the two ratings are equal.
+// Returns, for each setting, the first one that has the same threshold, start and drifts. A third
+// as many are left to simulate if the two ratings are equal.
 fn first_twins(batch: Batch<widest>) -> List<Column> {
   claim result.size == batch.size and are_first(result)
   claim every column, twin in result { are_twins(batch, twin, column) }
@@ -142,6 +142,7 @@ fn first_twin(batch: Batch<widest>, column: Column) -> Column {
 
   var twin = 0
   while batch.thresholds[twin] != batch.thresholds[column]
+      or batch.starts[twin] != batch.starts[column]
       or twin < column and batch.drifts.any(row => row[twin] != row[column]) {
     twin += 1
   }
@@ -273,8 +274,9 @@ inline fn first_zones<bits>(batch: Batch<widest>, event: Event) -> Zones {
   var zones = [[u32(0); widest]; 2]
   left_at = Int(event is :chose(:right))
   for column in 0..widest {
-    zones[left_at][column] = u32.wrap(Int(batch.thresholds[column]))
-    zones[1 - left_at][column] = u32.wrap(1 - Int(batch.thresholds[column]) - zone_size(bits))
+    (threshold, start) = (Int(batch.thresholds[column]), Int(batch.starts[column]))
+    zones[left_at][column] = u32.wrap(threshold - start)
+    zones[1 - left_at][column] = u32.wrap(1 - threshold - zone_size(bits) - start)
   }
 
   zones

@@ -13,6 +13,7 @@ spec fn are_twins(batch: Batch<widest>, one: Int, other: Int) -> Bool {
   0 <= one < widest
     and 0 <= other < widest
     and batch.thresholds[one] == batch.thresholds[other]
+    and batch.starts[one] == batch.starts[other]
     and every row in batch.drifts { row[one] == row[other] }
 }
 
