@@ -3,13 +3,13 @@
 //
 // Evidence starts at the lean, and a choice is made when it reaches 1 for left or -1 for right. It
 // drifts by the left snack's rating less the right one's, and a snack that isn't being looked at is
-// weighed differently from one that is.
+// weighed differently from one that is. Looking may also add a bonus, whatever the rating.
 part proofs/model
 
 import ./batch { Batch }
 import ./noise
 import ./simulator { Drift, Start, Steps, Threshold }
-import ./trial { Glance, Ratings }
+import ./trial { Glance, Rating, Ratings }
 
 pub const step_ms = 10
 const step_seconds = F64(step_ms) / 1000.0
@@ -21,13 +21,24 @@ pub type Lean = F64 where -1.0 < it < 1.0
 
 pub data Settings {
   drift: F64,           // evidence per second, for each rating point of the snack being looked at
-  unlooked_drift: F64,  // the same for a snack that isn't. Gaze has no effect if the two are equal
+  unlooked_drift: F64,  // the same for a snack that isn't
   noise: Noise,         // the standard deviation that the evidence gains in one second
   lean: Lean = 0.0,     // where the evidence starts
-} where drift.is_finite(), unlooked_drift.is_finite()
 
-// Both snacks have their full weight, wherever the gaze is.
-pub spec fn Settings.ignore_gaze(self) -> Bool { @unlooked_drift == @drift }
+  // The bonus is held as it would be if the scale's zero were at `center`. Adding a number to the
+  // ratings and to the center then changes nothing that's simulated, even by rounding.
+  centered_bonus: F64 = 0.0,
+  center: Rating = 0.0,
+} where drift.is_finite(), unlooked_drift.is_finite(), centered_bonus.is_finite()
+
+// Both snacks have their full weight and no bonus, wherever the gaze is.
+pub spec fn Settings.ignore_gaze(self) -> Bool {
+  @unlooked_drift == @drift and @centered_bonus == 0.0
+}
+
+// Returns the evidence per second toward the snack that's being looked at, on top of what the
+// ratings add as they're given.
+pub fn Settings.bonus(self) -> F64 { @centered_bonus - (@drift - @unlooked_drift) * @center }
 
 // Returns each of the settings' threshold and start, and its drift in each step. The glances have
 // to be in order.
@@ -149,10 +160,14 @@ pub fn Settings.pulls(self, ratings: Ratings) -> Pulls {
   }
 
   per_ms = @scale() / 1000.0
-  bonus = (@drift - @unlooked_drift) * per_ms
+  per_point = (@drift - @unlooked_drift) * per_ms
+  at_center = @centered_bonus * per_ms
   Pulls {
     without_gaze: @unlooked_drift * (ratings.left - ratings.right) * per_ms * F64(step_ms),
-    gains_per_ms: [bonus * ratings.left, bonus * -ratings.right],
+    gains_per_ms: [
+      per_point * (ratings.left - @center) + at_center,
+      -(per_point * (ratings.right - @center) + at_center),
+    ],
   }
 }
 

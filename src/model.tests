@@ -66,6 +66,17 @@ test "the drift follows the gaze, to the millisecond" {
   expect drifts == [20, 60, 30, 0, 20]
 }
 
+test "the bonus goes to the snack that's looked at, on top of the ratings as they're given" {
+  (center, centered_bonus) = each((0.0, -0.5), (3.0, 2.5), (-100.0, -100.5))
+  settings = Settings { drift: 2.0, unlooked_drift: 1.0, noise: 1.28, centered_bonus, center }
+  glances = [
+    Glance { side: :left, start: 10, end: 20 },
+    Glance { side: :right, start: 20, end: 30 },
+  ]
+  expect settings.bonus() == -0.5
+  expect settings.drifts(Ratings { left: 4.0, right: 2.0 }, glances, 4) == [20, 60 - 5, 0 + 5, 20]
+}
+
 test "a drift of less than one unit a step still adds up" {
   settings = Settings { drift: 0.01, unlooked_drift: 0.01, noise: 1.28 }
   drifts = settings.drifts(Ratings { left: 1.0, right: 0.0 }, [], 1000)
@@ -114,6 +125,7 @@ test "a batch has the drifts of one setting at a time" (
     Settings { drift: 0.3, unlooked_drift: 0.1, noise: 0.7 },
     Settings { drift: -0.02, unlooked_drift: 1e9, noise: 0.13 },
     Settings { drift: 0.05, unlooked_drift: 0.05, noise: 6.0 },
+    Settings { drift: 0.3, unlooked_drift: 0.1, noise: 0.7, centered_bonus: -0.8, center: 4.5 },
   ]
 
   batch = batch_of<8>(all, ratings, glances, 100)

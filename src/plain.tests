@@ -82,11 +82,12 @@ pub fn drifts_of(
 ) -> List<Drift> {
   per_ms = scale(settings) / 1000.0
   without_gaze = settings.unlooked_drift * (ratings.left - ratings.right) * per_ms * F64(step_ms)
-  bonus = (settings.drift - settings.unlooked_drift) * per_ms
+  per_point = (settings.drift - settings.unlooked_drift) * per_ms
 
   var exact = List.filled(limit, without_gaze)
   for glance in glances {
-    gain_per_ms = bonus * if glance.side is :left { ratings.left } else { -ratings.right }
+    (rating, sign) = if glance.side is :left { (ratings.left, 1.0) } else { (ratings.right, -1.0) }
+    gain_per_ms = sign * (per_point * (rating - settings.center) + settings.centered_bonus * per_ms)
     for step in glance.start / step_ms..min(glance.end.ceil_div(step_ms), limit) {
       overlap = min(glance.end, (step + 1) * step_ms) - max(glance.start, step * step_ms)
       exact[step] += gain_per_ms * F64(overlap)

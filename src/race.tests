@@ -56,13 +56,21 @@ test "agrees with glances and drifts that are all made beforehand" (
   right: i8,
   noise_level: u8,
   lean: i8,
+  bonus: i8,
   lengths: [u8; 3],
   is_long: Bool,
   first: Side,
   limit: u8,
   seed: u64,
 ) {
-  settings = Settings { ..usual, noise: 0.5 + F64(noise_level) / 128.0, lean: F64(lean) / 129.0 }
+  settings = Settings {
+    ..usual,
+    noise: 0.5 + F64(noise_level) / 128.0,
+    lean: F64(lean) / 129.0,
+    centered_bonus: F64(bonus) / 64.0,
+    center: F64(bonus % 4),
+  }
+
   ratings = Ratings { left: F64(left) / 8.0, right: F64(right) / 8.0 }
   drawn_from = lengths.map(length => 1 + Int(length) * if is_long { 10 } else { 1 })
   expect_plain(settings, ratings, drawn_from, first, Int(limit), seed)

@@ -46,6 +46,16 @@ test "matches the exact chances for rapid glances" {
   expect sway.favored.chance().is_near(1.0 / (1.0 + (-2.0 * drift).exp()), 0.012)
 }
 
+test "a bonus alone has the exact chances for rapid glances" {
+  (fit, bonus) = (with_discount(1.0), each(0.8, -0.5))
+  drawn = Fit { ..fit, settings: Settings { ..fit.settings, centered_bonus: bonus } }
+  sway = estimate(drawn, [looking_for([2])], Simulation { blocks: 100, time_limit: 9000, seed: 1 })
+
+  drift = 0.75 * bonus - 0.25 * bonus
+  expect sway.even.chance().is_near(0.5, 0.012)
+  expect sway.favored.chance().is_near(1.0 / (1.0 + (-2.0 * drift).exp()), 0.012)
+}
+
 // Each decision has a steady drift, which three times in four is toward the target.
 test "matches the exact chances for glances that outlast the decision" {
   patient = Simulation { blocks: 200, time_limit: 300_000, seed: 1 }
