@@ -3,7 +3,7 @@ import parallel
 import random
 import ./likelihood { Delay, Simulation, TimeLimit, lapse_rate, longest_delay, shortest_delay }
 import ./model { Settings, step_ms }
-import ./search { Axis, Point, Top }
+import ./search { Axis, Point, Top, fixed_at_zero }
 import ./trial { Ratings, Trial }
 
 pub table Warning   | message: Str {
@@ -77,13 +77,15 @@ fn fit_in(space: Space, trials: [Trial], simulation: Simulation) -> (Candidate, 
   }
 
   var fitter = Fitter { space, trials, simulation }
-  no_gaze = fitter.climb([pull, Axis { start: 0.0, unit: 0.0 }, log_noise])
+  no_gaze = fitter.climb([pull, fixed_at_zero, log_noise, fixed_at_zero, fixed_at_zero])
 
   // The gaze model includes the other, so it starts from that one's best.
   gaze = fitter.climb([
     Axis { ..pull, start: no_gaze.point[0] },
     Axis { start: 0.0, unit: if space.sum > 0.0 { gaze_pull_unit } else { 0.0 } },
     Axis { ..log_noise, start: no_gaze.point[2] },
+    fixed_at_zero,
+    fixed_at_zero,
   ])
 
   (fitter.fit_at(gaze), fitter.fit_at(no_gaze))
@@ -166,7 +168,7 @@ fn typical_size(trials: [Trial], of: fn(Ratings) -> F64) -> F64 {
 fn Space.settings(self, point: Point) -> Settings {
   claim if point[1] == 0.0 { result.ignore_gaze() }
 
-  [rating_pull, gaze_pull, log_noise] = point
+  [rating_pull, gaze_pull, log_noise, _, _] = point
   middle = if @difference > 0.0 { rating_pull / @seconds / @difference } else { 0.0 }
   half_gap = if @sum > 0.0 { gaze_pull / @seconds / @sum } else { 0.0 }
   Settings { drift: middle + half_gap, unlooked_drift: middle - half_gap, noise: log_noise.exp() }
@@ -179,7 +181,7 @@ type Fitter {
   tried: List<(Point, Best)> = [],  // each point that's been scored
 }
 
-fn Fitter.climb(edit self, axes: [Axis; 3]) -> Top {
+fn Fitter.climb(edit self, axes: [Axis; 5]) -> Top {
   claim search.has_fixed_axes_of(result.point, axes) and identical(@space, old @space)
 
   search.climb(axes, grid => {
