@@ -4,12 +4,14 @@ import random
 import ./likelihood { Delay, Simulation, TimeLimit, lapse_rate, longest_delay, shortest_delay }
 import ./model { Settings, step_ms }
 import ./search { Axis, Point, Top, fixed_at_zero }
+import ./sweep
 import ./trial { Ratings, Trial }
 
 pub table Warning   | message: Str {
   unsettled         | "the search didn't settle"
   noise_at_limit    | "the noise is at the end of its range"
   delay_at_limit    | "the delay is at the end of its range"
+  lean_at_limit     | "the lean is at the end of its range"
   ratings_too_alike | "the ratings can't tell the drift from the discount"
   stray_ratings     | "some very large ratings don't agree with the rest"
 }
@@ -18,20 +20,27 @@ pub data Fit { settings: Settings, delay: Delay, warnings: List<Warning> }
 
 pub data Fits { gaze: Fit, no_gaze: Fit }
 
-// With the search's widest grid around them, these stay within a `model.Noise`.
+// The settings that are only fitted if they're asked for, and are otherwise 0.
+pub data Extras { lean: Bool = false }
+
+// With the search's widest grid around them, these stay within a `model.Noise` and a `model.Lean`.
 const least_noise = 0.2
 const most_noise = 4.0
+const most_lean = 0.7
 
 // About two standard errors of each coordinate in a study of usual size.
 const rating_pull_unit = 0.125
 const gaze_pull_unit = 0.2
 const log_noise_unit = 0.08
 
-pub fn fit(trials: [Trial], simulation: Simulation) -> Fits {
+// Sums of this are exact, so a search can end just at 0 or at a limit.
+const lean_unit = 1.0 / 16.0
+
+pub fn fit(trials: [Trial], simulation: Simulation, extras: Extras = Extras {}) -> Fits {
   require trials.size > 0
   claim result.no_gaze.settings.ignore_gaze()
 
-  var space = Space.of(trials, simulation.time_limit)
+  var space = Space.of(trials, simulation.time_limit, extras)
   var (gaze, no_gaze) = fit_in(space, trials, simulation)
   while space.finer(trials) is some(finer) {
     (finer_gaze, finer_no_gaze) = fit_in(finer, trials, simulation)
@@ -76,8 +85,15 @@ fn fit_in(space: Space, trials: [Trial], simulation: Simulation) -> (Candidate, 
     high: most_noise.ln(),
   }
 
+  lean = Axis {
+    start: 0.0,
+    unit: if space.extras.lean { lean_unit } else { 0.0 },
+    low: -1.0,
+    high: 1.0,
+  }
+
   var fitter = Fitter { space, trials, simulation }
-  no_gaze = fitter.climb([pull, fixed_at_zero, log_noise, fixed_at_zero, fixed_at_zero])
+  no_gaze = fitter.climb([pull, fixed_at_zero, log_noise, fixed_at_zero, lean])
 
   // The gaze model includes the other, so it starts from that one's best.
   gaze = fitter.climb([
@@ -85,7 +101,7 @@ fn fit_in(space: Space, trials: [Trial], simulation: Simulation) -> (Candidate, 
     Axis { start: 0.0, unit: if space.sum > 0.0 { gaze_pull_unit } else { 0.0 } },
     Axis { ..log_noise, start: no_gaze.point[2] },
     fixed_at_zero,
-    fixed_at_zero,
+    Axis { ..lean, start: no_gaze.point[4] },
   ])
 
   (fitter.fit_at(gaze), fitter.fit_at(no_gaze))
@@ -113,17 +129,19 @@ pub fn Fit.discount(self) -> F64? {
 // the ratings' scale. Its coordinates are nearly independent, and of much the same size in any
 // study:
 // - the pull of a typical difference between the two ratings,
-// - the pull of gaze, which grows with their sum, and
-// - the log of the noise.
+// - the pull of gaze, which grows with their sum,
+// - the log of the noise, and
+// - the lean, as a share of the most that it can be.
 // A pull is the evidence that a drift adds in a trial of typical length.
-type Space { difference: F64, sum: F64, seconds: F64 } where seconds > 0.0
+type Space { difference: F64, sum: F64, seconds: F64, extras: Extras } where seconds > 0.0
 
-fn Space.of(trials: [Trial], time_limit: TimeLimit) -> Space {
+fn Space.of(trials: [Trial], time_limit: TimeLimit, extras: Extras) -> Space {
   median_ms = trials.map(trial => trial.time).sorted()[trials.size / 2]
   Space {
     difference: typical_size(trials, difference_of),
     sum: typical_size(trials, sum_of),
     seconds: F64(min(median_ms, time_limit)) / 1000.0,
+    extras,
   }
 }
 
@@ -168,10 +186,15 @@ fn typical_size(trials: [Trial], of: fn(Ratings) -> F64) -> F64 {
 fn Space.settings(self, point: Point) -> Settings {
   claim if point[1] == 0.0 { result.ignore_gaze() }
 
-  [rating_pull, gaze_pull, log_noise, _, _] = point
+  [rating_pull, gaze_pull, log_noise, _, lean] = point
   middle = if @difference > 0.0 { rating_pull / @seconds / @difference } else { 0.0 }
   half_gap = if @sum > 0.0 { gaze_pull / @seconds / @sum } else { 0.0 }
-  Settings { drift: middle + half_gap, unlooked_drift: middle - half_gap, noise: log_noise.exp() }
+  Settings {
+    drift: middle + half_gap,
+    unlooked_drift: middle - half_gap,
+    noise: log_noise.exp(),
+    lean: lean * most_lean,
+  }
 }
 
 type Fitter {
@@ -185,7 +208,9 @@ fn Fitter.climb(edit self, axes: [Axis; 5]) -> Top {
   claim search.has_fixed_axes_of(result.point, axes) and identical(@space, old @space)
 
   search.climb(axes, grid => {
-    bests = best_delays(grid.map(point => @space.settings(point)), @trials, @simulation)
+    all = grid.map(point => @space.settings(point))
+    var bests = List<Best>()
+    for part in all.chunks(sweep.widest) { bests.extend(best_delays(part, @trials, @simulation)) }
     for at, point in grid { @tried.push((point, bests[at])) }
     bests.map(best => best.log_likelihood)
   })
@@ -194,12 +219,18 @@ fn Fitter.climb(edit self, axes: [Axis; 5]) -> Top {
 fn Fitter.fit_at(self, top: Top) -> Candidate {
   claim if top.point[1] == 0.0 { result.fit.settings.ignore_gaze() }
 
-  settings = @space.settings(top.point)
-  Best { delay, log_likelihood } = match @tried.first_where(((point, _)) => point == top.point) {
+  var settings = @space.settings(top.point)
+  var best = match @tried.first_where(((point, _)) => point == top.point) {
     some((_, known)) => known
-    none => best_delays([settings], @trials, @simulation)[0]
+    none => @best_for(settings)
   }
 
+  // The search follows a smoothed surface, so it can move a setting that does no good.
+  if @space.extras.lean {
+    @prefer(Settings { ..settings, lean: 0.0 }, edit settings, edit best)
+  }
+
+  Best { delay, log_likelihood } = best
   var warnings = List<Warning>()
   if not top.is_settled { warnings.push(:unsettled) }
   if not (1.02 * least_noise < settings.noise < 0.98 * most_noise) {
@@ -207,8 +238,19 @@ fn Fitter.fit_at(self, top: Top) -> Candidate {
   }
 
   if delay == shortest_delay or delay == longest_delay { warnings.push(:delay_at_limit) }
+  if settings.lean.abs() >= most_lean - 0.005 { warnings.push(:lean_at_limit) }
   if @space.difference == 0.0 or @space.sum == 0.0 { warnings.push(:ratings_too_alike) }
   Candidate { fit: Fit { settings, delay, warnings }, log_likelihood }
+}
+
+// Changes to the plainer settings, unless they're less likely.
+fn Fitter.prefer(self, plainer: Settings, edit settings: Settings, edit best: Best) {
+  found = @best_for(plainer)
+  if found.log_likelihood >= best.log_likelihood { (settings, best) = (plainer, found) }
+}
+
+fn Fitter.best_for(self, settings: Settings) -> Best {
+  best_delays([settings], @trials, @simulation)[0]
 }
 
 const delays: List<Delay> = List.filled_by(

@@ -70,7 +70,7 @@ test "a finer search that suits only stray ratings is set aside, with a warning"
     .map(trial => Trial { ..trial, ratings: Ratings { ..trial.ratings, left: 999.0 } })
   trials = person.trials(120, 4) + strays
   simulation = Simulation { ..quick, blocks: 4 }
-  (typical, _) = fit_in(Space.of(trials, simulation.time_limit), trials, simulation)
+  (typical, _) = fit_in(Space.of(trials, simulation.time_limit, Extras {}), trials, simulation)
   expect fit(trials, simulation).gaze == Fit { ..typical.fit, warnings: [:stray_ratings] }
 }
 
@@ -167,4 +167,32 @@ test "every trial counts once toward a fit, however they're batched" {
     expect totals.all(total => total <= best.log_likelihood)
     expect delays.find(best.delay) is some(at) and totals[at] == best.log_likelihood
   }
+}
+
+test "recovers a lean, and gives each model its own" {
+  set_time_limit(120s)
+  person = Person { discount: 0.3, lean: each(0.3, -0.5) }
+  fits = fit(person.trials(400, 1), Simulation { ..quick, blocks: 4 }, Extras { lean: true })
+  expect fits.gaze.warnings.is_empty() and fits.no_gaze.warnings.is_empty()
+  expect fits.gaze.settings.lean.is_near(person.lean, 0.08)
+  expect fits.gaze.discount() is some(discount) and discount.is_near(person.discount, 0.15)
+  expect fits.no_gaze.settings.lean.is_near(person.lean, 0.15)
+  expect fits.no_gaze.settings.lean != fits.gaze.settings.lean
+}
+
+test "a lean stops at the end of its range, with a warning" {
+  sign = each(1.0, -1.0)
+  trials = Person { drift: 0.2, discount: 1.0, noise: 0.8, lean: 0.85 * sign }.trials(100, 1)
+  fits = fit(trials, Simulation { ..quick, blocks: 4 }, Extras { lean: true })
+  for fitted in [fits.gaze, fits.no_gaze] {
+    expect fitted.settings.lean == 0.7 * sign and fitted.warnings.has(:lean_at_limit)
+  }
+}
+
+test "a lean stays at 0 if it makes no difference" {
+  // With a long enough delay, no response comes within these limits, whatever the lean.
+  simulation = Simulation { ..quick, time_limit: each(100, 300, 1000), seed: each(1, 2, 3) }
+  trials = Person { discount: 0.3 }.trials(6, 1).map(trial => Trial { ..trial, choice: none })
+  fits = fit(trials, simulation, Extras { lean: true })
+  expect fits.gaze.settings.lean == 0.0 and fits.no_gaze.settings.lean == 0.0
 }

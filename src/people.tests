@@ -11,6 +11,7 @@ pub data Person {
   discount: F64,
   noise: F64 = 1.6,
   delay: Int = 250,
+  lean: F64 = 0.0,
 }
 
 pub fn Person.trials(self, count: Size, seed: Int) -> List<Trial> {
@@ -31,7 +32,7 @@ pub fn Person.offered(self, pairs: [Ratings], seed: Int) -> List<Trial> {
 
 fn Person.decide(self, id: TrialId, ratings: Ratings, edit rng: random.Rng) -> Trial {
   var glances = List<Glance>()
-  var evidence = 0.0
+  var evidence = @lean
   var now = 0
   var choice: Side? = none
   var time = Int.max_value()
