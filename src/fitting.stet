@@ -5,7 +5,7 @@ import ./likelihood { Delay, Simulation, TimeLimit, lapse_rate, longest_delay, s
 import ./model { Settings, step_ms }
 import ./search { Axis, Point, Top, fixed_at_zero }
 import ./sweep
-import ./trial { Ratings, Trial }
+import ./trial { Rating, Ratings, Trial }
 
 pub table Warning   | message: Str {
   unsettled         | "the search didn't settle"
@@ -21,7 +21,7 @@ pub data Fit { settings: Settings, delay: Delay, warnings: List<Warning> }
 pub data Fits { gaze: Fit, no_gaze: Fit }
 
 // The settings that are only fitted if they're asked for, and are otherwise 0.
-pub data Extras { lean: Bool = false }
+pub data Extras { bonus: Bool = false, lean: Bool = false }
 
 // With the search's widest grid around them, these stay within a `model.Noise` and a `model.Lean`.
 const least_noise = 0.2
@@ -100,7 +100,7 @@ fn fit_in(space: Space, trials: [Trial], simulation: Simulation) -> (Candidate, 
     Axis { ..pull, start: no_gaze.point[0] },
     Axis { start: 0.0, unit: if space.sum > 0.0 { gaze_pull_unit } else { 0.0 } },
     Axis { ..log_noise, start: no_gaze.point[2] },
-    fixed_at_zero,
+    Axis { start: 0.0, unit: if space.extras.bonus { gaze_pull_unit } else { 0.0 } },
     Axis { ..lean, start: no_gaze.point[4] },
   ])
 
@@ -130,19 +130,32 @@ pub fn Fit.discount(self) -> F64? {
 // study:
 // - the pull of a typical difference between the two ratings,
 // - the pull of gaze, which grows with their sum,
-// - the log of the noise, and
+// - the log of the noise,
+// - the pull of the bonus, for a pair whose ratings are both at the center, and
 // - the lean, as a share of the most that it can be.
 // A pull is the evidence that a drift adds in a trial of typical length.
-type Space { difference: F64, sum: F64, seconds: F64, extras: Extras } where seconds > 0.0
+//
+// Sums are of the ratings less the *center*. That's 0 unless a bonus is fitted, and then it moves
+// with the ratings, so that nothing here depends on their scale's zero.
+type Space { difference: F64, sum: F64, seconds: F64, center: Rating, extras: Extras }
+  where seconds > 0.0
 
 fn Space.of(trials: [Trial], time_limit: TimeLimit, extras: Extras) -> Space {
   median_ms = trials.map(trial => trial.time).sorted()[trials.size / 2]
+  center = if extras.bonus { center_of(trials) } else { 0.0 }
   Space {
     difference: typical_size(trials, difference_of),
-    sum: typical_size(trials, sum_of),
+    sum: typical_size(trials, ratings => sum_of(ratings, center)),
     seconds: F64(min(median_ms, time_limit)) / 1000.0,
+    center,
     extras,
   }
+}
+
+// Returns half of the median sum. Unlike a mean, that's exact for whole ratings.
+fn center_of(trials: [Trial]) -> Rating {
+  sums = trials.map(trial => trial.ratings.left + trial.ratings.right)
+  sums.sorted_by(sum => sum)[sums.size / 2] / 2.0
 }
 
 // The search's steps are too coarse for ratings that are more than this many times the typical
@@ -150,7 +163,7 @@ fn Space.of(trials: [Trial], time_limit: TimeLimit, extras: Extras) -> Space {
 const reach = 6.0
 
 fn Space.covers(self, ratings: Ratings) -> Bool {
-  difference_of(ratings) <= reach * @difference and sum_of(ratings) <= reach * @sum
+  difference_of(ratings) <= reach * @difference and sum_of(ratings, @center) <= reach * @sum
 }
 
 // Returns a space for the trials that this one doesn't cover, such as the easy ones among pairs
@@ -161,13 +174,18 @@ fn Space.finer(self, trials: [Trial]) -> Space? {
   Space {
     ..self,
     difference: max(@difference, typical_size(beyond, difference_of)),
-    sum: max(@sum, typical_size(beyond, sum_of)),
+    sum: max(@sum, typical_size(beyond, ratings => sum_of(ratings, @center))),
   }
 }
 
 fn difference_of(ratings: Ratings) -> F64 { size_of(ratings.left - ratings.right) }
 
-fn sum_of(ratings: Ratings) -> F64 { size_of(ratings.left + ratings.right) }
+fn sum_of(ratings: Ratings, center: Rating) -> F64 {
+  size = size_of((ratings.left - center) + (ratings.right - center))
+
+  // Far from 0, sums of decimals that are equal on paper may differ by this much.
+  if size < 8.0 * F64.epsilon() * center.abs() { 0.0 } else { size }
+}
 
 // Ratings that are closer than this count as equal, which keeps every drift finite.
 const rating_precision = 1e-9
@@ -184,9 +202,9 @@ fn typical_size(trials: [Trial], of: fn(Ratings) -> F64) -> F64 {
 }
 
 fn Space.settings(self, point: Point) -> Settings {
-  claim if point[1] == 0.0 { result.ignore_gaze() }
+  claim if point[1] == 0.0 and point[3] == 0.0 { result.ignore_gaze() }
 
-  [rating_pull, gaze_pull, log_noise, _, lean] = point
+  [rating_pull, gaze_pull, log_noise, bonus_pull, lean] = point
   middle = if @difference > 0.0 { rating_pull / @seconds / @difference } else { 0.0 }
   half_gap = if @sum > 0.0 { gaze_pull / @seconds / @sum } else { 0.0 }
   Settings {
@@ -194,6 +212,8 @@ fn Space.settings(self, point: Point) -> Settings {
     unlooked_drift: middle - half_gap,
     noise: log_noise.exp(),
     lean: lean * most_lean,
+    centered_bonus: bonus_pull / @seconds,
+    center: @center,
   }
 }
 
@@ -217,7 +237,7 @@ fn Fitter.climb(edit self, axes: [Axis; 5]) -> Top {
 }
 
 fn Fitter.fit_at(self, top: Top) -> Candidate {
-  claim if top.point[1] == 0.0 { result.fit.settings.ignore_gaze() }
+  claim if top.point[1] == 0.0 and top.point[3] == 0.0 { result.fit.settings.ignore_gaze() }
 
   var settings = @space.settings(top.point)
   var best = match @tried.first_where(((point, _)) => point == top.point) {
@@ -228,6 +248,13 @@ fn Fitter.fit_at(self, top: Top) -> Candidate {
   // The search follows a smoothed surface, so it can move a setting that does no good.
   if @space.extras.lean {
     @prefer(Settings { ..settings, lean: 0.0 }, edit settings, edit best)
+  }
+
+  // The bonus is dropped along with the discount. Where it's 0 by itself depends on the scale's
+  // zero.
+  if @space.extras.bonus {
+    no_gaze = Settings { ..settings, drift: settings.unlooked_drift, centered_bonus: 0.0 }
+    @prefer(no_gaze, edit settings, edit best)
   }
 
   Best { delay, log_likelihood } = best

@@ -196,3 +196,59 @@ test "a lean stays at 0 if it makes no difference" {
   fits = fit(trials, simulation, Extras { lean: true })
   expect fits.gaze.settings.lean == 0.0 and fits.no_gaze.settings.lean == 0.0
 }
+
+test "recovers a bonus, with or without a lean" {
+  set_time_limit(120s)
+  (bonus, lean) = each((2.0, 0.0), (-1.5, 0.3))
+  var rng = random.new(1)
+  pairs = List.filled_by(400, _ => {
+    Ratings { left: F64(rng.between(-3, 3)), right: F64(rng.between(-3, 3)) }
+  })
+
+  // The tolerances are three standard errors. test/recovery.py has tighter ones, for whole studies.
+  trials = Person { discount: 0.3, bonus, lean }.offered(pairs, 1)
+  fits = fit(trials, Simulation { ..quick, blocks: 4 }, Extras { bonus: true, lean: lean != 0.0 })
+  expect fits.gaze.warnings.is_empty()
+  expect fits.gaze.settings.bonus().is_near(bonus, 0.5)
+  expect fits.gaze.settings.lean.is_near(lean, 0.08)
+  expect fits.gaze.discount() is some(discount) and discount.is_near(0.3, 0.4)
+  expect fits.no_gaze.settings.bonus() == 0.0
+}
+
+test "if every pair has the same sum, the bonus takes all of gaze's effect" {
+  pairs = List.filled_by(100, at => {
+    left = 3.8 + F64(at % 9) * 0.3
+    Ratings { left, right: 10.1 - left }
+  })
+
+  // Looking adds 0.35 for each point of the sum. The tolerance is three standard errors.
+  trials = people.shifted(Person { discount: 0.3 }.offered(pairs, 1), each(0.0, 999_999_990.7))
+  fits = fit(trials, Simulation { ..quick, blocks: 4 }, Extras { bonus: true })
+  expect fits.gaze.settings.bonus().is_near(0.35 * 10.1, 1.5)
+  for fitted in [fits.gaze, fits.no_gaze] {
+    expect fitted.warnings == [:ratings_too_alike] and fitted.discount() is none
+    expect fitted.settings.drift == fitted.settings.unlooked_drift
+  }
+}
+
+test "a bonus stays at 0 if it makes no difference" {
+  // Nothing is looked at within the time limit, and nothing is chosen.
+  simulation = Simulation { ..quick, time_limit: each(100, 1000, 2000), seed: each(1, 2) }
+  trials = Person { discount: 0.3 }.trials(6, 1).map(trial => {
+    Trial { ..trial, glances: [Glance { side: :left, start: 2000, end: 4000 }], time: 4000 }
+  })
+
+  fits = fit(trials, simulation, Extras { bonus: true, lean: each(false, true) })
+  expect fits.gaze.settings.bonus() == 0.0
+}
+
+test "no glance has a say in the model without gaze, whatever else is fitted" {
+  extras = Extras { bonus: each(false, true), lean: each(false, true) }
+  trials = Person { discount: 0.3, bonus: 1.0, lean: 0.2 }.trials(12, 1)
+  staring =
+    trials.map(trial => Trial { ..trial, glances: [Glance { side: :right, start: 0, end: 100 }] })
+  (fits, others) = (fit(trials, quick, extras), fit(staring, quick, extras))
+  expect fits.no_gaze == others.no_gaze and fits.gaze != others.gaze
+  expect fits.score(trials, quick).map(pair => pair.1)
+    == fits.score(staring, quick).map(pair => pair.1)
+}

@@ -11,6 +11,7 @@ pub data Person {
   discount: F64,
   noise: F64 = 1.6,
   delay: Int = 250,
+  bonus: F64 = 0.0,
   lean: F64 = 0.0,
 }
 
@@ -45,10 +46,11 @@ fn Person.decide(self, id: TrialId, ratings: Ratings, edit rng: random.Rng) -> T
       :right => @discount * ratings.left - ratings.right
     }
 
+    rate = @drift * pull + if side is :left { @bonus } else { -@bonus }
     for ms in glance.start..glance.end {
       if choice is not none { break }
       gap_before = 1.0 - evidence.abs()
-      evidence += @drift * pull / 1000.0 + @noise * rng.normal() / F64(1000).sqrt()
+      evidence += rate / 1000.0 + @noise * rng.normal() / F64(1000).sqrt()
 
       // The evidence may have touched the threshold in the middle of a millisecond.
       gap = 1.0 - evidence.abs()
@@ -63,6 +65,14 @@ fn Person.decide(self, id: TrialId, ratings: Ratings, edit rng: random.Rng) -> T
   }
 
   Trial { id, ratings, glances, choice, time }
+}
+
+// Returns the same trials, with this added to every rating.
+pub fn shifted(trials: [Trial], shift: F64) -> List<Trial> {
+  trials.map(trial => {
+    Ratings { left, right } = trial.ratings
+    Trial { ..trial, ratings: Ratings { left: left + shift, right: right + shift } }
+  })
 }
 
 // Returns the trials file and the glances file for these trials.
