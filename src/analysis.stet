@@ -1,6 +1,6 @@
 // Fits both models to each participant's fitted trials, and compares them on the held-out ones.
 import parallel
-import ./fitting { Fits }
+import ./fitting { Extras, Fits }
 import ./likelihood { Simulation }
 import ./statistics { Estimate }
 import ./study { Study }
@@ -16,14 +16,18 @@ pub data Finding { participant: Text, fitted: Size, fits: Fits, scores: List<Sco
 // many more simulations.
 const scoring_effort = 16
 
-pub fn analyze(recorded: Study, simulation: Simulation) -> List<Finding> {
+pub fn analyze(
+  recorded: Study,
+  simulation: Simulation,
+  extras: Extras = Extras {},
+) -> List<Finding> {
   // Each participant has one finding. A trial has a score in it just if it's theirs and held out.
   claim result.map(finding => finding.participant) == recorded.participants
   claim every finding in result { finding.scores_held_out(recorded) }
 
   parallel.map(recorded.participants, participant => {
     seed = study.participant_seed(participant, simulation.seed)
-    analyze_participant(recorded, participant, Simulation { ..simulation, seed })
+    analyze_participant(recorded, participant, Simulation { ..simulation, seed }, extras)
   })
 }
 
@@ -34,10 +38,15 @@ spec fn Finding.scores_held_out(self, recorded: Study) -> Bool {
   }
 }
 
-fn analyze_participant(recorded: Study, participant: Str, simulation: Simulation) -> Finding {
+fn analyze_participant(
+  recorded: Study,
+  participant: Str,
+  simulation: Simulation,
+  extras: Extras,
+) -> Finding {
   // The fitted trials alone shape the settings and the sway, and the held-out ones alone are
   // scored.
-  claim before fitting.fit(trials, _) { recorded.are_all(trials, participant, :fitted) }
+  claim before fitting.fit(trials, _, _) { recorded.are_all(trials, participant, :fitted) }
   claim before sway.estimate(_, trials, _) { recorded.are_all(trials, participant, :fitted) }
   claim before fitting.Fits.score(_, trials, _) { recorded.are_all(trials, participant, :held_out) }
 
@@ -54,7 +63,7 @@ fn analyze_participant(recorded: Study, participant: Str, simulation: Simulation
   claim result.participant == participant and result.scores_held_out(recorded)
 
   fitted = recorded.trials(participant, :fitted)
-  fits = fitting.fit(fitted, simulation)
+  fits = fitting.fit(fitted, simulation, extras)
   scores = compare(fits, recorded.trials(participant, :held_out), simulation)
   Finding {
     participant,

@@ -32,13 +32,43 @@ test "held-out trials are the ones that are scored, and have no say in the fit o
   recorded = study_of(trials)
   held_out = recorded.trials("ann", :held_out).map(trial => trial.id)
 
-  others = Person { discount: 1.5, noise: 0.9 }.trials(16, 2)
+  others = people.shifted(Person { discount: 1.5, noise: 0.9 }.trials(16, 2), each(0.0, -20.0))
   swapped =
     List.filled_by(16, at => if held_out.has(trials[at].id) { others[at] } else { trials[at] })
-  (before, after) = (analyze(recorded, quick)[0], analyze(study_of(swapped), quick)[0])
+  extras = Extras { bonus: each(false, true), lean: each(false, true) }
+  (before, after) =
+    (analyze(recorded, quick, extras)[0], analyze(study_of(swapped), quick, extras)[0])
   expect (before.fits, before.sway) == (after.fits, after.sway)
   expect before.scores != after.scores
   expect before.scores.map(score => score.id) == held_out and held_out.size == 8
+}
+
+test "with a bonus, adding a whole number to the ratings changes nothing else" {
+  // The second has a few pairs that are large enough for a finer search.
+  person = Person { discount: 0.3, lean: 0.2 }
+  trials = each(
+    person.trials(12, 1),
+    person.offered(
+      List.filled_by(16, at => Ratings {
+        left: F64(at % 3),
+        right: F64(if at < 11 { at % 2 } else { 30 }),
+      }),
+      1,
+    ),
+  )
+  extras = Extras { bonus: true, lean: each(false, true) }
+  usual = analyze(study_of(trials), quick, extras)[0]
+  settings = usual.fits.gaze.settings
+  for shift in [-5.0, 1e9 - 30.0, -1e9] {
+    moved = analyze(study_of(people.shifted(trials, shift)), quick, extras)[0]
+    expected = settings.bonus() - (settings.drift - settings.unlooked_drift) * shift
+    expect moved.fits.gaze.settings.bonus().is_near(expected, 1e-12 * shift.abs())
+
+    var restored = copy moved
+    restored.fits.gaze.settings.center -= shift
+    restored.fits.no_gaze.settings.center -= shift
+    expect restored == usual
+  }
 }
 
 test "the time limit reaches the fit, the scores and the sway" {
@@ -118,7 +148,7 @@ table OddRating | value: F64 {
 
 data OddTrial { left: OddRating, right: OddRating, choice: Side?, side: Side, time: u64 }
 
-test "odd trials give finite results" (odd: [OddTrial; 4], time_limit: u8) {
+test "odd trials give finite results" (odd: [OddTrial; 4], time_limit: u8, extras: Extras) {
   trials = List.filled_by(4, at => {
     time = 100 + Int(odd[at].time >> 12)
     Trial {
@@ -130,9 +160,14 @@ test "odd trials give finite results" (odd: [OddTrial; 4], time_limit: u8) {
     }
   })
 
-  finding =
-    analyze(study_of(trials), Simulation { ..quick, time_limit: 1 + 2 * Int(time_limit) })[0]
+  finding = analyze(
+    study_of(trials),
+    Simulation { ..quick, time_limit: 1 + 2 * Int(time_limit) },
+    extras,
+  )[0]
   expect finding.gain().mean.is_finite() and finding.sway.points().abs() <= 100.0
+  expect finding.fits.gaze.settings.bonus().is_finite()
+  expect finding.fits.gaze.settings.lean.abs() <= 0.7
 }
 
 fn shuffled(file: Str, edit rng: random.Rng) -> Text {

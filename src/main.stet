@@ -3,7 +3,7 @@ import cli
 import io
 import system
 import ./analysis
-import ./fitting
+import ./fitting { Extras }
 import ./likelihood { Simulation, longest_time_limit }
 import ./report
 import ./screening { MinLooking }
@@ -23,6 +23,8 @@ data Options {
   min_looking: MinLooking = 25,  // the least share of a trial that's spent looking at the snacks
   min_trials: MinTrials = 20,  // the fewest usable trials that a participant needs
   seed: u64 = 1,  // chooses the held-out trials and the noise
+  fit_bonus: Bool,  // fit a bonus for the snack being looked at, so the scale's zero doesn't matter
+  fit_lean: Bool,  // fit where the evidence starts, to allow for a favorite side
 }
 
 Options is cli.Cli {
@@ -74,17 +76,19 @@ fn run(options: Options) {
 
   // Its statuses are the ones that the analysis went by.
   claim before save(_, listing, _) {
-    last analysis.analyze(recorded, _) returned _ and tables.lists(listing, recorded.statuses)
+    last analysis.analyze(recorded, _, _) returned _ and tables.lists(listing, recorded.statuses)
   }
 
   // What's analyzed is made from the rows of those files, with the options that were asked for.
-  claim before analysis.analyze(recorded, simulation) {
+  claim before analysis.analyze(recorded, simulation, extras) {
     (last sheets.read_trials returned trial_rows and identical(recorded.trial_rows, trial_rows))
       and (last sheets.read_glances returned glance_rows
         and identical(recorded.glance_rows, glance_rows))
       and recorded.min_looking == options.min_looking
       and simulation.time_limit == options.time_limit.ms()
       and simulation.blocks * lanes >= options.simulations
+      and extras.bonus == options.fit_bonus
+      and extras.lean == options.fit_lean
   }
 
   claim if succeeds or fails :nobody_fitted(_) { save returned _ }
@@ -109,9 +113,10 @@ fn run(options: Options) {
     seed: options.seed,
   }
 
+  extras = Extras { bonus: options.fit_bonus, lean: options.fit_lean }
   spec rows = (trial_rows, glance_rows)
   recorded = Study(trial_rows, glance_rows, design)
-  findings = analysis.analyze(recorded, simulation)
+  findings = analysis.analyze(recorded, simulation, extras)
   listing = tables.listing(recorded, findings)
   proof tables.each_is_listed_once(
     listing,
@@ -121,7 +126,7 @@ fn run(options: Options) {
     names_in(trials_text, separator_of(trials_text)),
     names_in(glances_text, separator_of(glances_text)),
   )
-  save(outputs, listing, tables.fits(findings)) catch e { fail Failure.write_failed("{e}") }
+  save(outputs, listing, tables.fits(findings, extras)) catch e { fail Failure.write_failed("{e}") }
 
   io.write_stdout(report.text(recorded, findings, options.time_limit)) catch e {
     fail Failure.write_failed("the report is incomplete: {e}")

@@ -345,3 +345,25 @@ test "the least share is 25% unless it's given" with scenarios {
     ]
   })
 }
+
+test "fits.csv has the columns that were asked for, even with nobody fitted" with scenarios {
+  (options, columns): (Text, Text) = each(
+    ("", "warnings"),
+    ("--fit-bonus", "warnings,bonus"),
+    ("--fit-lean", "warnings,lean,no_gaze_lean"),
+    ("--fit-lean --fit-bonus", "warnings,bonus,lean,no_gaze_lean"),
+  )
+  with_recordings(() => {
+    _ = run_command("t.csv g.csv -o out {each(quick, "--min-trials 20")} {options}")
+    expect saved_rows("fits.csv")[0][22..].join(",") == columns
+  })
+}
+
+test "the same trials are excluded and held out, whatever is fitted" with scenarios {
+  with_recordings(() => {
+    expect run_command("t.csv g.csv -o out {quick}").exit_code == 0
+    usual = saved_rows("listing.csv").map(row => row[..6].join("|"))
+    expect run_command("t.csv g.csv -o out {quick} --fit-bonus --fit-lean").exit_code == 0
+    expect saved_rows("listing.csv").map(row => row[..6].join("|")) == usual
+  })
+}

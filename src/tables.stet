@@ -4,7 +4,7 @@ part proofs/tables
 import csv
 import printf
 import ./analysis { Finding, Score }
-import ./fitting { Fits }
+import ./fitting { Extras, Fits }
 import ./screening { Status }
 import ./sheets { GlanceRows, Name, TrialRow }
 import ./study { Study }
@@ -143,10 +143,19 @@ type FitColumn =
   | favored_passed_over
   | favored_undecided
   | warnings
+  | bonus
+  | lean
+  | no_gaze_lean
 
-pub fn fits(findings: [Finding]) -> Text {
-  header = FitColumn.all.map(column => column.name).join(",")
-  to_csv(header, findings.map(finding => FitColumn.all.map(column => fit_cell(finding, column))))
+pub fn fits(findings: [Finding], extras: Extras) -> Text {
+  columns = FitColumn.all.filter(column => match column {
+    :bonus => extras.bonus
+    :lean | :no_gaze_lean => extras.lean
+    else => true
+  })
+
+  header = columns.map(column => column.name).join(",")
+  to_csv(header, findings.map(finding => columns.map(column => fit_cell(finding, column))))
 }
 
 fn fit_cell(finding: Finding, column: FitColumn) -> Text {
@@ -179,6 +188,9 @@ fn fit_cell(finding: Finding, column: FitColumn) -> Text {
       gaze.warnings.map(warning => "{warning.name}")
         + no_gaze.warnings.map(warning => "no_gaze_{warning.name}")
     ).join(" ")
+    :bonus => number(gaze.settings.bonus())
+    :lean => number(gaze.settings.lean)
+    :no_gaze_lean => number(no_gaze.settings.lean)
   }
 }
 

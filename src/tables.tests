@@ -9,12 +9,19 @@ test "each of a finding's numbers goes in its own column" {
     fitted: 9,
     fits: Fits {
       gaze: Fit {
-        settings: Settings { drift: 0.4, unlooked_drift: 0.1, noise: 0.7 },
+        settings: Settings {
+          drift: 0.4,
+          unlooked_drift: 0.1,
+          noise: 0.7,
+          lean: 0.25,
+          centered_bonus: 1.0,
+          center: 5.0,
+        },
         delay: 300,
         warnings: [:unsettled],
       },
       no_gaze: Fit {
-        settings: Settings { drift: 2e-7, unlooked_drift: 2e-7, noise: 0.8 },
+        settings: Settings { drift: 2e-7, unlooked_drift: 2e-7, noise: 0.8, lean: -0.125 },
         delay: 100,
         warnings: [:delay_at_limit],
       },
@@ -26,7 +33,7 @@ test "each of a finding's numbers goes in its own column" {
     },
   }
 
-  [header, row] = csv.rows(fits([finding]), ',') else panic("there's one participant")
+  [header, row] = csv.rows(fits([finding], Extras {}), ',') else panic("there's one participant")
   expect List.filled_by(header.size, at => "{header[at]}={row[at]}").join(" ")
     == "participant=Bo, Jr fitted=9 held_out=2 "
       + "drift=0.4 unlooked_drift=0.1 discount=0.25 noise=0.7 delay_ms=300 "
@@ -35,6 +42,18 @@ test "each of a finding's numbers goes in its own column" {
       + "even_chosen=45 even_passed_over=44 even_undecided=11 "
       + "favored_chosen=60 favored_passed_over=35 favored_undecided=5 "
       + "warnings=unsettled no_gaze_delay_at_limit"
+
+  (extras, names, cells): (Extras, List<Text>, List<Text>) = each(
+    (Extras { bonus: true }, ["bonus"], ["-0.5"]),
+    (Extras { lean: true }, ["lean", "no_gaze_lean"], ["0.25", "-0.125"]),
+    (
+      Extras { bonus: true, lean: true },
+      ["bonus", "lean", "no_gaze_lean"],
+      ["-0.5", "0.25", "-0.125"],
+    ),
+  )
+  expect csv.rows(fits([finding], extras), ',') == [header + names, row + cells]
+  expect csv.rows(fits([], extras), ',') == [header + names]
 }
 
 test "a held-out trial's row has its score under each model" {
