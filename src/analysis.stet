@@ -96,7 +96,7 @@ pub fn Finding.gain(self) -> Estimate {
 }
 
 // The group's means. Each participant counts once, however many trials they have.
-pub data Summary { sway: Estimate, gain: Estimate }
+pub data Summary { sway: Estimate, gain: Estimate, bonus: Estimate, lean: Estimate }
 
 pub fn summarize(findings: [Finding]) -> Summary {
   require findings.size > 0
@@ -109,6 +109,8 @@ pub fn summarize(findings: [Finding]) -> Summary {
     } else {
       statistics.estimate_mean(findings.map(finding => finding.gain().mean))
     },
+    bonus: statistics.estimate_mean(findings.map(finding => finding.fits.gaze.settings.bonus())),
+    lean: statistics.estimate_mean(findings.map(finding => finding.fits.gaze.settings.lean)),
   }
 }
 

@@ -128,7 +128,7 @@ fn run(options: Options) {
   )
   save(outputs, listing, tables.fits(findings, extras)) catch e { fail Failure.write_failed("{e}") }
 
-  io.write_stdout(report.text(recorded, findings, options.time_limit)) catch e {
+  io.write_stdout(report.text(recorded, findings, options.time_limit, extras)) catch e {
     fail Failure.write_failed("the report is incomplete: {e}")
   }
 

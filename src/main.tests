@@ -367,3 +367,149 @@ test "the same trials are excluded and held out, whatever is fitted" with scenar
     expect saved_rows("listing.csv").map(row => row[..6].join("|")) == usual
   })
 }
+
+// Returns the two files for these pairs of ratings. The left snack is looked at and chosen in odd
+// trials, and the right one in even trials. The camera loses any trial after the fourth.
+fn files_for(ann: [(Int, Int)], bob: [(Int, Int)]) -> (Text, Text) {
+  var trial_file = "participant,trial,left_rating,right_rating,choice,rt_ms\n"
+  var glance_file = "participant,trial,side,start_ms,end_ms\n"
+  for (name, pairs) in [("ann", ann), ("bob", bob)] {
+    for at, (left, right) in pairs {
+      side = if at % 2 == 0 { "left" } else { "right" }
+      trial_file.add("{name},{at + 1},{left},{right},{side},1000\n")
+      if at < 4 { glance_file.add("{name},{at + 1},{side},0,1000\n") }
+    }
+  }
+
+  (trial_file, glance_file)
+}
+
+// With this time limit, all settings fit equally well.
+fn flat_report(options: Str, ann: [(Int, Int)], bob: [(Int, Int)] = []) -> Text {
+  (trial_file, glance_file) = files_for(ann, bob)
+  result = run_on(trial_file, glance_file, "--min-trials 2 --time-limit 100ms {options}")
+  expect result.exit_code == 0
+  result.stdout
+}
+
+test "the report ends with the bonus and the lean" with scenarios {
+  with_recordings(() => {
+    expect flat_report("--fit-bonus --fit-lean", ann: [(7, 4), (3, 5), (8, 1), (2, 4)], bob: [
+      (6, 0),
+      (1, 3),
+      (9, 4),
+      (2, 7),
+    ]) == """
+      Trials: 8 recorded, 6 fitted, 2 held out, 0 excluded
+      Used as undecided, with no choice within 100ms: 8
+
+      participant  drift  discount  bonus  lean  noise  delay ms  sway   gain  better model
+      ann              0         -   0.00  0.00   3.16       190   0.0  0.000  unclear
+      bob              0         -   0.00  0.00   3.16       190   0.0  0.000  unclear
+
+      Sway: 0.0 (95% interval 0.0 to 0.0)
+        That's the percentage points added to a snack's chance of being chosen when it
+        gets three quarters of the looking, and not half. Of 49,152 simulated
+        decisions, 49,152 reached the time limit of 100ms and were undecided.
+
+      Gain: 0.000 (95% interval 0.000 to 0.000)
+        That's the log likelihood that gaze adds for each held-out trial.
+        On those trials, neither model clearly predicts better.
+
+      Bonus: 0.00 (95% interval 0.00 to 0.00)
+      Lean: 0.00 (95% interval 0.00 to 0.00)
+
+      """
+  })
+}
+
+test "a bonus alone has its own column and line" with scenarios {
+  with_recordings(() => {
+    expect flat_report("--fit-bonus", ann: [(2, -1), (-2, 0), (3, -4), (-3, -1)]) == """
+      Trials: 4 recorded, 3 fitted, 1 held out, 0 excluded
+      Used as undecided, with no choice within 100ms: 4
+
+      participant  drift  discount  bonus  noise  delay ms  sway   gain  better model
+      ann              0         -   0.00   3.16       190   0.0  0.000  unclear
+
+      Sway: 0.0
+        That's the percentage points added to a snack's chance of being chosen when it
+        gets three quarters of the looking, and not half. Of 24,576 simulated
+        decisions, 24,576 reached the time limit of 100ms and were undecided.
+
+      Gain: 0.000
+        That's the log likelihood that gaze adds for each held-out trial.
+        On those trials, neither model clearly predicts better.
+
+      Bonus: 0.00
+
+      """
+  })
+}
+
+test "with a bonus, pairs of one sum get a warning" with scenarios {
+  with_recordings(() => {
+    expect flat_report("--fit-bonus", ann: [(7, 3), (4, 6), (8, 2), (1, 9)], bob: [
+      (7, 4),
+      (3, 5),
+      (8, 1),
+      (2, 4),
+    ]) == """
+      Trials: 8 recorded, 6 fitted, 2 held out, 0 excluded
+      Used as undecided, with no choice within 100ms: 8
+
+      participant  drift  discount  bonus  noise  delay ms  sway   gain  better model
+      ann              0         -   0.00   3.16       190   0.0  0.000  unclear
+      bob              0         -   0.00   3.16       190   0.0  0.000  unclear
+
+      Warning: in ann's gaze fit, the ratings can't tell the drift from the discount.
+      Warning: in ann's no-gaze fit, the ratings can't tell the drift from the discount.
+
+      Sway: 0.0 (95% interval 0.0 to 0.0)
+        That's the percentage points added to a snack's chance of being chosen when it
+        gets three quarters of the looking, and not half. Of 49,152 simulated
+        decisions, 49,152 reached the time limit of 100ms and were undecided.
+
+      Gain: 0.000 (95% interval 0.000 to 0.000)
+        That's the log likelihood that gaze adds for each held-out trial.
+        On those trials, neither model clearly predicts better.
+
+      Bonus: 0.00 (95% interval 0.00 to 0.00)
+
+      """
+  })
+}
+
+test "a lean alone has its own column and line, and doesn't mind pairs of one sum" with scenarios {
+  with_recordings(() => {
+    expect flat_report("--fit-lean", ann: [(7, 3), (4, 6), (8, 2), (1, 9)]) == """
+      Trials: 4 recorded, 3 fitted, 1 held out, 0 excluded
+      Used as undecided, with no choice within 100ms: 4
+
+      participant  drift  discount  lean  noise  delay ms  sway   gain  better model
+      ann              0         -  0.00   3.16       190   0.0  0.000  unclear
+
+      Sway: 0.0
+        That's the percentage points added to a snack's chance of being chosen when it
+        gets three quarters of the looking, and not half. Of 24,576 simulated
+        decisions, 24,576 reached the time limit of 100ms and were undecided.
+
+      Gain: 0.000
+        That's the log likelihood that gaze adds for each held-out trial.
+        On those trials, neither model clearly predicts better.
+
+      Lean: 0.00
+
+      """
+  })
+}
+
+test "with nobody fitted, the report has no bonus, lean or warning" with scenarios {
+  (trial_file, glance_file) = files_for([(2, -1), (-2, 0), (3, -4), (-3, -1)], [])
+  with_recordings(() => {
+    expect counts_for(trial_file, glance_file, each("--fit-lean --fit-bonus", "")) == [
+      "Trials: 4 recorded, 0 fitted, 0 held out, 4 excluded",
+      "  4 because the participant has too few usable trials",
+    ]
+  })
+}

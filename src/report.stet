@@ -2,18 +2,20 @@
 import printf
 import unicode { Align }
 import ./analysis { Finding }
+import ./fitting { Extras }
 import ./screening { Reason }
 import ./statistics { Estimate }
 import ./study { Study }
 
-pub fn text(recorded: Study, findings: [Finding], time_limit: Duration) -> Text {
+pub fn text(recorded: Study, findings: [Finding], time_limit: Duration, extras: Extras) -> Text {
   if findings.is_empty() { return trial_counts(recorded, time_limit) }
 
   sections = [
     trial_counts(recorded, time_limit),
-    participant_table(findings),
+    participant_table(findings, extras),
     warnings(findings),
     conclusions(findings, time_limit),
+    extra_means(findings, extras),
   ]
   sections.filter(section => not section.is_empty()).join("\n")
 }
@@ -38,25 +40,35 @@ fn trial_counts(recorded: Study, time_limit: Duration) -> Text {
   out
 }
 
-fn participant_table(findings: [Finding]) -> Text {
-  var rows: List<List<Text>> = [
-    ["participant", "drift", "discount", "noise", "delay ms", "sway", "gain", "better model"],
-  ]
+fn participant_table(findings: [Finding], extras: Extras) -> Text {
+  var header: List<Text> = ["participant", "drift", "discount"]
+  if extras.bonus { header.push("bonus") }
+  if extras.lean { header.push("lean") }
+  header.extend(["noise", "delay ms", "sway", "gain", "better model"])
+
+  var rows: List<List<Text>> = [header]
   for finding in findings {
     fit = finding.fits.gaze
-    rows.push([
+    var row: List<Text> = [
       finding.participant,
       printf.format_double(fit.settings.drift, 'g', 3),
       fit.discount().map(discount => discount.to_fixed(2)) else "-",
+    ]
+    if extras.bonus { row.push(fit.settings.bonus().to_fixed(2)) }
+    if extras.lean { row.push(fit.settings.lean.to_fixed(2)) }
+    row.extend([
       fit.settings.noise.to_fixed(2),
       "{fit.delay}",
       finding.sway.points().to_fixed(1),
       finding.gain().mean.to_fixed(3),
       analysis.winner(finding.gain()).name.replace("_", " "),
     ])
+    rows.push(row)
   }
 
-  unicode.format_table(rows, [Align.left, :right, :right, :right, :right, :right, :right, :left])
+  var aligns = List.filled(header.size, Align.right)
+  (aligns[0], aligns[header.size - 1]) = (:left, :left)
+  unicode.format_table(rows, aligns)
 }
 
 fn warnings(findings: [Finding]) -> Text {
@@ -95,6 +107,14 @@ fn conclusions(findings: [Finding], time_limit: Duration) -> Text {
       On those trials, {verdict}.
 
     """
+}
+
+fn extra_means(findings: [Finding], extras: Extras) -> Text {
+  summary = analysis.summarize(findings)
+  var out = ""
+  if extras.bonus { out.add("Bonus: {with_interval(summary.bonus, 2)}\n") }
+  if extras.lean { out.add("Lean: {with_interval(summary.lean, 2)}\n") }
+  out
 }
 
 fn with_interval(estimate: Estimate, places: u8) -> Text {

@@ -27,11 +27,40 @@ fn finding(participant: Str, drift: F64, chosen: Int, gain: F64) -> Finding {
 const findings = [finding("ann", 0.4, 600, 0.25), finding("bo", -0.25, 580, -0.125)]
 
 test "the table has a row for each participant" {
-  expect participant_table(findings).lines() == [
+  expect participant_table(findings, Extras {}).lines() == [
     "participant  drift  discount  noise  delay ms  sway    gain  better model",
     "ann            0.4      0.25   0.70       300  15.0   0.250  gaze",
     "bo           -0.25         -   0.70       300  13.0  -0.125  no gaze",
   ]
+}
+
+fn with_extras(take found: Finding, centered_bonus: F64, lean: F64) -> Finding {
+  found.fits.gaze.settings = Settings {
+    ..found.fits.gaze.settings,
+    centered_bonus,
+    center: 2.0,
+    lean,
+  }
+
+  found
+}
+
+const extended = [with_extras(findings[0], 1.0, 0.25), with_extras(findings[1], -1.0, 0.2)]
+const both = Extras { bonus: true, lean: true }
+
+test "the table has the gaze model's bonus and lean, if they were asked for" {
+  expect participant_table(extended, both).lines() == [
+    "participant  drift  discount  bonus  lean  noise  delay ms  sway    gain  better model",
+    "ann            0.4      0.25   0.40  0.25   0.70       300  15.0   0.250  gaze",
+    "bo           -0.25         -  -0.30  0.20   0.70       300  13.0  -0.125  no gaze",
+  ]
+}
+
+test "the bonus and the lean have the group's means, and no interval for one participant" {
+  expect extra_means(extended, both).lines()
+    == ["Bonus: 0.05 (95% interval -4.40 to 4.50)", "Lean: 0.23 (95% interval -0.09 to 0.54)"]
+  expect extra_means(extended[..1], both) == "Bonus: 0.40\nLean: 0.25\n"
+  expect extra_means(extended, Extras {}) == ""
 }
 
 test "a warning names its participant and its model" {
