@@ -513,3 +513,98 @@ test "with nobody fitted, the report has no bonus, lean or warning" with scenari
     ]
   })
 }
+
+test "ratings below 0 get one warning" with scenarios {
+  with_recordings(() => {
+    expect flat_report("", ann: [(7, 4), (3, 5), (8, -1), (2, 4)], bob: [
+      (2, -1),
+      (-2, 0),
+      (3, -4),
+      (-3, -1),
+    ]) == """
+      Trials: 8 recorded, 6 fitted, 2 held out, 0 excluded
+      Used as undecided, with no choice within 100ms: 8
+
+      participant  drift  discount  noise  delay ms  sway   gain  better model
+      ann              0         -   3.16       190   0.0  0.000  unclear
+      bob              0         -   3.16       190   0.0  0.000  unclear
+
+      Warning: ratings below 0 can hide the sway. Try --fit-bonus.
+
+      Sway: 0.0 (95% interval 0.0 to 0.0)
+        That's the percentage points added to a snack's chance of being chosen when it
+        gets three quarters of the looking, and not half. Of 49,152 simulated
+        decisions, 49,152 reached the time limit of 100ms and were undecided.
+
+      Gain: 0.000 (95% interval 0.000 to 0.000)
+        That's the log likelihood that gaze adds for each held-out trial.
+        On those trials, neither model clearly predicts better.
+
+      """
+  })
+}
+
+test "the warning of ratings below 0 comes after the others" with scenarios {
+  with_recordings(() => {
+    expect flat_report("--fit-lean", ann: [(2, -2), (-1, 1), (3, -3), (-4, 4)]) == """
+      Trials: 4 recorded, 3 fitted, 1 held out, 0 excluded
+      Used as undecided, with no choice within 100ms: 4
+
+      participant  drift  discount  lean  noise  delay ms  sway   gain  better model
+      ann              0         -  0.00   3.16       190   0.0  0.000  unclear
+
+      Warning: in ann's gaze fit, the ratings can't tell the drift from the discount.
+      Warning: in ann's no-gaze fit, the ratings can't tell the drift from the discount.
+      Warning: ratings below 0 can hide the sway. Try --fit-bonus.
+
+      Sway: 0.0
+        That's the percentage points added to a snack's chance of being chosen when it
+        gets three quarters of the looking, and not half. Of 24,576 simulated
+        decisions, 24,576 reached the time limit of 100ms and were undecided.
+
+      Gain: 0.000
+        That's the log likelihood that gaze adds for each held-out trial.
+        On those trials, neither model clearly predicts better.
+
+      Lean: 0.00
+
+      """
+  })
+}
+
+test "a rating of 0, or one below it in an excluded trial, gets no warning" with scenarios {
+  with_recordings(() => {
+    expect flat_report("", ann: [(6, 0), (1, 3), (9, 4), (2, 7), (-3, 2)]) == """
+      Trials: 5 recorded, 3 fitted, 1 held out, 1 excluded
+        1 because neither snack was looked at before the response
+      Used as undecided, with no choice within 100ms: 4
+
+      participant  drift  discount  noise  delay ms  sway   gain  better model
+      ann              0         -   3.16       190   0.0  0.000  unclear
+
+      Sway: 0.0
+        That's the percentage points added to a snack's chance of being chosen when it
+        gets three quarters of the looking, and not half. Of 24,576 simulated
+        decisions, 24,576 reached the time limit of 100ms and were undecided.
+
+      Gain: 0.000
+        That's the log likelihood that gaze adds for each held-out trial.
+        On those trials, neither model clearly predicts better.
+
+      """
+  })
+}
+
+test "one rating below 0 is enough, whether its trial is fitted or held out" with scenarios {
+  var pairs = [(7, 4), (3, 5), (8, 1), (2, 4)]
+  pairs[each(0..4)] = each((-1, 3), (3, -1))
+  with_recordings(() => {
+    expect flat_report("", ann: pairs).contains("ratings below 0")
+  })
+}
+
+test "a participant with too few trials causes no warning of ratings below 0" with scenarios {
+  with_recordings(() => {
+    expect not flat_report("", ann: [(7, 4), (3, 5)], bob: [(-1, -2)]).contains("below 0")
+  })
+}

@@ -13,7 +13,7 @@ pub fn text(recorded: Study, findings: [Finding], time_limit: Duration, extras: 
   sections = [
     trial_counts(recorded, time_limit),
     participant_table(findings, extras),
-    warnings(findings),
+    warnings(findings) + scale_warning(recorded, extras),
     conclusions(findings, time_limit),
     extra_means(findings, extras),
   ]
@@ -83,6 +83,11 @@ fn warnings(findings: [Finding]) -> Text {
   }
 
   out
+}
+
+fn scale_warning(recorded: Study, extras: Extras) -> Text {
+  if extras.bonus or not recorded.has_negative_rating() { return "" }
+  "Warning: ratings below 0 can hide the sway. Try --fit-bonus.\n"
 }
 
 fn conclusions(findings: [Finding], time_limit: Duration) -> Text {

@@ -168,6 +168,13 @@ pub fn Study.count_undecided(self, time_limit: Int) -> Int {
   })
 }
 
+// Returns whether any fitted or held-out trial has a rating below 0.
+pub fn Study.has_negative_rating(self) -> Bool {
+  @usable.any(trial => {
+    @statuses[trial.id] is not :excluded(_) and min(trial.ratings.left, trial.ratings.right) < 0.0
+  })
+}
+
 // A participant's results don't depend on who else is in the study.
 pub fn participant_seed(participant: Str, seed: u64) -> u64 { xxh.xxh64(participant, seed) }
 
