@@ -23,9 +23,10 @@ pub data Fits { gaze: Fit, no_gaze: Fit }
 // The settings that are only fitted if they're asked for, and are otherwise 0.
 pub data Extras { bonus: Bool = false, lean: Bool = false }
 
-// With the search's widest grid around them, these stay within a `model.Noise` and a `model.Lean`.
+// With the search's widest grid around them, these stay within a `model.Noise`.
 const least_noise = 0.2
 const most_noise = 4.0
+
 const most_lean = 0.7
 
 // About two standard errors of each coordinate in a study of usual size.
@@ -34,7 +35,7 @@ const gaze_pull_unit = 0.2
 const log_noise_unit = 0.08
 
 // Sums of this are exact, so a search can end just at 0 or at a limit.
-const lean_unit = 1.0 / 16.0
+const lean_unit = 1.0 / 8.0
 
 pub fn fit(trials: [Trial], simulation: Simulation, extras: Extras = Extras {}) -> Fits {
   require trials.size > 0

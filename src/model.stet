@@ -17,19 +17,17 @@ const step_seconds = F64(step_ms) / 1000.0
 // The noises whose thresholds the simulator can hold.
 pub type Noise = F64 where 0.13 <= it <= 6.0
 
-pub type Lean = F64 where -1.0 < it < 1.0
-
 pub data Settings {
   drift: F64,           // evidence per second, for each rating point of the snack being looked at
   unlooked_drift: F64,  // the same for a snack that isn't
   noise: Noise,         // the standard deviation that the evidence gains in one second
-  lean: Lean = 0.0,     // where the evidence starts
+  lean: F64 = 0.0,      // where the evidence starts
 
   // The bonus is held as it would be if the scale's zero were at `center`. Adding a number to the
   // ratings and to the center then changes nothing that's simulated, even by rounding.
   centered_bonus: F64 = 0.0,
   center: Rating = 0.0,
-} where drift.is_finite(), unlooked_drift.is_finite(), centered_bonus.is_finite()
+} where drift.is_finite(), unlooked_drift.is_finite(), lean.is_finite(), centered_bonus.is_finite()
 
 // Both snacks have their full weight and no bonus, wherever the gaze is.
 pub spec fn Settings.ignore_gaze(self) -> Bool {
@@ -199,8 +197,8 @@ pub fn Settings.threshold(self) -> Threshold {
   Threshold(units)
 }
 
-// With a large noise, a threshold is moved in so far that a large lean would be beyond it. The
-// evidence then starts just inside. No fit has such settings, but a search may try them.
+// If the lean is at or beyond a threshold, the evidence starts just inside it. No fit has such a
+// lean, but a search's widest grid may try one.
 pub fn Settings.start(self) -> Start {
   claim -@threshold() < result < @threshold()
 
