@@ -45,7 +45,8 @@ Fitting:
 - The noise is fitted between 0.2 and 4, and the delay between 100 and 1,200 ms. A fit gets a warning if it's at one of those ends, or if its search didn't settle.
 - The lean is fitted between -0.7 and 0.7. A fit gets `lean_at_limit` if its lean rounds to one of those ends. The bonus has no limits.
 - A lean stays at 0 unless it's likelier than none. A bonus stays at 0 unless gaze's whole effect is likelier than none, since asking that of the bonus alone would depend on the scale's zero.
-- Ratings whose difference or sum is over six times the median get a finer search of their own, unless they're in only one trial or 2% of them. With `--fit-bonus`, a sum's size is its distance from the median sum. Its fit is used if it's likelier. But if it's clearly worse for the other trials, as when 999 stands for a missing rating, the earlier fit is kept, with a warning.
+- Ratings whose difference or sum is over six times the median get a finer search of their own, unless they're in only one trial or 2% of them. Its fit is used if it's likelier. But if it's clearly worse for the other trials, as when 999 stands for a missing rating, the earlier fit is kept, with a warning.
+- With `--fit-bonus`, a sum's size is its distance from the median sum. A sum alone then gets a finer search only if that's over 36 times both the median distance and the median difference.
 - No discount is shown if the drift isn't positive, or if the two ratings are always equal or always opposite. With `--fit-bonus`, that goes for any sum that all of the fitted pairs share, and the bonus then takes all of gaze's effect.
 - `--simulations` is rounded up to a multiple of 128, or of 1,024 for the sway. A held-out trial gets 16 times as many.
 

@@ -144,9 +144,11 @@ type Space { difference: F64, sum: F64, seconds: F64, center: Rating, extras: Ex
 fn Space.of(trials: [Trial], time_limit: TimeLimit, extras: Extras) -> Space {
   median_ms = trials.map(trial => trial.time).sorted()[trials.size / 2]
   center = if extras.bonus { center_of(trials) } else { 0.0 }
+  difference = typical_size(trials, difference_of)
+  sum = typical_size(trials, ratings => sum_of(ratings, center))
   Space {
-    difference: typical_size(trials, difference_of),
-    sum: typical_size(trials, ratings => sum_of(ratings, center)),
+    difference,
+    sum: if extras.bonus { widened(sum, difference, center, trials) } else { sum },
     seconds: F64(min(median_ms, time_limit)) / 1000.0,
     center,
     extras,
@@ -162,6 +164,21 @@ fn center_of(trials: [Trial]) -> Rating {
 // The search's steps are too coarse for ratings that are more than this many times the typical
 // size.
 const reach = 6.0
+
+// Once they're centered, ordinary sums are often beyond that reach, as when most snacks are liked
+// and a few aren't. This returns a size that covers them, and so saves a whole finer search. That's
+// still left for ratings that look like codes.
+fn widened(sum: F64, difference: F64, center: Rating, trials: [Trial]) -> F64 {
+  var size = sum
+  for trial in trials {
+    distance = sum_of(trial.ratings, center)
+    is_ordinary = difference_of(trial.ratings) <= reach * difference
+      and distance <= reach * reach * max(sum, difference)
+    if is_ordinary { size = max(size, distance / (reach - 1.0)) }
+  }
+
+  size
+}
 
 fn Space.covers(self, ratings: Ratings) -> Bool {
   difference_of(ratings) <= reach * @difference and sum_of(ratings, @center) <= reach * @sum
