@@ -10,6 +10,8 @@ sys.dont_write_bytecode = True
 sys.path.insert(0, os.path.join(os.path.dirname(__file__), "..", "test"))
 import made_up_study
 
+BOTH = ["--fit-bonus", "--fit-lean"]
+
 
 def run(title, folder, trials, *options, exit_code=0):
     start = time.time()
@@ -24,13 +26,16 @@ def run(title, folder, trials, *options, exit_code=0):
 with tempfile.TemporaryDirectory() as folder:
     made_up_study.write(folder, 200, 250, 0.3)
     run("200 participants with 250 trials each", folder, 50_000)
+    run("the same, with both options", folder, 50_000, *BOTH)
     run("the same, only read and listed", folder, 50_000, "--min-trials", "999", exit_code=1)
 
     made_up_study.write(folder, 1, 100, 0.3)
     run("a million simulations a trial", folder, 100, "--simulations", "1000000")
+    run("the same, with both options", folder, 100, "--simulations", "1000000", *BOTH)
 
     with open(f"{folder}/trials.csv", "a") as trials, open(f"{folder}/glances.csv", "a") as glances:
         for trial in range(101, 301):
             print(f"p01,{trial},{trial % 7},3,left,{300_100 - trial}", file=trials)
             print(f"p01,{trial},left,0,300000", file=glances)
     run("responses at the longest time limit", folder, 300, "--time-limit", "5m")
+    run("the same, with both options", folder, 300, "--time-limit", "5m", *BOTH)

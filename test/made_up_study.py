@@ -9,6 +9,8 @@ import sys
 
 DRIFT, NOISE, DELAY_MS = 0.25, 0.65, 350  # close to what Krajbich, Armel and Rangel found
 GLANCE_MS, RATINGS = 450, (1, 8)
+BONUS, LEAN = 0.0, 0.0
+LEFT_GLANCES = 1.0  # how many times as long as the others, unless a side is favored
 STEP_MS = 5
 
 
@@ -20,6 +22,8 @@ def glances_forever(rng, favored=None):
         length = rng.lognormvariate(math.log(GLANCE_MS), 0.5)
         if favored:
             length *= 1.5 if side == favored else 0.5
+        elif side == "left":
+            length *= LEFT_GLANCES
         end = now + STEP_MS * math.ceil(length / STEP_MS)
         if end > 0:
             yield side, max(now, 0), end
@@ -28,14 +32,15 @@ def glances_forever(rng, favored=None):
 
 def decide(rng, left, right, discount, favored=None):
     """Returns the choice, the response time and the glances."""
-    gaze, glances, evidence = glances_forever(rng, favored), [], 0.0
+    gaze, glances, evidence = glances_forever(rng, favored), [], LEAN
     spread = NOISE * math.sqrt(STEP_MS / 1000)
     for side, start, end in gaze:
         glances.append((side, start, end))
         value = left - discount * right if side == "left" else discount * left - right
+        drift = DRIFT * value + (BONUS if side == "left" else -BONUS)
         for now in range(start, end, STEP_MS):
             before = 1 - abs(evidence)
-            evidence += rng.gauss(DRIFT * value * STEP_MS / 1000, spread)
+            evidence += rng.gauss(drift * STEP_MS / 1000, spread)
             after = 1 - abs(evidence)
 
             # The evidence may have touched the threshold in the middle of the step.
@@ -51,9 +56,10 @@ def ratings(rng):
 
 
 def true_sway(discount, decisions):
-    """Returns the percentage points that three quarters of the looking adds."""
+    """Returns the percentage points that three quarters of the looking adds, to each side in turn."""
     rng = random.Random(0)
-    wins = sum(decide(rng, *ratings(rng), discount, "left")[0] == "left" for _ in range(decisions))
+    sides = ["left", "right"] * (decisions // 2)
+    wins = sum(decide(rng, *ratings(rng), discount, side)[0] == side for side in sides)
     return 100 * wins / decisions - 50
 
 

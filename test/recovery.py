@@ -1,7 +1,7 @@
 #!/usr/bin/env python3
 """Runs the built program on made-up studies of a real one's size, and checks that it finds the truth.
 
-This takes about 7 seconds with an optimized build. A development build has no vector code, and is
+This takes about 20 seconds with an optimized build. A development build has no vector code, and is
 some twenty times slower.
 """
 import csv
@@ -98,3 +98,54 @@ assert set(ids([row for row in patchy[1] if row["reason"] == "too_little_looking
 scores = lambda listing: [{**row, "line": None} for row in listing]  # the lines have moved
 assert scores(kept(patchy[1])) == scores(trimmed[1]) and patchy[2] == trimmed[2]
 assert len(patchy[2]) == 2 and patchy[0].split("\n\n")[1:] == trimmed[0].split("\n\n")[1:]
+
+# README.md's demo study, on other scales. Only the bonuses change.
+truth.write("demo", 4, 200, 0.3)
+trials, glances = read("demo/trials.csv"), read("demo/glances.csv")
+write("moved/glances.csv", glances)
+
+
+def run_shifted(shift, *options):
+    moved = lambda row: {f"{side}_rating": int(row[f"{side}_rating"]) + shift for side in ("left", "right")}
+    write("moved/trials.csv", [{**row, **moved(row)} for row in trials])
+    return run("moved", "moved-out", *options)
+
+
+def without_bonuses(report, listing, fits):
+    sections = report.split("\n\n")
+    sections[1] = [line.split()[:3] + line.split()[4:] for line in sections[1].splitlines()]
+    sections[-1] = sections[-1].splitlines()[1:]
+    return sections, listing, [{**row, "bonus": None} for row in fits]
+
+
+assert "Warning: ratings below 0 can hide the sway" in run_shifted(-5)[0]
+for options in (["--fit-bonus"], ["--fit-bonus", "--fit-lean"]):
+    usual = run_shifted(0, *options)
+    expect_mean(usual[2], "sway_points", 20.7, 1.0)
+    for shift in (-5, 10**9 - 8, -(10**9) - 1):
+        assert without_bonuses(*run_shifted(shift, *options)) == without_bonuses(*usual), shift
+    for before, after in zip(usual[2], run_shifted(-2.7, *options)[2]):
+        gap = float(before["drift"]) - float(before["unlooked_drift"])
+        expect_mean([after], "sway_points", float(before["sway_points"]), 0.01)
+        expect_mean([after], "bonus", float(before["bonus"]) + 2.7 * gap, 0.001)
+
+# These people start toward left and look left for longer, but gaze does nothing.
+truth.LEAN, truth.LEFT_GLANCES = 0.25, 1.5
+truth.write("leaning", 30, 200, 1.0)
+report, listing, fits = run("leaning", "leaning-out", "--fit-bonus", "--fit-lean")
+assert "the gaze model predicts better" not in report, report
+expect_settings(fits, 1.0)
+expect_mean(fits, "sway_points", 0.0, 0.9)
+expect_mean(fits, "bonus", 0.0, 0.12)
+expect_mean(fits, "lean", 0.25, 0.025)
+expect_mean(fits, "no_gaze_lean", 0.25, 0.025)
+
+# A bonus, a lean and a discount are told apart, on a scale from -5 to 5.
+truth.BONUS, truth.LEAN, truth.LEFT_GLANCES, truth.RATINGS = 0.5, -0.3, 1.0, (-5, 5)
+truth.write("centered", 20, 200, 0.5)
+report, listing, fits = run("centered", "centered-out", "--fit-bonus", "--fit-lean")
+assert "the gaze model predicts better" in report, report
+expect_settings(fits, 0.5)
+expect_mean(fits, "sway_points", truth.true_sway(0.5, 20_000), 1.5)
+expect_mean(fits, "bonus", 0.5, 0.06)
+expect_mean(fits, "lean", -0.3, 0.03)
