@@ -25,6 +25,9 @@ pub fn analyze(
   claim result.map(finding => finding.participant) == recorded.participants
   claim every finding in result { finding.scores_held_out(recorded) }
 
+  // No bonus or lean is fitted unless it's asked for, and no lean is out of its range.
+  claim every finding in result { finding.fits.are_as_asked(extras) }
+
   parallel.map(recorded.participants, participant => {
     seed = study.participant_seed(participant, simulation.seed)
     analyze_participant(recorded, participant, Simulation { ..simulation, seed }, extras)
@@ -60,6 +63,7 @@ fn analyze_participant(
     identical(fits, result.fits) and are_scores_of(result.scores, trials, pairs)
   }
 
+  claim result.fits.are_as_asked(extras)
   claim result.participant == participant and result.scores_held_out(recorded)
 
   fitted = recorded.trials(participant, :fitted)

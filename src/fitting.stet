@@ -23,6 +23,17 @@ pub data Fits { gaze: Fit, no_gaze: Fit }
 // The settings that are only fitted if they're asked for, and are otherwise 0.
 pub data Extras { bonus: Bool = false, lean: Bool = false }
 
+pub spec fn Fits.are_as_asked(self, extras: Extras) -> Bool {
+  extras.allow(@gaze.settings) and extras.allow(@no_gaze.settings)
+}
+
+// A setting that wasn't asked for is 0, and a lean is within its range.
+spec fn Extras.allow(self, settings: Settings) -> Bool {
+  (@bonus or settings.centered_bonus == 0.0 and settings.center == 0.0)
+    and (@lean or settings.lean == 0.0)
+    and -0.7 <= settings.lean <= 0.7
+}
+
 // With the search's widest grid around them, these stay within a `model.Noise`.
 const least_noise = 0.2
 const most_noise = 4.0
@@ -40,10 +51,14 @@ const lean_unit = 1.0 / 8.0
 pub fn fit(trials: [Trial], simulation: Simulation, extras: Extras = Extras {}) -> Fits {
   require trials.size > 0
   claim result.no_gaze.settings.ignore_gaze()
+  claim result.are_as_asked(extras)
 
   var space = Space.of(trials, simulation.time_limit, extras)
   var (gaze, no_gaze) = fit_in(space, trials, simulation)
   while space.finer(trials) is some(finer) {
+    invariant space.extras == extras and (extras.bonus or space.center == 0.0)
+    invariant extras.allow(gaze.fit.settings) and extras.allow(no_gaze.fit.settings)
+
     (finer_gaze, finer_no_gaze) = fit_in(finer, trials, simulation)
     covered = trials.filter(trial => space.covers(trial.ratings))
     gaze.consider(finer_gaze, covered, simulation)
@@ -76,6 +91,9 @@ fn Candidate.consider(edit self, finer: Candidate, covered: [Trial], simulation:
 // Returns the best that a search of this space finds for the gaze model, and for the other.
 fn fit_in(space: Space, trials: [Trial], simulation: Simulation) -> (Candidate, Candidate) {
   claim result.1.fit.settings.ignore_gaze()
+  claim if space.extras.bonus or space.center == 0.0 {
+    space.extras.allow(result.0.fit.settings) and space.extras.allow(result.1.fit.settings)
+  }
 
   pull = Axis { start: 0.0, unit: if space.difference > 0.0 { rating_pull_unit } else { 0.0 } }
   log_noise = Axis {
@@ -244,6 +262,7 @@ type Fitter {
 
 fn Fitter.climb(edit self, axes: [Axis; 5]) -> Top {
   claim search.has_fixed_axes_of(result.point, axes) and identical(@space, old @space)
+  claim search.keeps_bounds(result.point, axes)
 
   search.climb(axes, grid => {
     all = grid.map(point => @space.settings(point))

@@ -16,7 +16,9 @@ pub data Axis {
   unit: F64,  // the spacing of the narrowest grid, or 0 to stay at `start`
   low: F64 = -F64.infinity(),
   high: F64 = F64.infinity(),
-}
+} where unit.is_finite()
+
+pub spec fn Axis.has(self, value: F64) -> Bool { @low <= value <= @high }
 
 pub const fixed_at_zero = Axis { start: 0.0, unit: 0.0 }
 
@@ -28,11 +30,16 @@ const rounds_per_width = 16
 // `score` gets a whole grid at a time, and returns the function's value at each of its points.
 pub fn climb(axes: [Axis; 5], score: fn([Point]) -> List<F64>) -> Top {
   claim has_fixed_axes_of(result.point, axes)
+  claim keeps_bounds(result.point, axes)
 
   grid = grid_for(axes)
   var center = arrays.map(axes, axis => axis.start), is_settled = false
   for width in [widest, widest / 2.0, 1.0] {
+    invariant keeps_bounds(center, axes)
+
     for _ in 0..rounds_per_width {
+      invariant keeps_bounds(center, axes)
+
       surface =
         Quadratic.through(grid, score(grid.map(offset => moved(center, offset, width, axes))))
       best = if axes[3].unit == 0.0 and axes[4].unit == 0.0 {
@@ -41,6 +48,7 @@ pub fn climb(axes: [Axis; 5], score: fn([Point]) -> List<F64>) -> Top {
         surface.walk_up(axes, offset => is_within(moved(center, offset, width, axes), axes))
       }
 
+      prove is_middle(best) or is_within(moved(center, best, width, axes), axes)
       center = moved(center, best, width, axes)
       is_settled = best.all(distance => distance.abs() <= 0.5)
       if is_settled { break }
@@ -53,6 +61,11 @@ pub fn climb(axes: [Axis; 5], score: fn([Point]) -> List<F64>) -> Top {
 // The point is at the start of each axis that can't move.
 pub spec fn has_fixed_axes_of(point: Point, axes: [Axis; 5]) -> Bool {
   every index, axis in axes { axis.unit != 0.0 or identical(point[index], axis.start) }
+}
+
+// The point is within the bounds of each axis that starts within them.
+pub spec fn keeps_bounds(point: Point, axes: [Axis; 5]) -> Bool {
+  every index, axis in axes { not axis.has(axis.start) or axis.has(point[index]) }
 }
 
 // Returns the points at -1, 0 or 1 on each axis that can move. With five such axes, a third of
@@ -74,7 +87,15 @@ fn along(take point: Point, index: Int, distance: F64) -> Point {
   point
 }
 
+spec fn is_middle(offset: Point) -> Bool {
+  every distance in offset { distance == 0.0 }
+}
+
 fn moved(center: Point, offset: Point, width: F64, axes: [Axis; 5]) -> Point {
+  claim if is_middle(offset) and width.is_finite() and keeps_bounds(center, axes) {
+    keeps_bounds(result, axes)
+  }
+
   claim every index, axis in axes { axis.unit != 0.0 or identical(result[index], center[index]) }
 
   var point = center
@@ -159,8 +180,14 @@ fn Quadratic.scan(self, axes: [Axis; 5], is_allowed: fn(Point) -> Bool) -> Point
   spacing = 1.0 / F64(subdivisions)
   var best: Point = [0.0; 5], best_height = @height(best, main_terms)
   for x in -reach[0]..=reach[0] {
+    invariant is_middle(best) or is_allowed(best)
+
     for y in -reach[1]..=reach[1] {
+      invariant is_middle(best) or is_allowed(best)
+
       for z in -reach[2]..=reach[2] {
+        invariant is_middle(best) or is_allowed(best)
+
         offset = [F64(x) * spacing, F64(y) * spacing, F64(z) * spacing, 0.0, 0.0]
         height = @height(offset, main_terms)
         if height > best_height and is_allowed(offset) { (best, best_height) = (offset, height) }
@@ -179,10 +206,16 @@ const least_rise = 1e-9
 fn Quadratic.walk_up(self, axes: [Axis; 5], is_allowed: fn(Point) -> Bool) -> Point {
   var best: Point = [0.0; 5], stride = 1.0
   while stride >= 1.0 / 256.0 {
+    invariant is_middle(best) or is_allowed(best)
+
     before = best
     for index, axis in axes {
+      invariant is_middle(best) or is_allowed(best)
+
       if axis.unit == 0.0 { continue }
       for distance in [-stride, stride] {
+        invariant is_middle(best) or is_allowed(best)
+
         offset = along(best, index, distance)
         is_higher = @height(offset) > @height(best) + least_rise
         if is_higher and offset[index].abs() <= 1.0 and is_allowed(offset) { best = offset }
