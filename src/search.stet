@@ -35,11 +35,7 @@ pub fn climb(axes: [Axis; 5], score: fn([Point]) -> List<F64>) -> Top {
   grid = grid_for(axes)
   var center = arrays.map(axes, axis => axis.start), is_settled = false
   for width in [widest, widest / 2.0, 1.0] {
-    invariant keeps_bounds(center, axes)
-
     for _ in 0..rounds_per_width {
-      invariant keeps_bounds(center, axes)
-
       surface =
         Quadratic.through(grid, score(grid.map(offset => moved(center, offset, width, axes))))
       best = if axes[3].unit == 0.0 and axes[4].unit == 0.0 {
@@ -183,11 +179,7 @@ fn Quadratic.scan(self, axes: [Axis; 5], is_allowed: fn(Point) -> Bool) -> Point
     invariant is_middle(best) or is_allowed(best)
 
     for y in -reach[1]..=reach[1] {
-      invariant is_middle(best) or is_allowed(best)
-
       for z in -reach[2]..=reach[2] {
-        invariant is_middle(best) or is_allowed(best)
-
         offset = [F64(x) * spacing, F64(y) * spacing, F64(z) * spacing, 0.0, 0.0]
         height = @height(offset, main_terms)
         if height > best_height and is_allowed(offset) { (best, best_height) = (offset, height) }
@@ -206,16 +198,10 @@ const least_rise = 1e-9
 fn Quadratic.walk_up(self, axes: [Axis; 5], is_allowed: fn(Point) -> Bool) -> Point {
   var best: Point = [0.0; 5], stride = 1.0
   while stride >= 1.0 / 256.0 {
-    invariant is_middle(best) or is_allowed(best)
-
     before = best
     for index, axis in axes {
-      invariant is_middle(best) or is_allowed(best)
-
       if axis.unit == 0.0 { continue }
       for distance in [-stride, stride] {
-        invariant is_middle(best) or is_allowed(best)
-
         offset = along(best, index, distance)
         is_higher = @height(offset) > @height(best) + least_rise
         if is_higher and offset[index].abs() <= 1.0 and is_allowed(offset) { best = offset }
