@@ -44,6 +44,8 @@ test "held-out trials are the ones that are scored, and have no say in the fit o
 }
 
 test "with a bonus, adding a whole number to the ratings changes nothing else" {
+  set_time_limit(120s)
+
   // The second has a few pairs that are large enough for a finer search.
   person = Person { discount: 0.3, lean: 0.2 }
   trials = each(

@@ -3,7 +3,6 @@
 // Such a function is rough at a small scale, so a search that compares nearby points gets stuck on
 // a bump. This one scores a wide grid of three points a side, fits a quadratic through them, moves
 // to its top, and narrows the grid once the top is near the middle.
-import arrays
 
 // The first three axes are the *main* ones. A search that leaves the other two fixed pays nothing
 // for them.
@@ -33,7 +32,8 @@ pub fn climb(axes: [Axis; 5], score: fn([Point]) -> List<F64>) -> Top {
   claim keeps_bounds(result.point, axes)
 
   grid = grid_for(axes)
-  var center = arrays.map(axes, axis => axis.start), is_settled = false
+  var center = [axes[0].start, axes[1].start, axes[2].start, axes[3].start, axes[4].start]
+  var is_settled = false
   for width in [widest, widest / 2.0, 1.0] {
     for _ in 0..rounds_per_width {
       surface =
@@ -172,7 +172,7 @@ const subdivisions = 16
 
 // Returns the highest place within the grid, by trying them all along the main axes.
 fn Quadratic.scan(self, axes: [Axis; 5], is_allowed: fn(Point) -> Bool) -> Point {
-  reach = arrays.map(axes, axis => if axis.unit == 0.0 { 0 } else { subdivisions })
+  reach = axes.map(axis => if axis.unit == 0.0 { 0 } else { subdivisions })
   spacing = 1.0 / F64(subdivisions)
   var best: Point = [0.0; 5], best_height = @height(best, main_terms)
   for x in -reach[0]..=reach[0] {
