@@ -117,7 +117,7 @@ fn fit_in(space: Space, trials: [Trial], simulation: Simulation) -> (Candidate, 
   // The gaze model includes the other, so it starts from that one's best.
   gaze = fitter.climb([
     Axis { ..pull, start: no_gaze.point[0] },
-    Axis { start: 0.0, unit: if space.sum > 0.0 { gaze_pull_unit } else { 0.0 } },
+    Axis { start: 0.0, unit: space.gaze_unit(trials) },
     Axis { ..log_noise, start: no_gaze.point[2] },
     Axis { start: 0.0, unit: if space.extras.bonus { gaze_pull_unit } else { 0.0 } },
     Axis { ..lean, start: no_gaze.point[4] },
@@ -200,6 +200,23 @@ fn widened(sum: F64, difference: F64, center: Rating, trials: [Trial]) -> F64 {
 
 fn Space.covers(self, ratings: Ratings) -> Bool {
   difference_of(ratings) <= reach * @difference and sum_of(ratings, @center) <= reach * @sum
+}
+
+// Returns the search's unit for the pull of gaze. That acts through a pair's sum while a snack is
+// looked at, and through its difference while neither is. Centered sums may be far smaller than the
+// differences, or mostly 0, so with a bonus the unit goes by how much the trials feel of both.
+fn Space.gaze_unit(self, trials: [Trial]) -> F64 {
+  if @sum == 0.0 { return 0.0 }
+  if not @extras.bonus { return gaze_pull_unit }
+
+  squares = trials.filter(trial => @covers(trial.ratings)).sum(trial => {
+    looking = trial.glances.sum(glance => F64(min(glance.end, trial.time) - glance.start))
+    share = looking / F64(trial.time)
+    share * sum_of(trial.ratings, @center).powi(2)
+      + (1.0 - share) * difference_of(trial.ratings).powi(2)
+  })
+
+  gaze_pull_unit * min(@sum / (squares / F64(trials.size)).sqrt(), reach)
 }
 
 // Returns a space for the trials that this one doesn't cover, such as the easy ones among pairs

@@ -267,3 +267,19 @@ test "with a bonus, a few disliked snacks need no finer search, but codes still 
   space = Space.of(trials, quick.time_limit, Extras { bonus: true })
   expect (space.finer(trials) is not none) == is_code and (space.sum == 1.0) == is_code
 }
+
+test "with a bonus, sums that hardly differ don't spoil a fit of looking that starts late" {
+  set_time_limit(120s)
+  pairs = List.filled_by(150, at => {
+    left = F64(1 + at % 7)
+    Ratings { left, right: 8.0 - left + F64(at % 5) / 100.0 }
+  })
+
+  person = Person { discount: 0.3, first_look: 150 }
+  fitted =
+    fit(person.offered(pairs, 1), Simulation { ..quick, blocks: 4 }, Extras { bonus: true }).gaze
+  expect fitted.warnings.is_empty()
+  expect fitted.settings.drift.is_near(person.drift, 0.4)
+  expect fitted.settings.noise.is_near(person.noise, 0.2)
+  expect fitted.discount() is some(discount) and discount.is_near(0.3, 0.3)
+}

@@ -13,6 +13,7 @@ pub data Person {
   delay: Int = 250,
   bonus: F64 = 0.0,
   lean: F64 = 0.0,
+  first_look: Int = 0,  // Until then, neither snack is looked at.
 }
 
 pub fn Person.trials(self, count: Size, seed: Int) -> List<Trial> {
@@ -39,14 +40,16 @@ fn Person.decide(self, id: TrialId, ratings: Ratings, edit rng: random.Rng) -> T
   var time = Int.max_value()
   var side = Side.all[rng.below(2)]
   while now < time {
-    glance = Glance { side, start: now, end: now + rng.between(100, 400) }
-    glances.push(glance)
-    pull = match side {
-      :left => ratings.left - @discount * ratings.right
-      :right => @discount * ratings.left - ratings.right
+    is_looking = now >= @first_look
+    end = if is_looking { now + rng.between(100, 400) } else { @first_look }
+    glance = Glance { side, start: now, end }
+    if is_looking { glances.push(glance) }
+    rate = match (is_looking, side) {
+      (true, :left) => @drift * (ratings.left - @discount * ratings.right) + @bonus
+      (true, :right) => @drift * (@discount * ratings.left - ratings.right) - @bonus
+      (false, _) => @drift * @discount * (ratings.left - ratings.right)
     }
 
-    rate = @drift * pull + if side is :left { @bonus } else { -@bonus }
     for ms in glance.start..glance.end {
       if choice is not none { break }
       gap_before = 1.0 - evidence.abs()
