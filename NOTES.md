@@ -1,7 +1,7 @@
 # Notes
 
 ## Open questions
-None.
+- Should `--save-used` refuse to replace a trials.csv or glances.csv that isn't one of the run's inputs? It could be another study's recordings, but nothing tells that from a file that was saved earlier, and those are to be replaced. So today it's replaced.
 
 ## Rules that must always hold
 1. Every trial that I recorded is listed exactly once: as fitted, as held out, or as excluded with a reason.
@@ -10,10 +10,12 @@ None.
 4. No simulated decision is lost or counted twice.
 5. Gaze has no effect at all in the model that I compare mine with, whichever options I give.
 6. The same recordings and seed give me the same results, in whatever order the rows come.
-7. My recordings are never overwritten. The one exception is a file that's moved onto a result's name during a run.
+7. My recordings are never overwritten, so `--save-used` is refused if either of its files would replace one of the run's two inputs. The one exception is a file that's moved onto a result's name during a run.
 8. No trial with less than the least share of looking is fitted or held out, and no other trial is excluded for that reason.
 9. A trial that's excluded in this way has no say in any fit, sway or gain. Those are just what they'd be if it were in neither file.
 10. With `--fit-bonus`, adding one number to all of a participant's ratings, within their limits, changes nothing but their bonus and the group's. That's exact where the ratings and the number are whole. Otherwise only rounding may make a difference.
+11. The files that `--save-used` writes have every fitted and held-out trial exactly once, with its own glances, and nothing of an excluded trial.
+12. Running the command on those two files, with the same settings, excludes nothing, holds out the same trials, and gives the same fits.csv.
 
 ## Other rules
 Reading:
@@ -59,4 +61,5 @@ Reporting:
 - A snack's chance is out of all the simulations, including the undecided ones.
 - In the group's means each participant counts once, and the intervals are across participants. With only one, the sway, the bonus and the lean have no interval, and the gain's is across trials.
 - Earlier results are replaced without asking.
-- A run that's stopped while it saves may leave listing.csv without fits.csv.
+- A run that's stopped while it saves may leave listing.csv without fits.csv. With `--save-used`, it may also leave it without trials.csv or glances.csv, but never leaves an earlier run's beside its own listing.
+- A saved rating has the fewest digits that read back exactly, and may have an exponent.
