@@ -161,6 +161,11 @@ pub fn Study.trials(self, participant: Str, status: Status) -> List<Trial> {
   theirs.filter(trial => @statuses.get(trial.id) == status)
 }
 
+// Returns everyone's fitted and held-out trials, in the order of `statuses`.
+pub fn Study.used(self) -> List<Trial> {
+  @usable.filter(trial => @statuses[trial.id] is not :excluded(_))
+}
+
 // Returns how many of the fitted and held-out trials have no choice within the time limit.
 pub fn Study.count_undecided(self, time_limit: Int) -> Int {
   @usable.count(trial => {

@@ -9,7 +9,7 @@ import ./screening { Status }
 import ./sheets { GlanceRows, Name, TrialRow }
 import ./study { Study }
 import ./sway { Sway }
-import ./trial { TrialId }
+import ./trial { Glance, Rating, Trial, TrialId }
 
 const listing_header: List<Text> = [
   "participant", "trial", "status", "reason", "file", "line", "gaze_log_likelihood",
@@ -117,6 +117,60 @@ fn listing_row(id: TrialId, status: Status, score: Score?) -> List<Text> {
   }
 
   [id.participant, id.trial, word, reason, file, line, number(score?.gaze), number(score?.no_gaze)]
+}
+
+const trials_header: List<Text> = [
+  "participant", "trial", "left_rating", "right_rating", "choice", "rt_ms", "status",
+]
+
+const glances_header: List<Text> = ["participant", "trial", "side", "start_ms", "end_ms"]
+
+// The fitted and held-out trials, as two files that can be analyzed again.
+pub data Used { trials: Text, glances: Text }
+
+pub fn used(recorded: Study) -> Used {
+  trials = recorded.used()
+  Used { trials: trials_table(trials, recorded.statuses), glances: glances_table(trials) }
+}
+
+fn trials_table(trials: [Trial], statuses: Map<TrialId, Status>) -> Text {
+  var writer = csv.Writer.for_programs(',', line_ending: :lf)
+  writer.write_row(trials_header)
+  for trial in trials { writer.write_row(trial_row(trial, statuses[trial.id])) }
+  writer.take_text()
+}
+
+fn trial_row(trial: Trial, status: Status) -> List<Text> {
+  require status is :fitted | :held_out
+
+  [
+    trial.id.participant,
+    trial.id.trial,
+    exact(trial.ratings.left),
+    exact(trial.ratings.right),
+    trial.choice?.name else "none",
+    "{trial.time}",
+    if status is :fitted { "fitted" } else { "held_out" },
+  ]
+}
+
+// A float prints with all the digits that it needs to read back, but a zero loses its sign.
+fn exact(rating: Rating) -> Text {
+  if rating.bits() == F64(-0.0).bits() { "-0" } else { "{rating}" }
+}
+
+fn glances_table(trials: [Trial]) -> Text {
+  var writer = csv.Writer.for_programs(',', line_ending: :lf)
+  writer.write_row(glances_header)
+  for trial in trials {
+    for glance in trial.glances { writer.write_row(glance_row(trial.id, glance)) }
+  }
+
+  writer.take_text()
+}
+
+fn glance_row(id: TrialId, glance: Glance) -> List<Text> {
+  [id.participant, id.trial, glance.side.name, "{glance.start}", "{glance.end}"]
 }
 
 type FitColumn =
