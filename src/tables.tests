@@ -130,3 +130,86 @@ test "a saved rating reads back to the last bit" (bits: u64, rating: Rating) {
 }
 
 expect reads_back(each(0.0, -0.0, 5e-324, -1e-7, 0.1 + 0.2, 999_999_999.9999999, 1e9, -1e9))
+
+// These need quotes or trimming, hold another separator, or look like a header or a number.
+const odd_names: List<Text> = [
+  "1",
+  "01",
+  " 1\u{a0}",
+  "lee, b",
+  "a \"b\"",
+  "a\nb",
+  "a\r\nb",
+  "a\rb",
+  "a;b|c\td",
+  "=é",
+  "\u{feff}participant",
+  "#",
+]
+
+// A trial of a made-up study. Its times are in tenths of a millisecond.
+data Drawn {
+  participant: u8,
+  trial: u8,
+  ratings: (Rating, Rating),
+  choice: u8,
+  time: u16,
+  glances: List<(u8, u16)>,  // each one's side and length
+}
+
+// Returns the two files, with the glances backward and starting before the snacks appear.
+fn files_of(trials: [Drawn]) -> (Text, Text) {
+  var trial_file = csv.Writer.for_programs(';'), glance_file = csv.Writer.for_programs('\t')
+  trial_file.write_row(trials_header[..6])
+  glance_file.write_row(glances_header)
+  for drawn in trials {
+    id = [odd_names[drawn.participant % 3 * 3], odd_names[Int(drawn.trial) % odd_names.size]]
+    choice = ["left", "RIGHT", "none", "left", ""][drawn.choice % 5]
+    time = "{F64(drawn.time) / 10.0 + 99.0}"
+    trial_file.write_row([id[0], id[1], "{drawn.ratings.0}", "{drawn.ratings.1}", choice, time])
+
+    var end = Int(drawn.time) + 1200
+    for (side, length) in drawn.glances + [(0, 65_535)] {
+      word = ["left", "Right", "neither"][side % 3]
+      start = end - length
+      glance_file.write_row([id[0], id[1], word, "{F64(start) / 10.0}", "{F64(end) / 10.0}"])
+      end = start
+    }
+  }
+
+  (trial_file.take_text(), glance_file.take_text())
+}
+
+// Returns how many trials were saved.
+fn check_reading_back(trials: [Drawn]) -> Int {
+  (trial_file, glance_file) = files_of(trials)
+  first = study_from(trial_file, glance_file)
+  saved = used(first)
+  again = study_from(saved.trials, saved.glances)
+  expect again.statuses.entry_list()
+    == first.statuses.entry_list().filter(entry => entry.value is not :excluded(_))
+
+  // This is all that the analysis takes from a study.
+  expect again.participants == first.participants
+  for name in first.participants {
+    for status in [Status.fitted, :held_out] {
+      expect again.trials(name, status) == first.trials(name, status)
+    }
+  }
+
+  expect used(again) == saved
+  again.statuses.size
+}
+
+test "the saved files read back as the same trials, with none excluded" (trials: List<Drawn>) {
+  _ = check_reading_back(trials)
+}
+
+test "a trial with any of the odd names reads back" {
+  first = u8(each(0..odd_names.size))
+  trials = [first, first + 1].map(trial => {
+    Drawn { participant: 2, trial, ratings: (1.0, 2.0), choice: 0, time: 9000, glances: [] }
+  })
+
+  expect check_reading_back(trials) == 2
+}
