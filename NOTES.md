@@ -1,7 +1,7 @@
 # Notes
 
 ## Open questions
-- Should `--save-used` refuse to replace a trials.csv or glances.csv that isn't one of the run's inputs? It could be another study's recordings, but nothing tells that from a file that was saved earlier, and those are to be replaced. So today it's replaced.
+- Should `--save-used` refuse to replace a trials.csv or glances.csv that isn't one of the run's inputs? It could be another study's recordings, but nothing tells that from a file that was saved earlier, and those are to be replaced. So today it's replaced, unless it's write-protected.
 
 ## Rules that must always hold
 1. Every trial that I recorded is listed exactly once: as fitted, as held out, or as excluded with a reason.
@@ -61,5 +61,5 @@ Reporting:
 - A snack's chance is out of all the simulations, including the undecided ones.
 - In the group's means each participant counts once, and the intervals are across participants. With only one, the sway, the bonus and the lean have no interval, and the gain's is across trials.
 - Earlier results are replaced without asking.
-- A run that's stopped while it saves may leave listing.csv without fits.csv. With `--save-used`, it may also leave it without trials.csv or glances.csv, but never leaves an earlier run's beside its own listing.
+- A run that's stopped while it saves may leave listing.csv without fits.csv. With `--save-used`, one that's stopped or fails may also leave trials.csv or glances.csv empty, with no header. It never leaves an earlier run's beside its own listing.
 - A saved rating has the fewest digits that read back exactly, and may have an exponent.

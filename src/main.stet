@@ -10,7 +10,7 @@ import ./screening { MinLooking }
 import ./sheets { names_in, separator_of }
 import ./simulator { lanes }
 import ./study { Design, HeldOutPercent, MinTrials, Study }
-import ./tables
+import ./tables { Used }
 
 // Estimates how much looking at a snack adds to its chance of being chosen.
 data Options {
@@ -25,6 +25,7 @@ data Options {
   seed: u64 = 1,  // chooses the held-out trials and the noise
   fit_bonus: Bool,  // fit a bonus for the snack being looked at, so the scale's zero doesn't matter
   fit_lean: Bool,  // fit where the evidence starts, to allow for a favorite side
+  save_used: Bool,  // also write the used trials and glances to trials.csv and glances.csv in DIR
 }
 
 Options is cli.Cli {
@@ -40,6 +41,8 @@ type Limit = Duration where 1 <= it.ms() <= longest_time_limit, "must be from 1m
 
 const listing_name = "listing.csv"
 const fits_name = "fits.csv"
+const trials_name = "trials.csv"
+const glances_name = "glances.csv"
 
 // Each holds the message for the user.
 type Failure = nobody_fitted(Text) | refused(Text) | write_failed(Text)
@@ -64,7 +67,7 @@ fn run(options: Options) {
   claim never uses files except [files.read, io.make_folders, io.lock, io.remove, io.save]
 
   // The listing that's saved has each trial of the two files that were read, exactly once.
-  claim before save(outputs, listing, _) {
+  claim before save(outputs, listing, _, _) {
     outputs.folder == options.out.path() and any io.read_text(one) returned trials {
       one == options.trials.path() and any io.read_text(other) returned glances {
         in_trials = names_in(trials, separator_of(trials))
@@ -75,7 +78,7 @@ fn run(options: Options) {
   }
 
   // Its statuses are the ones that the analysis went by.
-  claim before save(_, listing, _) {
+  claim before save(_, listing, _, _) {
     last analysis.analyze(recorded, _, _) returned _ and tables.lists(listing, recorded.statuses)
   }
 
@@ -97,8 +100,17 @@ fn run(options: Options) {
     (options.trials.path(), options.glances.path(), options.out.path())
   (trial_rows, trials_text) = read(trials_path, options.trials.text(), sheets.read_trials)
   (glance_rows, glances_text) = read(glances_path, options.glances.text(), sheets.read_glances)
-  outputs = Outputs { folder, listing: "{folder}/{listing_name}", fits: "{folder}/{fits_name}" }
-  prepare(outputs, trials_path, glances_path) catch io.Error(e) { fail Failure.write_failed("{e}") }
+  outputs = Outputs {
+    folder,
+    listing: "{folder}/{listing_name}",
+    fits: "{folder}/{fits_name}",
+    trials: "{folder}/{trials_name}",
+    glances: "{folder}/{glances_name}",
+  }
+
+  prepare(outputs, trials_path, glances_path, options.save_used) catch io.Error(e) {
+    fail Failure.write_failed("{e}")
+  }
 
   design = Design {
     held_out_percent: options.hold_out,
@@ -126,7 +138,10 @@ fn run(options: Options) {
     names_in(trials_text, separator_of(trials_text)),
     names_in(glances_text, separator_of(glances_text)),
   )
-  save(outputs, listing, tables.fits(findings, extras)) catch e { fail Failure.write_failed("{e}") }
+  used = if options.save_used { tables.used(recorded) } else { none }
+  save(outputs, listing, tables.fits(findings, extras), used) catch e {
+    fail Failure.write_failed("{e}")
+  }
 
   io.write_stdout(report.text(recorded, findings, options.time_limit, extras)) catch e {
     fail Failure.write_failed("the report is incomplete: {e}")
@@ -149,36 +164,58 @@ fn read<Rows: Owned, E: Shown>(
   (rows, proof_only(text))
 }
 
-data Outputs { folder: Path, listing: Path, fits: Path }
+data Outputs { folder: Path, listing: Path, fits: Path, trials: Path, glances: Path }
 
 // Finds out before the long work whether its results can be saved.
-fn prepare(outputs: Outputs, trials: Path, glances: Path) {
+fn prepare(outputs: Outputs, trials: Path, glances: Path, save_used: Bool) {
   io.make_folders(outputs.folder)
-  protect(trials, outputs)
-  protect(glances, outputs)
+  protect(trials, outputs, save_used)
+  protect(glances, outputs, save_used)
 }
 
-fn protect(input: Path, outputs: Outputs) {
+fn protect(input: Path, outputs: Outputs, save_used: Bool) {
   if io.is_same_file(outputs.listing, input) { fail would_overwrite(listing_name) }
   if io.is_same_file(outputs.fits, input) { fail would_overwrite(fits_name) }
+  if save_used {
+    if io.is_same_file(outputs.trials, input) { fail would_overwrite(trials_name) }
+    if io.is_same_file(outputs.glances, input) { fail would_overwrite(glances_name) }
+  }
 }
 
 fn would_overwrite(name: Str) -> Failure {
   :refused("{name} in the --out folder is an input, and would be overwritten")
 }
 
-// The old fits go first, so that a run that's stopped can't leave them beside the new listing.
-fn save(outputs: Outputs, listing: Str, fits: Str) {
-  claim before io.save(path, _) { path == outputs.listing or path == outputs.fits }
+// The other old results go first, so that a run that's stopped can't leave them beside the new
+// listing.
+fn save(outputs: Outputs, listing: Str, fits: Str, used: Used?) {
+  claim before io.save(path, _) {
+    path == outputs.listing
+      or path == outputs.fits
+      or used is not none and (path == outputs.trials or path == outputs.glances)
+  }
+
   claim before io.remove(path, _) { path == outputs.fits }
   claim if succeeds {
     io.save(outputs.listing, listing) returned _ and io.save(outputs.fits, fits) returned _
   }
 
   _lock = io.lock("{outputs.folder}/")
+
+  // These are emptied, since removing them would get past their permissions. Their names are likely
+  // ones for recordings, which may well be write-protected.
+  if used is not none {
+    io.save(outputs.trials, "")
+    io.save(outputs.glances, "")
+  }
+
   io.remove(outputs.fits)
   io.save(outputs.listing, listing)
   io.save(outputs.fits, fits)
+  if used is some(texts) {
+    io.save(outputs.trials, texts.trials)
+    io.save(outputs.glances, texts.glances)
+  }
 }
 
 fn main() -> u8 {

@@ -44,5 +44,15 @@ ln trials.csv linked/listing.csv
 expect_exit 2 "$PROGRAM" trials.csv glances.csv --out linked
 cmp trials.csv original.csv
 
+# That goes for the names that --save-used writes, too.
+mkdir pointing
+ln -s ../trials.csv pointing/glances.csv
+for folder in . pointing; do
+  expect_exit 2 "$PROGRAM" trials.csv glances.csv --out "$folder" --save-used
+  expect_text err 'would be overwritten'
+  cmp trials.csv original.csv
+done
+
 expect_exit 0 "$PROGRAM" --help
 expect_text out usage
+expect_text out --save-used
