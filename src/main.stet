@@ -82,6 +82,14 @@ fn run(options: Options) {
     last analysis.analyze(recorded, _, _) returned _ and tables.lists(listing, recorded.statuses)
   }
 
+  // If they're asked for, the trials and glances that are saved are the ones that it used.
+  claim before save(_, _, _, used) {
+    last analysis.analyze(recorded, _, _) returned _ and match used {
+      some(texts) => options.save_used and tables.has_just_used(texts, recorded)
+      none => not options.save_used
+    }
+  }
+
   // What's analyzed is made from the rows of those files, with the options that were asked for.
   claim before analysis.analyze(recorded, simulation, extras) {
     (last sheets.read_trials returned trial_rows and identical(recorded.trial_rows, trial_rows))
@@ -198,6 +206,12 @@ fn save(outputs: Outputs, listing: Str, fits: Str, used: Used?) {
   claim before io.remove(path, _) { path == outputs.fits }
   claim if succeeds {
     io.save(outputs.listing, listing) returned _ and io.save(outputs.fits, fits) returned _
+  }
+
+  // Each of these two ends up with its own text.
+  claim if succeeds and used is some(texts) and outputs.trials != outputs.glances {
+    (last io.save(outputs.trials, trials) returned _ and trials == texts.trials)
+      and (last io.save(outputs.glances, glances) returned _ and glances == texts.glances)
   }
 
   _lock = io.lock("{outputs.folder}/")

@@ -161,8 +161,24 @@ pub fn Study.trials(self, participant: Str, status: Status) -> List<Trial> {
   theirs.filter(trial => @statuses.get(trial.id) == status)
 }
 
+// They're all of the fitted and held-out trials, each once and as it was recorded.
+pub spec fn Study.are_all_used(self, trials: [Trial]) -> Bool {
+  screening.are_distinct(trials)
+    and (every trial in trials {
+      is_used(@statuses.get(trial.id))
+        and screening.is_as_recorded(trial, @trial_rows, @glance_rows)
+    })
+    and every id: TrialId {
+      if is_used(@statuses.get(id)) {
+        any trial in trials { trial.id == id }
+      }
+    }
+}
+
 // Returns everyone's fitted and held-out trials, in the order of `statuses`.
 pub fn Study.used(self) -> List<Trial> {
+  claim @are_all_used(result)
+
   @usable.filter(trial => @statuses[trial.id] is not :excluded(_))
 }
 

@@ -16,9 +16,9 @@ const listing_header: List<Text> = [
   "no_gaze_log_likelihood",
 ]
 
-// The rows that the csv library would read from a listing, after its header.
-pub spec fn rows_in(listing: [u8]) -> List<List<List<u8>>> {
-  rows = csv.table_of(listing, ',')
+// The rows that the csv library would read from a file, after its header.
+pub spec fn rows_in(text: [u8]) -> List<List<List<u8>>> {
+  rows = csv.table_of(text, ',')
   if rows.is_empty() { [] } else { rows[1..] }
 }
 
@@ -85,7 +85,7 @@ fn write_listing(edit writer: csv.Writer, recorded: Study, findings: [Finding]) 
 }
 
 fn add_row(edit writer: csv.Writer, row: [Text], written: ProofOnly<List<List<Text>>>) {
-  proved require has_written(writer, written) and row.size == 8
+  proved require has_written(writer, written) and 1 <= row.size <= 8
   claim has_written(writer, written + [row])
 
   spec before = writer.pending_text()
@@ -128,20 +128,85 @@ const glances_header: List<Text> = ["participant", "trial", "side", "start_ms", 
 // The fitted and held-out trials, as two files that can be analyzed again.
 pub data Used { trials: Text, glances: Text }
 
+// Rule 11. The texts have each fitted and held-out trial once, with its own glances, and no more.
+pub spec fn has_just_used(texts: Used, recorded: Study) -> Bool {
+  opaque
+
+  any trials: List<Trial> {
+    recorded.are_all_used(trials)
+      and has_trials(texts.trials, trials, recorded.statuses)
+      and has_glances(texts.glances, trials)
+  }
+}
+
+spec fn has_trials(text: [u8], trials: [Trial], statuses: Map<TrialId, Status>) -> Bool {
+  rows_in(text).size == trials.size and every at, trial in trials {
+    is_trial_row(rows_in(text)[at], trial, statuses.get(trial.id))
+  }
+}
+
+spec fn is_trial_row(row: [List<u8>], trial: Trial, status: Status?) -> Bool {
+  row.size == 7
+    and row[0] == trial.id.participant
+    and row[1] == trial.id.trial
+    and row[2] == exact(trial.ratings.left)
+    and row[3] == exact(trial.ratings.right)
+    and (if trial.choice is some(side) { row[4] == side.name } else { row[4] == "none" })
+    and row[5] == signed_decimal(trial.time)
+    and (status is some(:fitted) and row[6] == "fitted"
+      or status is some(:held_out) and row[6] == "held_out")
+}
+
+spec fn has_glances(text: [u8], trials: [Trial]) -> Bool {
+  glances = glances_of(trials)
+  rows_in(text).size == glances.size
+    and every at, pair in glances { is_glance_row(rows_in(text)[at], pair.0, pair.1) }
+}
+
+spec fn glances_of(trials: [Trial]) -> List<(TrialId, Glance)> {
+  trials.flat_map(trial => trial.glances.map(glance => (trial.id, glance)))
+}
+
+spec fn is_glance_row(row: [List<u8>], id: TrialId, glance: Glance) -> Bool {
+  row.size == 5
+    and row[0] == id.participant
+    and row[1] == id.trial
+    and row[2] == glance.side.name
+    and row[3] == signed_decimal(glance.start)
+    and row[4] == signed_decimal(glance.end)
+}
+
 pub fn used(recorded: Study) -> Used {
+  claim has_just_used(result, recorded)
+
   trials = recorded.used()
   Used { trials: trials_table(trials, recorded.statuses), glances: glances_table(trials) }
 }
 
 fn trials_table(trials: [Trial], statuses: Map<TrialId, Status>) -> Text {
+  claim has_trials(result, trials, statuses)
+
   var writer = csv.Writer.for_programs(',', line_ending: :lf)
-  writer.write_row(trials_header)
-  for trial in trials { writer.write_row(trial_row(trial, statuses[trial.id])) }
+  add_row(edit writer, trials_header, proof_only([]))
+  spec var written: List<List<Text>> = [trials_header]
+  for done, trial in trials {
+    invariant has_written(writer, written) and written.size == done + 1
+    invariant every at in 0..done {
+      is_trial_row(written[at + 1], trials[at], statuses.get(trials[at].id))
+    }
+
+    row = trial_row(trial, statuses[trial.id])
+    add_row(edit writer, row, proof_only(written))
+    spec written = written + [row]
+  }
+
+  proof csv.written_table_reads_back(writer.pending_text(), written, ',', false)
   writer.take_text()
 }
 
 fn trial_row(trial: Trial, status: Status) -> List<Text> {
   require status is :fitted | :held_out
+  claim is_trial_row(result, trial, status)
 
   [
     trial.id.participant,
@@ -160,16 +225,34 @@ fn exact(rating: Rating) -> Text {
 }
 
 fn glances_table(trials: [Trial]) -> Text {
+  claim has_glances(result, trials)
+
   var writer = csv.Writer.for_programs(',', line_ending: :lf)
-  writer.write_row(glances_header)
-  for trial in trials {
-    for glance in trial.glances { writer.write_row(glance_row(trial.id, glance)) }
+  add_row(edit writer, glances_header, proof_only([]))
+  spec var written: List<List<Text>> = [glances_header]
+  spec var seen = List<(TrialId, Glance)>()
+  for done, trial in trials {
+    invariant has_written(writer, written) and are_glance_rows(written, seen)
+    invariant seen == glances_of(trials[..done])
+
+    for at, glance in trial.glances {
+      invariant has_written(writer, written) and are_glance_rows(written, seen)
+      invariant seen == glances_of(trials[..done]) + trial.glances[..at].map(one => (trial.id, one))
+
+      row = glance_row(trial.id, glance)
+      add_row(edit writer, row, proof_only(written))
+      spec written = written + [row]
+      spec seen = seen + [(trial.id, glance)]
+    }
   }
 
+  proof csv.written_table_reads_back(writer.pending_text(), written, ',', false)
   writer.take_text()
 }
 
 fn glance_row(id: TrialId, glance: Glance) -> List<Text> {
+  claim is_glance_row(result, id, glance)
+
   [id.participant, id.trial, glance.side.name, "{glance.start}", "{glance.end}"]
 }
 

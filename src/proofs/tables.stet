@@ -1,4 +1,4 @@
-// Why the listing's text has each recorded trial once.
+// Why the listing's text has each recorded trial once, and the used trials' texts read back.
 part of tables
 
 proof fn written_rows_are_listed(
@@ -21,7 +21,7 @@ spec fn has_written(writer: csv.Writer, rows: [List<Text>]) -> Bool {
 
   not writer.escapes_formulas()
     and writer.separator_byte() == ','
-    and (every row in rows { row.size == 8 })
+    and (every row in rows { 1 <= row.size <= 8 })
     and csv.is_written_table(writer.pending_text(), rows, ',', false)
 }
 
@@ -67,4 +67,10 @@ proof fn status_has_one_row(text: [u8], statuses: Map<TrialId, Status>, id: Tria
 proof fn only_row_counts_once(rows: [List<List<u8>>], name: Name, at: Int) {
   require 0 <= at < rows.size, every other, row in rows { (name_in(row) == name) == (other == at) }
   claim rows.count(row => name_in(row) == name) == 1
+}
+
+// After the header, there's a row for each of these glances in turn.
+spec fn are_glance_rows(written: [List<Text>], glances: [(TrialId, Glance)]) -> Bool {
+  written.size == glances.size + 1
+    and every at, pair in glances { is_glance_row(written[at + 1], pair.0, pair.1) }
 }
