@@ -45,13 +45,20 @@ expect_exit 2 "$PROGRAM" trials.csv glances.csv --out linked
 cmp trials.csv original.csv
 
 # That goes for the names that --save-used writes, too.
-mkdir pointing
-ln -s ../trials.csv pointing/glances.csv
-for folder in . pointing; do
+mkdir crossed
+ln trials.csv crossed/glances.csv
+for folder in . crossed; do
   expect_exit 2 "$PROGRAM" trials.csv glances.csv --out "$folder" --save-used
   expect_text err 'would be overwritten'
   cmp trials.csv original.csv
 done
+
+# A symbolic link that leaves the --out folder isn't followed at all.
+mkdir pointing
+ln -s ../trials.csv pointing/glances.csv
+expect_exit 3 "$PROGRAM" trials.csv glances.csv --out pointing --save-used
+expect_text err 'access is denied'
+cmp trials.csv original.csv
 
 expect_exit 0 "$PROGRAM" --help
 expect_text out usage
