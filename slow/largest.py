@@ -13,12 +13,13 @@ import made_up_study
 BOTH = ["--fit-bonus", "--fit-lean"]
 
 
-def run(title, folder, trials, *options, exit_code=0):
+def run(title, folder, trials, *options, exit_code=0, out=None):
+    out = out or folder
     start = time.time()
     files = [f"{folder}/trials.csv", f"{folder}/glances.csv"]
-    done = subprocess.run([sys.argv[1], *files, "--out", folder, *options], capture_output=True)
+    done = subprocess.run([sys.argv[1], *files, "--out", out, *options], capture_output=True)
     assert done.returncode == exit_code, done.stderr
-    with open(f"{folder}/listing.csv") as listing:
+    with open(f"{out}/listing.csv") as listing:
         assert sum(1 for _ in listing) == trials + 1
     print(f"{title}: {time.time() - start:.1f} s")
 
@@ -27,6 +28,7 @@ with tempfile.TemporaryDirectory() as folder:
     made_up_study.write(folder, 200, 250, 0.3)
     run("200 participants with 250 trials each", folder, 50_000)
     run("the same, with both options", folder, 50_000, *BOTH)
+    run("the same, saving what was used", folder, 50_000, "--save-used", out=f"{folder}/used")
     run("the same, only read and listed", folder, 50_000, "--min-trials", "999", exit_code=1)
 
     made_up_study.write(folder, 1, 100, 0.3)
