@@ -836,3 +836,27 @@ test "whatever fails, --save-used leaves no file beside another run's listing" w
     }
   })
 }
+
+const ann_pairs = [(7, 4), (3, 5), (8, 1), (2, 4)]
+const bob_pairs = [(6, 2), (1, 3), (9, 4), (2, 7)]
+
+fn not_saved_earlier(name: Str) -> CommandResult {
+  refusal("{name} in the --out folder may be a recording, and would be overwritten")
+}
+
+test "recordings aren't replaced by the used trials of a filtered copy" with scenarios {
+  (all_trials, all_glances) = files_for(ann_pairs, bob_pairs)
+  (ann_trials, ann_glances) = files_for(ann_pairs, [])
+  with_recordings(() => {
+    write_file("out/trials.csv", all_trials)
+    write_file("out/glances.csv", all_glances)
+    expect run_on(ann_trials, ann_glances, "{flat} --save-used") == not_saved_earlier("trials.csv")
+    expect read_file("out/trials.csv") == all_trials and read_file("out/glances.csv") == all_glances
+    expect run_command("out/trials.csv out/glances.csv -o out {flat}")
+      == CommandResult { stdout: flat_report("", ann_pairs, bob_pairs) }
+
+    write_file("out/trials.csv", "")
+    expect run_on(ann_trials, ann_glances, "{flat} --save-used") == not_saved_earlier("glances.csv")
+    expect read_file("out/glances.csv") == all_glances
+  })
+}
