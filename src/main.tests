@@ -860,3 +860,44 @@ test "recordings aren't replaced by the used trials of a filtered copy" with sce
     expect read_file("out/glances.csv") == all_glances
   })
 }
+
+const saved_header = "participant,trial,left_rating,right_rating,choice,rt_ms,status"
+const saved_trials = "{saved_header}\nann,1,7,4,left,1000,fitted\n"
+
+// Returns what each of the results' files holds.
+fn results() -> List<Text?> {
+  ["listing.csv", "fits.csv", "trials.csv", "glances.csv"].map(name => read_file("out/{name}"))
+}
+
+test "--save-used replaces only what's empty or was saved earlier" with scenarios {
+  (old_trials, is_saved): (Text?, Bool) = each(
+    (saved_trials, true),
+    (saved_header, true),
+    ("{saved_header}\nanything", true),
+    (none, false),
+    ("", false),
+    ("\n", false),
+    (trials, false),
+    (saved_header.trim_suffix("s"), false),
+    ("{saved_header},room\n", false),
+    ("{saved_header}\r\n", false),
+    ("\n{saved_trials}", false),
+    ("\u{feff}{saved_trials}", false),
+    (saved_trials.upper_ascii(), false),
+  )
+  old_glances: Text? = each(none, "", "\n", glances)
+  with_recordings(() => {
+    write_file("out/fits.csv", "participant\nann\n")
+    if old_trials is some(text) { write_file("out/trials.csv", text) }
+    if old_glances is some(text) { write_file("out/glances.csv", text) }
+    before = results()
+    result = run_command("t.csv g.csv -o out --save-used")
+    if is_saved or (old_trials else "") == "" and (old_glances else "") == "" {
+      expect result.exit_code == 1 and read_file("out/trials.csv") == "{saved_header}\n"
+      expect read_file("out/glances.csv") == "participant,trial,side,start_ms,end_ms\n"
+    } else {
+      name = if (old_trials else "") == "" { "glances.csv" } else { "trials.csv" }
+      expect result == not_saved_earlier(name) and results() == before
+    }
+  })
+}
