@@ -1,7 +1,7 @@
 # Notes
 
 ## Open questions
-- Should `--save-used` refuse to replace a trials.csv or glances.csv that isn't one of the run's inputs? It could be another study's recordings, but nothing tells that from a file that was saved earlier, and those are to be replaced. So today it's replaced, unless it's write-protected.
+None.
 
 ## Rules that must always hold
 1. Every trial that I recorded is listed exactly once: as fitted, as held out, or as excluded with a reason.
@@ -10,12 +10,14 @@
 4. No simulated decision is lost or counted twice.
 5. Gaze has no effect at all in the model that I compare mine with, whichever options I give.
 6. The same recordings and seed give me the same results, in whatever order the rows come.
-7. My recordings are never overwritten, so `--save-used` is refused if either of its files would replace one of the run's two inputs. The one exception is a file that's moved onto a result's name during a run.
+7. A run's two inputs are never overwritten, so it's refused if any of its files would replace one. The one exception is a file that's moved onto a result's name during a run.
 8. No trial with less than the least share of looking is fitted or held out, and no other trial is excluded for that reason.
 9. A trial that's excluded in this way has no say in any fit, sway or gain. Those are just what they'd be if it were in neither file.
 10. With `--fit-bonus`, adding one number to all of a participant's ratings, within their limits, changes nothing but their bonus and the group's. That's exact where the ratings and the number are whole. Otherwise only rounding may make a difference.
 11. The files that `--save-used` writes have every fitted and held-out trial exactly once, with its own glances, and nothing of an excluded trial.
 12. Running the command on those two files, with the same settings, excludes nothing, holds out the same trials, and gives the same fits.csv.
+13. A trials.csv or glances.csv with anything in it is replaced only if that trials.csv counts as saved earlier: its first line is exactly the header that `--save-used` writes.
+14. A stopped or failed run never leaves files that make the next one refuse.
 
 ## Other rules
 Reading:
@@ -61,5 +63,6 @@ Reporting:
 - A snack's chance is out of all the simulations, including the undecided ones.
 - In the group's means each participant counts once, and the intervals are across participants. With only one, the sway, the bonus and the lean have no interval, and the gain's is across trials.
 - Earlier results are replaced without asking.
+- The `--out` folder is checked before the fitting, and again before anything is saved. So a run can also be refused at its end, with nothing changed.
 - A run that's stopped while it saves may leave listing.csv without fits.csv. With `--save-used`, one that's stopped or fails may also leave trials.csv or glances.csv empty, with no header. It never leaves an earlier run's beside its own listing.
 - A saved rating has the fewest digits that read back exactly, and may have an exponent.

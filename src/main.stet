@@ -147,7 +147,7 @@ fn run(options: Options) {
     names_in(glances_text, separator_of(glances_text)),
   )
   used = if options.save_used { tables.used(recorded) } else { none }
-  save(outputs, listing, tables.fits(findings, extras), used) catch e {
+  save(outputs, listing, tables.fits(findings, extras), used) catch io.Error(e) {
     fail Failure.write_failed("{e}")
   }
 
@@ -179,6 +179,10 @@ fn prepare(outputs: Outputs, trials: Path, glances: Path, save_used: Bool) {
   io.make_folders(outputs.folder)
   protect(trials, outputs, save_used)
   protect(glances, outputs, save_used)
+
+  // Without the lock, what another run is saving could look like a recording.
+  _lock = io.lock("{outputs.folder}/")
+  if save_used { protect_other_recordings(outputs) }
 }
 
 fn protect(input: Path, outputs: Outputs, save_used: Bool) {
@@ -194,6 +198,30 @@ fn would_overwrite(name: Str) -> Failure {
   :refused("{name} in the --out folder is an input, and would be overwritten")
 }
 
+// These two names are likely ones for recordings, even if the run was given others.
+fn protect_other_recordings(outputs: Outputs) {
+  if has_contents(outputs.trials) {
+    if not has_saved_header(outputs.trials) { fail may_be_recording(trials_name) }
+  } else if has_contents(outputs.glances) {
+    fail may_be_recording(glances_name)
+  }
+}
+
+fn has_contents(path: Path) -> Bool {
+  io.stat(path) is some(found) and found.kind is :file and found.size > 0
+}
+
+fn has_saved_header(path: Path) -> Bool {
+  header = tables.trials_header.join(",")
+  file = io.open(path)
+  file.read_exact(0, min(file.size(), header.size + 1)) is some(start)
+    and start.cut('\n').0 == header
+}
+
+fn may_be_recording(name: Str) -> Failure {
+  :refused("{name} in the --out folder may be a recording, and would be overwritten")
+}
+
 // The other old results go first, so that a run that's stopped can't leave them beside the new
 // listing.
 fn save(outputs: Outputs, listing: Str, fits: Str, used: Used?) {
@@ -204,6 +232,15 @@ fn save(outputs: Outputs, listing: Str, fits: Str, used: Used?) {
   }
 
   claim before io.remove(path, _) { path == outputs.fits }
+
+  // Rule 13. The used trials and glances replace only empty files, or ones that were saved earlier.
+  claim before io.save(_, _) {
+    used is none
+      or has_saved_header(outputs.trials) returned true
+      or has_contents(outputs.trials) returned false
+        and has_contents(outputs.glances) returned false
+  }
+
   claim if succeeds {
     io.save(outputs.listing, listing) returned _ and io.save(outputs.fits, fits) returned _
   }
@@ -214,13 +251,15 @@ fn save(outputs: Outputs, listing: Str, fits: Str, used: Used?) {
       and (last io.save(outputs.glances, glances) returned _ and glances == texts.glances)
   }
 
+  // The folder is checked again, since it may have changed during the long work.
   _lock = io.lock("{outputs.folder}/")
+  if used is not none { protect_other_recordings(outputs) }
 
-  // These are emptied, since removing them would get past their permissions. Their names are likely
-  // ones for recordings, which may well be write-protected.
+  // These are emptied, since removing them would get past their permissions. The glances go first
+  // and come back last, since only the trials' header shows that they aren't a recording.
   if used is not none {
-    io.save(outputs.trials, "")
     io.save(outputs.glances, "")
+    io.save(outputs.trials, "")
   }
 
   io.remove(outputs.fits)

@@ -1,6 +1,7 @@
 // These tests run the real main on a simulated machine.
 import csv
 import file_details
+import system { FakeDisk }
 import server/scenarios { CommandResult, check_concurrent, read_file, run_command, write_file }
 
 const trials = """
@@ -784,14 +785,14 @@ test "a file of used trials or glances that can't be written is reported" with s
 test "a write-protected trials.csv or glances.csv is kept" with scenarios {
   name = each("trials.csv", "glances.csv")
   with_recordings(() => {
-    write_file("out/{name}", "another study")
+    for earlier in ["trials.csv", "glances.csv"] { write_file("out/{earlier}", saved_trials) }
     scenarios.main_host().edit_disk(disk => {
       with Fs, Disk, FileInfo, FileControl = edit disk { file_details.chmod("out/{name}", 0o444) }
     })
 
     result = run_command("t.csv g.csv -o out {quick} --save-used")
     expect result.exit_code == 3 and result.stderr.contains(name)
-    expect read_file("out/{name}") == "another study"
+    expect read_file("out/{name}") == saved_trials
   })
 }
 
@@ -809,18 +810,19 @@ test "a recording with a saved file's name is kept, with --save-used or without"
 }
 
 test "two runs at once leave the used trials and glances of one of them" with scenarios {
+  set_time_limit(120s)
   with_recordings(() => {
     check_concurrent("t.csv g.csv -o out {quick} --save-used", "t.csv g.csv -o out --save-used")
   })
 }
 
-test "whatever fails, --save-used leaves no file beside another run's listing" with scenarios {
+test "whatever fails, --save-used mixes no runs' files, and can be run again" with scenarios {
   set_time_limit(120s)
 
   others = ["out/fits.csv", "out/trials.csv", "out/glances.csv"]
   with_recordings(() => {
     write_file("out/listing.csv", "participant,trial,status\nann,1,fitted\n")
-    for name in others { write_file(name, "participant\nann\n") }
+    for name in others { write_file(name, saved_trials) }
     var is_finished = false
     simulate(() => {
       is_finished = run_command("t.csv g.csv -o out --save-used").exit_code == 1
@@ -834,6 +836,8 @@ test "whatever fails, --save-used leaves no file beside another run's listing" w
         some(text) => expect text.contains("ann") == is_old_listing
       }
     }
+
+    expect run_command("t.csv g.csv -o out --save-used").exit_code == 1
   })
 }
 
@@ -900,4 +904,21 @@ test "--save-used replaces only what's empty or was saved earlier" with scenario
       expect result == not_saved_earlier(name) and results() == before
     }
   })
+}
+
+const in_out = Outputs {
+  folder: "out",
+  listing: "out/listing.csv",
+  fits: "out/fits.csv",
+  trials: "out/trials.csv",
+  glances: "out/glances.csv",
+}
+
+test "a recording that arrives during the fitting is kept"
+    with Fs, Disk, FileInfo, FileControl = FakeDisk.new() {
+  prepare(in_out, "t.csv", "g.csv", save_used: true)
+  Fs.files["out/{each("trials.csv", "glances.csv")}"] = copy trials.bytes
+  before = copy Fs.files
+  expect save(in_out, "listing", "fits", Used { trials: "a", glances: "b" }) fails :refused(_)
+  expect Fs.files == before
 }

@@ -119,7 +119,7 @@ fn listing_row(id: TrialId, status: Status, score: Score?) -> List<Text> {
   [id.participant, id.trial, word, reason, file, line, number(score?.gaze), number(score?.no_gaze)]
 }
 
-const trials_header: List<Text> = [
+pub const trials_header: List<Text> = [
   "participant", "trial", "left_rating", "right_rating", "choice", "rt_ms", "status",
 ]
 

@@ -53,6 +53,15 @@ for folder in . crossed; do
   cmp trials.csv original.csv
 done
 
+# The recordings are kept even if the run is given copies of them, or pipes.
+cp glances.csv copy.csv
+expect_exit 2 "$PROGRAM" original.csv copy.csv --out . --save-used
+expect_text err 'trials.csv in the --out folder may be a recording'
+cat trials.csv | expect_exit 2 "$PROGRAM" /dev/stdin copy.csv --out . --save-used
+expect_text err 'trials.csv in the --out folder may be a recording'
+cmp trials.csv original.csv
+cmp glances.csv copy.csv
+
 # A symbolic link that leaves the --out folder isn't followed at all.
 mkdir pointing
 ln -s ../trials.csv pointing/glances.csv
