@@ -922,3 +922,54 @@ test "a recording that arrives during the fitting is kept"
   expect save(in_out, "listing", "fits", Used { trials: "a", glances: "b" }) fails :refused(_)
   expect Fs.files == before
 }
+
+fn set_mode(name: Str, mode: Int) {
+  scenarios.main_host().edit_disk(disk => {
+    with Fs, Disk, FileInfo, FileControl = edit disk { file_details.chmod("out/{name}", mode) }
+  })
+}
+
+fn mode_of(name: Str) -> Int? {
+  scenarios.main_host().edit_disk(disk => {
+    with Fs, Disk, FileInfo, FileControl = edit disk {
+      file_details.metadata("out/{name}", follow: false)?.mode
+    }
+  })
+}
+
+test "write-protected results are kept" with scenarios {
+  protected: List<Text> = each(["listing.csv", "fits.csv"], ["fits.csv"])
+  with_recordings(() => {
+    expect run_command("t.csv g.csv -o out {quick}").exit_code == 0
+    for name in protected { set_mode(name, 0o444) }
+    before = results()
+    result = run_command("t.csv g.csv -o out {quick} --seed 2")
+    expect result.exit_code == 3 and result.stderr.contains(protected[0]) and results() == before
+  })
+}
+
+test "a private fits.csv stays private" with scenarios {
+  with_recordings(() => {
+    write_file("out/fits.csv", "participant\nann\n")
+    set_mode("fits.csv", 0o600)
+    expect run_command("t.csv g.csv -o out {quick}").exit_code == 0
+    expect mode_of("fits.csv") == 0o600
+  })
+}
+
+test "a folder called glances.csv doesn't cost the trials that were saved" with scenarios {
+  (ann_trials, ann_glances) = files_for(ann_pairs, [])
+  (all_trials, all_glances) = files_for(ann_pairs, bob_pairs)
+  with_recordings(() => {
+    write_file(
+      "out/trials.csv",
+      "{saved_header}\n" + all_trials.lines()[1..].map(row => "{row},fitted\n").join(""),
+    )
+    write_file("out/glances.csv/note.txt", "This is a folder.\n")
+    result = run_on(ann_trials, ann_glances, "{flat} --save-used")
+    expect result.exit_code == 3 and result.stderr.contains("glances.csv") and result.stdout == ""
+    write_file("all.csv", all_glances)
+    expect run_command("out/trials.csv all.csv -o again {flat}")
+      == CommandResult { stdout: flat_report("", ann_pairs, bob_pairs) }
+  })
+}
