@@ -1,5 +1,6 @@
 // Reads the command line and the recordings, and writes the results. No other module uses a file.
 import cli
+import file_details
 import io
 import system
 import ./analysis
@@ -222,6 +223,13 @@ fn may_be_recording(name: Str) -> Failure {
   :refused("{name} in the --out folder may be a recording, and would be overwritten")
 }
 
+// It was found to be missing, or to be a file that its owner may write.
+spec fn is_unprotected(path: Path) -> Bool {
+  any file_details.metadata(seen, _) returned found {
+    seen == path and if found is some(file) { file.kind is :file and (file.mode & 0o200) != 0 }
+  }
+}
+
 // The other old results go first, so that a run that's stopped can't leave them beside the new
 // listing.
 fn save(outputs: Outputs, listing: Str, fits: Str, used: Used?) {
@@ -239,6 +247,14 @@ fn save(outputs: Outputs, listing: Str, fits: Str, used: Used?) {
       or has_saved_header(outputs.trials) returned true
       or has_contents(outputs.trials) returned false
         and has_contents(outputs.glances) returned false
+  }
+
+  // Rule 15. No file is touched unless all of them may be replaced, and none is ever removed.
+  claim io.remove never called
+  claim before io.save(_, _) {
+    is_unprotected(outputs.listing)
+      and is_unprotected(outputs.fits)
+      and (used is none or is_unprotected(outputs.trials) and is_unprotected(outputs.glances))
   }
 
   claim if succeeds {

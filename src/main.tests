@@ -868,10 +868,10 @@ test "recordings aren't replaced by the used trials of a filtered copy" with sce
 const saved_header = "participant,trial,left_rating,right_rating,choice,rt_ms,status"
 const saved_trials = "{saved_header}\nann,1,7,4,left,1000,fitted\n"
 
+const result_names: List<Text> = ["listing.csv", "fits.csv", "trials.csv", "glances.csv"]
+
 // Returns what each of the results' files holds.
-fn results() -> List<Text?> {
-  ["listing.csv", "fits.csv", "trials.csv", "glances.csv"].map(name => read_file("out/{name}"))
-}
+fn results() -> List<Text?> { result_names.map(name => read_file("out/{name}")) }
 
 test "--save-used replaces only what's empty or was saved earlier" with scenarios {
   (old_trials, is_saved): (Text?, Bool) = each(
@@ -971,5 +971,73 @@ test "a folder called glances.csv doesn't cost the trials that were saved" with 
     write_file("all.csv", all_glances)
     expect run_command("out/trials.csv all.csv -o again {flat}")
       == CommandResult { stdout: flat_report("", ann_pairs, bob_pairs) }
+  })
+}
+
+// What can stand in the way of a save.
+type Obstacle = protected(mode: Int) | protected_from_root | folder | link
+
+fn obstruct(name: Str, obstacle: Obstacle) {
+  if obstacle is :folder | :link { scenarios.remove_file("out/{name}") }
+  match obstacle {
+    :protected(mode) => set_mode(name, mode)
+    :protected_from_root => {
+      set_mode(name, 0o444)
+      scenarios.main_host().edit_disk(disk => { disk.ignores_modes = true })
+    }
+    :folder => write_file("out/{name}/note.txt", "This is a folder.\n")
+    :link => scenarios.main_host()
+      .run_function(() => { file_details.make_symlink("kept.csv", "out/{name}") })
+  }
+}
+
+test "if any file to be written can't be replaced, it's named and none is touched" with scenarios {
+  name = each(result_names)
+  obstacle =
+    each(Obstacle.protected(0o444), :protected(0o464), :protected_from_root, :folder, :link)
+  options = each("", "--save-used")
+  with_recordings(() => {
+    for earlier in result_names + ["kept.csv"] { write_file("out/{earlier}", saved_trials) }
+    obstruct(name, obstacle)
+
+    // Without the trials' header, these glances would be taken for a recording.
+    if name == "trials.csv" and obstacle is :folder { write_file("out/glances.csv", "") }
+    before = (results(), result_names.map(mode_of))
+    result = run_command("t.csv g.csv -o out {options}")
+    if options == "" and (name == "trials.csv" or name == "glances.csv") {
+      expect result.exit_code == 1 and results()[2..] == before.0[2..]
+    } else {
+      expect result.exit_code == 3 and result.stderr.contains(name) and result.stdout == ""
+      expect results() == before.0
+    }
+
+    expect result_names.map(mode_of) == before.1 and read_file("out/kept.csv") == saved_trials
+  })
+}
+
+test "every file that's replaced keeps its permissions" with scenarios {
+  mode = each(0o600, 0o640, 0o666)
+  with_recordings(() => {
+    for name in result_names {
+      write_file("out/{name}", saved_trials)
+      set_mode(name, mode)
+    }
+
+    expect run_command("t.csv g.csv -o out --save-used").exit_code == 1
+    for name in result_names {
+      expect read_file("out/{name}") != saved_trials and mode_of(name) == mode
+    }
+  })
+}
+
+test "a possible recording is refused before any file is found to be protected" with scenarios {
+  (recording, name) = (each("trials.csv", "glances.csv"), each(result_names))
+  with_recordings(() => {
+    write_file("out/{name}", "")
+    write_file("out/{recording}", "another study")
+    set_mode(name, 0o444)
+    before = results()
+    expect run_command("t.csv g.csv -o out --save-used") == not_saved_earlier(recording)
+    expect results() == before
   })
 }
