@@ -18,6 +18,7 @@ None.
 12. Running the command on those two files, with the same settings, excludes nothing, holds out the same trials, and gives the same fits.csv.
 13. A trials.csv or glances.csv with anything in it is replaced only if that trials.csv counts as saved earlier: its first line is exactly the header that `--save-used` writes.
 14. A stopped or failed run never leaves files that make the next one refuse.
+15. A write-protected file is never replaced or removed.
 
 ## Other rules
 Reading:
@@ -64,5 +65,6 @@ Reporting:
 - In the group's means each participant counts once, and the intervals are across participants. With only one, the sway, the bonus and the lean have no interval, and the gain's is across trials.
 - Earlier results are replaced without asking.
 - The `--out` folder is checked before the fitting, and again before anything is saved. So a run can also be refused at its end, with nothing changed.
-- A run that's stopped while it saves may leave listing.csv without fits.csv. With `--save-used`, one that's stopped or fails may also leave trials.csv or glances.csv empty, with no header. It never leaves an earlier run's beside its own listing.
+- A file counts as write-protected if its owner may not write it, even for root, or if the user may not. A symbolic link or a pipe with a result's name stops the run as a folder does.
+- A run that's stopped while it saves, or whose disk fills or fails then, may leave fits.csv empty, with no header. With `--save-used`, that goes for trials.csv and glances.csv too. It never leaves an earlier run's beside its own listing.
 - A saved rating has the fewest digits that read back exactly, and may have an exponent.

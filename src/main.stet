@@ -62,10 +62,10 @@ spec fn is_no_input(path: Path, options: Options) -> Bool {
 }
 
 fn run(options: Options) {
-  // A recording is never replaced or removed.
+  // An input is never replaced, and nothing is removed or written in place.
   claim before io.save(path, _) { is_no_input(path, options) }
-  claim before io.remove(path, _) { is_no_input(path, options) }
-  claim never uses files except [files.read, io.make_folders, io.lock, io.remove, io.save]
+  claim before io.open_to_write(_, create, _) { not create }
+  claim never uses files except [files.read, io.make_folders, io.lock, io.open_to_write, io.save]
 
   // The listing that's saved has each trial of the two files that were read, exactly once.
   claim before save(outputs, listing, _, _) {
@@ -183,7 +183,7 @@ fn prepare(outputs: Outputs, trials: Path, glances: Path, save_used: Bool) {
 
   // Without the lock, what another run is saving could look like a recording.
   _lock = io.lock("{outputs.folder}/")
-  if save_used { protect_other_recordings(outputs) }
+  check_folder(outputs, save_used)
 }
 
 fn protect(input: Path, outputs: Outputs, save_used: Bool) {
@@ -197,6 +197,33 @@ fn protect(input: Path, outputs: Outputs, save_used: Bool) {
 
 fn would_overwrite(name: Str) -> Failure {
   :refused("{name} in the --out folder is an input, and would be overwritten")
+}
+
+// Fails unless every file that's to be written may be replaced.
+fn check_folder(outputs: Outputs, save_used: Bool) {
+  if save_used { protect_other_recordings(outputs) }
+  check_writable(outputs.listing)
+  check_writable(outputs.fits)
+  if save_used {
+    check_writable(outputs.trials)
+    check_writable(outputs.glances)
+  }
+}
+
+const owner_may_write = 0o200
+
+fn check_writable(path: Path) {
+  found = file_details.metadata(path, follow: false) else return
+  match found.kind {
+    :file => {}
+    :folder => fail io.error(path, :is_folder)
+    :link => fail io.error(path, :link)
+    else => fail io.error(path, :not_file)
+  }
+
+  // The system lets root write any file, but only it can say whether someone else may.
+  if (found.mode & owner_may_write) == 0 { fail io.error(path, :denied) }
+  _ = io.open_to_write(path, create: false)
 }
 
 // These two names are likely ones for recordings, even if the run was given others.
@@ -230,16 +257,14 @@ spec fn is_unprotected(path: Path) -> Bool {
   }
 }
 
-// The other old results go first, so that a run that's stopped can't leave them beside the new
-// listing.
+// The other old results are emptied first, so that a run that's stopped can't leave them beside the
+// new listing. Removing them would lose their permissions.
 fn save(outputs: Outputs, listing: Str, fits: Str, used: Used?) {
   claim before io.save(path, _) {
     path == outputs.listing
       or path == outputs.fits
       or used is not none and (path == outputs.trials or path == outputs.glances)
   }
-
-  claim before io.remove(path, _) { path == outputs.fits }
 
   // Rule 13. The used trials and glances replace only empty files, or ones that were saved earlier.
   claim before io.save(_, _) {
@@ -249,8 +274,7 @@ fn save(outputs: Outputs, listing: Str, fits: Str, used: Used?) {
         and has_contents(outputs.glances) returned false
   }
 
-  // Rule 15. No file is touched unless all of them may be replaced, and none is ever removed.
-  claim io.remove never called
+  // Rule 15. No file is touched unless all of them may be replaced.
   claim before io.save(_, _) {
     is_unprotected(outputs.listing)
       and is_unprotected(outputs.fits)
@@ -269,16 +293,16 @@ fn save(outputs: Outputs, listing: Str, fits: Str, used: Used?) {
 
   // The folder is checked again, since it may have changed during the long work.
   _lock = io.lock("{outputs.folder}/")
-  if used is not none { protect_other_recordings(outputs) }
+  check_folder(outputs, used is not none)
 
-  // These are emptied, since removing them would get past their permissions. The glances go first
-  // and come back last, since only the trials' header shows that they aren't a recording.
+  // The glances go first and come back last, since only the trials' header shows that they aren't
+  // a recording.
   if used is not none {
     io.save(outputs.glances, "")
     io.save(outputs.trials, "")
   }
 
-  io.remove(outputs.fits)
+  io.save(outputs.fits, "")
   io.save(outputs.listing, listing)
   io.save(outputs.fits, fits)
   if used is some(texts) {

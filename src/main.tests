@@ -134,10 +134,14 @@ test "whatever fails, fits.csv is never beside another run's listing" with scena
     // These stand for an earlier run's files, since fitting again for each fault is too slow.
     write_file("out/listing.csv", "participant,trial,status\nann,1,fitted\n")
     write_file("out/fits.csv", "participant\nann\n")
-    simulate(() => { _ = run_command("t.csv g.csv -o out --min-trials 20") })
+    var is_finished = false
+    simulate(() => {
+      is_finished = run_command("t.csv g.csv -o out --min-trials 20").exit_code == 1
+    })
 
     is_old_listing = saved_rows("listing.csv")[1][2] == "fitted"
-    if read_file("out/fits.csv") is some(fits) { expect fits.contains("ann") == is_old_listing }
+    fits = read_file("out/fits.csv") else panic("it's never removed")
+    if fits == "" { expect not is_finished } else { expect fits.contains("ann") == is_old_listing }
   })
 }
 
@@ -786,10 +790,7 @@ test "a write-protected trials.csv or glances.csv is kept" with scenarios {
   name = each("trials.csv", "glances.csv")
   with_recordings(() => {
     for earlier in ["trials.csv", "glances.csv"] { write_file("out/{earlier}", saved_trials) }
-    scenarios.main_host().edit_disk(disk => {
-      with Fs, Disk, FileInfo, FileControl = edit disk { file_details.chmod("out/{name}", 0o444) }
-    })
-
+    set_mode(name, 0o444)
     result = run_command("t.csv g.csv -o out {quick} --save-used")
     expect result.exit_code == 3 and result.stderr.contains(name)
     expect read_file("out/{name}") == saved_trials
@@ -830,10 +831,11 @@ test "whatever fails, --save-used mixes no runs' files, and can be run again" wi
 
     is_old_listing = saved_rows("listing.csv")[1][2] == "fitted"
     for name in others {
-      match read_file(name) {
-        none => expect name == "out/fits.csv" and not is_finished
-        some("") => expect name != "out/fits.csv" and not is_finished
-        some(text) => expect text.contains("ann") == is_old_listing
+      text = read_file(name) else panic("it's never removed")
+      if text == "" {
+        expect not is_finished
+      } else {
+        expect text.contains("ann") == is_old_listing
       }
     }
 

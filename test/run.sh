@@ -69,6 +69,19 @@ expect_exit 3 "$PROGRAM" trials.csv glances.csv --out pointing --save-used
 expect_text err 'access is denied'
 cmp trials.csv original.csv
 
+# A write-protected file stops the run, even for root, and a replaced one keeps its permissions.
+expect_exit 0 "$PROGRAM" trials.csv glances.csv --out kept --min-trials 2 --save-used
+cp -R kept before
+for name in listing.csv fits.csv trials.csv glances.csv; do
+  chmod 444 "kept/$name"
+  expect_exit 3 "$PROGRAM" trials.csv glances.csv --out kept --save-used
+  expect_text err "$name"
+  diff -r before kept
+  chmod 600 "kept/$name"
+done
+expect_exit 1 "$PROGRAM" trials.csv glances.csv --out kept --save-used
+test "$(ls -l kept | grep -c '^-rw-------')" = 4
+
 expect_exit 0 "$PROGRAM" --help
 expect_text out usage
 expect_text out --save-used
