@@ -105,7 +105,17 @@ fn mixed_pairs(faint: Faint, share: F64, factor: F64, seed: Int) -> List<Ratings
 test "however the ratings are spread, no model's fit is clearly worse than its true settings" {
   set_time_limit(120s)
   pairs = mixed_pairs(each(Faint.all), each(0.6, 0.85), each(20.0, 5000.0), 1)
-  person = Person { discount: each(0.2, 1.0) }
+  expect_good_fits(Person { discount: each(0.2, 1.0) }, pairs)
+}
+
+test "nor is it with gaps in the looking, even if every pair is faint" {
+  set_time_limit(120s)
+  pairs = mixed_pairs(each(Faint.all), 1.0, each(20.0, 5000.0), 1)
+  (discount, first_look, gap) = each((1.0, 100, 100), (0.2, 0, 40), (0.2, 200, 0))
+  expect_good_fits(Person { discount, first_look, gap }, pairs)
+}
+
+fn expect_good_fits(person: Person, pairs: [Ratings]) {
   trials = person.offered(pairs, 2)
   fits = fit(trials, Simulation { ..quick, blocks: 4 })
 
@@ -124,6 +134,25 @@ test "however the ratings are spread, no model's fit is clearly worse than its t
     scores = Fits { gaze: found, no_gaze: truth }.score(trials, Simulation { ..quick, blocks: 16 })
     expect scores.sum(((fitted, true_one)) => fitted - true_one) > -5.0
   }
+}
+
+// Rule 16. A pair or two that are unlike the rest can lead a search astray.
+test "on its own trials, a gaze fit is never clearly less likely than the one without gaze" {
+  set_time_limit(120s)
+  faint = mixed_pairs(each(Faint.all), 1.0, 5000.0, 1)
+  pairs = faint + [Ratings { left: 7.0, right: 1.0 }, Ratings { left: 2.0, right: 6.0 }]
+  (gap, extras) = each(
+    (0, Extras {}),
+    (100, Extras {}),
+    (0, Extras { lean: true }),
+    (100, Extras { bonus: true }),
+  )
+  trials = Person { discount: 1.0, gap }.offered(pairs, 3)
+
+  // With a long time limit, a trial that's left as a lapse costs more.
+  simulation = Simulation { ..quick, time_limit: 60_000 }
+  fits = fit(trials, simulation, extras)
+  expect fits.score(trials, simulation).sum(((gaze, no_gaze)) => gaze - no_gaze) > -8.0
 }
 
 test "each model is scored with its own settings and delay" {

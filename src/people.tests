@@ -14,6 +14,7 @@ pub data Person {
   bonus: F64 = 0.0,
   lean: F64 = 0.0,
   first_look: Int = 0,  // Until then, neither snack is looked at.
+  gap: Int = 0,  // Nor is either for this long after each glance.
 }
 
 pub fn Person.trials(self, count: Size, seed: Int) -> List<Trial> {
@@ -35,15 +36,19 @@ pub fn Person.offered(self, pairs: [Ratings], seed: Int) -> List<Trial> {
 fn Person.decide(self, id: TrialId, ratings: Ratings, edit rng: random.Rng) -> Trial {
   var glances = List<Glance>()
   var evidence = @lean
-  var now = 0
+  var now = 0, next_look = @first_look
   var choice: Side? = none
   var time = Int.max_value()
   var side = Side.all[rng.below(2)]
   while now < time {
-    is_looking = now >= @first_look
-    end = if is_looking { now + rng.between(100, 400) } else { @first_look }
+    is_looking = now >= next_look
+    end = if is_looking { now + rng.between(100, 400) } else { next_look }
     glance = Glance { side, start: now, end }
-    if is_looking { glances.push(glance) }
+    if is_looking {
+      glances.push(glance)
+      next_look = end + @gap
+    }
+
     rate = match (is_looking, side) {
       (true, :left) => @drift * (ratings.left - @discount * ratings.right) + @bonus
       (true, :right) => @drift * (@discount * ratings.left - ratings.right) - @bonus
@@ -64,7 +69,7 @@ fn Person.decide(self, id: TrialId, ratings: Ratings, edit rng: random.Rng) -> T
     }
 
     now = glance.end
-    side = if side is :left { :right } else { :left }
+    if is_looking or glances.is_empty() { side = if side is :left { :right } else { :left } }
   }
 
   Trial { id, ratings, glances, choice, time }
