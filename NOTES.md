@@ -19,6 +19,7 @@ None.
 13. A trials.csv or glances.csv with anything in it is replaced only if that trials.csv counts as saved earlier: its first line is exactly the header that `--save-used` writes.
 14. A stopped or failed run never leaves files that make the next one refuse.
 15. A write-protected file is never replaced or removed.
+16. On its fitted trials, a gaze fit is never clearly less likely than the fit without gaze, unless there's a warning about very large ratings.
 
 ## Other rules
 Reading:
@@ -51,6 +52,7 @@ Fitting:
 - The lean is fitted between -0.7 and 0.7. A fit gets `lean_at_limit` if its lean rounds to one of those ends. The bonus has no limits.
 - A lean stays at 0 unless it's likelier than none. A bonus stays at 0 unless gaze's whole effect is likelier than none, since asking that of the bonus alone would depend on the scale's zero.
 - Ratings whose difference or sum is over six times the median get a finer search of their own, unless they're in only one trial or 2% of them. Its fit is used if it's likelier. But if it's clearly worse for the other trials, as when 999 stands for a missing rating, the earlier fit is kept, with a warning.
+- *Clearly* less likely means by 8 or more in log likelihood, as the fit's own simulations measure it. If the gaze model's search ends that far below the fit without gaze, it takes that fit's settings, with a warning that the search didn't settle.
 - With `--fit-bonus`, a sum's size is its distance from the median sum. A sum alone then gets a finer search only if that's over 36 times both the median distance and the median difference.
 - No discount is shown if the drift isn't positive, or if the two ratings are always equal or always opposite. With `--fit-bonus`, that goes for any sum that all of the fitted pairs share, and the bonus then takes all of gaze's effect.
 - `--simulations` is rounded up to a multiple of 128, or of 1,024 for the sway. A held-out trial gets 16 times as many.

@@ -66,6 +66,15 @@ pub fn fit(trials: [Trial], simulation: Simulation, extras: Extras = Extras {}) 
     space = finer
   }
 
+  // The gaze model includes the other, so a search that ends clearly below that one went astray,
+  // unless a likelier fit was set aside on purpose.
+  is_astray = no_gaze.log_likelihood - gaze.log_likelihood >= clearly_likelier
+    and not gaze.fit.warnings.has(:stray_ratings)
+  if is_astray {
+    gaze.fit = copy no_gaze.fit
+    gaze.fit.warnings.push_unique(:unsettled)
+  }
+
   Fits { gaze: gaze.fit, no_gaze: no_gaze.fit }
 }
 
@@ -203,20 +212,22 @@ fn Space.covers(self, ratings: Ratings) -> Bool {
 }
 
 // Returns the search's unit for the pull of gaze. That acts through a pair's sum while a snack is
-// looked at, and through its difference while neither is. Centered sums may be far smaller than the
-// differences, or mostly 0, so with a bonus the unit goes by how much the trials feel of both.
+// looked at, and through its difference while neither is. Sums may be far smaller than differences,
+// as when the ratings are nearly opposite, so the unit shrinks if the gaps would feel more of it
+// than a typical sum does. Centered sums may also be mostly 0, so with a bonus it goes by how much
+// the trials feel of both, and may grow.
 fn Space.gaze_unit(self, trials: [Trial]) -> F64 {
   if @sum == 0.0 { return 0.0 }
-  if not @extras.bonus { return gaze_pull_unit }
 
   squares = trials.filter(trial => @covers(trial.ratings)).sum(trial => {
     looking = trial.glances.sum(glance => F64(min(glance.end, trial.time) - glance.start))
     share = looking / F64(trial.time)
-    share * sum_of(trial.ratings, @center).powi(2)
-      + (1.0 - share) * difference_of(trial.ratings).powi(2)
+    in_gaps = (1.0 - share) * difference_of(trial.ratings).powi(2)
+    if @extras.bonus { share * sum_of(trial.ratings, @center).powi(2) + in_gaps } else { in_gaps }
   })
 
-  gaze_pull_unit * min(@sum / (squares / F64(trials.size)).sqrt(), reach)
+  most = if @extras.bonus { reach } else { 1.0 }
+  gaze_pull_unit * min(@sum / (squares / F64(trials.size)).sqrt(), most)
 }
 
 // Returns a space for the trials that this one doesn't cover, such as the easy ones among pairs

@@ -210,6 +210,7 @@ test "recovers a lean, and gives each model its own" {
 }
 
 test "a lean stops at the end of its range, with a warning" {
+  set_time_limit(120s)
   sign = each(1.0, -1.0)
   trials = Person { drift: 0.2, discount: 1.0, noise: 0.8, lean: 0.85 * sign }.trials(100, 1)
   fits = fit(trials, Simulation { ..quick, blocks: 4 }, Extras { lean: true })

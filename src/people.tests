@@ -14,7 +14,7 @@ pub data Person {
   bonus: F64 = 0.0,
   lean: F64 = 0.0,
   first_look: Int = 0,  // Until then, neither snack is looked at.
-  gap: Int = 0,  // Nor is either for this long after each glance.
+  gap: Int = 0,         // Nor is either for this long after each glance.
 }
 
 pub fn Person.trials(self, count: Size, seed: Int) -> List<Trial> {
@@ -69,7 +69,9 @@ fn Person.decide(self, id: TrialId, ratings: Ratings, edit rng: random.Rng) -> T
     }
 
     now = glance.end
-    if is_looking or glances.is_empty() { side = if side is :left { :right } else { :left } }
+    if is_looking or glances.is_empty() {
+      side = if side is :left { :right } else { :left }
+    }
   }
 
   Trial { id, ratings, glances, choice, time }
