@@ -4,40 +4,12 @@
 This takes about 20 seconds with an optimized build. A development build has no vector code, and is
 some twenty times slower.
 """
-import csv
 import os
-import statistics
-import subprocess
 import sys
 
 sys.dont_write_bytecode = True
 import made_up_study as truth
-
-
-def read(path):
-    with open(path) as file:
-        return list(csv.DictReader(file))
-
-
-def write(path, rows):
-    os.makedirs(os.path.dirname(path), exist_ok=True)
-    with open(path, "w") as file:
-        writer = csv.DictWriter(file, rows[0].keys())
-        writer.writeheader()
-        writer.writerows(rows)
-
-
-def run(study, out, *options, cores=None):
-    """Returns the report, the listing and the fits."""
-    command = [os.environ["PROGRAM"], f"{study}/trials.csv", f"{study}/glances.csv", "--out", out]
-    pin = (lambda: os.sched_setaffinity(0, cores)) if cores else None
-    report = subprocess.check_output(command + list(options), text=True, preexec_fn=pin)
-    return report, read(f"{out}/listing.csv"), read(f"{out}/fits.csv")
-
-
-def expect_mean(fits, column, expected, tolerance):
-    found = statistics.mean(float(row[column]) for row in fits)
-    assert abs(found - expected) <= tolerance, f"{column} is {found}, and should be {expected}"
+from program import expect_mean, read, run, write
 
 
 def expect_settings(fits, discount):
@@ -149,26 +121,3 @@ expect_settings(fits, 0.5)
 expect_mean(fits, "sway_points", truth.true_sway(0.5, 20_000), 1.5)
 expect_mean(fits, "bonus", 0.5, 0.06)
 expect_mean(fits, "lean", -0.3, 0.03)
-
-
-def run_with_gaps(study, *options):
-    """Runs on the study with neither snack looked at for the first 100 ms of each glance."""
-    late = [{**row, "start_ms": int(row["start_ms"]) + 100} for row in read(f"{study}/glances.csv")]
-    write("gaps/glances.csv", [row for row in late if row["start_ms"] < int(row["end_ms"])])
-    write("gaps/trials.csv", read(f"{study}/trials.csv"))
-    return run("gaps", "gaps-out", *options)
-
-
-# Each pair has a liked snack and one that's about as disliked, and gaze does nothing.
-truth.BONUS, truth.LEAN = 0.0, 0.0
-for truth.DRIFT, truth.ratings in [
-    (0.008, lambda rng: (left := rng.choice([-1, 1]) * rng.randint(20, 95), rng.randint(-5, 5) - left)),
-    (0.25, lambda rng: (left := rng.uniform(-4, 4), rng.uniform(-0.01, 0.01) - left)),
-]:
-    truth.write("opposite", 6, 200, 1.0)
-    for options in ([], ["--fit-lean"]):
-        report, listing, fits = run_with_gaps("opposite", *options)
-        expect_mean(fits, "gain", 0.0, 0.03)
-        expect_mean(fits, "noise", truth.NOISE, 0.05)
-        expect_mean(fits, "delay_ms", truth.DELAY_MS, 50)
-        expect_mean(fits, "sway_points", 0.0, 1.0)

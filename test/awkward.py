@@ -1,0 +1,29 @@
+#!/usr/bin/env python3
+"""Runs the built program on made-up studies that could mislead it, and expects the truth or a warning."""
+import sys
+
+sys.dont_write_bytecode = True
+import made_up_study as truth
+from program import expect_mean, read, run, write
+
+
+def run_with_gaps(study, *options):
+    """Runs on the study with neither snack looked at for the first 100 ms of each glance."""
+    late = [{**row, "start_ms": int(row["start_ms"]) + 100} for row in read(f"{study}/glances.csv")]
+    write("gaps/glances.csv", [row for row in late if row["start_ms"] < int(row["end_ms"])])
+    write("gaps/trials.csv", read(f"{study}/trials.csv"))
+    return run("gaps", "gaps-out", *options)
+
+
+# Each pair has a liked snack and one that's about as disliked, and gaze does nothing.
+for truth.DRIFT, truth.ratings in [
+    (0.008, lambda rng: (left := rng.choice([-1, 1]) * rng.randint(20, 95), rng.randint(-5, 5) - left)),
+    (0.25, lambda rng: (left := rng.uniform(-4, 4), rng.uniform(-0.01, 0.01) - left)),
+]:
+    truth.write("opposite", 6, 200, 1.0)
+    for options in ([], ["--fit-lean"]):
+        report, listing, fits = run_with_gaps("opposite", *options)
+        expect_mean(fits, "gain", 0.0, 0.03)
+        expect_mean(fits, "noise", truth.NOISE, 0.05)
+        expect_mean(fits, "delay_ms", truth.DELAY_MS, 50)
+        expect_mean(fits, "sway_points", 0.0, 1.0)
