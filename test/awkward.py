@@ -15,6 +15,8 @@ def run_with_gaps(study, *options):
     return run("gaps", "gaps-out", *options)
 
 
+usual_design = truth.DRIFT, truth.ratings
+
 # Each pair has a liked snack and one that's about as disliked, and gaze does nothing.
 for truth.DRIFT, truth.ratings in [
     (0.008, lambda rng: (left := rng.choice([-1, 1]) * rng.randint(20, 95), rng.randint(-5, 5) - left)),
@@ -27,3 +29,21 @@ for truth.DRIFT, truth.ratings in [
         expect_mean(fits, "noise", truth.NOISE, 0.05)
         expect_mean(fits, "delay_ms", truth.DELAY_MS, 50)
         expect_mean(fits, "sway_points", 0.0, 1.0)
+
+# Gaze does nothing, but everyone spends their last 200 ms on the snack that they've already chosen.
+truth.DRIFT, truth.ratings = usual_design
+truth.write("lingering", 12, 200, 1.0)
+assert "after the decision" not in run("lingering", "lingering-out")[0]
+trials = {(row["participant"], row["trial"]): row for row in read("lingering/trials.csv")}
+glances = []
+for row in read("lingering/glances.csv"):
+    trial = trials[row["participant"], row["trial"]]
+    turn = int(trial["rt_ms"]) - 200
+    if int(row["start_ms"]) < turn:
+        glances.append({**row, "end_ms": min(int(row["end_ms"]), turn)})
+    if row["end_ms"] == trial["rt_ms"]:
+        glances.append({**row, "side": trial["choice"], "start_ms": turn})
+write("lingering/glances.csv", glances)
+report = run("lingering", "lingering-out")[0]
+warning = "Warning: a delay of 100 ms can mean that looking after the decision was counted as sway.\n"
+assert report.count(warning) == 1, report
