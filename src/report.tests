@@ -1,6 +1,9 @@
 import ./analysis { Score }
 import ./fitting { Fit, Fits }
+import ./likelihood { Delay }
 import ./model { Settings }
+import ./sheets
+import ./study { Design }
 import ./sway { Outcomes, Sway }
 import ./trial { TrialId }
 
@@ -85,4 +88,41 @@ test "one participant gets a verdict, but no interval for the sway" {
   expect conclusions(findings[..1], 3s).starts_with("Sway: 15.0\n")
   expect conclusions(findings[..1], 3s).ends_with("the gaze model predicts better.\n")
   expect conclusions(findings[1..], 3s).ends_with("the model without gaze predicts better.\n")
+}
+
+// Returns a study with a trial for each participant and pair of ratings.
+fn study_of(rows: [(Text, Text, Text)]) -> Study {
+  var trials = "participant,trial,left_rating,right_rating,choice,rt_ms\n"
+  var glances = "participant,trial,side,start_ms,end_ms\n"
+  for at, (name, left, right) in rows {
+    trials.add("{name},{at},{left},{right},left,900\n")
+    glances.add("{name},{at},left,0,900\n")
+  }
+
+  design = Design { held_out_percent: 50, min_looking: 25, min_trials: 2, seed: 1 }
+  Study(sheets.read_trials(trials), sheets.read_glances(glances), design)
+}
+
+fn warnings_in(recorded: Study, found: [Finding], extras: Extras) -> List<Text> {
+  text(recorded, found, 3s, extras)
+    .lines()
+    .filter(line => line.starts_with("Warning"))
+    .map(line => "{line}")
+}
+
+const delay_line =
+  "Warning: a delay of 100 ms can mean that looking after the decision was counted as sway."
+
+test "the sway is questioned once, just if a gaze fit has a delay of 100 ms" (
+  delays: List<(Delay, Delay)>,
+  extras: Extras,
+) {
+  found = delays.map(((gaze, no_gaze)) => {
+    var one = copy findings[0]
+    (one.fits.gaze.delay, one.fits.no_gaze.delay) = (gaze, no_gaze)
+    one
+  })
+
+  expect warnings_in(study_of([]), found, extras).count(line => line == delay_line)
+    == Int(delays.any(((gaze, _)) => gaze == 100))
 }
