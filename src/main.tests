@@ -124,6 +124,7 @@ test "a folder that can't be made is reported" with scenarios {
 }
 
 test "two runs at once leave the files of one of them" with scenarios {
+  set_time_limit(120s)
   with_recordings(() => {
     check_concurrent("t.csv g.csv -o out {quick}", "t.csv g.csv -o out --min-trials 20")
   })

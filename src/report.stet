@@ -3,6 +3,7 @@ import printf
 import unicode { Align }
 import ./analysis { Finding }
 import ./fitting { Extras }
+import ./likelihood { shortest_delay }
 import ./screening { Reason }
 import ./statistics { Estimate }
 import ./study { Study }
@@ -13,7 +14,7 @@ pub fn text(recorded: Study, findings: [Finding], time_limit: Duration, extras: 
   sections = [
     trial_counts(recorded, time_limit),
     participant_table(findings, extras),
-    warnings(findings) + scale_warning(recorded, extras),
+    warnings(findings) + delay_warning(findings) + scale_warning(recorded, extras),
     conclusions(findings, time_limit),
     extra_means(findings, extras),
   ]
@@ -83,6 +84,12 @@ fn warnings(findings: [Finding]) -> Text {
   }
 
   out
+}
+
+// A fit explains looks that follow the choice by putting the decision as late as it can.
+fn delay_warning(findings: [Finding]) -> Text {
+  if not findings.any(finding => finding.fits.gaze.delay == shortest_delay) { return "" }
+  "Warning: a delay of {shortest_delay} ms can mean that looking after the decision was counted as sway.\n"
 }
 
 fn scale_warning(recorded: Study, extras: Extras) -> Text {
