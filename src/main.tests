@@ -1044,3 +1044,148 @@ test "a possible recording is refused before any file is found to be protected" 
     expect results() == before
   })
 }
+
+// Returns the report on these trials, in each of which the chosen snack is looked at throughout.
+fn report_on(rows: Str, options: Str = "", unwatched: Str = "") -> Text {
+  var glance_file = "participant,trial,side,start_ms,end_ms\n"
+  for row in csv.rows(rows, ',') { glance_file.add("{row[0]},{row[1]},{row[4]},0,1000\n") }
+  trial_file = "participant,trial,left_rating,right_rating,choice,rt_ms\n{rows}\n{unwatched}"
+  result = run_on(trial_file, glance_file, "{flat} {options}")
+  expect result.exit_code == 0
+  result.stdout
+}
+
+test "a code for a missing rating gets a warning, unless its trial is excluded" with scenarios {
+  rows = """
+    ann,1,7,4,left,1000
+    ann,2,3,99,right,1000
+    ann,3,99,1,left,1000
+    ann,4,2,4,right,1000
+    bob,1,6,2,left,1000
+    bob,2,1,3,right,1000
+    bob,3,9,4,left,1000
+    bob,4,2,7,right,1000
+    cy,1,-99,4,right,1000
+    cy,2,3,5,right,1000
+    cy,3,8,1,left,1000
+    cy,4,2,4,right,1000
+    """
+  with_recordings(() => {
+    expect report_on(rows, unwatched: "bob,5,99,2,left,1000") == """
+      Trials: 13 recorded, 9 fitted, 3 held out, 1 excluded
+        1 because neither snack was looked at before the response
+      Used as undecided, with no choice within 100ms: 12
+
+      participant  drift  discount  noise  delay ms  sway   gain  better model
+      ann              0         -   3.16       190   0.0  0.000  unclear
+      bob              0         -   3.16       190   0.0  0.000  unclear
+      cy               0         -   3.16       190   0.0  0.000  unclear
+
+      Warning: one of ann's ratings is far from the rest. Leave missing ratings blank.
+      Warning: one of cy's ratings is far from the rest. Leave missing ratings blank.
+      Warning: ratings below 0 can hide the sway. Try --fit-bonus.
+
+      Sway: 0.0 (95% interval 0.0 to 0.0)
+        That's the percentage points added to a snack's chance of being chosen when it
+        gets three quarters of the looking, and not half. Of 73,728 simulated
+        decisions, 73,728 reached the time limit of 100ms and were undecided.
+
+      Gain: 0.000 (95% interval 0.000 to 0.000)
+        That's the log likelihood that gaze adds for each held-out trial.
+        On those trials, neither model clearly predicts better.
+
+      """
+  })
+}
+
+test "a far rating needs two others, and over three times their span" with scenarios {
+  rows = """
+    ann,1,1,2,right,1000
+    ann,2,3,2,left,1000
+    ann,3,9,1,left,1000
+    ann,4,1,3,right,1000
+    bob,1,1,2,right,1000
+    bob,2,3,2,left,1000
+    bob,3,9.5,1,left,1000
+    bob,4,1,3,right,1000
+    cy,1,1,99,right,1000
+    cy,2,99,99,left,1000
+    cy,3,99,1,left,1000
+    cy,4,1,1,left,1000
+    cy,5,1,99,right,1000
+    cy,6,99,99,left,1000
+    dee,1,7,8,right,1000
+    dee,2,9,8,left,1000
+    dee,3,1,7,right,1000
+    dee,4,7,9,right,1000
+    eve,1,7,8,right,1000
+    eve,2,9,8,left,1000
+    eve,3,0.5,7,right,1000
+    eve,4,7,9,right,1000
+    """
+  with_recordings(() => {
+    expect report_on(rows) == """
+      Trials: 22 recorded, 16 fitted, 6 held out, 0 excluded
+      Used as undecided, with no choice within 100ms: 22
+
+      participant  drift  discount  noise  delay ms  sway   gain  better model
+      ann              0         -   3.16       190   0.0  0.000  unclear
+      bob              0         -   3.16       190   0.0  0.000  unclear
+      cy               0         -   3.16       190   0.0  0.000  unclear
+      dee              0         -   3.16       190   0.0  0.000  unclear
+      eve              0         -   3.16       190   0.0  0.000  unclear
+
+      Warning: one of bob's ratings is far from the rest. Leave missing ratings blank.
+      Warning: one of eve's ratings is far from the rest. Leave missing ratings blank.
+
+      Sway: 0.0 (95% interval 0.0 to 0.0)
+        That's the percentage points added to a snack's chance of being chosen when it
+        gets three quarters of the looking, and not half. Of 131,072 simulated
+        decisions, 131,072 reached the time limit of 100ms and were undecided.
+
+      Gain: 0.000 (95% interval 0.000 to 0.000)
+        That's the log likelihood that gaze adds for each held-out trial.
+        On those trials, neither model clearly predicts better.
+
+      """
+  })
+}
+
+test "a far rating gets its warning with any options, on any scale" with scenarios {
+  rows = """
+    ann,1,1007,1004,left,1000
+    ann,2,1003,1005,right,1000
+    ann,3,1008,1001,left,1000
+    ann,4,1002,1004,right,1000
+    bob,1,-3,-6,left,1000
+    bob,2,-7,89,right,1000
+    bob,3,-2,-9,left,1000
+    bob,4,-8,-6,right,1000
+    """
+  with_recordings(() => {
+    write_file("out/trials.csv", saved_trials)
+    write_file("out/glances.csv", glances)
+    expect report_on(rows, "--fit-bonus --save-used") == """
+      Trials: 8 recorded, 6 fitted, 2 held out, 0 excluded
+      Used as undecided, with no choice within 100ms: 8
+
+      participant  drift  discount  bonus  noise  delay ms  sway   gain  better model
+      ann              0         -   0.00   3.16       190   0.0  0.000  unclear
+      bob              0         -   0.00   3.16       190   0.0  0.000  unclear
+
+      Warning: one of bob's ratings is far from the rest. Leave missing ratings blank.
+
+      Sway: 0.0 (95% interval 0.0 to 0.0)
+        That's the percentage points added to a snack's chance of being chosen when it
+        gets three quarters of the looking, and not half. Of 49,152 simulated
+        decisions, 49,152 reached the time limit of 100ms and were undecided.
+
+      Gain: 0.000 (95% interval 0.000 to 0.000)
+        That's the log likelihood that gaze adds for each held-out trial.
+        On those trials, neither model clearly predicts better.
+
+      Bonus: 0.00 (95% interval 0.00 to 0.00)
+
+      """
+  })
+}

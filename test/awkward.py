@@ -47,3 +47,14 @@ write("lingering/glances.csv", glances)
 report = run("lingering", "lingering-out")[0]
 warning = "Warning: a delay of 100 ms can mean that looking after the decision was counted as sway.\n"
 assert report.count(warning) == 1, report
+
+# In README.md's demo study, a tenth of the ratings are missing, and have a code of 99.
+truth.write("coded", 4, 200, 0.3)
+assert "Warning" not in run("coded", "coded-out")[0]
+trials = read("coded/trials.csv")
+for at, row in enumerate(trials[::5]):
+    row["left_rating" if at % 2 else "right_rating"] = 99
+write("coded/trials.csv", trials)
+report = run("coded", "coded-out")[0]
+for name in ("p01", "p02", "p03", "p04"):
+    assert report.count(f"Warning: one of {name}'s ratings is far from the rest.") == 1, report
