@@ -126,3 +126,68 @@ test "the sway is questioned once, just if a gaze fit has a delay of 100 ms" (
   expect warnings_in(study_of([]), found, extras).count(line => line == delay_line)
     == Int(delays.any(((gaze, _)) => gaze == 100))
 }
+
+fn far_line(name: Str) -> Text {
+  "Warning: one of {name}'s ratings is far from the rest. Leave missing ratings blank."
+}
+
+// The rule, in whole numbers. Only the highest or the lowest can be that far from all the others.
+fn has_far_value(values: [Int]) -> Bool {
+  different = Set.of(values).keys()
+  different.size >= 3 and different.any(value => {
+    others = different.filter(other => other != value)
+    span = (others.max() else 0) - (others.min() else 0)
+    others.all(other => (value - other).abs() > 3 * span)
+  })
+}
+
+fn has_far_line(pairs: [(Text, Text)], extras: Extras) -> Bool {
+  rows: List<(Text, Text, Text)> = pairs.map(((left, right)) => ("ann", left, right))
+  lines = warnings_in(study_of(rows + [("bo", "1", "2"), ("bo", "3", "4")]), findings, extras)
+  expect lines.count(line => line == far_line("ann")) <= 1 and not lines.has(far_line("bo"))
+  lines.has(far_line("ann"))
+}
+
+type Usual = Int where 0 <= it <= 4
+
+test "a rating is far just if it is on paper, whatever the scale and wherever it's given" (
+  usual: List<(Usual, Usual)>,
+  shift: i16,
+  extras: Extras,
+) {
+  // These are just short of, at and beyond three times each span that the usual ones can have.
+  odd = each(-13, -12, -11, -4, -3, 4, 5, 8, 9, 15, 16, 17)
+  exponent = each(0, -1, -7, 4)
+  var pairs: List<(Int, Int)> = [(1, 0)]
+  for (left, right) in usual { pairs.push((left, right)) }
+  pairs.push(each((0, odd), (odd, 0)))
+  written =
+    pairs.map(((left, right)) => { ("{left + shift}e{exponent}", "{right + shift}e{exponent}") })
+
+  expect has_far_line(written, extras) == has_far_value(pairs.flat_map(pair => [pair.0, pair.1]))
+}
+
+test "0 and -0 are one rating, and the ratings' limits make no difference" {
+  expect not has_far_line([("0", "-0"), ("99", "0")], Extras {})
+  expect not has_far_line([("999999996", "999999997"), ("1e9", "1e9")], Extras {})
+  expect has_far_line([("999999995", "999999996"), ("1e9", "1e9")], Extras {})
+}
+
+test "the warnings come in their order" {
+  var found = copy findings
+  found[1].fits.gaze.delay = 100
+  rows: List<(Text, Text, Text)> = [
+    ("bo", "1", "2"),
+    ("bo", "3", "-99"),
+    ("ann", "99", "2"),
+    ("ann", "3", "99"),
+  ]
+  expect warnings_in(study_of(rows), found, Extras {}) == [
+    "Warning: in ann's no-gaze fit, the delay is at the end of its range.",
+    "Warning: in bo's no-gaze fit, the delay is at the end of its range.",
+    far_line("ann"),
+    far_line("bo"),
+    delay_line,
+    "Warning: ratings below 0 can hide the sway. Try --fit-bonus.",
+  ]
+}
