@@ -60,6 +60,7 @@ Fitting:
 Reporting:
 - A bonus or a lean that wasn't asked for has no column and no line. One that was has its columns in fits.csv even with nobody fitted, but then no line in the report.
 - Without `--fit-bonus`, a rating below 0 in any fitted or held-out trial gets one warning, after all the others. It's only in the report.
+- The fits' own warnings come first, then those about far ratings, in the table's order, and then the one about a delay of 100 ms. Those last two kinds appear with any options, and are only in the report.
 - The sway compares three quarters of the looking with half, from the first moment. It has no lapses, no looks at neither snack, and a fixed delay.
 - The sway is simulated on the participant's fitted pairs, with glances as long as their own. For three quarters of the looking, glances at one snack are made half as long again, and those at the other are halved. Each decision begins at a random moment of that looking, so the snack has its share at every moment, including the first.
 - A glance that the response cut short is taken to go on as the participant's longer ones did. None counts as longer than their longest, or than the time limit.

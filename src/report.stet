@@ -14,7 +14,10 @@ pub fn text(recorded: Study, findings: [Finding], time_limit: Duration, extras: 
   sections = [
     trial_counts(recorded, time_limit),
     participant_table(findings, extras),
-    warnings(findings) + delay_warning(findings) + scale_warning(recorded, extras),
+    warnings(findings)
+      + rating_warnings(recorded, findings)
+      + delay_warning(findings)
+      + scale_warning(recorded, extras),
     conclusions(findings, time_limit),
     extra_means(findings, extras),
   ]
@@ -81,6 +84,17 @@ fn warnings(findings: [Finding]) -> Text {
         out.add("Warning: in {name}'s {model} fit, {warning.message}.\n")
       }
     }
+  }
+
+  out
+}
+
+fn rating_warnings(recorded: Study, findings: [Finding]) -> Text {
+  var out = ""
+  for finding in findings {
+    if not recorded.has_far_rating(finding.participant) { continue }
+    name = printf.replace_control_chars(finding.participant)
+    out.add("Warning: one of {name}'s ratings is far from the rest. Leave missing ratings blank.\n")
   }
 
   out
