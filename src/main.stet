@@ -66,6 +66,7 @@ fn run(options: Options) {
   claim before io.save(path, _) { is_no_input(path, options) }
   claim before io.open_to_write(_, create, _) { not create }
   claim never uses files except [files.read, io.make_folders, io.lock, io.open_to_write, io.save]
+  claim never uses io.save except [save]
 
   // The listing that's saved has each trial of the two files that were read, exactly once.
   claim before save(outputs, listing, _, _) {
