@@ -136,7 +136,7 @@ fn expect_good_fits(person: Person, pairs: [Ratings]) {
   }
 }
 
-// Rule 16. A pair or two that are unlike the rest can lead a search astray.
+// Rule 12. A pair or two that are unlike the rest can lead a search astray.
 test "on its own trials, a gaze fit is never clearly less likely than the one without gaze" {
   set_time_limit(120s)
   faint = mixed_pairs(each(Faint.all), 1.0, 5000.0, 1)

@@ -267,7 +267,7 @@ fn save(outputs: Outputs, listing: Str, fits: Str, used: Used?) {
       or used is not none and (path == outputs.trials or path == outputs.glances)
   }
 
-  // Rule 13. The used trials and glances replace only empty files, or ones that were saved earlier.
+  // Rule 7. The used trials and glances replace only empty files, or ones that were saved earlier.
   claim before io.save(_, _) {
     used is none
       or has_saved_header(outputs.trials) returned true
@@ -275,7 +275,7 @@ fn save(outputs: Outputs, listing: Str, fits: Str, used: Used?) {
         and has_contents(outputs.glances) returned false
   }
 
-  // Rule 15. No file is touched unless all of them may be replaced.
+  // Rule 7. No file is touched unless all of them may be replaced.
   claim before io.save(_, _) {
     is_unprotected(outputs.listing)
       and is_unprotected(outputs.fits)

@@ -128,7 +128,7 @@ const glances_header: List<Text> = ["participant", "trial", "side", "start_ms", 
 // The fitted and held-out trials, as two files that can be analyzed again.
 pub data Used { trials: Text, glances: Text }
 
-// Rule 11. The texts have each fitted and held-out trial once, with its own glances, and no more.
+// Rule 10. The texts have each fitted and held-out trial once, with its own glances, and no more.
 pub spec fn has_just_used(texts: Used, recorded: Study) -> Bool {
   opaque
 
