@@ -87,6 +87,105 @@ test "a file that can't be understood is refused" with scenarios {
   })
 }
 
+test "both files may be laid out in any of the usual ways" with scenarios {
+  trial_file = [
+    "\u{feff};;;;;;",
+    "RT_ms;note;Choice; Trial;Participant;left_rating;right_rating",
+    `1000;"a;b";LEFT;1;ann;7;4`,
+    "1000;;right;01;ann\u{a0};3;5",
+    "",
+    "1000;;None; 2 ;ann;8;1",
+    "1000;;right;3;ann;2;4",
+    "99.5;;left;4;ann;6;2.5",
+    ";;\r\n",
+  ].join("\r\n")
+  glance_file = """
+    participant,trial,side,start_ms,end_ms
+    ann,1,Left,0,1000
+    ann,01,right,0,600
+    ann,01,,500,1000
+    ann,2,left,0,1000
+    ann,3,right,0,1000
+    ann,4,left,0,100
+
+    """
+  options = "--min-trials 5 --hold-out 50 --simulations 1025 --time-limit 100ms"
+  with_recordings(() => {
+    result = run_on(trial_file, glance_file.replace(",", "\t"), options)
+    expect result.exit_code == 0
+    expect result.stdout == """
+      Trials: 5 recorded, 2 fitted, 3 held out, 0 excluded
+      Used as undecided, with no choice within 100ms: 5
+
+      participant  drift  discount  noise  delay ms  sway   gain  better model
+      ann              0         -   3.16       190   0.0  0.000  unclear
+
+      Sway: 0.0
+        That's the percentage points added to a snack's chance of being chosen when it
+        gets three quarters of the looking, and not half. Of 8,192 simulated
+        decisions, 8,192 reached the time limit of 100ms and were undecided.
+
+      Gain: 0.000 (95% interval 0.000 to 0.000)
+        That's the log likelihood that gaze adds for each held-out trial.
+        On those trials, neither model clearly predicts better.
+
+      """
+  })
+}
+
+test "a trial with several faults is excluded for the first" with scenarios {
+  trial_file = """
+    participant,trial,left_rating,right_rating,choice,rt_ms
+    ann,1,7,4,left,900
+    ann,1,,4,left,900
+    ann,2,2e9,4,up,900
+    ann,3,7,4,up,NA
+    ann,4,7,4,,900
+    ann,5,7,4,none,
+    ann,6,7,4,left,99.4
+    ann,7,7,4,left,900
+    ann,8,7,4,left,900
+    ann,9,7,4,left,900
+    ann,10,1e9,-1e9,left,900
+    """
+  glance_file = """
+    participant|trial|side|start_ms|end_ms
+    ann|1|left|0|900
+    ann|5|up|0|900
+    ann|6|up|0|90
+    ann|7|left|0|500
+    ann|7|right|400|900
+    ann|7|up|0|900
+    ann|8|left|500|499
+    ann|9|left|0|
+    ann|10|left|0|900
+    ann|10|neither|x|
+    """
+  with_recordings(() => {
+    expect counts_for(trial_file, glance_file, "") == [
+      "Trials: 10 recorded, 0 fitted, 0 held out, 10 excluded",
+      "  1 because it has more than one row in the trials file",
+      "  1 because a rating is missing, or isn't a usable number",
+      "  2 because the choice isn't left, right or none",
+      "  1 because the response time is missing, or isn't a usable number",
+      "  1 because the response time is under 100 ms",
+      "  3 because a glance has an unknown side, or impossible times",
+      "  1 because the participant has too few usable trials",
+    ]
+  })
+}
+
+test "glances with no end, or a row with no participant, are refused" with scenarios {
+  trial_file = "participant,trial,left_rating,right_rating,choice,rt_ms\nann,1,7,4,left,900\n"
+  glance_file = "participant,trial,side,start_ms,end_ms\nann,1,left,0,900\n"
+  with_recordings(() => {
+    expect run_on(trial_file, glance_file.replace("end_ms", "duration_ms"), "")
+      == refusal("g.csv: there's no column called end_ms")
+    expect run_on("{trial_file},2,3,5,right,900\n", glance_file, "")
+      == refusal("t.csv: line 3: the participant or the trial is blank")
+  })
+}
+
 test "an option that's out of range is refused" with scenarios {
   option = each(
     "--simulations 0",
@@ -114,6 +213,14 @@ test "a recording is never overwritten" with scenarios {
     expect run_command("{arguments} -o . {quick}")
       == refusal("{name} in the --out folder is an input, and would be overwritten")
     expect read_file(name) == contents
+  })
+}
+
+test "an input among the results is refused, even with nobody to fit" with scenarios {
+  with_recordings(() => {
+    write_file("out/fits.csv", glances)
+    expect run_command("t.csv out/fits.csv --out out")
+      == refusal("fits.csv in the --out folder is an input, and would be overwritten")
   })
 }
 
