@@ -1,17 +1,18 @@
-// Reads the command line and the recordings, and writes the results. No other module uses a file.
+// Reads the command line and the recordings, has out_folder save the results, and prints the
+// report. No other module uses a file.
 import cli
-import file_details
 import io
 import system
 import ./analysis
 import ./fitting { Extras }
 import ./likelihood { Simulation, longest_time_limit }
+import ./out_folder { Output, Refusal, Results }
 import ./report
 import ./screening { MinLooking }
 import ./sheets { names_in, separator_of }
 import ./simulator { lanes }
 import ./study { Design, HeldOutPercent, MinTrials, Study }
-import ./tables { Used }
+import ./tables
 
 // Estimates how much looking at a snack adds to its chance of being chosen.
 data Options {
@@ -40,11 +41,6 @@ Options is cli.Cli {
 type Simulations = u32 where it > 0, "must be at least 1"
 type Limit = Duration where 1 <= it.ms() <= longest_time_limit, "must be from 1ms to 5m"
 
-const listing_name = "listing.csv"
-const fits_name = "fits.csv"
-const trials_name = "trials.csv"
-const glances_name = "glances.csv"
-
 // Each holds the message for the user.
 type Failure = nobody_fitted(Text) | refused(Text) | write_failed(Text)
 
@@ -66,27 +62,29 @@ fn run(options: Options) {
   claim before io.save(path, _) { is_no_input(path, options) }
   claim before io.open_to_write(_, create, _) { not create }
   claim never uses files except [files.read, io.make_folders, io.lock, io.open_to_write, io.save]
-  claim never uses io.save except [save]
+  claim never uses io.save except [out_folder.save]
 
   // The listing that's saved has each trial of the two files that were read, exactly once.
-  claim before save(outputs, listing, _, _) {
-    outputs.folder == options.out.path() and any io.read_text(one) returned trials {
+  claim before out_folder.save(folder, results) {
+    folder == options.out.path() and any io.read_text(one) returned trials {
       one == options.trials.path() and any io.read_text(other) returned glances {
         in_trials = names_in(trials, separator_of(trials))
         in_glances = names_in(glances, separator_of(glances))
-        other == options.glances.path() and tables.lists_each_once(listing, in_trials + in_glances)
+        other == options.glances.path()
+          and tables.lists_each_once(results.listing, in_trials + in_glances)
       }
     }
   }
 
   // Its statuses are the ones that the analysis went by.
-  claim before save(_, listing, _, _) {
-    last analysis.analyze(recorded, _, _) returned _ and tables.lists(listing, recorded.statuses)
+  claim before out_folder.save(_, results) {
+    last analysis.analyze(recorded, _, _) returned _
+      and tables.lists(results.listing, recorded.statuses)
   }
 
   // If they're asked for, the trials and glances that are saved are the ones that it used.
-  claim before save(_, _, _, used) {
-    last analysis.analyze(recorded, _, _) returned _ and match used {
+  claim before out_folder.save(_, results) {
+    last analysis.analyze(recorded, _, _) returned _ and match results.used {
       some(texts) => options.save_used and tables.has_just_used(texts, recorded)
       none => not options.save_used
     }
@@ -104,23 +102,13 @@ fn run(options: Options) {
       and extras.lean == options.fit_lean
   }
 
-  claim if succeeds or fails :nobody_fitted(_) { save returned _ }
+  claim if succeeds or fails :nobody_fitted(_) { out_folder.save returned _ }
 
   (trials_path, glances_path, folder) =
     (options.trials.path(), options.glances.path(), options.out.path())
   (trial_rows, trials_text) = read(trials_path, options.trials.text(), sheets.read_trials)
   (glance_rows, glances_text) = read(glances_path, options.glances.text(), sheets.read_glances)
-  outputs = Outputs {
-    folder,
-    listing: "{folder}/{listing_name}",
-    fits: "{folder}/{fits_name}",
-    trials: "{folder}/{trials_name}",
-    glances: "{folder}/{glances_name}",
-  }
-
-  prepare(outputs, trials_path, glances_path, options.save_used) catch io.Error(e) {
-    fail Failure.write_failed("{e}")
-  }
+  in_out_folder(() => out_folder.prepare(folder, trials_path, glances_path, options.save_used))
 
   design = Design {
     held_out_percent: options.hold_out,
@@ -149,17 +137,15 @@ fn run(options: Options) {
     names_in(glances_text, separator_of(glances_text)),
   )
   used = if options.save_used { tables.used(recorded) } else { none }
-  save(outputs, listing, tables.fits(findings, extras), used) catch io.Error(e) {
-    fail Failure.write_failed("{e}")
-  }
-
+  results = Results { listing, fits: tables.fits(findings, extras), used }
+  in_out_folder(() => out_folder.save(folder, results))
   io.write_stdout(report.text(recorded, findings, options.time_limit, extras)) catch e {
     fail Failure.write_failed("the report is incomplete: {e}")
   }
 
   if findings.is_empty() {
     fail Failure.nobody_fitted(
-      "no participant has {options.min_trials} usable trials. See {listing_name}"
+      "no participant has {options.min_trials} usable trials. See {Output.listing.file_name}"
     )
   }
 }
@@ -174,141 +160,13 @@ fn read<Rows: Owned, E: Shown>(
   (rows, proof_only(text))
 }
 
-data Outputs { folder: Path, listing: Path, fits: Path, trials: Path, glances: Path }
-
-// Finds out before the long work whether its results can be saved.
-fn prepare(outputs: Outputs, trials: Path, glances: Path, save_used: Bool) {
-  io.make_folders(outputs.folder)
-  protect(trials, outputs, save_used)
-  protect(glances, outputs, save_used)
-
-  // Without the lock, what another run is saving could look like a recording.
-  _lock = io.lock("{outputs.folder}/")
-  check_folder(outputs, save_used)
-}
-
-fn protect(input: Path, outputs: Outputs, save_used: Bool) {
-  if io.is_same_file(outputs.listing, input) { fail would_overwrite(listing_name) }
-  if io.is_same_file(outputs.fits, input) { fail would_overwrite(fits_name) }
-  if save_used {
-    if io.is_same_file(outputs.trials, input) { fail would_overwrite(trials_name) }
-    if io.is_same_file(outputs.glances, input) { fail would_overwrite(glances_name) }
-  }
-}
-
-fn would_overwrite(name: Str) -> Failure {
-  :refused("{name} in the --out folder is an input, and would be overwritten")
-}
-
-// Fails unless every file that's to be written may be replaced.
-fn check_folder(outputs: Outputs, save_used: Bool) {
-  if save_used { protect_other_recordings(outputs) }
-  check_writable(outputs.listing)
-  check_writable(outputs.fits)
-  if save_used {
-    check_writable(outputs.trials)
-    check_writable(outputs.glances)
-  }
-}
-
-const owner_may_write = 0o200
-
-fn check_writable(path: Path) {
-  found = file_details.metadata(path, follow: false) else return
-  match found.kind {
-    :file => {}
-    :folder => fail io.error(path, :is_folder)
-    :link => fail io.error(path, :link)
-    else => fail io.error(path, :not_file)
-  }
-
-  // The system lets root write any file, but only it can say whether someone else may.
-  if (found.mode & owner_may_write) == 0 { fail io.error(path, :denied) }
-  _ = io.open_to_write(path, create: false)
-}
-
-// These two names are likely ones for recordings, even if the run was given others.
-fn protect_other_recordings(outputs: Outputs) {
-  if has_contents(outputs.trials) {
-    if not has_saved_header(outputs.trials) { fail may_be_recording(trials_name) }
-  } else if has_contents(outputs.glances) {
-    fail may_be_recording(glances_name)
-  }
-}
-
-fn has_contents(path: Path) -> Bool {
-  io.stat(path) is some(found) and found.kind is :file and found.size > 0
-}
-
-fn has_saved_header(path: Path) -> Bool {
-  header = tables.trials_header.join(",")
-  file = io.open(path)
-  file.read_exact(0, min(file.size(), header.size + 1)) is some(start)
-    and start.cut('\n').0 == header
-}
-
-fn may_be_recording(name: Str) -> Failure {
-  :refused("{name} in the --out folder may be a recording, and would be overwritten")
-}
-
-// It was found to be missing, or to be a file that its owner may write.
-spec fn is_unprotected(path: Path) -> Bool {
-  any file_details.metadata(seen, _) returned found {
-    seen == path and if found is some(file) { file.kind is :file and (file.mode & 0o200) != 0 }
-  }
-}
-
-// The other old results are emptied first, so that a run that's stopped can't leave them beside the
-// new listing. Removing them would lose their permissions.
-fn save(outputs: Outputs, listing: Str, fits: Str, used: Used?) {
-  claim before io.save(path, _) {
-    path == outputs.listing
-      or path == outputs.fits
-      or used is not none and (path == outputs.trials or path == outputs.glances)
-  }
-
-  // Rule 7. The used trials and glances replace only empty files, or ones that were saved earlier.
-  claim before io.save(_, _) {
-    used is none
-      or has_saved_header(outputs.trials) returned true
-      or has_contents(outputs.trials) returned false
-        and has_contents(outputs.glances) returned false
-  }
-
-  // Rule 7. No file is touched unless all of them may be replaced.
-  claim before io.save(_, _) {
-    is_unprotected(outputs.listing)
-      and is_unprotected(outputs.fits)
-      and (used is none or is_unprotected(outputs.trials) and is_unprotected(outputs.glances))
-  }
-
-  claim if succeeds {
-    io.save(outputs.listing, listing) returned _ and io.save(outputs.fits, fits) returned _
-  }
-
-  // Each of these two ends up with its own text.
-  claim if succeeds and used is some(texts) and outputs.trials != outputs.glances {
-    (last io.save(outputs.trials, trials) returned _ and trials == texts.trials)
-      and (last io.save(outputs.glances, glances) returned _ and glances == texts.glances)
-  }
-
-  // The folder is checked again, since it may have changed during the long work.
-  _lock = io.lock("{outputs.folder}/")
-  check_folder(outputs, used is not none)
-
-  // The glances go first and come back last, since only the trials' header shows that they aren't
-  // a recording.
-  if used is not none {
-    io.save(outputs.glances, "")
-    io.save(outputs.trials, "")
-  }
-
-  io.save(outputs.fits, "")
-  io.save(outputs.listing, listing)
-  io.save(outputs.fits, fits)
-  if used is some(texts) {
-    io.save(outputs.trials, texts.trials)
-    io.save(outputs.glances, texts.glances)
+// Runs the step, and turns whatever stops it into a message for the user.
+fn in_out_folder(step: fn() fails Refusal | io.Error) {
+  step() catch e {
+    match e {
+      Refusal(refusal) => fail Failure.refused(refusal.message())
+      io.Error(error) => fail Failure.write_failed("{error}")
+    }
   }
 }
 

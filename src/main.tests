@@ -3,6 +3,7 @@ import csv
 import file_details
 import system { FakeDisk }
 import server/scenarios { CommandResult, check_concurrent, read_file, run_command, write_file }
+import ./tables { Used }
 
 const trials = """
   participant,trial,left_rating,right_rating,choice,rt_ms
@@ -1016,20 +1017,13 @@ test "--save-used replaces only what's empty or was saved earlier" with scenario
   })
 }
 
-const in_out = Outputs {
-  folder: "out",
-  listing: "out/listing.csv",
-  fits: "out/fits.csv",
-  trials: "out/trials.csv",
-  glances: "out/glances.csv",
-}
-
 test "a recording that arrives during the fitting is kept"
     with Fs, Disk, FileInfo, FileControl = FakeDisk.new() {
-  prepare(in_out, "t.csv", "g.csv", save_used: true)
+  out_folder.prepare("out", "t.csv", "g.csv", save_used: true)
   Fs.files["out/{each("trials.csv", "glances.csv")}"] = copy trials.bytes
   before = copy Fs.files
-  expect save(in_out, "listing", "fits", Used { trials: "a", glances: "b" }) fails :refused(_)
+  texts = Results { listing: "listing", fits: "fits", used: Used { trials: "a", glances: "b" } }
+  expect out_folder.save("out", texts) fails :may_be_recording(_)
   expect Fs.files == before
 }
 
