@@ -121,14 +121,7 @@ test "both files may be laid out in any of the usual ways" with scenarios {
       participant  drift  discount  noise  delay ms  sway   gain  better model
       ann              0         -   3.16       190   0.0  0.000  unclear
 
-      Sway: 0.0
-        That's the percentage points added to a snack's chance of being chosen when it
-        gets three quarters of the looking, and not half. Of 8,192 simulated
-        decisions, 8,192 reached the time limit of 100ms and were undecided.
-
-      Gain: 0.000 (95% interval 0.000 to 0.000)
-        That's the log likelihood that gaze adds for each held-out trial.
-        On those trials, neither model clearly predicts better.
+      {closing("8,192", gain: "0.000 (95% interval 0.000 to 0.000)")}
 
       """
   })
@@ -483,38 +476,60 @@ test "the same trials are excluded and held out, whatever is fitted" with scenar
   })
 }
 
-// Returns the two files for these pairs of ratings. The left snack is looked at and chosen in odd
-// trials, and the right one in even trials. The camera loses any trial after the fourth.
-fn files_for(ann: [(Int, Int)], bob: [(Int, Int)]) -> (Text, Text) {
-  var trial_file = "participant,trial,left_rating,right_rating,choice,rt_ms\n"
-  var glance_file = "participant,trial,side,start_ms,end_ms\n"
-  for (name, pairs) in [("ann", ann), ("bob", bob)] {
-    for at, (left, right) in pairs {
-      side = if at % 2 == 0 { "left" } else { "right" }
-      trial_file.add("{name},{at + 1},{left},{right},{side},1000\n")
-      if at < 4 { glance_file.add("{name},{at + 1},{side},0,1000\n") }
-    }
+// With this time limit, all settings fit equally well, so a report's numbers are known.
+const flat = "--min-trials 2 --time-limit 100ms"
+
+// Returns a row of the trials file for each pair of ratings. The left snack is chosen in odd
+// trials, and the right one in even trials.
+fn rows_of(participant: Str, pairs: [(Int, Int)]) -> Text {
+  var rows = ""
+  for at, (left, right) in pairs {
+    side = if at % 2 == 0 { "left" } else { "right" }
+    rows.add("{participant},{at + 1},{left},{right},{side},1000\n")
   }
 
-  (trial_file, glance_file)
+  rows
 }
 
-// With this time limit, all settings fit equally well.
-fn flat_report(options: Str, ann: [(Int, Int)], bob: [(Int, Int)] = []) -> Text {
-  (trial_file, glance_file) = files_for(ann, bob)
-  result = run_on(trial_file, glance_file, "--min-trials 2 --time-limit 100ms {options}")
+// Returns the two files for these rows. The chosen snack is looked at throughout each trial, except
+// in the unwatched ones, which have no glances.
+fn files_for(rows: Str, unwatched: Str = "") -> (Text, Text) {
+  var glance_file = "participant,trial,side,start_ms,end_ms\n"
+  for row in csv.rows(rows, ',') { glance_file.add("{row[0]},{row[1]},{row[4]},0,1000\n") }
+  ("participant,trial,left_rating,right_rating,choice,rt_ms\n{rows}\n{unwatched}", glance_file)
+}
+
+fn flat_report(rows: Str, options: Str = "", unwatched: Str = "") -> Text {
+  (trial_file, glance_file) = files_for(rows, unwatched)
+  result = run_on(trial_file, glance_file, "{flat} {options}")
   expect result.exit_code == 0
   result.stdout
 }
 
+// Returns the paragraphs on the sway and the gain, for a run with `flat` on one participant.
+fn closing(simulated: Str, sway: Str = "0.0", gain: Str = "0.000") -> Text {
+  """
+    Sway: {sway}
+      That's the percentage points added to a snack's chance of being chosen when it
+      gets three quarters of the looking, and not half. Of {simulated} simulated
+      decisions, {simulated} reached the time limit of 100ms and were undecided.
+
+    Gain: {gain}
+      That's the log likelihood that gaze adds for each held-out trial.
+      On those trials, neither model clearly predicts better.
+    """
+}
+
+// Returns the same for several participants, whose means have intervals.
+fn group_closing(simulated: Str) -> Text {
+  closing(simulated, "0.0 (95% interval 0.0 to 0.0)", "0.000 (95% interval 0.000 to 0.000)")
+}
+
 test "the report ends with the bonus and the lean" with scenarios {
+  rows = rows_of("ann", [(7, 4), (3, 5), (8, 1), (2, 4)])
+    + rows_of("bob", [(6, 0), (1, 3), (9, 4), (2, 7)])
   with_recordings(() => {
-    expect flat_report("--fit-bonus --fit-lean", ann: [(7, 4), (3, 5), (8, 1), (2, 4)], bob: [
-      (6, 0),
-      (1, 3),
-      (9, 4),
-      (2, 7),
-    ]) == """
+    expect flat_report(rows, "--fit-bonus --fit-lean") == """
       Trials: 8 recorded, 6 fitted, 2 held out, 0 excluded
       Used as undecided, with no choice within 100ms: 8
 
@@ -522,14 +537,7 @@ test "the report ends with the bonus and the lean" with scenarios {
       ann              0         -   0.00  0.00   3.16       190   0.0  0.000  unclear
       bob              0         -   0.00  0.00   3.16       190   0.0  0.000  unclear
 
-      Sway: 0.0 (95% interval 0.0 to 0.0)
-        That's the percentage points added to a snack's chance of being chosen when it
-        gets three quarters of the looking, and not half. Of 49,152 simulated
-        decisions, 49,152 reached the time limit of 100ms and were undecided.
-
-      Gain: 0.000 (95% interval 0.000 to 0.000)
-        That's the log likelihood that gaze adds for each held-out trial.
-        On those trials, neither model clearly predicts better.
+      {group_closing("49,152")}
 
       Bonus: 0.00 (95% interval 0.00 to 0.00)
       Lean: 0.00 (95% interval 0.00 to 0.00)
@@ -539,22 +547,16 @@ test "the report ends with the bonus and the lean" with scenarios {
 }
 
 test "a bonus alone has its own column and line" with scenarios {
+  rows = rows_of("ann", [(2, -1), (-2, 0), (3, -4), (-3, -1)])
   with_recordings(() => {
-    expect flat_report("--fit-bonus", ann: [(2, -1), (-2, 0), (3, -4), (-3, -1)]) == """
+    expect flat_report(rows, "--fit-bonus") == """
       Trials: 4 recorded, 3 fitted, 1 held out, 0 excluded
       Used as undecided, with no choice within 100ms: 4
 
       participant  drift  discount  bonus  noise  delay ms  sway   gain  better model
       ann              0         -   0.00   3.16       190   0.0  0.000  unclear
 
-      Sway: 0.0
-        That's the percentage points added to a snack's chance of being chosen when it
-        gets three quarters of the looking, and not half. Of 24,576 simulated
-        decisions, 24,576 reached the time limit of 100ms and were undecided.
-
-      Gain: 0.000
-        That's the log likelihood that gaze adds for each held-out trial.
-        On those trials, neither model clearly predicts better.
+      {closing("24,576")}
 
       Bonus: 0.00
 
@@ -563,13 +565,10 @@ test "a bonus alone has its own column and line" with scenarios {
 }
 
 test "with a bonus, pairs of one sum get a warning" with scenarios {
+  rows = rows_of("ann", [(7, 3), (4, 6), (8, 2), (1, 9)])
+    + rows_of("bob", [(7, 4), (3, 5), (8, 1), (2, 4)])
   with_recordings(() => {
-    expect flat_report("--fit-bonus", ann: [(7, 3), (4, 6), (8, 2), (1, 9)], bob: [
-      (7, 4),
-      (3, 5),
-      (8, 1),
-      (2, 4),
-    ]) == """
+    expect flat_report(rows, "--fit-bonus") == """
       Trials: 8 recorded, 6 fitted, 2 held out, 0 excluded
       Used as undecided, with no choice within 100ms: 8
 
@@ -580,14 +579,7 @@ test "with a bonus, pairs of one sum get a warning" with scenarios {
       Warning: in ann's gaze fit, the ratings can't tell the drift from the discount.
       Warning: in ann's no-gaze fit, the ratings can't tell the drift from the discount.
 
-      Sway: 0.0 (95% interval 0.0 to 0.0)
-        That's the percentage points added to a snack's chance of being chosen when it
-        gets three quarters of the looking, and not half. Of 49,152 simulated
-        decisions, 49,152 reached the time limit of 100ms and were undecided.
-
-      Gain: 0.000 (95% interval 0.000 to 0.000)
-        That's the log likelihood that gaze adds for each held-out trial.
-        On those trials, neither model clearly predicts better.
+      {group_closing("49,152")}
 
       Bonus: 0.00 (95% interval 0.00 to 0.00)
 
@@ -596,22 +588,16 @@ test "with a bonus, pairs of one sum get a warning" with scenarios {
 }
 
 test "a lean alone has its own column and line, and doesn't mind pairs of one sum" with scenarios {
+  rows = rows_of("ann", [(7, 3), (4, 6), (8, 2), (1, 9)])
   with_recordings(() => {
-    expect flat_report("--fit-lean", ann: [(7, 3), (4, 6), (8, 2), (1, 9)]) == """
+    expect flat_report(rows, "--fit-lean") == """
       Trials: 4 recorded, 3 fitted, 1 held out, 0 excluded
       Used as undecided, with no choice within 100ms: 4
 
       participant  drift  discount  lean  noise  delay ms  sway   gain  better model
       ann              0         -  0.00   3.16       190   0.0  0.000  unclear
 
-      Sway: 0.0
-        That's the percentage points added to a snack's chance of being chosen when it
-        gets three quarters of the looking, and not half. Of 24,576 simulated
-        decisions, 24,576 reached the time limit of 100ms and were undecided.
-
-      Gain: 0.000
-        That's the log likelihood that gaze adds for each held-out trial.
-        On those trials, neither model clearly predicts better.
+      {closing("24,576")}
 
       Lean: 0.00
 
@@ -620,7 +606,7 @@ test "a lean alone has its own column and line, and doesn't mind pairs of one su
 }
 
 test "with nobody fitted, the report has no bonus, lean or warning" with scenarios {
-  (trial_file, glance_file) = files_for([(2, -1), (-2, 0), (3, -4), (-3, -1)], [])
+  (trial_file, glance_file) = files_for(rows_of("ann", [(2, -1), (-2, 0), (3, -4), (-3, -1)]))
   with_recordings(() => {
     expect counts_for(trial_file, glance_file, each("--fit-lean --fit-bonus", "")) == [
       "Trials: 4 recorded, 0 fitted, 0 held out, 4 excluded",
@@ -630,13 +616,10 @@ test "with nobody fitted, the report has no bonus, lean or warning" with scenari
 }
 
 test "ratings below 0 get one warning" with scenarios {
+  rows = rows_of("ann", [(7, 4), (3, 5), (8, -1), (2, 4)])
+    + rows_of("bob", [(2, -1), (-2, 0), (3, -4), (-3, -1)])
   with_recordings(() => {
-    expect flat_report("", ann: [(7, 4), (3, 5), (8, -1), (2, 4)], bob: [
-      (2, -1),
-      (-2, 0),
-      (3, -4),
-      (-3, -1),
-    ]) == """
+    expect flat_report(rows) == """
       Trials: 8 recorded, 6 fitted, 2 held out, 0 excluded
       Used as undecided, with no choice within 100ms: 8
 
@@ -646,22 +629,16 @@ test "ratings below 0 get one warning" with scenarios {
 
       Warning: ratings below 0 can hide the sway. Try --fit-bonus.
 
-      Sway: 0.0 (95% interval 0.0 to 0.0)
-        That's the percentage points added to a snack's chance of being chosen when it
-        gets three quarters of the looking, and not half. Of 49,152 simulated
-        decisions, 49,152 reached the time limit of 100ms and were undecided.
-
-      Gain: 0.000 (95% interval 0.000 to 0.000)
-        That's the log likelihood that gaze adds for each held-out trial.
-        On those trials, neither model clearly predicts better.
+      {group_closing("49,152")}
 
       """
   })
 }
 
 test "the warning of ratings below 0 comes after the others" with scenarios {
+  rows = rows_of("ann", [(2, -2), (-1, 1), (3, -3), (-4, 4)])
   with_recordings(() => {
-    expect flat_report("--fit-lean", ann: [(2, -2), (-1, 1), (3, -3), (-4, 4)]) == """
+    expect flat_report(rows, "--fit-lean") == """
       Trials: 4 recorded, 3 fitted, 1 held out, 0 excluded
       Used as undecided, with no choice within 100ms: 4
 
@@ -672,14 +649,7 @@ test "the warning of ratings below 0 comes after the others" with scenarios {
       Warning: in ann's no-gaze fit, the ratings can't tell the drift from the discount.
       Warning: ratings below 0 can hide the sway. Try --fit-bonus.
 
-      Sway: 0.0
-        That's the percentage points added to a snack's chance of being chosen when it
-        gets three quarters of the looking, and not half. Of 24,576 simulated
-        decisions, 24,576 reached the time limit of 100ms and were undecided.
-
-      Gain: 0.000
-        That's the log likelihood that gaze adds for each held-out trial.
-        On those trials, neither model clearly predicts better.
+      {closing("24,576")}
 
       Lean: 0.00
 
@@ -688,8 +658,9 @@ test "the warning of ratings below 0 comes after the others" with scenarios {
 }
 
 test "a rating of 0, or one below it in an excluded trial, gets no warning" with scenarios {
+  rows = rows_of("ann", [(6, 0), (1, 3), (9, 4), (2, 7)])
   with_recordings(() => {
-    expect flat_report("", ann: [(6, 0), (1, 3), (9, 4), (2, 7), (-3, 2)]) == """
+    expect flat_report(rows, unwatched: "ann,5,-3,2,left,1000") == """
       Trials: 5 recorded, 3 fitted, 1 held out, 1 excluded
         1 because neither snack was looked at before the response
       Used as undecided, with no choice within 100ms: 4
@@ -697,14 +668,7 @@ test "a rating of 0, or one below it in an excluded trial, gets no warning" with
       participant  drift  discount  noise  delay ms  sway   gain  better model
       ann              0         -   3.16       190   0.0  0.000  unclear
 
-      Sway: 0.0
-        That's the percentage points added to a snack's chance of being chosen when it
-        gets three quarters of the looking, and not half. Of 24,576 simulated
-        decisions, 24,576 reached the time limit of 100ms and were undecided.
-
-      Gain: 0.000
-        That's the log likelihood that gaze adds for each held-out trial.
-        On those trials, neither model clearly predicts better.
+      {closing("24,576")}
 
       """
   })
@@ -714,14 +678,13 @@ test "one rating below 0 is enough, whether its trial is fitted or held out" wit
   var pairs = [(7, 4), (3, 5), (8, 1), (2, 4)]
   pairs[each(0..4)] = each((-1, 3), (3, -1))
   with_recordings(() => {
-    expect flat_report("", ann: pairs).contains("ratings below 0")
+    expect flat_report(rows_of("ann", pairs)).contains("ratings below 0")
   })
 }
 
 test "a participant with too few trials causes no warning of ratings below 0" with scenarios {
-  with_recordings(() => {
-    expect not flat_report("", ann: [(7, 4), (3, 5)], bob: [(-1, -2)]).contains("below 0")
-  })
+  rows = rows_of("ann", [(7, 4), (3, 5)]) + rows_of("bob", [(-1, -2)])
+  with_recordings(() => { expect not flat_report(rows).contains("below 0") })
 }
 
 const messy_trials = """
@@ -760,8 +723,6 @@ const messy_glances = """
   cy,1,left,0,1000
   """
 
-const flat = "--min-trials 2 --time-limit 100ms"
-
 // Returns the report on those recordings with `flat`, which begins with these lines.
 fn messy_report(counts: [Str], simulated: Str = "49,152") -> CommandResult {
   rest = """
@@ -772,14 +733,7 @@ fn messy_report(counts: [Str], simulated: Str = "49,152") -> CommandResult {
 
     Warning: ratings below 0 can hide the sway. Try --fit-bonus.
 
-    Sway: 0.0 (95% interval 0.0 to 0.0)
-      That's the percentage points added to a snack's chance of being chosen when it
-      gets three quarters of the looking, and not half. Of {simulated} simulated
-      decisions, {simulated} reached the time limit of 100ms and were undecided.
-
-    Gain: 0.000 (95% interval 0.000 to 0.000)
-      That's the log likelihood that gaze adds for each held-out trial.
-      On those trials, neither model clearly predicts better.
+    {group_closing(simulated)}
 
     """
   CommandResult { exit_code: 0, stdout: counts.join("\n") + "\n" + rest }
@@ -952,23 +906,23 @@ test "whatever fails, --save-used mixes no runs' files, and can be run again" wi
   })
 }
 
-const ann_pairs = [(7, 4), (3, 5), (8, 1), (2, 4)]
-const bob_pairs = [(6, 2), (1, 3), (9, 4), (2, 7)]
+const ann_rows = rows_of("ann", [(7, 4), (3, 5), (8, 1), (2, 4)])
+const all_rows = ann_rows + rows_of("bob", [(6, 2), (1, 3), (9, 4), (2, 7)])
 
 fn not_saved_earlier(name: Str) -> CommandResult {
   refusal("{name} in the --out folder may be a recording, and would be overwritten")
 }
 
 test "recordings aren't replaced by the used trials of a filtered copy" with scenarios {
-  (all_trials, all_glances) = files_for(ann_pairs, bob_pairs)
-  (ann_trials, ann_glances) = files_for(ann_pairs, [])
+  (all_trials, all_glances) = files_for(all_rows)
+  (ann_trials, ann_glances) = files_for(ann_rows)
   with_recordings(() => {
     write_file("out/trials.csv", all_trials)
     write_file("out/glances.csv", all_glances)
     expect run_on(ann_trials, ann_glances, "{flat} --save-used") == not_saved_earlier("trials.csv")
     expect read_file("out/trials.csv") == all_trials and read_file("out/glances.csv") == all_glances
     expect run_command("out/trials.csv out/glances.csv -o out {flat}")
-      == CommandResult { stdout: flat_report("", ann_pairs, bob_pairs) }
+      == CommandResult { stdout: flat_report(all_rows) }
 
     write_file("out/trials.csv", "")
     expect run_on(ann_trials, ann_glances, "{flat} --save-used") == not_saved_earlier("glances.csv")
@@ -1062,19 +1016,19 @@ test "a private fits.csv stays private" with scenarios {
 }
 
 test "a folder called glances.csv doesn't cost the trials that were saved" with scenarios {
-  (ann_trials, ann_glances) = files_for(ann_pairs, [])
-  (all_trials, all_glances) = files_for(ann_pairs, bob_pairs)
+  (ann_trials, ann_glances) = files_for(ann_rows)
+  (_, all_glances) = files_for(all_rows)
   with_recordings(() => {
     write_file(
       "out/trials.csv",
-      "{saved_header}\n" + all_trials.lines()[1..].map(row => "{row},fitted\n").join(""),
+      "{saved_header}\n" + all_rows.lines().map(row => "{row},fitted\n").join(""),
     )
     write_file("out/glances.csv/note.txt", "This is a folder.\n")
     result = run_on(ann_trials, ann_glances, "{flat} --save-used")
     expect result.exit_code == 3 and result.stderr.contains("glances.csv") and result.stdout == ""
     write_file("all.csv", all_glances)
     expect run_command("out/trials.csv all.csv -o again {flat}")
-      == CommandResult { stdout: flat_report("", ann_pairs, bob_pairs) }
+      == CommandResult { stdout: flat_report(all_rows) }
   })
 }
 
@@ -1146,16 +1100,6 @@ test "a possible recording is refused before any file is found to be protected" 
   })
 }
 
-// Returns the report on these trials, in each of which the chosen snack is looked at throughout.
-fn report_on(rows: Str, options: Str = "", unwatched: Str = "") -> Text {
-  var glance_file = "participant,trial,side,start_ms,end_ms\n"
-  for row in csv.rows(rows, ',') { glance_file.add("{row[0]},{row[1]},{row[4]},0,1000\n") }
-  trial_file = "participant,trial,left_rating,right_rating,choice,rt_ms\n{rows}\n{unwatched}"
-  result = run_on(trial_file, glance_file, "{flat} {options}")
-  expect result.exit_code == 0
-  result.stdout
-}
-
 test "a code for a missing rating gets a warning, unless its trial is excluded" with scenarios {
   rows = """
     ann,1,7,4,left,1000
@@ -1172,7 +1116,7 @@ test "a code for a missing rating gets a warning, unless its trial is excluded" 
     cy,4,2,4,right,1000
     """
   with_recordings(() => {
-    expect report_on(rows, unwatched: "bob,5,99,2,left,1000") == """
+    expect flat_report(rows, unwatched: "bob,5,99,2,left,1000") == """
       Trials: 13 recorded, 9 fitted, 3 held out, 1 excluded
         1 because neither snack was looked at before the response
       Used as undecided, with no choice within 100ms: 12
@@ -1186,14 +1130,7 @@ test "a code for a missing rating gets a warning, unless its trial is excluded" 
       Warning: one of cy's ratings is far from the rest. Leave missing ratings blank.
       Warning: ratings below 0 can hide the sway. Try --fit-bonus.
 
-      Sway: 0.0 (95% interval 0.0 to 0.0)
-        That's the percentage points added to a snack's chance of being chosen when it
-        gets three quarters of the looking, and not half. Of 73,728 simulated
-        decisions, 73,728 reached the time limit of 100ms and were undecided.
-
-      Gain: 0.000 (95% interval 0.000 to 0.000)
-        That's the log likelihood that gaze adds for each held-out trial.
-        On those trials, neither model clearly predicts better.
+      {group_closing("73,728")}
 
       """
   })
@@ -1225,7 +1162,7 @@ test "a far rating needs two others, and over three times their span" with scena
     eve,4,7,9,right,1000
     """
   with_recordings(() => {
-    expect report_on(rows) == """
+    expect flat_report(rows) == """
       Trials: 22 recorded, 16 fitted, 6 held out, 0 excluded
       Used as undecided, with no choice within 100ms: 22
 
@@ -1239,14 +1176,7 @@ test "a far rating needs two others, and over three times their span" with scena
       Warning: one of bob's ratings is far from the rest. Leave missing ratings blank.
       Warning: one of eve's ratings is far from the rest. Leave missing ratings blank.
 
-      Sway: 0.0 (95% interval 0.0 to 0.0)
-        That's the percentage points added to a snack's chance of being chosen when it
-        gets three quarters of the looking, and not half. Of 131,072 simulated
-        decisions, 131,072 reached the time limit of 100ms and were undecided.
-
-      Gain: 0.000 (95% interval 0.000 to 0.000)
-        That's the log likelihood that gaze adds for each held-out trial.
-        On those trials, neither model clearly predicts better.
+      {group_closing("131,072")}
 
       """
   })
@@ -1266,7 +1196,7 @@ test "a far rating gets its warning with any options, on any scale" with scenari
   with_recordings(() => {
     write_file("out/trials.csv", saved_trials)
     write_file("out/glances.csv", glances)
-    expect report_on(rows, "--fit-bonus --save-used") == """
+    expect flat_report(rows, "--fit-bonus --save-used") == """
       Trials: 8 recorded, 6 fitted, 2 held out, 0 excluded
       Used as undecided, with no choice within 100ms: 8
 
@@ -1276,14 +1206,7 @@ test "a far rating gets its warning with any options, on any scale" with scenari
 
       Warning: one of bob's ratings is far from the rest. Leave missing ratings blank.
 
-      Sway: 0.0 (95% interval 0.0 to 0.0)
-        That's the percentage points added to a snack's chance of being chosen when it
-        gets three quarters of the looking, and not half. Of 49,152 simulated
-        decisions, 49,152 reached the time limit of 100ms and were undecided.
-
-      Gain: 0.000 (95% interval 0.000 to 0.000)
-        That's the log likelihood that gaze adds for each held-out trial.
-        On those trials, neither model clearly predicts better.
+      {group_closing("49,152")}
 
       Bonus: 0.00 (95% interval 0.00 to 0.00)
 
