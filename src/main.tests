@@ -849,17 +849,6 @@ test "a file of used trials or glances that can't be written is reported" with s
   })
 }
 
-test "a write-protected trials.csv or glances.csv is kept" with scenarios {
-  name = each("trials.csv", "glances.csv")
-  with_recordings(() => {
-    for earlier in ["trials.csv", "glances.csv"] { write_file("out/{earlier}", saved_trials) }
-    set_mode(name, 0o444)
-    result = run_command("t.csv g.csv -o out {quick} --save-used")
-    expect result.exit_code == 3 and result.stderr.contains(name)
-    expect read_file("out/{name}") == saved_trials
-  })
-}
-
 test "a recording with a saved file's name is kept, with --save-used or without" with scenarios {
   name = each("trials.csv", "glances.csv")
   (arguments, contents) = each(("{name} g.csv", trials), ("t.csv {name}", glances))
@@ -1006,15 +995,6 @@ test "write-protected results are kept" with scenarios {
   })
 }
 
-test "a private fits.csv stays private" with scenarios {
-  with_recordings(() => {
-    write_file("out/fits.csv", "participant\nann\n")
-    set_mode("fits.csv", 0o600)
-    expect run_command("t.csv g.csv -o out {quick}").exit_code == 0
-    expect mode_of("fits.csv") == 0o600
-  })
-}
-
 test "a folder called glances.csv doesn't cost the trials that were saved" with scenarios {
   (ann_trials, ann_glances) = files_for(ann_rows)
   (_, all_glances) = files_for(all_rows)
@@ -1053,36 +1033,44 @@ test "if any file to be written can't be replaced, it's named and none is touche
   name = each(result_names)
   obstacle =
     each(Obstacle.protected(0o444), :protected(0o464), :protected_from_root, :folder, :link)
-  options = each("", "--save-used")
+  (fitting, exit_code) = each(("", 1), (quick, 0))
+  saving = each("", "--save-used")
+  others: List<Text> = each(result_names, ["trials.csv", "glances.csv"])
   with_recordings(() => {
-    for earlier in result_names + ["kept.csv"] { write_file("out/{earlier}", saved_trials) }
+    for earlier in others + [name, "kept.csv"] { write_file("out/{earlier}", saved_trials) }
     obstruct(name, obstacle)
 
     // Without the trials' header, these glances would be taken for a recording.
     if name == "trials.csv" and obstacle is :folder { write_file("out/glances.csv", "") }
-    before = (results(), result_names.map(mode_of))
-    result = run_command("t.csv g.csv -o out {options}")
-    if options == "" and (name == "trials.csv" or name == "glances.csv") {
-      expect result.exit_code == 1 and results()[2..] == before.0[2..]
+    (texts, modes) = (results(), result_names.map(mode_of))
+    result = run_command("t.csv g.csv -o out {fitting} {saving}")
+    if saving == "" and (name == "trials.csv" or name == "glances.csv") {
+      expect result.exit_code == exit_code and results()[2..] == texts[2..]
     } else {
       expect result.exit_code == 3 and result.stderr.contains(name) and result.stdout == ""
-      expect results() == before.0
+      expect results() == texts
     }
 
-    expect result_names.map(mode_of) == before.1 and read_file("out/kept.csv") == saved_trials
+    for at, mode in modes {
+      if mode is not none { expect mode_of(result_names[at]) == mode }
+    }
+
+    expect read_file("out/kept.csv") == saved_trials
   })
 }
 
 test "every file that's replaced keeps its permissions" with scenarios {
   mode = each(0o600, 0o640, 0o666)
+  (options, exit_code, replaced): (Str, u8, List<Text>) =
+    each(("--save-used", 1, result_names), (quick, 0, ["fits.csv"]))
   with_recordings(() => {
-    for name in result_names {
+    for name in replaced {
       write_file("out/{name}", saved_trials)
       set_mode(name, mode)
     }
 
-    expect run_command("t.csv g.csv -o out --save-used").exit_code == 1
-    for name in result_names {
+    expect run_command("t.csv g.csv -o out {options}").exit_code == exit_code
+    for name in replaced {
       expect read_file("out/{name}") != saved_trials and mode_of(name) == mode
     }
   })
