@@ -1,11 +1,9 @@
 // These tests run the real main on a simulated machine.
 import csv
-import file_details
-import system { FakeDisk }
-import server/scenarios { CommandResult, check_concurrent, read_file, run_command, write_file }
-import ./tables { Used }
+import server/scenarios { CommandResult, read_file, run_command, write_file }
+import ./runs/flat_runs { closing, files_for, flat, flat_report, group_closing, rows_of }
 
-const trials = """
+pub const trials = """
   participant,trial,left_rating,right_rating,choice,rt_ms
   ann,1,5,2,left,450
   ann,2,1,4,right,520
@@ -16,7 +14,7 @@ const trials = """
   "Bo, Jr",1,2,6,right,400
   """
 
-const glances = """
+pub const glances = """
   participant,trial,side,start_ms,end_ms
   ann,1,left,0,200
   ann,1,right,220,450
@@ -28,17 +26,34 @@ const glances = """
   "Bo, Jr",1,left,0,400
   """
 
-const quick = "--simulations 1 --min-trials 2 --time-limit 1s"
+// What an earlier run with --save-used may have left in trials.csv.
+pub const saved_header = "participant,trial,left_rating,right_rating,choice,rt_ms,status"
+pub const saved_trials = "{saved_header}\nann,1,7,4,left,1000,fitted\n"
 
-fn with_recordings(scene: fn()) {
+pub const quick = "--simulations 1 --min-trials 2 --time-limit 1s"
+
+pub fn with_recordings(scene: fn()) {
   scenarios.run(main, autostart: false, files: [("t.csv", trials), ("g.csv", glances)], scene)
 }
 
-fn saved_rows(name: Str) -> List<List<Text>> {
+pub fn run_on(trial_file: Str, glance_file: Str, options: Str) -> CommandResult {
+  write_file("t.csv", trial_file)
+  write_file("g.csv", glance_file)
+  run_command("t.csv g.csv -o out {options}")
+}
+
+// Returns the report's lines, for a run in which nobody is fitted.
+pub fn counts_for(trial_file: Str, glance_file: Str, options: Str) -> List<Text> {
+  result = run_on(trial_file, glance_file, options)
+  expect result.exit_code == 1 and result.stderr.contains("usable")
+  result.stdout.lines().map(line => "{line}")
+}
+
+pub fn saved_rows(name: Str) -> List<List<Text>> {
   csv.rows(read_file("out/{name}") else panic("{name} wasn't saved"), ',')
 }
 
-fn refusal(message: Str) -> CommandResult {
+pub fn refusal(message: Str) -> CommandResult {
   CommandResult { exit_code: 2, stderr: "sway: {message}\n" }
 }
 
@@ -199,54 +214,6 @@ test "an option that's out of range is refused" with scenarios {
   })
 }
 
-test "a recording is never overwritten" with scenarios {
-  name = each("listing.csv", "fits.csv")
-  (arguments, contents) = each(("{name} g.csv", trials), ("t.csv {name}", glances))
-  with_recordings(() => {
-    write_file(name, contents)
-    expect run_command("{arguments} -o . {quick}")
-      == refusal("{name} in the --out folder is an input, and would be overwritten")
-    expect read_file(name) == contents
-  })
-}
-
-test "an input among the results is refused, even with nobody to fit" with scenarios {
-  with_recordings(() => {
-    write_file("out/fits.csv", glances)
-    expect run_command("t.csv out/fits.csv --out out")
-      == refusal("fits.csv in the --out folder is an input, and would be overwritten")
-  })
-}
-
-test "a folder that can't be made is reported" with scenarios {
-  with_recordings(() => {
-    expect run_command("t.csv g.csv -o t.csv/out {quick}").exit_code == 3
-  })
-}
-
-test "two runs at once leave the files of one of them" with scenarios {
-  set_time_limit(120s)
-  with_recordings(() => {
-    check_concurrent("t.csv g.csv -o out {quick}", "t.csv g.csv -o out --min-trials 20")
-  })
-}
-
-test "whatever fails, fits.csv is never beside another run's listing" with scenarios {
-  with_recordings(() => {
-    // These stand for an earlier run's files, since fitting again for each fault is too slow.
-    write_file("out/listing.csv", "participant,trial,status\nann,1,fitted\n")
-    write_file("out/fits.csv", "participant\nann\n")
-    var is_finished = false
-    simulate(() => {
-      is_finished = run_command("t.csv g.csv -o out --min-trials 20").exit_code == 1
-    })
-
-    is_old_listing = saved_rows("listing.csv")[1][2] == "fitted"
-    fits = read_file("out/fits.csv") else panic("it's never removed")
-    if fits == "" { expect not is_finished } else { expect fits.contains("ann") == is_old_listing }
-  })
-}
-
 test "the report accounts for every trial" with scenarios {
   with_recordings(() => {
     expect run_command("t.csv g.csv -o out {quick}").stdout.lines()[..6] == [
@@ -293,12 +260,6 @@ fn glances_in(unit_ms: F64) -> Text {
   "participant,trial,side,start_ms,end_ms\n" + rows.join("")
 }
 
-fn run_on(trial_file: Str, glance_file: Str, options: Str) -> CommandResult {
-  write_file("t.csv", trial_file)
-  write_file("g.csv", glance_file)
-  run_command("t.csv g.csv -o out {options}")
-}
-
 test "glances in seconds or in frames get no fit" with scenarios {
   (unit_ms, exit_code, fits) = each((1.0, 0, 1), (1000.0, 1, 0), (1000.0 / 60.0, 1, 0))
   with_recordings(() => {
@@ -314,13 +275,6 @@ test "a trial in which the camera lost the eyes early is excluded" with scenario
     expect saved_rows("listing.csv").filter(row => row[1] == "7")
       == [["ann", "7", "excluded", "too_little_looking", "trials", "9", "", ""]]
   })
-}
-
-// Returns the report's lines, for a run in which nobody is fitted.
-fn counts_for(trial_file: Str, glance_file: Str, options: Str) -> List<Text> {
-  result = run_on(trial_file, glance_file, options)
-  expect result.exit_code == 1 and result.stderr.contains("usable")
-  result.stdout.lines().map(line => "{line}")
 }
 
 test "the report says that glances in seconds are too little looking" with scenarios {
@@ -474,55 +428,6 @@ test "the same trials are excluded and held out, whatever is fitted" with scenar
     expect run_command("t.csv g.csv -o out {quick} --fit-bonus --fit-lean").exit_code == 0
     expect saved_rows("listing.csv").map(row => row[..6].join("|")) == usual
   })
-}
-
-// With this time limit, all settings fit equally well, so a report's numbers are known.
-const flat = "--min-trials 2 --time-limit 100ms"
-
-// Returns a row of the trials file for each pair of ratings. The left snack is chosen in odd
-// trials, and the right one in even trials.
-fn rows_of(participant: Str, pairs: [(Int, Int)]) -> Text {
-  var rows = ""
-  for at, (left, right) in pairs {
-    side = if at % 2 == 0 { "left" } else { "right" }
-    rows.add("{participant},{at + 1},{left},{right},{side},1000\n")
-  }
-
-  rows
-}
-
-// Returns the two files for these rows. The chosen snack is looked at throughout each trial, except
-// in the unwatched ones, which have no glances.
-fn files_for(rows: Str, unwatched: Str = "") -> (Text, Text) {
-  var glance_file = "participant,trial,side,start_ms,end_ms\n"
-  for row in csv.rows(rows, ',') { glance_file.add("{row[0]},{row[1]},{row[4]},0,1000\n") }
-  ("participant,trial,left_rating,right_rating,choice,rt_ms\n{rows}\n{unwatched}", glance_file)
-}
-
-fn flat_report(rows: Str, options: Str = "", unwatched: Str = "") -> Text {
-  (trial_file, glance_file) = files_for(rows, unwatched)
-  result = run_on(trial_file, glance_file, "{flat} {options}")
-  expect result.exit_code == 0
-  result.stdout
-}
-
-// Returns the paragraphs on the sway and the gain, for a run with `flat` on one participant.
-fn closing(simulated: Str, sway: Str = "0.0", gain: Str = "0.000") -> Text {
-  """
-    Sway: {sway}
-      That's the percentage points added to a snack's chance of being chosen when it
-      gets three quarters of the looking, and not half. Of {simulated} simulated
-      decisions, {simulated} reached the time limit of 100ms and were undecided.
-
-    Gain: {gain}
-      That's the log likelihood that gaze adds for each held-out trial.
-      On those trials, neither model clearly predicts better.
-    """
-}
-
-// Returns the same for several participants, whose means have intervals.
-fn group_closing(simulated: Str) -> Text {
-  closing(simulated, "0.0 (95% interval 0.0 to 0.0)", "0.000 (95% interval 0.000 to 0.000)")
 }
 
 test "the report ends with the bonus and the lean" with scenarios {
@@ -836,255 +741,6 @@ test "with nobody fitted, the saved files are replaced by their headers" with sc
       stdout: "Trials: 0 recorded, 0 fitted, 0 held out, 0 excluded\n",
       stderr: "sway: no participant has 2 usable trials. See listing.csv\n",
     }
-  })
-}
-
-test "a file of used trials or glances that can't be written is reported" with scenarios {
-  name = each("trials.csv", "glances.csv")
-  with_recordings(() => {
-    write_file("out/{name}/note.txt", "This is a folder.\n")
-    result = run_on(messy_trials, messy_glances, "{flat} --save-used")
-    expect result.exit_code == 3 and result.stderr.contains(name) and result.stdout == ""
-    expect read_file("out/{name}/note.txt") == "This is a folder.\n"
-  })
-}
-
-test "a recording with a saved file's name is kept, with --save-used or without" with scenarios {
-  name = each("trials.csv", "glances.csv")
-  (arguments, contents) = each(("{name} g.csv", trials), ("t.csv {name}", glances))
-  with_recordings(() => {
-    write_file(name, contents)
-    expect run_command("{arguments} -o . {quick} --save-used")
-      == refusal("{name} in the --out folder is an input, and would be overwritten")
-    expect read_file("listing.csv") is none
-    expect run_command("{arguments} -o . {quick}").exit_code == 0
-    expect read_file(name) == contents
-  })
-}
-
-test "two runs at once leave the used trials and glances of one of them" with scenarios {
-  set_time_limit(120s)
-  with_recordings(() => {
-    check_concurrent("t.csv g.csv -o out {quick} --save-used", "t.csv g.csv -o out --save-used")
-  })
-}
-
-test "whatever fails, --save-used mixes no runs' files, and can be run again" with scenarios {
-  set_time_limit(120s)
-
-  others = ["out/fits.csv", "out/trials.csv", "out/glances.csv"]
-  with_recordings(() => {
-    write_file("out/listing.csv", "participant,trial,status\nann,1,fitted\n")
-    for name in others { write_file(name, saved_trials) }
-    var is_finished = false
-    simulate(() => {
-      is_finished = run_command("t.csv g.csv -o out --save-used").exit_code == 1
-    })
-
-    is_old_listing = saved_rows("listing.csv")[1][2] == "fitted"
-    for name in others {
-      text = read_file(name) else panic("it's never removed")
-      if text == "" {
-        expect not is_finished
-      } else {
-        expect text.contains("ann") == is_old_listing
-      }
-    }
-
-    expect run_command("t.csv g.csv -o out --save-used").exit_code == 1
-  })
-}
-
-const ann_rows = rows_of("ann", [(7, 4), (3, 5), (8, 1), (2, 4)])
-const all_rows = ann_rows + rows_of("bob", [(6, 2), (1, 3), (9, 4), (2, 7)])
-
-fn not_saved_earlier(name: Str) -> CommandResult {
-  refusal("{name} in the --out folder may be a recording, and would be overwritten")
-}
-
-test "recordings aren't replaced by the used trials of a filtered copy" with scenarios {
-  (all_trials, all_glances) = files_for(all_rows)
-  (ann_trials, ann_glances) = files_for(ann_rows)
-  with_recordings(() => {
-    write_file("out/trials.csv", all_trials)
-    write_file("out/glances.csv", all_glances)
-    expect run_on(ann_trials, ann_glances, "{flat} --save-used") == not_saved_earlier("trials.csv")
-    expect read_file("out/trials.csv") == all_trials and read_file("out/glances.csv") == all_glances
-    expect run_command("out/trials.csv out/glances.csv -o out {flat}")
-      == CommandResult { stdout: flat_report(all_rows) }
-
-    write_file("out/trials.csv", "")
-    expect run_on(ann_trials, ann_glances, "{flat} --save-used") == not_saved_earlier("glances.csv")
-    expect read_file("out/glances.csv") == all_glances
-  })
-}
-
-const saved_header = "participant,trial,left_rating,right_rating,choice,rt_ms,status"
-const saved_trials = "{saved_header}\nann,1,7,4,left,1000,fitted\n"
-
-const result_names: List<Text> = ["listing.csv", "fits.csv", "trials.csv", "glances.csv"]
-
-// Returns what each of the results' files holds.
-fn results() -> List<Text?> { result_names.map(name => read_file("out/{name}")) }
-
-test "--save-used replaces only what's empty or was saved earlier" with scenarios {
-  (old_trials, is_saved): (Text?, Bool) = each(
-    (saved_trials, true),
-    (saved_header, true),
-    ("{saved_header}\nanything", true),
-    (none, false),
-    ("", false),
-    ("\n", false),
-    (trials, false),
-    (saved_header.trim_suffix("s"), false),
-    ("{saved_header},room\n", false),
-    ("{saved_header}\r\n", false),
-    ("\n{saved_trials}", false),
-    ("\u{feff}{saved_trials}", false),
-    (saved_trials.upper_ascii(), false),
-  )
-  old_glances: Text? = each(none, "", "\n", glances)
-  with_recordings(() => {
-    write_file("out/fits.csv", "participant\nann\n")
-    if old_trials is some(text) { write_file("out/trials.csv", text) }
-    if old_glances is some(text) { write_file("out/glances.csv", text) }
-    before = results()
-    result = run_command("t.csv g.csv -o out --save-used")
-    if is_saved or (old_trials else "") == "" and (old_glances else "") == "" {
-      expect result.exit_code == 1 and read_file("out/trials.csv") == "{saved_header}\n"
-      expect read_file("out/glances.csv") == "participant,trial,side,start_ms,end_ms\n"
-    } else {
-      name = if (old_trials else "") == "" { "glances.csv" } else { "trials.csv" }
-      expect result == not_saved_earlier(name) and results() == before
-    }
-  })
-}
-
-test "a recording that arrives during the fitting is kept"
-    with Fs, Disk, FileInfo, FileControl = FakeDisk.new() {
-  out_folder.prepare("out", "t.csv", "g.csv", save_used: true)
-  Fs.files["out/{each("trials.csv", "glances.csv")}"] = copy trials.bytes
-  before = copy Fs.files
-  texts = Results { listing: "listing", fits: "fits", used: Used { trials: "a", glances: "b" } }
-  expect out_folder.save("out", texts) fails :may_be_recording(_)
-  expect Fs.files == before
-}
-
-fn set_mode(name: Str, mode: Int) {
-  scenarios.main_host().edit_disk(disk => {
-    with Fs, Disk, FileInfo, FileControl = edit disk { file_details.chmod("out/{name}", mode) }
-  })
-}
-
-fn mode_of(name: Str) -> Int? {
-  scenarios.main_host().edit_disk(disk => {
-    with Fs, Disk, FileInfo, FileControl = edit disk {
-      file_details.metadata("out/{name}", follow: false)?.mode
-    }
-  })
-}
-
-test "write-protected results are kept" with scenarios {
-  protected: List<Text> = each(["listing.csv", "fits.csv"], ["fits.csv"])
-  with_recordings(() => {
-    expect run_command("t.csv g.csv -o out {quick}").exit_code == 0
-    for name in protected { set_mode(name, 0o444) }
-    before = results()
-    result = run_command("t.csv g.csv -o out {quick} --seed 2")
-    expect result.exit_code == 3 and result.stderr.contains(protected[0]) and results() == before
-  })
-}
-
-test "a folder called glances.csv doesn't cost the trials that were saved" with scenarios {
-  (ann_trials, ann_glances) = files_for(ann_rows)
-  (_, all_glances) = files_for(all_rows)
-  with_recordings(() => {
-    write_file(
-      "out/trials.csv",
-      "{saved_header}\n" + all_rows.lines().map(row => "{row},fitted\n").join(""),
-    )
-    write_file("out/glances.csv/note.txt", "This is a folder.\n")
-    result = run_on(ann_trials, ann_glances, "{flat} --save-used")
-    expect result.exit_code == 3 and result.stderr.contains("glances.csv") and result.stdout == ""
-    write_file("all.csv", all_glances)
-    expect run_command("out/trials.csv all.csv -o again {flat}")
-      == CommandResult { stdout: flat_report(all_rows) }
-  })
-}
-
-// What can stand in the way of a save.
-type Obstacle = protected(mode: Int) | protected_from_root | folder | link
-
-fn obstruct(name: Str, obstacle: Obstacle) {
-  if obstacle is :folder | :link { scenarios.remove_file("out/{name}") }
-  match obstacle {
-    :protected(mode) => set_mode(name, mode)
-    :protected_from_root => {
-      set_mode(name, 0o444)
-      scenarios.main_host().edit_disk(disk => { disk.ignores_modes = true })
-    }
-    :folder => write_file("out/{name}/note.txt", "This is a folder.\n")
-    :link => scenarios.main_host()
-      .run_function(() => { file_details.make_symlink("kept.csv", "out/{name}") })
-  }
-}
-
-test "if any file to be written can't be replaced, it's named and none is touched" with scenarios {
-  name = each(result_names)
-  obstacle =
-    each(Obstacle.protected(0o444), :protected(0o464), :protected_from_root, :folder, :link)
-  (fitting, exit_code) = each(("", 1), (quick, 0))
-  saving = each("", "--save-used")
-  others: List<Text> = each(result_names, ["trials.csv", "glances.csv"])
-  with_recordings(() => {
-    for earlier in others + [name, "kept.csv"] { write_file("out/{earlier}", saved_trials) }
-    obstruct(name, obstacle)
-
-    // Without the trials' header, these glances would be taken for a recording.
-    if name == "trials.csv" and obstacle is :folder { write_file("out/glances.csv", "") }
-    (texts, modes) = (results(), result_names.map(mode_of))
-    result = run_command("t.csv g.csv -o out {fitting} {saving}")
-    if saving == "" and (name == "trials.csv" or name == "glances.csv") {
-      expect result.exit_code == exit_code and results()[2..] == texts[2..]
-    } else {
-      expect result.exit_code == 3 and result.stderr.contains(name) and result.stdout == ""
-      expect results() == texts
-    }
-
-    for at, mode in modes {
-      if mode is not none { expect mode_of(result_names[at]) == mode }
-    }
-
-    expect read_file("out/kept.csv") == saved_trials
-  })
-}
-
-test "every file that's replaced keeps its permissions" with scenarios {
-  mode = each(0o600, 0o640, 0o666)
-  (options, exit_code, replaced): (Str, u8, List<Text>) =
-    each(("--save-used", 1, result_names), (quick, 0, ["fits.csv"]))
-  with_recordings(() => {
-    for name in replaced {
-      write_file("out/{name}", saved_trials)
-      set_mode(name, mode)
-    }
-
-    expect run_command("t.csv g.csv -o out {options}").exit_code == exit_code
-    for name in replaced {
-      expect read_file("out/{name}") != saved_trials and mode_of(name) == mode
-    }
-  })
-}
-
-test "a possible recording is refused before any file is found to be protected" with scenarios {
-  (recording, name) = (each("trials.csv", "glances.csv"), each(result_names))
-  with_recordings(() => {
-    write_file("out/{name}", "")
-    write_file("out/{recording}", "another study")
-    set_mode(name, 0o444)
-    before = results()
-    expect run_command("t.csv g.csv -o out --save-used") == not_saved_earlier(recording)
-    expect results() == before
   })
 }
 
