@@ -1,14 +1,11 @@
 // Fits both models to each participant's fitted trials, and compares them on the held-out ones.
 import parallel
-import ./fitting { Extras, Fits }
+import ./fitting { Extras, Fits, Score }
 import ./likelihood { Simulation }
 import ./statistics { Estimate }
 import ./study { Study }
 import ./sway { Sway }
-import ./trial { Trial, TrialId }
-
-// A held-out trial's log likelihood under each model.
-pub data Score { id: TrialId, gaze: F64, no_gaze: F64 }
+import ./trial { TrialId }
 
 pub data Finding { participant: Text, fitted: Size, fits: Fits, scores: List<Score>, sway: Sway }
 
@@ -59,8 +56,8 @@ fn analyze_participant(
     identical(fit, result.fits.gaze) and found == result.sway
   }
 
-  claim any fitting.Fits.score(fits, trials, _) returned pairs {
-    identical(fits, result.fits) and are_scores_of(result.scores, trials, pairs)
+  claim any fitting.Fits.score(fits, _, _) returned scores {
+    identical(fits, result.fits) and identical(scores, result.scores)
   }
 
   claim result.fits.are_as_asked(extras)
@@ -68,7 +65,8 @@ fn analyze_participant(
 
   fitted = recorded.trials(participant, :fitted)
   fits = fitting.fit(fitted, simulation, extras)
-  scores = compare(fits, recorded.trials(participant, :held_out), simulation)
+  thorough = Simulation { ..simulation, blocks: simulation.blocks * scoring_effort }
+  scores = fits.score(recorded.trials(participant, :held_out), thorough)
   Finding {
     participant,
     fitted: fitted.size,
@@ -76,22 +74,6 @@ fn analyze_participant(
     scores,
     sway: sway.estimate(fits.gaze, fitted, simulation),
   }
-}
-
-spec fn are_scores_of(scores: [Score], trials: [Trial], pairs: [(F64, F64)]) -> Bool {
-  scores.size == trials.size <= pairs.size and every at, score in scores {
-    score.id == trials[at].id and identical((score.gaze, score.no_gaze), pairs[at])
-  }
-}
-
-fn compare(fits: Fits, held_out: [Trial], simulation: Simulation) -> List<Score> {
-  thorough = Simulation { ..simulation, blocks: simulation.blocks * scoring_effort }
-  scores = fits.score(held_out, thorough)
-  List.filled_by(held_out.size, at => Score {
-    id: held_out[at].id,
-    gaze: scores[at].0,
-    no_gaze: scores[at].1,
-  })
 }
 
 // Returns how much log likelihood the gaze model gains over the other, for each held-out trial.

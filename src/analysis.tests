@@ -5,7 +5,7 @@ import ./sheets
 import ./simulator { Side }
 import ./statistics { Interval }
 import ./study { Design }
-import ./trial { Glance, Ratings }
+import ./trial { Glance, Ratings, Trial }
 
 const quick = Simulation { blocks: 1, time_limit: 3000, seed: 1 }
 

@@ -5,7 +5,7 @@ import ./likelihood { Delay, Simulation, TimeLimit, lapse_rate, longest_delay, s
 import ./model { Settings, step_ms }
 import ./search { Axis, Point, Top, fixed_at_zero }
 import ./sweep
-import ./trial { Rating, Ratings, Trial }
+import ./trial { Rating, Ratings, Trial, TrialId }
 
 pub table Warning   | message: Str {
   unsettled         | "the search didn't settle"
@@ -54,31 +54,33 @@ pub fn fit(trials: [Trial], simulation: Simulation, extras: Extras = Extras {}) 
   claim result.are_as_asked(extras)
 
   var space = Space.of(trials, simulation.time_limit, extras)
-  var (gaze, no_gaze) = fit_in(space, trials, simulation)
+  var best = fit_in(space, trials, simulation)
   while space.finer(trials) is some(finer) {
     invariant space.extras == extras and (extras.bonus or space.center == 0.0)
-    invariant extras.allow(gaze.fit.settings) and extras.allow(no_gaze.fit.settings)
+    invariant extras.allow(best.gaze.fit.settings) and extras.allow(best.no_gaze.fit.settings)
 
-    (finer_gaze, finer_no_gaze) = fit_in(finer, trials, simulation)
+    found = fit_in(finer, trials, simulation)
     covered = trials.filter(trial => space.covers(trial.ratings))
-    gaze.consider(finer_gaze, covered, simulation)
-    no_gaze.consider(finer_no_gaze, covered, simulation)
+    best.gaze.consider(found.gaze, covered, simulation)
+    best.no_gaze.consider(found.no_gaze, covered, simulation)
     space = finer
   }
 
   // The gaze model includes the other, so a search that ends clearly below that one went astray,
   // unless a likelier fit was set aside on purpose.
-  is_astray = no_gaze.log_likelihood - gaze.log_likelihood >= clearly_likelier
-    and not gaze.fit.warnings.has(:stray_ratings)
+  is_astray = best.no_gaze.log_likelihood - best.gaze.log_likelihood >= clearly_likelier
+    and not best.gaze.fit.warnings.has(:stray_ratings)
   if is_astray {
-    gaze.fit = copy no_gaze.fit
-    gaze.fit.warnings.push_unique(:unsettled)
+    best.gaze.fit = copy best.no_gaze.fit
+    best.gaze.fit.warnings.push_unique(:unsettled)
   }
 
-  Fits { gaze: gaze.fit, no_gaze: no_gaze.fit }
+  Fits { gaze: best.gaze.fit, no_gaze: best.no_gaze.fit }
 }
 
 data Candidate { fit: Fit, log_likelihood: F64 }
+
+data Candidates { gaze: Candidate, no_gaze: Candidate }
 
 // Chance alone seldom lets a fit beat the true settings by this much log likelihood.
 const clearly_likelier = 8.0
@@ -97,11 +99,11 @@ fn Candidate.consider(edit self, finer: Candidate, covered: [Trial], simulation:
   }
 }
 
-// Returns the best that a search of this space finds for the gaze model, and for the other.
-fn fit_in(space: Space, trials: [Trial], simulation: Simulation) -> (Candidate, Candidate) {
-  claim result.1.fit.settings.ignore_gaze()
+// Returns the best that a search of this space finds for each model.
+fn fit_in(space: Space, trials: [Trial], simulation: Simulation) -> Candidates {
+  claim result.no_gaze.fit.settings.ignore_gaze()
   claim if space.extras.bonus or space.center == 0.0 {
-    space.extras.allow(result.0.fit.settings) and space.extras.allow(result.1.fit.settings)
+    space.extras.allow(result.gaze.fit.settings) and space.extras.allow(result.no_gaze.fit.settings)
   }
 
   pull = Axis { start: 0.0, unit: if space.difference > 0.0 { rating_pull_unit } else { 0.0 } }
@@ -132,17 +134,24 @@ fn fit_in(space: Space, trials: [Trial], simulation: Simulation) -> (Candidate, 
     Axis { ..lean, start: no_gaze.point[4] },
   ])
 
-  (fitter.fit_at(gaze), fitter.fit_at(no_gaze))
+  Candidates { gaze: fitter.fit_at(gaze), no_gaze: fitter.fit_at(no_gaze) }
 }
 
-// Returns each trial's log likelihood under the gaze model, and under the other.
-pub fn Fits.score(self, trials: [Trial], simulation: Simulation) -> List<(F64, F64)> {
+// A trial's log likelihood under each model.
+pub data Score { id: TrialId, gaze: F64, no_gaze: F64 }
+
+pub fn Fits.score(self, trials: [Trial], simulation: Simulation) -> List<Score> {
+  claim result.size == trials.size and every at, score in result { score.id == trials[at].id }
+
   both = [@gaze.settings, @no_gaze.settings]
   both_delays = [@gaze.delay, @no_gaze.delay]
   parallel.filled_by(trials.size, index => {
-    scores =
-      likelihood.log_likelihoods(trials[index], both, both_delays, for_trial(simulation, index))
-    (scores[0], scores[3])  // The other two have one model's settings with the other's delay.
+    trial = trials[index]
+    found = likelihood.log_likelihoods(trial, both, both_delays, for_trial(simulation, index))
+
+    // The middle two have one model's settings with the other's delay.
+    [gaze, _, _, no_gaze] = found else panic("each delay is tried with each of the settings")
+    Score { id: trial.id, gaze, no_gaze }
   })
 }
 

@@ -1,5 +1,5 @@
 import ./people { Person }
-import ./trial { Glance, TrialId }
+import ./trial { Glance }
 
 const quick = Simulation { blocks: 1, time_limit: 5000, seed: 1 }
 
@@ -70,7 +70,7 @@ test "a finer search that suits only stray ratings is set aside, with a warning"
     .map(trial => Trial { ..trial, ratings: Ratings { ..trial.ratings, left: 999.0 } })
   trials = person.trials(120, 4) + strays
   simulation = Simulation { ..quick, blocks: 4 }
-  (typical, _) = fit_in(Space.of(trials, simulation.time_limit, Extras {}), trials, simulation)
+  typical = fit_in(Space.of(trials, simulation.time_limit, Extras {}), trials, simulation).gaze
   expect fit(trials, simulation).gaze == Fit { ..typical.fit, warnings: [:stray_ratings] }
 }
 
@@ -132,7 +132,7 @@ fn expect_good_fits(person: Person, pairs: [Ratings]) {
   // The tolerance is for the simulations' noise.
   for found in [fits.gaze, fits.no_gaze][..if person.discount == 1.0 { 2 } else { 1 }] {
     scores = Fits { gaze: found, no_gaze: truth }.score(trials, Simulation { ..quick, blocks: 16 })
-    expect scores.sum(((fitted, true_one)) => fitted - true_one) > -5.0
+    expect scores.sum(score => score.gaze - score.no_gaze) > -5.0
   }
 }
 
@@ -152,7 +152,7 @@ test "on its own trials, a gaze fit is never clearly less likely than the one wi
   // With a long time limit, a trial that's left as a lapse costs more.
   simulation = Simulation { ..quick, time_limit: 60_000 }
   fits = fit(trials, simulation, extras)
-  expect fits.score(trials, simulation).sum(((gaze, no_gaze)) => gaze - no_gaze) > -8.0
+  expect fits.score(trials, simulation).sum(score => score.gaze - score.no_gaze) > -8.0
 }
 
 test "each model is scored with its own settings and delay" {
@@ -169,7 +169,7 @@ test "each model is scored with its own settings and delay" {
   }
 
   trials = Person { discount: 0.3 }.trials(5, 5)
-  for index, (with_gaze, without) in Fits { gaze, no_gaze }.score(trials, quick) {
+  for index, score in Fits { gaze, no_gaze }.score(trials, quick) {
     alone = [gaze, no_gaze].flat_map(one => {
       likelihood.log_likelihoods(
         trials[index],
@@ -179,7 +179,7 @@ test "each model is scored with its own settings and delay" {
       )
     })
 
-    expect [with_gaze, without] == alone
+    expect [score.gaze, score.no_gaze] == alone
   }
 }
 
@@ -279,8 +279,8 @@ test "no glance has a say in the model without gaze, whatever else is fitted" {
     trials.map(trial => Trial { ..trial, glances: [Glance { side: :right, start: 0, end: 100 }] })
   (fits, others) = (fit(trials, quick, extras), fit(staring, quick, extras))
   expect fits.no_gaze == others.no_gaze and fits.gaze != others.gaze
-  expect fits.score(trials, quick).map(pair => pair.1)
-    == fits.score(staring, quick).map(pair => pair.1)
+  expect fits.score(trials, quick).map(score => score.no_gaze)
+    == fits.score(staring, quick).map(score => score.no_gaze)
 }
 
 test "with a bonus, a few disliked snacks need no finer search, but codes still get one" {

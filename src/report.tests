@@ -1,5 +1,4 @@
-import ./analysis { Score }
-import ./fitting { Fit, Fits }
+import ./fitting { Fit, Fits, Score }
 import ./likelihood { Delay }
 import ./model { Settings }
 import ./sheets

@@ -3,8 +3,8 @@ part proofs/tables
 
 import csv
 import printf
-import ./analysis { Finding, Score }
-import ./fitting { Extras, Fits }
+import ./analysis { Finding }
+import ./fitting { Extras, Fits, Score }
 import ./screening { Status }
 import ./sheets { GlanceRows, Name, TrialRow }
 import ./study { Study }
@@ -61,9 +61,9 @@ fn write_listing(edit writer: csv.Writer, recorded: Study, findings: [Finding]) 
   proved require has_written(writer, [listing_header])
   claim lists(writer.pending_text(), recorded.statuses)
 
-  var scores = Map<TrialId, (F64, F64)>()
+  var scores = Map<TrialId, Score>()
   for finding in findings {
-    for score in finding.scores { scores[score.id] = (score.gaze, score.no_gaze) }
+    for score in finding.scores { scores[score.id] = score }
   }
 
   spec var written: List<List<Text>> = [listing_header]
@@ -74,8 +74,7 @@ fn write_listing(edit writer: csv.Writer, recorded: Study, findings: [Finding]) 
     // The text reads back as the header and the rows so far.
     invariant has_written(writer, written)
 
-    score = scores.get(id).map(((gaze, no_gaze)) => Score { id, gaze, no_gaze })
-    row = listing_row(id, status, score)
+    row = listing_row(id, status, scores.get(id))
     add_row(edit writer, row, proof_only(written))
     spec written = written + [row]
     spec done += 1
