@@ -3,7 +3,7 @@ import parallel
 import random
 import ./likelihood { Delay, Simulation, TimeLimit, lapse_rate, longest_delay, shortest_delay }
 import ./model { Settings, step_ms }
-import ./search { Axis, Point, Top, fixed_at_zero }
+import ./search { Axis, Point, fixed_at_zero }
 import ./sweep
 import ./trial { Rating, Ratings, Trial, TrialId }
 
@@ -106,7 +106,11 @@ fn fit_in(space: Space, trials: [Trial], simulation: Simulation) -> Candidates {
     space.extras.allow(result.gaze.fit.settings) and space.extras.allow(result.no_gaze.fit.settings)
   }
 
-  pull = Axis { start: 0.0, unit: if space.difference > 0.0 { rating_pull_unit } else { 0.0 } }
+  rating_pull = Axis {
+    start: 0.0,
+    unit: if space.difference > 0.0 { rating_pull_unit } else { 0.0 },
+  }
+
   log_noise = Axis {
     // With no drift, the mean decision takes 1 / noise² seconds.
     start: (1.0 / space.seconds.sqrt()).clamp(least_noise, most_noise).ln(),
@@ -123,16 +127,22 @@ fn fit_in(space: Space, trials: [Trial], simulation: Simulation) -> Candidates {
   }
 
   var fitter = Fitter { space, trials, simulation }
-  no_gaze = fitter.climb([pull, fixed_at_zero, log_noise, fixed_at_zero, lean])
+  no_gaze = fitter.climb(Coordinates {
+    rating_pull,
+    gaze_pull: fixed_at_zero,
+    log_noise,
+    bonus_pull: fixed_at_zero,
+    lean,
+  })
 
   // The gaze model includes the other, so it starts from that one's best.
-  gaze = fitter.climb([
-    Axis { ..pull, start: no_gaze.point[0] },
-    Axis { start: 0.0, unit: space.gaze_unit(trials) },
-    Axis { ..log_noise, start: no_gaze.point[2] },
-    Axis { start: 0.0, unit: if space.extras.bonus { gaze_pull_unit } else { 0.0 } },
-    Axis { ..lean, start: no_gaze.point[4] },
-  ])
+  gaze = fitter.climb(Coordinates {
+    rating_pull: Axis { ..rating_pull, start: no_gaze.place.rating_pull },
+    gaze_pull: Axis { start: 0.0, unit: space.gaze_unit(trials) },
+    log_noise: Axis { ..log_noise, start: no_gaze.place.log_noise },
+    bonus_pull: Axis { start: 0.0, unit: if space.extras.bonus { gaze_pull_unit } else { 0.0 } },
+    lean: Axis { ..lean, start: no_gaze.place.lean },
+  })
 
   Candidates { gaze: fitter.fit_at(gaze), no_gaze: fitter.fit_at(no_gaze) }
 }
@@ -164,13 +174,32 @@ pub fn Fit.discount(self) -> F64? {
 
 // The search doesn't move the settings themselves, which trade off against each other and depend on
 // the ratings' scale. Its coordinates are nearly independent, and of much the same size in any
-// study:
-// - the pull of a typical difference between the two ratings,
-// - the pull of gaze, which grows with their sum,
-// - the log of the noise,
-// - the pull of the bonus, for a pair whose ratings are both at the center, and
-// - the lean, as a share of the most that it can be.
-// A pull is the evidence that a drift adds in a trial of typical length.
+// study. A *pull* is the evidence that a drift adds in a trial of typical length.
+data Coordinates<T> {
+  rating_pull: T,  // of a typical difference between the two ratings
+  gaze_pull: T,    // of gaze, which grows with their sum
+  log_noise: T,
+  bonus_pull: T,  // of the bonus, for a pair whose ratings are both at the center
+  lean: T,        // as a share of the most that it can be
+}
+
+type Place = Coordinates<F64>
+type Axes = Coordinates<Axis>
+
+// The search knows the coordinates only by position, and these two functions alone give their
+// order. The extras come last, where they cost nothing while they're fixed.
+fn in_search_order(axes: Axes) -> [Axis; 5] {
+  [axes.rating_pull, axes.gaze_pull, axes.log_noise, axes.bonus_pull, axes.lean]
+}
+
+fn place_of(point: Point) -> Place {
+  [rating_pull, gaze_pull, log_noise, bonus_pull, lean] = point
+  Coordinates { rating_pull, gaze_pull, log_noise, bonus_pull, lean }
+}
+
+spec fn has_no_gaze(place: Place) -> Bool { place.gaze_pull == 0.0 and place.bonus_pull == 0.0 }
+
+// The typical sizes in a participant's trials, which turn coordinates into settings.
 //
 // Sums are of the ratings less the *center*. That's 0 unless a bonus is fitted, and then it moves
 // with the ratings, so that nothing here depends on their scale's zero.
@@ -274,10 +303,10 @@ fn typical_size(trials: [Trial], of: fn(Ratings) -> F64) -> F64 {
   if sizes.is_empty() { 0.0 } else { sizes.sorted_by(size => size)[sizes.size / 2] }
 }
 
-fn Space.settings(self, point: Point) -> Settings {
-  claim if point[1] == 0.0 and point[3] == 0.0 { result.ignore_gaze() }
+fn Space.settings(self, place: Place) -> Settings {
+  claim if has_no_gaze(place) { result.ignore_gaze() }
 
-  [rating_pull, gaze_pull, log_noise, bonus_pull, lean] = point
+  Coordinates { rating_pull, gaze_pull, log_noise, bonus_pull, lean } = place
   middle = if @difference > 0.0 { rating_pull / @seconds / @difference } else { 0.0 }
   half_gap = if @sum > 0.0 { gaze_pull / @seconds / @sum } else { 0.0 }
   Settings {
@@ -294,27 +323,37 @@ type Fitter {
   space: Space,
   trials: [Trial],
   simulation: Simulation,
-  tried: List<(Point, Best)> = [],  // each point that's been scored
+  tried: List<(Place, Best)> = [],  // each place that's been scored
 }
 
-fn Fitter.climb(edit self, axes: [Axis; 5]) -> Top {
-  claim search.has_fixed_axes_of(result.point, axes) and identical(@space, old @space)
-  claim search.keeps_bounds(result.point, axes)
+// Where a search ended.
+data Top { place: Place, is_settled: Bool }
 
-  search.climb(axes, grid => {
-    all = grid.map(point => @space.settings(point))
+fn Fitter.climb(edit self, axes: Axes) -> Top {
+  claim identical(@space, old @space)
+  claim axes.rating_pull.allows(result.place.rating_pull)
+    and axes.gaze_pull.allows(result.place.gaze_pull)
+    and axes.log_noise.allows(result.place.log_noise)
+    and axes.bonus_pull.allows(result.place.bonus_pull)
+    and axes.lean.allows(result.place.lean)
+
+  top = search.climb(in_search_order(axes), grid => {
+    places = grid.map(place_of)
+    all = places.map(place => @space.settings(place))
     var bests = List<Best>()
     for part in all.chunks(sweep.widest) { bests.extend(best_delays(part, @trials, @simulation)) }
-    for at, point in grid { @tried.push((point, bests[at])) }
+    for at, place in places { @tried.push((place, bests[at])) }
     bests.map(best => best.log_likelihood)
   })
+
+  Top { place: place_of(top.point), is_settled: top.is_settled }
 }
 
 fn Fitter.fit_at(self, top: Top) -> Candidate {
-  claim if top.point[1] == 0.0 and top.point[3] == 0.0 { result.fit.settings.ignore_gaze() }
+  claim if has_no_gaze(top.place) { result.fit.settings.ignore_gaze() }
 
-  var settings = @space.settings(top.point)
-  var best = match @tried.first_where(((point, _)) => point == top.point) {
+  var settings = @space.settings(top.place)
+  var best = match @tried.first_where(((place, _)) => place == top.place) {
     some((_, known)) => known
     none => @best_for(settings)
   }

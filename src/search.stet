@@ -19,6 +19,12 @@ pub data Axis {
 
 pub spec fn Axis.has(self, value: F64) -> Bool { @low <= value <= @high }
 
+// A search may end at this value. It stays put if it can't move, and keeps bounds that it starts
+// in.
+pub spec fn Axis.allows(self, value: F64) -> Bool {
+  (@unit != 0.0 or identical(value, @start)) and (not @has(@start) or @has(value))
+}
+
 pub const fixed_at_zero = Axis { start: 0.0, unit: 0.0 }
 
 pub data Top { point: Point, is_settled: Bool }
@@ -55,12 +61,12 @@ pub fn climb(axes: [Axis; 5], score: fn([Point]) -> List<F64>) -> Top {
 }
 
 // The point is at the start of each axis that can't move.
-pub spec fn has_fixed_axes_of(point: Point, axes: [Axis; 5]) -> Bool {
+spec fn has_fixed_axes_of(point: Point, axes: [Axis; 5]) -> Bool {
   every index, axis in axes { axis.unit != 0.0 or identical(point[index], axis.start) }
 }
 
 // The point is within the bounds of each axis that starts within them.
-pub spec fn keeps_bounds(point: Point, axes: [Axis; 5]) -> Bool {
+spec fn keeps_bounds(point: Point, axes: [Axis; 5]) -> Bool {
   every index, axis in axes { not axis.has(axis.start) or axis.has(point[index]) }
 }
 
