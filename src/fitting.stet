@@ -1,10 +1,9 @@
 // Fits one participant's settings by maximum likelihood, with and without an effect of gaze.
 import parallel
-import random
 import ./likelihood { Delay, Simulation, TimeLimit, lapse_rate, longest_delay, shortest_delay }
-import ./model { Settings, step_ms }
+import ./model { Settings }
 import ./search { Axis, Point, fixed_at_zero }
-import ./sweep
+import ./totals { Best, best_delays, for_trial }
 import ./trial { Rating, Ratings, Trial, TrialId }
 
 pub table Warning   | message: Str {
@@ -339,9 +338,7 @@ fn Fitter.climb(edit self, axes: Axes) -> Top {
 
   top = search.climb(in_search_order(axes), grid => {
     places = grid.map(place_of)
-    all = places.map(place => @space.settings(place))
-    var bests = List<Best>()
-    for part in all.chunks(sweep.widest) { bests.extend(best_delays(part, @trials, @simulation)) }
+    bests = best_delays(places.map(place => @space.settings(place)), @trials, @simulation)
     for at, place in places { @tried.push((place, bests[at])) }
     bests.map(best => best.log_likelihood)
   })
@@ -391,46 +388,4 @@ fn Fitter.prefer(self, plainer: Settings, edit settings: Settings, edit best: Be
 
 fn Fitter.best_for(self, settings: Settings) -> Best {
   best_delays([settings], @trials, @simulation)[0]
-}
-
-const delays: List<Delay> = List.filled_by(
-  (longest_delay - shortest_delay) / step_ms + 1,
-  index => shortest_delay + index * step_ms,
-)
-
-data Best { delay: Delay, log_likelihood: F64 }
-
-// The scores of this many trials are held at a time. They're added up in the trials' order, so the
-// number changes no result.
-const trials_at_once = 16
-
-// Returns the delay that suits each of the settings best, and the trials' log likelihood with it.
-fn best_delays(all: [Settings], trials: [Trial], simulation: Simulation) -> List<Best> {
-  var totals = List.filled(delays.size * all.size, 0.0)
-  for first in 0..trials.size by trials_at_once {
-    scores = parallel.filled_by(min(trials_at_once, trials.size - first), at => {
-      likelihood.log_likelihoods(trials[first + at], all, delays, for_trial(simulation, first + at))
-    })
-
-    for row in scores { add_to(edit totals, row) }
-  }
-
-  List.filled_by(all.size, column => {
-    by_delay = List.filled_by(delays.size, at => totals[at * all.size + column])
-    best = by_delay.find_max_by(total => total) else panic("there's always a delay to try")
-    Best { delay: delays[best], log_likelihood: by_delay[best] }
-  })
-}
-
-simd fn add_to(edit totals: [F64], terms: [F64]) {
-  require totals.size == terms.size
-
-  for at, term in terms { totals[at] += term }
-}
-
-// Each trial has noise of its own, and gets the same noise under all settings. So a difference
-// between two scores is mostly due to the settings.
-fn for_trial(simulation: Simulation, index: Int) -> Simulation {
-  var rng = random.stream(simulation.seed, index)
-  Simulation { ..simulation, seed: rng.next() }
 }
