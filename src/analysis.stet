@@ -1,7 +1,8 @@
 // Fits both models to each participant's fitted trials, and compares them on the held-out ones.
 import parallel
-import ./fitting { Extras, Fits, Score }
+import ./fitting { Fits, Score }
 import ./likelihood { Simulation }
+import ./model { Extras }
 import ./statistics { Estimate }
 import ./study { Study }
 import ./sway { Sway }

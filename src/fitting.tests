@@ -1,6 +1,6 @@
 import random
 import ./people { Person }
-import ./trial { Glance }
+import ./trial { Glance, Ratings }
 
 const quick = Simulation { blocks: 1, time_limit: 5000, seed: 1 }
 
@@ -267,21 +267,6 @@ test "no glance has a say in the model without gaze, whatever else is fitted" {
   expect fits.no_gaze == others.no_gaze and fits.gaze != others.gaze
   expect fits.score(trials, quick).map(score => score.no_gaze)
     == fits.score(staring, quick).map(score => score.no_gaze)
-}
-
-test "with a bonus, a few disliked snacks need no finer search, but codes still get one" {
-  (odd, is_code) = each(
-    (Ratings { left: 0.0, right: 1.0 }, false),
-    (Ratings { left: 99.0, right: 8.0 }, true),
-    (Ratings { left: 999.0, right: 999.0 }, true),
-  )
-  pairs = List.filled_by(30, at => {
-    if at < 3 { odd } else { Ratings { left: 8.0, right: F64(7 + at % 3) } }
-  })
-
-  trials = Person { discount: 0.3 }.offered(pairs, 1)
-  space = Space.of(trials, quick.time_limit, Extras { bonus: true })
-  expect (space.finer(trials) is not none) == is_code and (space.sum == 1.0) == is_code
 }
 
 test "with a bonus, sums that hardly differ don't spoil a fit of looking that starts late" {

@@ -4,8 +4,9 @@ import cli
 import io
 import system
 import ./analysis
-import ./fitting { Extras }
+import ./fitting
 import ./likelihood { Simulation, longest_time_limit }
+import ./model { Extras }
 import ./out_folder { Output, Refusal, Results }
 import ./report
 import ./screening { MinLooking }

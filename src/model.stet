@@ -38,6 +38,16 @@ pub spec fn Settings.ignore_gaze(self) -> Bool {
 // ratings add as they're given.
 pub fn Settings.bonus(self) -> F64 { @centered_bonus - (@drift - @unlooked_drift) * @center }
 
+// The settings that are only fitted if they're asked for, and are otherwise 0.
+pub data Extras { bonus: Bool = false, lean: Bool = false }
+
+// A setting that wasn't asked for is 0, and a lean is within its range.
+pub spec fn Extras.allow(self, settings: Settings) -> Bool {
+  (@bonus or settings.centered_bonus == 0.0 and settings.center == 0.0)
+    and (@lean or settings.lean == 0.0)
+    and -0.7 <= settings.lean <= 0.7
+}
+
 // Returns each of the settings' threshold and start, and its drift in each step. The glances have
 // to be in order.
 pub simd fn batch_of<n>(

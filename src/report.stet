@@ -2,8 +2,8 @@
 import printf
 import unicode { Align }
 import ./analysis { Finding }
-import ./fitting { Extras }
 import ./likelihood { shortest_delay }
+import ./model { Extras }
 import ./screening { Reason }
 import ./statistics { Estimate }
 import ./study { Study }

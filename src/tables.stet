@@ -4,7 +4,8 @@ part proofs/tables
 import csv
 import printf
 import ./analysis { Finding }
-import ./fitting { Extras, Fits, Score }
+import ./fitting { Fits, Score }
+import ./model { Extras }
 import ./screening { Status }
 import ./sheets { GlanceRows, Name, TrialRow }
 import ./study { Study }
