@@ -57,18 +57,53 @@ pub type Space {
   pub readonly extras: Extras,
 } where seconds > 0.0
 
+// The search's steps are too coarse for ratings that are more than this many times the typical
+// size.
+const reach = 6.0
+
 pub fn Space.of(trials: [Trial], time_limit: TimeLimit, extras: Extras) -> Space {
   median_ms = trials.map(trial => trial.time).sorted()[trials.size / 2]
-  center = if extras.bonus { center_of(trials) } else { 0.0 }
+  seconds = F64(min(median_ms, time_limit)) / 1000.0
   difference = typical_size(trials, difference_of)
-  sum = typical_size(trials, ratings => sum_of(ratings, center))
-  Space {
-    difference,
-    sum: if extras.bonus { widened(sum, difference, center, trials) } else { sum },
-    seconds: F64(min(median_ms, time_limit)) / 1000.0,
-    center,
-    extras,
+  Sums { center, size } = if extras.bonus {
+    centered_sums(trials, difference)
+  } else {
+    plain_sums(trials)
   }
+
+  Space { difference, sum: size, seconds, center, extras }
+}
+
+// What the pairs' sums are measured from, and the size of sum that the search is made for.
+data Sums { center: Rating, size: F64 }
+
+fn plain_sums(trials: [Trial]) -> Sums {
+  Sums { center: 0.0, size: typical_size(trials, ratings => sum_of(ratings, 0.0)) }
+}
+
+// A centered sum that's over this many times the typical sum and difference looks like a code. Even
+// a space that was sized for the very edge of the usual reach wouldn't cover it.
+const furthest_ordinary_sum = reach * reach
+
+// A space is widened until every ordinary sum is within this many times its size. That's short of
+// its reach, so that rounding can't leave the furthest one out.
+const well_within_reach = reach - 1.0
+
+// Once they're centered, ordinary sums are often beyond the typical one's reach, as when most
+// snacks are liked and a few aren't. So the size is widened to cover them, which saves a whole
+// finer search. That's still left for ratings that look like codes.
+fn centered_sums(trials: [Trial], difference: F64) -> Sums {
+  center = center_of(trials)
+  typical = typical_size(trials, ratings => sum_of(ratings, center))
+  var size = typical
+  for trial in trials {
+    sum = sum_of(trial.ratings, center)
+    is_ordinary = difference_of(trial.ratings) <= reach * difference
+      and sum <= furthest_ordinary_sum * max(typical, difference)
+    if is_ordinary { size = max(size, sum / well_within_reach) }
+  }
+
+  Sums { center, size }
 }
 
 // Returns half of the median sum. Unlike a mean, that's exact for whole ratings.
@@ -77,27 +112,20 @@ fn center_of(trials: [Trial]) -> Rating {
   sums.sorted_by(sum => sum)[sums.size / 2] / 2.0
 }
 
-// The search's steps are too coarse for ratings that are more than this many times the typical
-// size.
-const reach = 6.0
-
-// Once they're centered, ordinary sums are often beyond that reach, as when most snacks are liked
-// and a few aren't. This returns a size that covers them, and so saves a whole finer search. That's
-// still left for ratings that look like codes.
-fn widened(sum: F64, difference: F64, center: Rating, trials: [Trial]) -> F64 {
-  var size = sum
-  for trial in trials {
-    distance = sum_of(trial.ratings, center)
-    is_ordinary = difference_of(trial.ratings) <= reach * difference
-      and distance <= reach * reach * max(sum, difference)
-    if is_ordinary { size = max(size, distance / (reach - 1.0)) }
-  }
-
-  size
-}
-
 pub fn Space.covers(self, ratings: Ratings) -> Bool {
   difference_of(ratings) <= reach * @difference and sum_of(ratings, @center) <= reach * @sum
+}
+
+// Returns a space for the trials that this one doesn't cover, such as the easy ones among pairs
+// that were mostly matched. There's none if they're few enough to be lapses.
+pub fn Space.finer(self, trials: [Trial]) -> Space? {
+  beyond = trials.filter(trial => not @covers(trial.ratings))
+  if F64(beyond.size) <= max(lapse_rate * F64(trials.size), 1.0) { return none }
+  Space {
+    ..self,
+    difference: max(@difference, typical_size(beyond, difference_of)),
+    sum: max(@sum, typical_size(beyond, ratings => sum_of(ratings, @center))),
+  }
 }
 
 // Returns whether the ratings can't tell the drift from the discount.
@@ -137,34 +165,43 @@ pub fn Space.axes_with_gaze(self, no_gaze: Place, trials: [Trial]) -> Axes {
 }
 
 // Returns the search's unit for the pull of gaze. That acts through a pair's sum while a snack is
-// looked at, and through its difference while neither is. Sums may be far smaller than differences,
-// as when the ratings are nearly opposite, so the unit shrinks if the gaps would feel more of it
-// than a typical sum does. Centered sums may also be mostly 0, so with a bonus it goes by how much
-// the trials feel of both, and may grow.
+// looked at, and through its difference while neither is.
 fn Space.gaze_unit(self, trials: [Trial]) -> F64 {
   if @sum == 0.0 { return 0.0 }
-
-  squares = trials.filter(trial => @covers(trial.ratings)).sum(trial => {
-    looking = trial.glances.sum(glance => F64(min(glance.end, trial.time) - glance.start))
-    share = looking / F64(trial.time)
-    in_gaps = (1.0 - share) * difference_of(trial.ratings).powi(2)
-    if @extras.bonus { share * sum_of(trial.ratings, @center).powi(2) + in_gaps } else { in_gaps }
-  })
-
-  most = if @extras.bonus { reach } else { 1.0 }
-  gaze_pull_unit * min(@sum / (squares / F64(trials.size)).sqrt(), most)
+  if @extras.bonus { @centered_gaze_unit(trials) } else { @plain_gaze_unit(trials) }
 }
 
-// Returns a space for the trials that this one doesn't cover, such as the easy ones among pairs
-// that were mostly matched. There's none if they're few enough to be lapses.
-pub fn Space.finer(self, trials: [Trial]) -> Space? {
-  beyond = trials.filter(trial => not @covers(trial.ratings))
-  if F64(beyond.size) <= max(lapse_rate * F64(trials.size), 1.0) { return none }
-  Space {
-    ..self,
-    difference: max(@difference, typical_size(beyond, difference_of)),
-    sum: max(@sum, typical_size(beyond, ratings => sum_of(ratings, @center))),
-  }
+// Sums may be far smaller than differences, as when the ratings are nearly opposite. So the unit
+// shrinks if the gaps would feel more of the pull than a typical sum does.
+fn Space.plain_gaze_unit(self, trials: [Trial]) -> F64 {
+  felt = @root_mean(trials, square_in_gaps)
+  gaze_pull_unit * min(@sum / felt, 1.0)
+}
+
+// Centered sums may also be mostly 0. So the unit goes by how much of the pull the glances and the
+// gaps feel together, and it may grow.
+fn Space.centered_gaze_unit(self, trials: [Trial]) -> F64 {
+  felt = @root_mean(trials, trial => square_in_glances(trial, @center) + square_in_gaps(trial))
+  gaze_pull_unit * min(@sum / felt, reach)
+}
+
+// Returns the root of the squares' mean. A trial that the space doesn't cover counts as 0.
+fn Space.root_mean(self, trials: [Trial], square: fn(Trial) -> F64) -> F64 {
+  total = trials.filter(trial => @covers(trial.ratings)).sum(trial => square(trial))
+  (total / F64(trials.size)).sqrt()
+}
+
+// Each of these is the square of what gaze acts through, times the share of the trial that it does.
+fn square_in_glances(trial: Trial, center: Rating) -> F64 {
+  looking_share(trial) * sum_of(trial.ratings, center).powi(2)
+}
+
+fn square_in_gaps(trial: Trial) -> F64 {
+  (1.0 - looking_share(trial)) * difference_of(trial.ratings).powi(2)
+}
+
+fn looking_share(trial: Trial) -> F64 {
+  trial.glances.sum(glance => F64(min(glance.end, trial.time) - glance.start)) / F64(trial.time)
 }
 
 fn difference_of(ratings: Ratings) -> F64 { size_of(ratings.left - ratings.right) }
