@@ -1,4 +1,5 @@
-// Fits one participant's settings by maximum likelihood, with and without an effect of gaze.
+// Fits one participant's settings by maximum likelihood, with and without an effect of gaze. This
+// runs the searches and chooses among their fits. space sizes them, and totals scores their places.
 import parallel
 import ./likelihood { Delay, Simulation, longest_delay, shortest_delay }
 import ./model { Extras, Settings }
@@ -29,64 +30,8 @@ pub fn fit(trials: [Trial], simulation: Simulation, extras: Extras = Extras {}) 
   claim result.no_gaze.settings.ignore_gaze()
   claim result.are_as_asked(extras)
 
-  var space = Space.of(trials, simulation.time_limit, extras)
-  var best = fit_in(space, trials, simulation)
-  while space.finer(trials) is some(finer) {
-    invariant space.extras == extras and (extras.bonus or space.center == 0.0)
-    invariant extras.allow(best.gaze.fit.settings) and extras.allow(best.no_gaze.fit.settings)
-
-    found = fit_in(finer, trials, simulation)
-    covered = trials.filter(trial => space.covers(trial.ratings))
-    best.gaze.consider(found.gaze, covered, simulation)
-    best.no_gaze.consider(found.no_gaze, covered, simulation)
-    space = finer
-  }
-
-  // The gaze model includes the other, so a search that ends clearly below that one went astray,
-  // unless a likelier fit was set aside on purpose.
-  is_astray = best.no_gaze.log_likelihood - best.gaze.log_likelihood >= clearly_likelier
-    and not best.gaze.fit.warnings.has(:stray_ratings)
-  if is_astray {
-    best.gaze.fit = copy best.no_gaze.fit
-    best.gaze.fit.warnings.push_unique(:unsettled)
-  }
-
-  Fits { gaze: best.gaze.fit, no_gaze: best.no_gaze.fit }
-}
-
-data Candidate { fit: Fit, log_likelihood: F64 }
-
-data Candidates { gaze: Candidate, no_gaze: Candidate }
-
-// Chance alone seldom lets a fit beat the true settings by this much log likelihood.
-const clearly_likelier = 8.0
-
-// Changes to a finer space's fit if it's likelier, unless that's at the cost of the trials that
-// were already covered. Then the larger ratings are probably codes, such as 999 for a missing one.
-fn Candidate.consider(edit self, finer: Candidate, covered: [Trial], simulation: Simulation) {
-  claim identical(@fit.settings, old @fit.settings) or identical(@fit.settings, finer.fit.settings)
-
-  if finer.log_likelihood <= @log_likelihood { return }
-  bests = best_delays([@fit.settings, finer.fit.settings], covered, simulation)
-  if bests[0].log_likelihood - bests[1].log_likelihood < clearly_likelier {
-    self = finer
-  } else {
-    @fit.warnings.push_unique(:stray_ratings)
-  }
-}
-
-// Returns the best that a search of this space finds for each model.
-fn fit_in(space: Space, trials: [Trial], simulation: Simulation) -> Candidates {
-  claim result.no_gaze.fit.settings.ignore_gaze()
-  claim if space.extras.bonus or space.center == 0.0 {
-    space.extras.allow(result.gaze.fit.settings) and space.extras.allow(result.no_gaze.fit.settings)
-  }
-
-  // The gaze model includes the other, so it starts from that one's best.
-  var fitter = Fitter { space, trials, simulation }
-  no_gaze = fitter.climb(space.axes_without_gaze())
-  gaze = fitter.climb(space.axes_with_gaze(no_gaze.place, trials))
-  Candidates { gaze: fitter.fit_at(gaze), no_gaze: fitter.fit_at(no_gaze) }
+  best = search_all_spaces(trials, simulation, extras)
+  Fits { gaze: best.gaze_fit(), no_gaze: best.no_gaze.fit }
 }
 
 // A trial's log likelihood under each model.
@@ -114,6 +59,81 @@ pub fn Fit.discount(self) -> F64? {
   @settings.unlooked_drift / @settings.drift
 }
 
+// A fit, and how likely its own trials are under it.
+data Candidate { fit: Fit, log_likelihood: F64 }
+
+data Candidates { gaze: Candidate, no_gaze: Candidate }
+
+spec fn Candidates.are_as_asked(self, extras: Extras) -> Bool {
+  extras.allow(@gaze.fit.settings) and extras.allow(@no_gaze.fit.settings)
+}
+
+// Chance alone seldom lets a fit beat the true settings by this much log likelihood.
+const clearly_likelier = 8.0
+
+// The gaze model includes the other, so it can always take that one's settings.
+fn Candidates.gaze_fit(self) -> Fit {
+  if not @is_gaze_astray() { return @gaze.fit }
+
+  var fit = copy @no_gaze.fit
+  fit.warnings.push_unique(:unsettled)
+  fit
+}
+
+// Rule 12. A search that ends clearly below the model without gaze went astray, unless a likelier
+// fit was set aside on purpose.
+fn Candidates.is_gaze_astray(self) -> Bool {
+  @no_gaze.log_likelihood - @gaze.log_likelihood >= clearly_likelier
+    and not @gaze.fit.warnings.has(:stray_ratings)
+}
+
+// Searches the space of the typical trials, and then finer ones for the trials that it leaves out.
+fn search_all_spaces(trials: [Trial], simulation: Simulation, extras: Extras) -> Candidates {
+  claim result.no_gaze.fit.settings.ignore_gaze() and result.are_as_asked(extras)
+
+  var space = Space.of(trials, simulation.time_limit, extras)
+  var best = fit_in(space, trials, simulation)
+  while space.finer(trials) is some(finer) {
+    invariant space.extras == extras and (extras.bonus or space.center == 0.0)
+    invariant best.are_as_asked(extras)
+
+    found = fit_in(finer, trials, simulation)
+    covered = trials.filter(trial => space.covers(trial.ratings))
+    best.gaze.consider(found.gaze, covered, simulation)
+    best.no_gaze.consider(found.no_gaze, covered, simulation)
+    space = finer
+  }
+
+  best
+}
+
+// Changes to a finer space's fit if it's likelier, unless that's at the cost of the trials that
+// were already covered. Then the larger ratings are probably codes, such as 999 for a missing one.
+fn Candidate.consider(edit self, finer: Candidate, covered: [Trial], simulation: Simulation) {
+  claim identical(@fit.settings, old @fit.settings) or identical(@fit.settings, finer.fit.settings)
+
+  if finer.log_likelihood <= @log_likelihood { return }
+  bests = best_delays([@fit.settings, finer.fit.settings], covered, simulation)
+  if bests[0].log_likelihood - bests[1].log_likelihood < clearly_likelier {
+    self = finer
+  } else {
+    @fit.warnings.push_unique(:stray_ratings)
+  }
+}
+
+// Returns the best that a search of this space finds for each model.
+fn fit_in(space: Space, trials: [Trial], simulation: Simulation) -> Candidates {
+  claim result.no_gaze.fit.settings.ignore_gaze()
+  claim if space.extras.bonus or space.center == 0.0 { result.are_as_asked(space.extras) }
+
+  // The gaze model includes the other, so it starts from that one's best.
+  var fitter = Fitter { space, trials, simulation }
+  no_gaze = fitter.climb(space.axes_without_gaze())
+  gaze = fitter.climb(space.axes_with_gaze(no_gaze.place, trials))
+  Candidates { gaze: fitter.fit_at(gaze), no_gaze: fitter.fit_at(no_gaze) }
+}
+
+// Searches one space.
 type Fitter {
   space: Space,
   trials: [Trial],
@@ -145,43 +165,67 @@ fn Fitter.climb(edit self, axes: Axes) -> Top {
 fn Fitter.fit_at(self, top: Top) -> Candidate {
   claim if has_no_gaze(top.place) { result.fit.settings.ignore_gaze() }
 
-  var settings = @space.settings(top.place)
-  var best = match @tried.first_where(((place, _)) => place == top.place) {
-    some((_, known)) => known
-    none => @best_for(settings)
+  Scored { settings, best } = @simplified(@scored_at(top.place))
+  warnings = @warnings_for(top, settings, best.delay)
+  Candidate {
+    fit: Fit { settings, delay: best.delay, warnings },
+    log_likelihood: best.log_likelihood,
   }
+}
 
-  // The search follows a smoothed surface, so it can move a setting that does no good.
+data Scored { settings: Settings, best: Best }
+
+fn Fitter.scored(self, settings: Settings) -> Scored {
+  Scored { settings, best: best_delays([settings], @trials, @simulation)[0] }
+}
+
+// A search often ends at a place that it has already scored.
+fn Fitter.scored_at(self, place: Place) -> Scored {
+  settings = @space.settings(place)
+  match @tried.first_where(((other, _)) => other == place) {
+    some((_, best)) => Scored { settings, best }
+    none => @scored(settings)
+  }
+}
+
+// The search follows a smoothed surface, so it can move an extra that does no good. This puts any
+// such extra back at 0.
+fn Fitter.simplified(self, take found: Scored) -> Scored {
   if @space.extras.lean {
-    @prefer(Settings { ..settings, lean: 0.0 }, edit settings, edit best)
+    @prefer(Settings { ..found.settings, lean: 0.0 }, edit found)
   }
 
   // The bonus is dropped along with the discount. Where it's 0 by itself depends on the scale's
   // zero.
   if @space.extras.bonus {
-    no_gaze = Settings { ..settings, drift: settings.unlooked_drift, centered_bonus: 0.0 }
-    @prefer(no_gaze, edit settings, edit best)
+    drift = found.settings.unlooked_drift
+    @prefer(Settings { ..found.settings, drift, centered_bonus: 0.0 }, edit found)
   }
 
-  Best { delay, log_likelihood } = best
+  found
+}
+
+// Changes to the plainer settings, unless they're less likely.
+fn Fitter.prefer(self, plainer: Settings, edit found: Scored) {
+  other = @scored(plainer)
+  if other.best.log_likelihood >= found.best.log_likelihood { found = other }
+}
+
+// A search may stop just short of a bound, so a noise within this share of one counts as at it.
+const noise_margin = 0.02
+
+// A lean that's this near to a limit is shown as that limit, in the report's two decimals.
+const lean_margin = 0.005
+
+fn Fitter.warnings_for(self, top: Top, settings: Settings, delay: Delay) -> List<Warning> {
   var warnings = List<Warning>()
   if not top.is_settled { warnings.push(:unsettled) }
-  if not (1.02 * least_noise < settings.noise < 0.98 * most_noise) {
+  if not ((1.0 + noise_margin) * least_noise < settings.noise < (1.0 - noise_margin) * most_noise) {
     warnings.push(:noise_at_limit)
   }
 
   if delay == shortest_delay or delay == longest_delay { warnings.push(:delay_at_limit) }
-  if settings.lean.abs() >= most_lean - 0.005 { warnings.push(:lean_at_limit) }
+  if settings.lean.abs() >= most_lean - lean_margin { warnings.push(:lean_at_limit) }
   if @space.has_ratings_too_alike() { warnings.push(:ratings_too_alike) }
-  Candidate { fit: Fit { settings, delay, warnings }, log_likelihood }
-}
-
-// Changes to the plainer settings, unless they're less likely.
-fn Fitter.prefer(self, plainer: Settings, edit settings: Settings, edit best: Best) {
-  found = @best_for(plainer)
-  if found.log_likelihood >= best.log_likelihood { (settings, best) = (plainer, found) }
-}
-
-fn Fitter.best_for(self, settings: Settings) -> Best {
-  best_delays([settings], @trials, @simulation)[0]
+  warnings
 }
