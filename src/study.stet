@@ -17,49 +17,44 @@ pub data Design {
 
 pub type Study {
   pub readonly statuses: Map<TrialId, Status>,  // in the order of first mention
+  pub readonly used: List<Trial>,               // the fitted and held-out ones, in that order
   pub readonly participants: List<Text>,        // those with enough trials, by name
-  usable: List<Trial>,
   positions: Positions,
   pub readonly trial_rows: ProofOnly<List<TrialRow>>,
   pub readonly glance_rows: ProofOnly<GlanceRows>,
   pub readonly min_looking: ProofOnly<MinLooking>,
 }
-  claim every trial in @usable { screening.is_as_recorded(trial, @trial_rows, @glance_rows) }
-  claim screening.are_distinct(@usable) and are_positions(@positions, @usable)
+  claim @are_all_used(@used) and are_positions(@positions, @used)
   claim screening.follow_looking(@statuses, @trial_rows, @glance_rows, @min_looking)
-  claim are_all_kept(@statuses, @usable, @participants)
+  claim are_all_kept(@statuses, @used, @participants)
   claim @participants.all_distinct(name => name)
 
-// Where each participant's usable trials are, in the order of the trials' names.
+// Where each participant's used trials are, in the order of the trials' names.
 type Positions = Map<Text, List<Int>>
 
 spec fn is_used(status: Status?) -> Bool { status is some(:fitted | :held_out) }
 
 // Each trial that's fitted or held out is there to be used, and so is its participant.
-spec fn are_all_kept(
-  statuses: Map<TrialId, Status>,
-  usable: [Trial],
-  participants: [Text],
-) -> Bool {
+spec fn are_all_kept(statuses: Map<TrialId, Status>, used: [Trial], participants: [Text]) -> Bool {
   every id: TrialId {
     if is_used(statuses.get(id)) {
-      participants.has(id.participant) and any trial in usable { trial.id == id }
+      participants.has(id.participant) and any trial in used { trial.id == id }
     }
   }
 }
 
-spec fn are_positions(positions: Positions, usable: [Trial]) -> Bool {
+spec fn are_positions(positions: Positions, used: [Trial]) -> Bool {
   every participant: Text {
-    are_theirs(positions.get(participant) else [], participant, usable, usable.size)
+    are_theirs(positions.get(participant) else [], participant, used, used.size)
   }
 }
 
 // They're the participant's positions before `until`, each once.
-spec fn are_theirs(found: [Int], participant: Str, usable: [Trial], until: Int) -> Bool {
-  until <= usable.size
+spec fn are_theirs(found: [Int], participant: Str, used: [Trial], until: Int) -> Bool {
+  until <= used.size
     and found.all_distinct(at => at)
-    and (every at in found { 0 <= at < until and usable[at].id.participant == participant })
-    and every at in 0..until { usable[at].id.participant != participant or found.has(at) }
+    and (every at in found { 0 <= at < until and used[at].id.participant == participant })
+    and every at in 0..until { used[at].id.participant != participant or found.has(at) }
 }
 
 pub fn Study.new(
@@ -79,29 +74,33 @@ pub fn Study.new(
   Screened { statuses: screened, usable } =
     take screening.screen(trial_rows, glance_rows, design.min_looking)
   spec undrawn = screened
+  used = with_enough_trials(usable, design.min_trials)
+  positions = positions_of(used)
   var statuses = screened, participants = List<Text>()
-  positions = positions_of(usable)
   for participant, found in positions {
-    invariant are_all_kept(statuses, usable, participants)
+    invariant are_all_kept(statuses, used, participants)
     invariant every id: TrialId {
       statuses.get(id) == undrawn.get(id)
         or is_used(statuses.get(id)) and screening.is_waiting(undrawn.get(id))
     }
 
+    invariant every trial in used {
+      _rest.has(trial.id.participant) or is_used(statuses.get(trial.id))
+    }
+
     invariant participants.all_distinct(name => name)
       and every name in participants { not _rest.has(name) }
 
-    if found.size < design.min_trials { continue }
-    prove are_theirs(found, participant, usable, usable.size)
+    prove are_theirs(found, participant, used, used.size)
     participants.push(participant)
-    draw(edit statuses, found.map(at => usable[at].id), design)
+    draw(edit statuses, found.map(at => used[at].id), design)
   }
 
   participants.sort()
   Study {
     statuses,
+    used,
     participants,
-    usable,
     positions,
     trial_rows: proof_only(rows.0),
     glance_rows: proof_only(rows.1),
@@ -109,13 +108,21 @@ pub fn Study.new(
   }
 }
 
-fn positions_of(usable: [Trial]) -> Positions {
-  claim are_positions(result, usable)
+// Leaves out the trials of each participant who has too few.
+fn with_enough_trials(take usable: List<Trial>, min_trials: MinTrials) -> List<Trial> {
+  var counts = Map<Text, Int>()
+  for trial in usable { counts.increment(trial.id.participant) }
+  usable.retain(trial => counts[trial.id.participant] >= min_trials)
+  usable
+}
+
+fn positions_of(used: [Trial]) -> Positions {
+  claim are_positions(result, used)
 
   var positions = Positions()
-  for at, trial in usable {
+  for at, trial in used {
     invariant every participant: Text {
-      are_theirs(positions.get(participant) else [], participant, usable, at)
+      are_theirs(positions.get(participant) else [], participant, used, at)
     }
 
     positions.get_or_insert(trial.id.participant, []).push(at)
@@ -123,9 +130,9 @@ fn positions_of(usable: [Trial]) -> Positions {
 
   // Everything after this sees the same order, however the rows were arranged.
   for _, edit found in positions {
-    invariant are_positions(positions, usable)
+    invariant are_positions(positions, used)
 
-    found.sort_by(at => usable[at].id.trial[..])
+    found.sort_by(at => used[at].id.trial[..])
   }
 
   positions
@@ -146,15 +153,20 @@ pub spec fn Study.are_all(self, trials: [Trial], participant: Str, status: Statu
     }
 }
 
-// Returns a participant's trials that have this status.
+// Returns a participant's used trials, in the order of their names.
+pub fn Study.used_by(self, participant: Str) -> List<Trial> {
+  (@positions.get(participant) else []).map(at => @used[at])
+}
+
+// Returns those of them that have this status.
 pub fn Study.trials(self, participant: Str, status: Status) -> List<Trial> {
   claim if status is :fitted | :held_out { @are_all(result, participant, status) }
 
   spec found = @positions.get(participant) else []
-  prove are_theirs(found, participant, @usable, @usable.size)
-  theirs = (@positions.get(participant) else []).map(at => @usable[at])
+  prove are_theirs(found, participant, @used, @used.size)
+  theirs = @used_by(participant)
   prove screening.are_distinct(theirs)
-  prove every trial in @usable {
+  prove every trial in @used {
     trial.id.participant != participant or any other in theirs { other.id == trial.id }
   }
 
@@ -175,32 +187,20 @@ pub spec fn Study.are_all_used(self, trials: [Trial]) -> Bool {
     }
 }
 
-// Returns everyone's fitted and held-out trials, in the order of `statuses`.
-pub fn Study.used(self) -> List<Trial> {
-  claim @are_all_used(result)
-
-  @usable.filter(trial => @statuses[trial.id] is not :excluded(_))
-}
-
-// Returns how many of the fitted and held-out trials have no choice within the time limit.
+// Returns how many of the used trials have no choice within the time limit.
 pub fn Study.count_undecided(self, time_limit: Int) -> Int {
-  @usable.count(trial => {
-    @statuses[trial.id] is not :excluded(_) and trial.choice_within(time_limit) is none
-  })
+  @used.count(trial => trial.choice_within(time_limit) is none)
 }
 
-// Returns whether any fitted or held-out trial has a rating below 0.
+// Returns whether any used trial has a rating below 0.
 pub fn Study.has_negative_rating(self) -> Bool {
-  @usable.any(trial => {
-    @statuses[trial.id] is not :excluded(_) and min(trial.ratings.left, trial.ratings.right) < 0.0
-  })
+  @used.any(trial => min(trial.ratings.left, trial.ratings.right) < 0.0)
 }
 
 // Returns whether the highest or the lowest of a participant's fitted and held-out ratings is far
 // from all of their others, as a code for a missing one would be.
 pub fn Study.has_far_rating(self, participant: Str) -> Bool {
-  used = @trials(participant, :fitted) + @trials(participant, :held_out)
-  var values = used.flat_map(trial => [trial.ratings.left, trial.ratings.right])
+  var values = @used_by(participant).flat_map(trial => [trial.ratings.left, trial.ratings.right])
   values.sort_by(value => value)
   values.dedup()
   if values.size < 3 { return false }
@@ -223,6 +223,7 @@ pub fn participant_seed(participant: Str, seed: u64) -> u64 { xxh.xxh64(particip
 // seed, and never from what happened in a trial.
 fn draw(edit statuses: Map<TrialId, Status>, ids: [TrialId], design: Design) {
   require ids.size >= 2
+  claim every id in ids { is_used(statuses.get(id)) }
   claim every id: TrialId { statuses.has(id) == (old statuses).has(id) }
   claim every id: TrialId { ids.has(id) or statuses.get(id) == (old statuses).get(id) }
   claim every id: TrialId {

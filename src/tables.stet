@@ -179,7 +179,7 @@ spec fn is_glance_row(row: [List<u8>], id: TrialId, glance: Glance) -> Bool {
 pub fn used(recorded: Study) -> Used {
   claim has_just_used(result, recorded)
 
-  trials = recorded.used()
+  trials = recorded.used
   Used { trials: trials_table(trials, recorded.statuses), glances: glances_table(trials) }
 }
 
