@@ -1,9 +1,10 @@
 // What a run prints for a person to read.
 import printf
 import unicode { Align }
-import ./analysis { Finding }
+import ./analysis { Finding, Summary }
 import ./likelihood { shortest_delay }
 import ./model { Extras }
+import ./ratings
 import ./screening { Reason }
 import ./statistics { Estimate }
 import ./study { Study }
@@ -11,15 +12,13 @@ import ./study { Study }
 pub fn text(recorded: Study, findings: [Finding], time_limit: Duration, extras: Extras) -> Text {
   if findings.is_empty() { return trial_counts(recorded, time_limit) }
 
+  summary = analysis.summarize(findings)
   sections = [
     trial_counts(recorded, time_limit),
     participant_table(findings, extras),
-    warnings(findings)
-      + rating_warnings(recorded, findings)
-      + delay_warning(findings)
-      + scale_warning(recorded, extras),
-    conclusions(findings, time_limit),
-    extra_means(findings, extras),
+    warnings(recorded, findings, extras),
+    conclusions(summary, findings, time_limit),
+    extra_means(summary, extras),
   ]
   sections.filter(section => not section.is_empty()).join("\n")
 }
@@ -75,7 +74,14 @@ fn participant_table(findings: [Finding], extras: Extras) -> Text {
   unicode.format_table(rows, aligns)
 }
 
-fn warnings(findings: [Finding]) -> Text {
+fn warnings(recorded: Study, findings: [Finding], extras: Extras) -> Text {
+  fit_warnings(findings)
+    + far_rating_warnings(recorded, findings)
+    + shortest_delay_warning(findings)
+    + negative_rating_warning(recorded, extras)
+}
+
+fn fit_warnings(findings: [Finding]) -> Text {
   var out = ""
   for finding in findings {
     name = printf.replace_control_chars(finding.participant)
@@ -89,10 +95,10 @@ fn warnings(findings: [Finding]) -> Text {
   out
 }
 
-fn rating_warnings(recorded: Study, findings: [Finding]) -> Text {
+fn far_rating_warnings(recorded: Study, findings: [Finding]) -> Text {
   var out = ""
   for finding in findings {
-    if not recorded.has_far_rating(finding.participant) { continue }
+    if not ratings.has_far(recorded.used_by(finding.participant)) { continue }
     name = printf.replace_control_chars(finding.participant)
     out.add("Warning: one of {name}'s ratings is far from the rest. Leave missing ratings blank.\n")
   }
@@ -101,18 +107,17 @@ fn rating_warnings(recorded: Study, findings: [Finding]) -> Text {
 }
 
 // A fit explains looks that follow the choice by putting the decision as late as it can.
-fn delay_warning(findings: [Finding]) -> Text {
+fn shortest_delay_warning(findings: [Finding]) -> Text {
   if not findings.any(finding => finding.fits.gaze.delay == shortest_delay) { return "" }
   "Warning: a delay of {shortest_delay} ms can mean that looking after the decision was counted as sway.\n"
 }
 
-fn scale_warning(recorded: Study, extras: Extras) -> Text {
-  if extras.bonus or not recorded.has_negative_rating() { return "" }
+fn negative_rating_warning(recorded: Study, extras: Extras) -> Text {
+  if extras.bonus or not ratings.has_negative(recorded.used) { return "" }
   "Warning: ratings below 0 can hide the sway. Try --fit-bonus.\n"
 }
 
-fn conclusions(findings: [Finding], time_limit: Duration) -> Text {
-  summary = analysis.summarize(findings)
+fn conclusions(summary: Summary, findings: [Finding], time_limit: Duration) -> Text {
   verdict = match analysis.winner(summary.gain) {
     :gaze => "the gaze model predicts better"
     :no_gaze => "the model without gaze predicts better"
@@ -135,8 +140,7 @@ fn conclusions(findings: [Finding], time_limit: Duration) -> Text {
     """
 }
 
-fn extra_means(findings: [Finding], extras: Extras) -> Text {
-  summary = analysis.summarize(findings)
+fn extra_means(summary: Summary, extras: Extras) -> Text {
   var out = ""
   if extras.bonus { out.add("Bonus: {with_interval(summary.bonus, 2)}\n") }
   if extras.lean { out.add("Lean: {with_interval(summary.lean, 2)}\n") }

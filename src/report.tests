@@ -59,19 +59,21 @@ test "the table has the gaze model's bonus and lean, if they were asked for" {
 }
 
 test "the bonus and the lean have the group's means, and no interval for one participant" {
-  expect extra_means(extended, both).lines()
+  expect extra_means(analysis.summarize(extended), both).lines()
     == ["Bonus: 0.05 (95% interval -4.40 to 4.50)", "Lean: 0.23 (95% interval -0.09 to 0.54)"]
-  expect extra_means(extended[..1], both) == "Bonus: 0.40\nLean: 0.25\n"
-  expect extra_means(extended, Extras {}) == ""
+  expect extra_means(analysis.summarize(extended[..1]), both) == "Bonus: 0.40\nLean: 0.25\n"
+  expect extra_means(analysis.summarize(extended), Extras {}) == ""
 }
 
 test "a warning names its participant and its model" {
-  expect warnings(findings[..1])
+  expect fit_warnings(findings[..1])
     == "Warning: in ann's no-gaze fit, the delay is at the end of its range.\n"
 }
 
+fn conclusions_of(found: [Finding]) -> Text { conclusions(analysis.summarize(found), found, 3s) }
+
 test "the conclusions give the group's means, and count the undecided" {
-  expect conclusions(findings, 3s).lines() == [
+  expect conclusions_of(findings).lines() == [
     "Sway: 14.0 (95% interval 1.3 to 26.7)",
     "  That's the percentage points added to a snack's chance of being chosen when it",
     "  gets three quarters of the looking, and not half. Of 4,000 simulated",
@@ -84,9 +86,9 @@ test "the conclusions give the group's means, and count the undecided" {
 }
 
 test "one participant gets a verdict, but no interval for the sway" {
-  expect conclusions(findings[..1], 3s).starts_with("Sway: 15.0\n")
-  expect conclusions(findings[..1], 3s).ends_with("the gaze model predicts better.\n")
-  expect conclusions(findings[1..], 3s).ends_with("the model without gaze predicts better.\n")
+  expect conclusions_of(findings[..1]).starts_with("Sway: 15.0\n")
+  expect conclusions_of(findings[..1]).ends_with("the gaze model predicts better.\n")
+  expect conclusions_of(findings[1..]).ends_with("the model without gaze predicts better.\n")
 }
 
 // Returns a study with a trial for each participant and pair of ratings.

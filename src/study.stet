@@ -192,30 +192,6 @@ pub fn Study.count_undecided(self, time_limit: Int) -> Int {
   @used.count(trial => trial.choice_within(time_limit) is none)
 }
 
-// Returns whether any used trial has a rating below 0.
-pub fn Study.has_negative_rating(self) -> Bool {
-  @used.any(trial => min(trial.ratings.left, trial.ratings.right) < 0.0)
-}
-
-// Returns whether the highest or the lowest of a participant's fitted and held-out ratings is far
-// from all of their others, as a code for a missing one would be.
-pub fn Study.has_far_rating(self, participant: Str) -> Bool {
-  var values = @used_by(participant).flat_map(trial => [trial.ratings.left, trial.ratings.right])
-  values.sort_by(value => value)
-  values.dedup()
-  if values.size < 3 { return false }
-
-  last = values.size - 1
-  is_far(values[last], values[last - 1], values[0]) or is_far(values[0], values[1], values[last])
-}
-
-// Returns whether the value is further from the nearest of the others than three times their span.
-fn is_far(value: F64, nearest: F64, furthest: F64) -> Bool {
-  // Decimals that are just at that distance on paper may be this much beyond it.
-  rounding = 8.0 * F64.epsilon() * max(value.abs(), furthest.abs())
-  (value - nearest).abs() > 3.0 * (nearest - furthest).abs() + rounding
-}
-
 // A participant's results don't depend on who else is in the study.
 pub fn participant_seed(participant: Str, seed: u64) -> u64 { xxh.xxh64(participant, seed) }
 
