@@ -1,35 +1,31 @@
 import random
 import ./people { Person }
 import ./screening { Status }
-import ./sheets
 import ./simulator { Side }
 import ./statistics { Interval }
-import ./study { Design }
+import ./studies { study_of_files }
 import ./trial { Glance, Ratings, Trial }
 
 const quick = Simulation { blocks: 1, time_limit: 3000, seed: 1 }
+const held_out_percent = 50
 
-fn study_of(trials: [Trial]) -> Study {
+fn study_of_trials(trials: [Trial]) -> Study {
   (trial_file, glance_file) = people.files(trials)
-  study_from(trial_file, glance_file)
-}
-
-fn study_from(trial_file: Str, glance_file: Str) -> Study {
-  design = Design { held_out_percent: 50, min_looking: 25, min_trials: 2, seed: 1 }
-  Study(sheets.read_trials(trial_file), sheets.read_glances(glance_file), design)
+  study_of_files(trial_file, glance_file, held_out_percent)
 }
 
 test "the gaze model wins only for someone whom gaze sways" {
   trials = Person { name: "swayed", discount: 0.1 }.trials(160, 1)
     + Person { name: "unmoved", discount: 1.0 }.trials(480, 2)
-  [swayed, unmoved] = analyze(study_of(trials), quick) else panic("there are two participants")
+  [swayed, unmoved] =
+    analyze(study_of_trials(trials), quick) else panic("there are two participants")
   expect winner(swayed.gain()) == :gaze and swayed.sway.points() > 8.0
   expect winner(unmoved.gain()) != :gaze and unmoved.sway.points().abs() < 4.0
 }
 
 test "held-out trials are the ones that are scored, and have no say in the fit or the sway" {
   trials = Person { discount: 0.3 }.trials(16, 1)
-  recorded = study_of(trials)
+  recorded = study_of_trials(trials)
   held_out = recorded.trials("ann", :held_out).map(trial => trial.id)
 
   others = people.shifted(Person { discount: 1.5, noise: 0.9 }.trials(16, 2), each(0.0, -20.0))
@@ -37,7 +33,7 @@ test "held-out trials are the ones that are scored, and have no say in the fit o
     List.filled_by(16, at => if held_out.has(trials[at].id) { others[at] } else { trials[at] })
   extras = Extras { bonus: each(false, true), lean: each(false, true) }
   (before, after) =
-    (analyze(recorded, quick, extras)[0], analyze(study_of(swapped), quick, extras)[0])
+    (analyze(recorded, quick, extras)[0], analyze(study_of_trials(swapped), quick, extras)[0])
   expect (before.fits, before.sway) == (after.fits, after.sway)
   expect before.scores != after.scores
   expect before.scores.map(score => score.id) == held_out and held_out.size == 8
@@ -59,10 +55,10 @@ test "with a bonus, adding a whole number to the ratings changes nothing else" {
     ),
   )
   extras = Extras { bonus: true, lean: each(false, true) }
-  usual = analyze(study_of(trials), quick, extras)[0]
+  usual = analyze(study_of_trials(trials), quick, extras)[0]
   settings = usual.fits.gaze.settings
   for shift in [-5.0, 1e9 - 30.0, -1e9] {
-    moved = analyze(study_of(people.shifted(trials, shift)), quick, extras)[0]
+    moved = analyze(study_of_trials(people.shifted(trials, shift)), quick, extras)[0]
     expected = settings.bonus() - (settings.drift - settings.unlooked_drift) * shift
     expect moved.fits.gaze.settings.bonus().is_near(expected, 1e-12 * shift.abs())
 
@@ -78,10 +74,10 @@ test "the time limit reaches the fit, the scores and the sway" {
   // and what was chosen, can't matter.
   brief = Simulation { ..quick, time_limit: 100 }
   trials = Person { discount: 0.3 }.trials(8, 1)
-  finding = analyze(study_of(trials), brief)[0]
+  finding = analyze(study_of_trials(trials), brief)[0]
   others =
     trials.map(trial => Trial { ..trial, choice: trial.choice?.other(), time: trial.time + 1 })
-  changed = analyze(study_of(others), brief)[0]
+  changed = analyze(study_of_trials(others), brief)[0]
   expect (changed.fits, changed.scores) == (finding.fits, finding.scores)
   for outcomes in [finding.sway.even, finding.sway.favored] {
     expect outcomes.undecided == outcomes.total() == 4 * 1024
@@ -91,7 +87,7 @@ test "the time limit reaches the fit, the scores and the sway" {
 test "a participant's results don't depend on the rows' order, or on other participants" {
   ann = Person { discount: 0.3 }.trials(10, 1)
   both = (ann + Person { name: "al", discount: 0.5 }.trials(6, 2)).reversed()
-  expect analyze(study_of(both), quick)[1] == analyze(study_of(ann), quick)[0]
+  expect analyze(study_of_trials(both), quick)[1] == analyze(study_of_trials(ann), quick)[0]
 }
 
 // The camera caught just the first fifth of the trial.
@@ -107,7 +103,7 @@ test "trials with too little looking might as well be in neither file" (is_lost:
     if not is_lost[at] { caught.push(trial) }
   }
 
-  (whole, without) = (study_of(recorded), study_of(caught))
+  (whole, without) = (study_of_trials(recorded), study_of_trials(caught))
   expect whole.statuses.size == 12 and whole.participants == without.participants
   for at, trial in trials {
     is_too_little = whole.statuses[trial.id] is :excluded(why) and why.reason is :too_little_looking
@@ -125,7 +121,7 @@ test "trials with too little looking might as well be in neither file" (is_lost:
 test "in the group's means, each participant counts once" {
   trials =
     Person { discount: 0.3 }.trials(12, 1) + Person { name: "bo", discount: 0.5 }.trials(4, 2)
-  findings = analyze(study_of(trials), quick)
+  findings = analyze(study_of_trials(trials), quick)
   summary = summarize(findings)
   expect summary.gain.mean == (findings[0].gain().mean + findings[1].gain().mean) / 2.0
   expect summary.sway.mean == (findings[0].sway.points() + findings[1].sway.points()) / 2.0
@@ -163,7 +159,7 @@ test "odd trials give finite results" (odd: [OddTrial; 4], time_limit: u8, extra
   })
 
   finding = analyze(
-    study_of(trials),
+    study_of_trials(trials),
     Simulation { ..quick, time_limit: 1 + 2 * Int(time_limit) },
     extras,
   )[0]
@@ -183,10 +179,14 @@ test "both files' rows may come in any order, even within a trial" (seed: u64) {
     Person { discount: 0.3 }.trials(12, 1) + Person { name: "al", discount: 0.5 }.trials(4, 2)
   (trial_file, glance_file) = people.files(trials)
   var rng = random.new(seed)
-  mixed = study_from(shuffled(trial_file, edit rng), shuffled(glance_file, edit rng))
+  mixed = study_of_files(
+    shuffled(trial_file, edit rng),
+    shuffled(glance_file, edit rng),
+    held_out_percent,
+  )
 
   // The analysis sees no more of a study than this.
-  usual = study_of(trials)
+  usual = study_of_trials(trials)
   expect mixed.statuses == usual.statuses and mixed.participants == usual.participants
   for participant in usual.participants {
     for status in [Status.fitted, :held_out] {

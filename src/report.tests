@@ -1,8 +1,7 @@
 import ./fitting { Fit, Fits, Score }
 import ./likelihood { Delay }
 import ./model { Settings }
-import ./sheets
-import ./study { Design }
+import ./studies { study_of_files }
 import ./sway { Outcomes, Sway }
 import ./trial { TrialId }
 
@@ -92,7 +91,7 @@ test "one participant gets a verdict, but no interval for the sway" {
 }
 
 // Returns a study with a trial for each participant and pair of ratings.
-fn study_of(rows: [(Text, Text, Text)]) -> Study {
+fn study_of_ratings(rows: [(Text, Text, Text)]) -> Study {
   var trials = "participant,trial,left_rating,right_rating,choice,rt_ms\n"
   var glances = "participant,trial,side,start_ms,end_ms\n"
   for at, (name, left, right) in rows {
@@ -100,8 +99,7 @@ fn study_of(rows: [(Text, Text, Text)]) -> Study {
     glances.add("{name},{at},left,0,900\n")
   }
 
-  design = Design { held_out_percent: 50, min_looking: 25, min_trials: 2, seed: 1 }
-  Study(sheets.read_trials(trials), sheets.read_glances(glances), design)
+  study_of_files(trials, glances, held_out_percent: 50)
 }
 
 fn warnings_in(recorded: Study, found: [Finding], extras: Extras) -> List<Text> {
@@ -124,7 +122,7 @@ test "the sway is questioned once, just if a gaze fit has a delay of 100 ms" (
     one
   })
 
-  expect warnings_in(study_of([]), found, extras).count(line => line == delay_line)
+  expect warnings_in(study_of_ratings([]), found, extras).count(line => line == delay_line)
     == Int(delays.any(((gaze, _)) => gaze == 100))
 }
 
@@ -144,7 +142,8 @@ fn has_far_value(values: [Int]) -> Bool {
 
 fn has_far_line(pairs: [(Text, Text)], extras: Extras) -> Bool {
   rows: List<(Text, Text, Text)> = pairs.map(((left, right)) => ("ann", left, right))
-  lines = warnings_in(study_of(rows + [("bo", "1", "2"), ("bo", "3", "4")]), findings, extras)
+  lines =
+    warnings_in(study_of_ratings(rows + [("bo", "1", "2"), ("bo", "3", "4")]), findings, extras)
   expect lines.count(line => line == far_line("ann")) <= 1 and not lines.has(far_line("bo"))
   lines.has(far_line("ann"))
 }
@@ -183,7 +182,7 @@ test "the warnings come in their order" {
     ("ann", "99", "2"),
     ("ann", "3", "99"),
   ]
-  expect warnings_in(study_of(rows), found, Extras {}) == [
+  expect warnings_in(study_of_ratings(rows), found, Extras {}) == [
     "Warning: in ann's no-gaze fit, the delay is at the end of its range.",
     "Warning: in bo's no-gaze fit, the delay is at the end of its range.",
     far_line("ann"),

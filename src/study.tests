@@ -21,7 +21,7 @@ fn numbered(participant: Str, count: Size) -> List<TrialId> {
   List.filled_by(count, index => TrialId { participant, trial: "{index}" })
 }
 
-fn study_of(ids: [TrialId], plan: Design) -> Study {
+fn study_of_ids(ids: [TrialId], plan: Design) -> Study {
   Study(ids.map(trial_row), glance_rows_of(ids), plan)
 }
 
@@ -52,13 +52,13 @@ test "every trial has the status that its rows call for" (
 
 test "the share that's held out is rounded up" {
   (count, percent, held) = each((100, 25, 25), (21, 25, 6), (2, 1, 1), (3, 50, 2))
-  study = study_of(numbered("ann", count), Design { ..design, held_out_percent: percent })
+  study = study_of_ids(numbered("ann", count), Design { ..design, held_out_percent: percent })
   expect study.trials("ann", :held_out).size == held
   expect study.trials("ann", :fitted).size == count - held
 }
 
 test "a participant with too few trials is excluded" {
-  study = study_of(numbered("bo", 4) + numbered("ann", 5), Design { ..design, min_trials: 5 })
+  study = study_of_ids(numbered("bo", 4) + numbered("ann", 5), Design { ..design, min_trials: 5 })
   expect study.participants == ["ann"]
   for id in numbered("bo", 4) {
     expect study.statuses[id] == :excluded(Exclusion { reason: :too_few_trials, line: 2 })
@@ -69,13 +69,13 @@ test "the rows' order and other participants don't change the split" (seed: u64)
   var ids = numbered("ann", 12) + numbered("bo", 5), rng = random.new(seed)
   rng.shuffle(edit ids)
   wanted = each(Status.fitted, :held_out)
-  expect study_of(ids, design).trials("ann", wanted)
-    == study_of(numbered("ann", 12), design).trials("ann", wanted)
+  expect study_of_ids(ids, design).trials("ann", wanted)
+    == study_of_ids(numbered("ann", 12), design).trials("ann", wanted)
 }
 
 test "each trial is held out for about its share of seeds" {
   ids = numbered("ann", 8)
-  studies = List.filled_by(400, seed => study_of(ids, Design { ..design, seed: u64(seed) }))
+  studies = List.filled_by(400, seed => study_of_ids(ids, Design { ..design, seed: u64(seed) }))
   for id in ids {
     expect 70 < studies.count(study => study.statuses[id] is :held_out) < 130
   }

@@ -1,6 +1,6 @@
 import ./fitting { Fit }
 import ./model { Settings }
-import ./study { Design }
+import ./studies { study_of_files }
 import ./sway { Outcomes }
 
 test "each of a finding's numbers goes in its own column" {
@@ -63,11 +63,6 @@ test "a held-out trial's row has its score under each model" {
     == ["ann", "7", "held_out", "", "", "", "-1.5", "-2"]
 }
 
-fn study_from(trial_file: Str, glance_file: Str) -> Study {
-  design = Design { held_out_percent: 25, min_looking: 25, min_trials: 2, seed: 1 }
-  Study(sheets.read_trials(trial_file), sheets.read_glances(glance_file), design)
-}
-
 test "the used trials are in the listing's order, with their glances rounded, cut and sorted" {
   trial_file = """
     trial;participant;left_rating;right_rating;choice;rt_ms
@@ -95,7 +90,7 @@ test "the used trials are in the listing's order, with their glances rounded, cu
     "lee, b",1,left,0,500
     "lee, b",2,right,21000,31000
     """
-  recorded = study_from(trial_file, glance_file)
+  recorded = study_of_files(trial_file, glance_file, held_out_percent: 25)
   expect csv.rows(listing(recorded, []), ',')[1..].map(row => row[..3].join("|")) == [
     "lee, b|2|fitted", "ann|9|held_out", "ann|3|excluded", "lee, b|1|held_out", "cy|1|excluded",
     "ann|10|fitted", "ann|4|excluded",
@@ -183,9 +178,9 @@ fn files_of(trials: [Drawn]) -> (Text, Text) {
 // Returns how many trials were saved.
 fn check_reading_back(trials: [Drawn]) -> Int {
   (trial_file, glance_file) = files_of(trials)
-  first = study_from(trial_file, glance_file)
+  first = study_of_files(trial_file, glance_file, held_out_percent: 25)
   saved = used(first)
-  again = study_from(saved.trials, saved.glances)
+  again = study_of_files(saved.trials, saved.glances, held_out_percent: 25)
   expect again.statuses.entry_list()
     == first.statuses.entry_list().filter(entry => entry.value is not :excluded(_))
 
