@@ -4,7 +4,7 @@ import sys
 
 sys.dont_write_bytecode = True
 import made_up_study as truth
-from program import expect_mean, read, run, write
+from program import expect_mean, read, run, trial_id, write
 
 
 def run_with_gaps(study, *options):
@@ -34,10 +34,10 @@ for truth.DRIFT, truth.ratings in [
 truth.DRIFT, truth.ratings = usual_design
 truth.write("lingering", 12, 200, 1.0)
 assert "after the decision" not in run("lingering", "lingering-out")[0]
-trials = {(row["participant"], row["trial"]): row for row in read("lingering/trials.csv")}
+trials = {trial_id(row): row for row in read("lingering/trials.csv")}
 glances = []
 for row in read("lingering/glances.csv"):
-    trial = trials[row["participant"], row["trial"]]
+    trial = trials[trial_id(row)]
     turn = int(trial["rt_ms"]) - 200
     if int(row["start_ms"]) < turn:
         glances.append({**row, "end_ms": min(int(row["end_ms"]), turn)})

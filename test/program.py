@@ -18,6 +18,10 @@ def write(path, rows):
         writer.writerows(rows)
 
 
+def trial_id(row):
+    return row["participant"], row["trial"]
+
+
 def run(study, out, *options, cores=None):
     """Returns the report, the listing and the fits."""
     command = [os.environ["PROGRAM"], f"{study}/trials.csv", f"{study}/glances.csv", "--out", out]

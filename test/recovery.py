@@ -9,7 +9,7 @@ import sys
 
 sys.dont_write_bytecode = True
 import made_up_study as truth
-from program import expect_mean, read, run, write
+from program import expect_mean, read, run, trial_id, write
 
 
 def expect_settings(fits, discount):
@@ -21,7 +21,7 @@ def expect_settings(fits, discount):
 
 
 def ids(rows):
-    return [(row["participant"], row["trial"]) for row in rows]
+    return [trial_id(row) for row in rows]
 
 
 # Krajbich, Armel and Rangel had 39 participants, with 100 trials each.
