@@ -8,7 +8,7 @@ import time
 
 sys.dont_write_bytecode = True
 sys.path.insert(0, os.path.join(os.path.dirname(__file__), "..", "test"))
-import made_up_study
+from made_up_study import Truth, write_study
 
 BOTH = ["--fit-bonus", "--fit-lean"]
 
@@ -25,13 +25,13 @@ def run(title, folder, trials, *options, exit_code=0, out=None):
 
 
 with tempfile.TemporaryDirectory() as folder:
-    made_up_study.write(folder, 200, 250, 0.3)
+    write_study(folder, 200, 250, Truth(discount=0.3))
     run("200 participants with 250 trials each", folder, 50_000)
     run("the same, with both options", folder, 50_000, *BOTH)
     run("the same, saving what was used", folder, 50_000, "--save-used", out=f"{folder}/used")
     run("the same, only read and listed", folder, 50_000, "--min-trials", "999", exit_code=1)
 
-    made_up_study.write(folder, 1, 100, 0.3)
+    write_study(folder, 1, 100, Truth(discount=0.3))
     run("a million simulations a trial", folder, 100, "--simulations", "1000000")
     run("the same, with both options", folder, 100, "--simulations", "1000000", *BOTH)
 

@@ -16,13 +16,12 @@ import time
 
 sys.dont_write_bytecode = True
 sys.path.insert(0, os.path.join(os.path.dirname(__file__), "..", "test"))
-import made_up_study
+from made_up_study import Truth, rated_from, write_study
 
-made_up_study.DRIFT, made_up_study.NOISE = 0.13, 0.72
-made_up_study.GLANCE_MS, made_up_study.RATINGS = 550, (0, 10)
+TRUTH = Truth(discount=0.3, drift=0.13, noise=0.72, glance_ms=550, ratings=rated_from(0, 10))
 
 with tempfile.TemporaryDirectory() as folder:
-    made_up_study.write(folder, 60, 300, 0.3)
+    write_study(folder, 60, 300, TRUTH)
     results = set()
     for program in sys.argv[1:]:
         timer = ["/usr/bin/time", "-f", f"{program}: %e s, %U s of CPU, %M KB"]

@@ -3,7 +3,7 @@
 import sys
 
 sys.dont_write_bytecode = True
-import made_up_study as truth
+from made_up_study import Truth, write_study
 from program import expect_mean, read, run, trial_id, write
 
 
@@ -15,24 +15,31 @@ def run_with_gaps(study, *options):
     return run("gaps", "gaps-out", *options)
 
 
-usual_design = truth.DRIFT, truth.ratings
+def wide_opposites(rng):
+    left = rng.choice([-1, 1]) * rng.randint(20, 95)
+    return left, rng.randint(-5, 5) - left
+
+
+def close_opposites(rng):
+    left = rng.uniform(-4, 4)
+    return left, rng.uniform(-0.01, 0.01) - left
+
 
 # Each pair has a liked snack and one that's about as disliked, and gaze does nothing.
-for truth.DRIFT, truth.ratings in [
-    (0.008, lambda rng: (left := rng.choice([-1, 1]) * rng.randint(20, 95), rng.randint(-5, 5) - left)),
-    (0.25, lambda rng: (left := rng.uniform(-4, 4), rng.uniform(-0.01, 0.01) - left)),
+for truth in [
+    Truth(discount=1.0, drift=0.008, ratings=wide_opposites),
+    Truth(discount=1.0, ratings=close_opposites),
 ]:
-    truth.write("opposite", 6, 200, 1.0)
+    write_study("opposite", 6, 200, truth)
     for options in ([], ["--fit-lean"]):
         report, listing, fits = run_with_gaps("opposite", *options)
         expect_mean(fits, "gain", 0.0, 0.03)
-        expect_mean(fits, "noise", truth.NOISE, 0.05)
-        expect_mean(fits, "delay_ms", truth.DELAY_MS, 50)
+        expect_mean(fits, "noise", truth.noise, 0.05)
+        expect_mean(fits, "delay_ms", truth.delay_ms, 50)
         expect_mean(fits, "sway_points", 0.0, 1.0)
 
 # Gaze does nothing, but everyone spends their last 200 ms on the snack that they've already chosen.
-truth.DRIFT, truth.ratings = usual_design
-truth.write("lingering", 12, 200, 1.0)
+write_study("lingering", 12, 200, Truth(discount=1.0))
 assert "after the decision" not in run("lingering", "lingering-out")[0]
 trials = {trial_id(row): row for row in read("lingering/trials.csv")}
 glances = []
@@ -49,7 +56,7 @@ warning = "Warning: a delay of 100 ms can mean that looking after the decision w
 assert report.count(warning) == 1, report
 
 # In README.md's demo study, a tenth of the ratings are missing, and have a code of 99.
-truth.write("coded", 4, 200, 0.3)
+write_study("coded", 4, 200, Truth(discount=0.3))
 assert "Warning" not in run("coded", "coded-out")[0]
 trials = read("coded/trials.csv")
 for at, row in enumerate(trials[::5]):

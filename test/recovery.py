@@ -8,47 +8,49 @@ import os
 import sys
 
 sys.dont_write_bytecode = True
-import made_up_study as truth
+from made_up_study import Truth, rated_from, true_sway, write_study
 from program import expect_mean, read, run, trial_id, write
 
 
-def expect_settings(fits, discount):
+def expect_settings(fits, truth):
     """The tolerances are about three standard errors for the smallest study here."""
-    expect_mean(fits, "drift", truth.DRIFT, 0.025)
-    expect_mean(fits, "discount", discount, 0.07)
-    expect_mean(fits, "noise", truth.NOISE, 0.035)
-    expect_mean(fits, "delay_ms", truth.DELAY_MS, 40)
+    expect_mean(fits, "drift", truth.drift, 0.025)
+    expect_mean(fits, "discount", truth.discount, 0.07)
+    expect_mean(fits, "noise", truth.noise, 0.035)
+    expect_mean(fits, "delay_ms", truth.delay_ms, 40)
 
 
 def ids(rows):
     return [trial_id(row) for row in rows]
 
 
+swayed, unmoved = Truth(discount=0.3), Truth(discount=1.0)
+
 # Krajbich, Armel and Rangel had 39 participants, with 100 trials each.
-truth.write("swayed", 40, 100, 0.3)
+write_study("swayed", 40, 100, swayed)
 report, listing, fits = run("swayed", "swayed-out")
 assert ids(listing) == ids(read("swayed/trials.csv"))
 assert all((row["status"] == "held_out") == (row["gaze_log_likelihood"] != "") for row in listing)
 assert "the gaze model predicts better" in report, report
-expect_settings(fits, 0.3)
-expect_mean(fits, "sway_points", truth.true_sway(0.3, 20_000), 2.0)
+expect_settings(fits, swayed)
+expect_mean(fits, "sway_points", true_sway(swayed, 20_000), 2.0)
 
 # Gaze does nothing here, and nothing should be found.
-truth.write("unmoved", 12, 200, 1.0)
+write_study("unmoved", 12, 200, unmoved)
 report, listing, fits = run("unmoved", "unmoved-out")
 assert "the gaze model predicts better" not in report, report
-expect_settings(fits, 1.0)
+expect_settings(fits, unmoved)
 expect_mean(fits, "sway_points", 0.0, 2.0)
 
 # A limit that cuts off about a third of the trials doesn't bend the settings.
 report, listing, fits = run("unmoved", "hurried-out", "--time-limit", "2s")
-expect_settings(fits, 1.0)
+expect_settings(fits, unmoved)
 for row in fits:
     counts = [int(row[f"even_{ending}"]) for ending in ("chosen", "passed_over", "undecided")]
     assert sum(counts) == int(row["fitted"]) * 4096 and counts[2] > sum(counts) / 5, row
 
 # One core gives the same results as all of them, and another seed holds out other trials.
-truth.write("small", 2, 40, 0.3)
+write_study("small", 2, 40, swayed)
 usual = run("small", "small-out")
 if hasattr(os, "sched_setaffinity"):
     assert run("small", "small-out", cores={min(os.sched_getaffinity(0))}) == usual
@@ -72,7 +74,7 @@ assert scores(kept(patchy[1])) == scores(trimmed[1]) and patchy[2] == trimmed[2]
 assert len(patchy[2]) == 2 and patchy[0].split("\n\n")[1:] == trimmed[0].split("\n\n")[1:]
 
 # README.md's demo study, on other scales. Only the bonuses change.
-truth.write("demo", 4, 200, 0.3)
+write_study("demo", 4, 200, swayed)
 trials, glances = read("demo/trials.csv"), read("demo/glances.csv")
 write("moved/glances.csv", glances)
 
@@ -102,22 +104,22 @@ for options in (["--fit-bonus"], ["--fit-bonus", "--fit-lean"]):
         expect_mean([after], "bonus", float(before["bonus"]) + 2.7 * gap, 0.001)
 
 # These people start toward left and look left for longer, but gaze does nothing.
-truth.LEAN, truth.LEFT_GLANCES = 0.25, 1.5
-truth.write("leaning", 30, 200, 1.0)
+leaning = Truth(discount=1.0, lean=0.25, left_glances=1.5)
+write_study("leaning", 30, 200, leaning)
 report, listing, fits = run("leaning", "leaning-out", "--fit-bonus", "--fit-lean")
 assert "the gaze model predicts better" not in report, report
-expect_settings(fits, 1.0)
+expect_settings(fits, leaning)
 expect_mean(fits, "sway_points", 0.0, 0.9)
 expect_mean(fits, "bonus", 0.0, 0.12)
 expect_mean(fits, "lean", 0.25, 0.025)
 expect_mean(fits, "no_gaze_lean", 0.25, 0.025)
 
 # A bonus, a lean and a discount are told apart, on a scale from -5 to 5.
-truth.BONUS, truth.LEAN, truth.LEFT_GLANCES, truth.RATINGS = 0.5, -0.3, 1.0, (-5, 5)
-truth.write("centered", 20, 200, 0.5)
+centered = Truth(discount=0.5, bonus=0.5, lean=-0.3, ratings=rated_from(-5, 5))
+write_study("centered", 20, 200, centered)
 report, listing, fits = run("centered", "centered-out", "--fit-bonus", "--fit-lean")
 assert "the gaze model predicts better" in report, report
-expect_settings(fits, 0.5)
-expect_mean(fits, "sway_points", truth.true_sway(0.5, 20_000), 1.5)
+expect_settings(fits, centered)
+expect_mean(fits, "sway_points", true_sway(centered, 20_000), 1.5)
 expect_mean(fits, "bonus", 0.5, 0.06)
 expect_mean(fits, "lean", -0.3, 0.03)

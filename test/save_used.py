@@ -4,7 +4,7 @@ import pathlib
 import sys
 
 sys.dont_write_bytecode = True
-import made_up_study
+from made_up_study import Truth, write_study
 from program import read, run, trial_id
 
 
@@ -12,7 +12,7 @@ def fits_bytes(out):
     return pathlib.Path(out, "fits.csv").read_bytes()
 
 
-made_up_study.write("study", 40, 100, 0.3)
+write_study("study", 40, 100, Truth(discount=0.3))
 report, listing, fits = run("study", "usual")
 assert run("study", "used", "--save-used") == (report, listing, fits)
 assert fits_bytes("used") == fits_bytes("usual")
