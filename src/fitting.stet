@@ -94,6 +94,7 @@ fn search_all_spaces(trials: [Trial], simulation: Simulation, extras: Extras) ->
   var space = Space.of(trials, simulation.time_limit, extras)
   var best = fit_in(space, trials, simulation)
   while space.finer(trials) is some(finer) {
+    // A finer space keeps the extras and the center, so its fits are as asked too.
     invariant space.extras == extras and (extras.bonus or space.center == 0.0)
     invariant best.are_as_asked(extras)
 
